@@ -1,0 +1,35 @@
+// A creature is a network of bubbles that are joined at twists. All lengths are in centimeters.
+import ./color { Color }
+
+// The knot at the start of a balloon takes this much of it.
+pub const knot_allowance = 4
+
+// Even the longest bubble fits on the shortest balloon, so every network can be twisted.
+pub type BubbleLength = Int where 3 <= it <= 70
+pub type BalloonLength = Int where 90 <= it <= 160
+pub type TwistAllowance = Int where 1 <= it <= 5
+
+// The entertainer's balloons: how long one is, and how much of it each twist takes.
+pub data Stock { length: BalloonLength = 150, twist_allowance: TwistAllowance = 2 }
+
+// Twists are known by number.
+pub type Twist = Int
+
+// A bubble that starts and ends at the same twist is a loop.
+pub data Bubble {
+  from: Twist,
+  to: Twist,
+  length: BubbleLength,
+  color: Color,
+  name: Text = "bubble",
+  // If the planner added this bubble by doubling another, this is the other's index.
+  twin_of: Int? = none,
+}
+
+pub fn Bubble.is_loop(self) -> Bool { @from == @to }
+
+pub fn Bubble.touches(self, twist: Twist) -> Bool { @from == twist or @to == twist }
+
+pub fn Bubble.joins(self, one: Twist, other: Twist) -> Bool {
+  (@from == one and @to == other) or (@from == other and @to == one)
+}
