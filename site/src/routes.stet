@@ -1,0 +1,133 @@
+// Finds continuous routes through a network, one for each balloon. What it finds is only a
+// suggestion, which `Plan.new` holds to the rules.
+import ./network { Bubble, Stock, Twist, knot_allowance }
+import ./plan { Move }
+
+pub type Route = List<Move>
+
+// How many dead ends to explore before settling for one more balloon. The page plans again at each
+// move of a slider, so the search can't take long.
+const patience = 600
+
+// Returns routes that cover the chosen bubbles, which must all be one color. There are as few as it
+// can find, and it's none if that would be more than `limit`.
+pub fn find_routes(bubbles: [Bubble], chosen: [Int], stock: Stock, limit: Int) -> List<Route>? {
+  // A twin is tried along with its original, so that the route goes there and straight back.
+  remaining =
+    chosen.sorted_by(index => (not bubbles[index].is_loop(), bubbles[index].twin_of else index))
+  for balloons in fewest_conceivable(bubbles, chosen, stock)..=limit {
+    var search = Search { bubbles, stock }
+    if search.cover(remaining, balloons) is some(routes) { return routes }
+  }
+
+  none
+}
+
+// Splits the chosen bubbles into clusters, each of one color and all joined together. No route can
+// leave its cluster.
+pub fn clusters(bubbles: [Bubble], chosen: [Int]) -> List<List<Int>> {
+  var found = List<List<Int>>(), rest: List<Int> = chosen
+  while not rest.is_empty() {
+    var cluster: List<Int> = [rest.remove(0)], explored = 0
+    while explored < cluster.size {
+      bubble = bubbles[cluster[explored]]
+      cluster.append(rest.filter(index => can_follow(bubble, bubbles[index])))
+      rest.retain(index => not can_follow(bubble, bubbles[index]))
+      explored += 1
+    }
+
+    found.push(cluster.sorted())
+  }
+
+  found
+}
+
+fn can_follow(one: Bubble, other: Bubble) -> Bool {
+  one.color == other.color and (other.touches(one.from) or other.touches(one.to))
+}
+
+// The twists at which an odd number of the chosen bubbles end. A route that passes through a twist
+// uses two ends, so some balloon has to start or finish at each of these.
+pub fn odd_twists(bubbles: [Bubble], chosen: [Int]) -> List<Twist> {
+  var odd = List<Twist>()
+  for index in chosen {
+    for twist in [bubbles[index].from, bubbles[index].to] {
+      if odd.find(twist) is some(at) { _ = odd.remove(at) } else { odd.push(twist) }
+    }
+  }
+
+  odd
+}
+
+// Each cluster needs a balloon for every two odd twists, and enough balloons for its length.
+fn fewest_conceivable(bubbles: [Bubble], chosen: [Int], stock: Stock) -> Int {
+  clusters(bubbles, chosen).sum(cluster => {
+    length = cluster.sum(index => bubbles[index].length + stock.twist_allowance)
+    max(odd_twists(bubbles, cluster).size / 2, length.ceil_div(stock.length - knot_allowance))
+  })
+}
+
+type Search { bubbles: [Bubble], stock: Stock, dead_ends: Set<Position> = Set() }
+
+// A moment partway along a balloon. `room` is what's left of it, and `spare` is how many more
+// balloons may be used after it.
+type Position { twist: Twist, remaining: List<Int>, room: Int, spare: Int }
+
+fn Search.cover(edit self, remaining: [Int], balloons: Int) -> List<Route>? {
+  if remaining.is_empty() { return List<Route>() }
+  if fewest_conceivable(@bubbles, remaining, @stock) > balloons { return none }
+
+  room = @stock.length - knot_allowance
+  for twist in starting_twists(@bubbles, remaining) {
+    start = Position { twist, remaining, room, spare: balloons - 1 }
+    if @extend([], start) is some(routes) { return routes }
+  }
+
+  none
+}
+
+// Some route has to start at an odd twist, so if there is one, no other start needs trying.
+fn starting_twists(bubbles: [Bubble], remaining: [Int]) -> List<Twist> {
+  if odd_twists(bubbles, remaining).min() is some(twist) { return [twist] }
+
+  var twists = List<Twist>()
+  for index in remaining {
+    for twist in [bubbles[index].from, bubbles[index].to] {
+      if not twists.has(twist) { twists.push(twist) }
+    }
+  }
+
+  twists
+}
+
+// Tries each way of going on with this route, and then tries ending it here.
+fn Search.extend(edit self, route: [Move], here: Position) -> List<Route>? {
+  if @dead_ends.size >= patience or @dead_ends.has(here) { return none }
+
+  for index in here.remaining {
+    bubble = @bubbles[index]
+    room = here.room - bubble.length - @stock.twist_allowance
+    if room < 0 or not bubble.touches(here.twist) { continue }
+
+    is_backward = bubble.from != here.twist
+    next = Position {
+      twist: if is_backward { bubble.from } else { bubble.to },
+      remaining: here.remaining.filter(other => other != index),
+      room,
+      spare: here.spare,
+    }
+
+    if @extend(route + [Move { bubble: index, is_backward }], next) is some(routes) {
+      return routes
+    }
+  }
+
+  if not route.is_empty() and @cover(here.remaining, here.spare) is some(rest) {
+    var routes: List<Route> = [route]
+    routes.extend(rest)
+    return routes
+  }
+
+  @dead_ends.add(here)
+  none
+}

@@ -1,0 +1,69 @@
+import ./plan { Plan }
+
+fn red(from: Twist, to: Twist, length: Int = 10) -> Bubble {
+  Bubble { from, to, length, color: :red }
+}
+
+fn all_of(bubbles: [Bubble]) -> List<Int> { List.filled_by(bubbles.size, index => index) }
+
+fn routes_for(bubbles: [Bubble], stock: Stock = Stock {}) -> List<Route> {
+  find_routes(bubbles, all_of(bubbles), stock, bubbles.size) else panic("there's always a way")
+}
+
+test "a route doubles back for a pair of ears before it goes down the neck" {
+  neck_listed_first = [red(0, 1), red(1, 3), red(1, 2), red(1, 2)]
+  routes = routes_for(neck_listed_first)
+  expect routes.map(route => route.map(move => move.bubble)) == [[0, 2, 3, 1]]
+}
+
+test "a star with four points takes two routes, and can't be done in one" {
+  star = [red(0, 1), red(0, 2), red(0, 3), red(0, 4)]
+  expect routes_for(star).size == 2
+  expect find_routes(star, all_of(star), Stock {}, 1) is none
+}
+
+test "loops are shared out so that they fill the balloons" {
+  // Taken in order, 60 + 60 would leave 70 + 70 + 12 + 12, which is too much for a second balloon.
+  loops = [60, 60, 70, 70, 10, 10].map(length => red(0, 0, length))
+  expect routes_for(loops).size == 2
+}
+
+test "clusters are split by color and by gaps" {
+  blue = Bubble { from: 1, to: 2, length: 10, color: :blue }
+  bubbles = [red(0, 1), blue, red(2, 3), red(4, 0)]
+  expect clusters(bubbles, all_of(bubbles)) == [[0, 3], [1], [2]]
+}
+
+type SmallTwist = Int where 0 <= it <= 3
+type Sketch = List<(SmallTwist, SmallTwist, network.BubbleLength)> where it.size <= 5
+
+// Tries every order and direction of the bubbles, and returns the fewest new balloons needed.
+fn fewest_by_brute_force(bubbles: [Bubble], at: Twist, room: Int, stock: Stock) -> Int {
+  var best = bubbles.size
+  for i, bubble in bubbles {
+    rest = bubbles[..i] + bubbles[i + 1..]
+    cost = bubble.length + stock.twist_allowance
+    for (start, end) in [(bubble.from, bubble.to), (bubble.to, bubble.from)] {
+      needed = if start == at and cost <= room {
+        fewest_by_brute_force(rest, end, room - cost, stock)
+      } else {
+        1 + fewest_by_brute_force(rest, end, stock.length - 4 - cost, stock)
+      }
+
+      best = min(best, needed)
+    }
+  }
+
+  best
+}
+
+test "a small network gets the fewest balloons possible" (sketch: Sketch, stock: Stock) {
+  bubbles = sketch.map(((from, to, length)) => red(from, to, length))
+  routes = routes_for(bubbles, stock: stock)
+  expect routes.size == fewest_by_brute_force(bubbles, 0, 0, stock)
+
+  // The plan finds nothing to cut or add.
+  followed =
+    Plan(bubbles, stock, routes).balloons.map(balloon => balloon.steps.map(step => step.bubble))
+  expect followed == routes.map(route => route.map(move => move.bubble))
+}
