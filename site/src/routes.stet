@@ -79,7 +79,7 @@ fn Search.cover(edit self, remaining: [Int], balloons: Int) -> List<Route>? {
 
   room = @stock.length - knot_allowance
   for twist in starting_twists(@bubbles, remaining) {
-    start = Position { twist, remaining, room, spare: balloons - 1 }
+    start = Position { twist, remaining: copy remaining, room, spare: balloons - 1 }
     if @extend([], start) is some(routes) { return routes }
   }
 

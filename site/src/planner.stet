@@ -1,0 +1,121 @@
+// Plans a whole creature: which bubbles to double, the routes, and the order of the balloons.
+import ./network { Bubble, Stock, Twist }
+import ./plan { Move, Plan }
+import ./routes { Route, clusters, find_routes, odd_twists }
+
+// With more twins than this in one cluster, the creature stops looking like what was designed.
+const most_twins = 3
+
+// What to do where a single route can't work. Doubling still adds balloons if it isn't enough.
+pub type Remedy = double_a_bubble | add_a_balloon
+
+pub fn plan_for(designed: [Bubble], stock: Stock, remedy: Remedy) -> Plan {
+  claim result.stock == stock
+
+  // The plan has the creature's own bubbles, and anything more is a twin of one of them.
+  claim result.bubbles.size >= designed.size and result.bubbles[..designed.size] == designed
+  claim every extra in result.bubbles[designed.size..] { is_twin(extra, designed) }
+  claim if remedy == :add_a_balloon { result.bubbles.size == designed.size }
+
+  proposal = propose(designed, stock, remedy)
+  bubbles = with_twins(designed, if remedy == :add_a_balloon { [] } else { proposal.doubled })
+  Plan(bubbles, stock, in_working_order(bubbles, proposal.routes))
+}
+
+spec fn is_twin(extra: Bubble, designed: [Bubble]) -> Bool {
+  index = extra.twin_of else return false
+  original = designed.get(index) else return false
+  extra == Bubble { ..original, twin_of: extra.twin_of }
+}
+
+fn with_twins(designed: [Bubble], doubled: [Int]) -> List<Bubble> {
+  designed + doubled.map(index => Bubble { ..designed[index], twin_of: index })
+}
+
+// The routes go through the designed bubbles, and through a twin of each one that's `doubled`.
+type Proposal { doubled: List<Int> = [], routes: List<Route> = [] }
+
+fn propose(designed: [Bubble], stock: Stock, remedy: Remedy) -> Proposal {
+  var whole = Proposal {}
+  for cluster in clusters(designed, List.filled_by(designed.size, index => index)) {
+    var best = Proposal {}, limit = cluster.size
+    for doubled in doublings(
+      designed,
+      cluster,
+      if remedy == :add_a_balloon { 0 } else { most_twins },
+    ) {
+      bubbles = with_twins(designed, copy whole.doubled + doubled)
+      twins = List.filled_by(doubled.size, i => bubbles.size - doubled.size + i)
+      routes = find_routes(bubbles, cluster + twins, stock, limit) else continue
+
+      // The cheapest doublings come first, so a later one has to save a balloon.
+      limit = routes.size - 1
+      best = Proposal { doubled, routes }
+    }
+
+    whole.doubled.extend(best.doubled)
+    whole.routes.extend(best.routes)
+  }
+
+  whole
+}
+
+// The sets of bubbles that are worth doubling, from the empty one up. Each is the shortest that
+// leaves so few odd twists.
+fn doublings(designed: [Bubble], cluster: [Int], most: Int) -> List<List<Int>> {
+  var options = subsets(cluster.filter(index => is_single(designed, index)), most)
+  options.sort_by(option => option.sum(index => designed[index].length))
+
+  var worthwhile = List<List<Int>>(), fewest_odd = Int.max_value()
+  for option in options {
+    odd = odd_twists(designed, cluster + option).size
+    if odd >= fewest_odd { continue }
+    fewest_odd = odd
+    worthwhile.push(option)
+  }
+
+  worthwhile
+}
+
+// Doubling a loop never helps, and doubling one of a pair of legs would make three.
+fn is_single(bubbles: [Bubble], index: Int) -> Bool {
+  bubble = bubbles[index]
+  not bubble.is_loop() and bubbles.count(other => other.joins(bubble.from, bubble.to)) == 1
+}
+
+fn subsets(items: [Int], most: Int) -> List<List<Int>> {
+  var found: List<List<Int>> = [[]]
+  for item in items {
+    larger = found.filter(subset => subset.size < most).map(subset => subset + [item])
+    found.append(larger)
+  }
+
+  found
+}
+
+// Orders the routes so that each balloon joins on to the work so far, and no loose piece has to be
+// held together. Where it can, a balloon starts from the end that's attached.
+fn in_working_order(bubbles: [Bubble], routes: [Route]) -> List<Route> {
+  var waiting: List<Route> = routes, ordered = List<Route>(), made = List<Twist>()
+  while not waiting.is_empty() {
+    next = waiting.find_where(route => twists_along(bubbles, route).any(twist => made.has(twist)))
+    route = waiting.remove(next else 0)
+    twists = twists_along(bubbles, route)
+    ends_attached = not made.has(twists[0]) and made.has(twists[twists.size - 1])
+    ordered.push(if ends_attached { backward(route) } else { route })
+    made.extend(twists)
+  }
+
+  ordered
+}
+
+fn twists_along(bubbles: [Bubble], route: [Move]) -> List<Twist> {
+  route.flat_map(move => {
+    bubble = bubbles[move.bubble]
+    if move.is_backward { [bubble.to, bubble.from] } else { [bubble.from, bubble.to] }
+  })
+}
+
+fn backward(route: [Move]) -> Route {
+  route.reversed().map(move => Move { ..move, is_backward: not move.is_backward })
+}

@@ -1,0 +1,54 @@
+import ./network
+import ./color { Color }
+
+fn red(from: Twist, to: Twist, length: Int) -> Bubble { Bubble { from, to, length, color: :red } }
+
+fn twins(plan: Plan) -> List<Int> { plan.bubbles.filter_map(bubble => bubble.twin_of) }
+
+test "a fork is made from one balloon by doubling its shortest prong" {
+  fork = [red(0, 1, 20), red(1, 2, 8), red(1, 3, 12)]
+  doubling = plan_for(fork, Stock {}, :double_a_bubble)
+  expect twins(doubling) == [1]
+  expect doubling.steps().map(step => step.bubble) == [0, 1, 3, 2]
+  expect doubling.balloons.size == 1
+
+  adding = plan_for(fork, Stock {}, :add_a_balloon)
+  expect twins(adding).is_empty() and adding.balloons.size == 2
+}
+
+test "nothing is doubled if the twin wouldn't fit on the balloon" {
+  // With a twin of the shortest prong, this takes 4 + 139 + 8 = 151 cm.
+  fork = [red(0, 1, 50), red(1, 2, 20), red(1, 3, 49)]
+  expect twins(plan_for(fork, Stock { length: 150 }, :double_a_bubble)).is_empty()
+  expect twins(plan_for(fork, Stock { length: 151 }, :double_a_bubble)) == [1]
+}
+
+test "one of a pair is never doubled" {
+  fork = [red(0, 1, 20), red(1, 2, 5), red(1, 2, 5), red(2, 3, 20), red(1, 4, 30), red(2, 5, 25)]
+  expect not twins(plan_for(fork, Stock { length: 160 }, :double_a_bubble))
+    .any(i => i == 1 or i == 2)
+}
+
+test "each balloon starts where it joins the work so far" {
+  far = Bubble { from: 3, to: 2, length: 10, color: :blue }
+  near = Bubble { from: 2, to: 1, length: 10, color: :lime }
+  plan = plan_for([red(0, 1, 10), far, near], Stock {}, :add_a_balloon)
+  expect plan.steps().map(step => (step.start, step.end)) == [(0, 1), (1, 2), (2, 3)]
+}
+
+type SmallTwist = Int where 0 <= it <= 6
+type Sketch = List<(SmallTwist, SmallTwist, network.BubbleLength, Bool)> where it.size <= 14
+
+test "bubbles are doubled only when that saves a balloon" (sketch: Sketch, stock: Stock) {
+  bubbles = sketch.map(((from, to, length, is_red)) => {
+    Bubble { from, to, length, color: if is_red { Color.red } else { Color.blue } }
+  })
+
+  doubling = plan_for(bubbles, stock, :double_a_bubble)
+  adding = plan_for(bubbles, stock, :add_a_balloon)
+  if twins(doubling).is_empty() {
+    expect doubling.balloons.size == adding.balloons.size
+  } else {
+    expect doubling.balloons.size < adding.balloons.size
+  }
+}
