@@ -1,0 +1,30 @@
+const dog_code = "snout-10-red.perky_ears-10-red.no_horns-0-red.straight_neck-9-red."
+  + "slim_body-16-red.classic_legs-11-red.no_wings-0-red.perky_tail-10-red"
+
+expect Design(:red).code() == dog_code
+
+test "a design reads back from its code" (changes: List<Piece>, color: Color) {
+  design = Design(color, changes: changes)
+  expect from_code(design.code()) == design
+}
+
+test "a damaged code is refused" {
+  expect from_code("") is none
+  expect from_code(dog_code.replace("snout-10", "snout-23")) is none
+  expect from_code(dog_code.replace("snout-10", "slim_body-10")) is none
+  expect from_code(dog_code.replace("-red.perky_tail-10-red", "-red")) is none
+  expect from_code(dog_code.replace("16-red", "16-mauve")) is none
+}
+
+test "a swapped part keeps its proportion, within its own range" {
+  long_legs = Design(:red).with_length(:legs, 22)
+  expect long_legs.with_style(:paws).piece(:legs).length == 20
+  expect long_legs.with_style(:flippers).piece(:legs).length == 32
+  expect long_legs.with_style(:no_legs).with_style(:stilts).piece(:legs).length == 20
+}
+
+test "coloring the body leaves the other parts, but new wings match it" {
+  design = Design(:red).with_color(:body, :blue)
+  expect design.piece(:legs).color == :red
+  expect design.with_style(:loop_wings).piece(:wings).color == :blue
+}
