@@ -86,9 +86,12 @@ fn Search.cover(edit self, remaining: [Int], balloons: Int) -> List<Route>? {
   none
 }
 
-// Some route has to start at an odd twist, so if there is one, no other start needs trying.
+// Some route has to start at an odd twist, so if there is one, no other start needs trying. A
+// loose end, such as the nose, is the natural one to choose.
 fn starting_twists(bubbles: [Bubble], remaining: [Int]) -> List<Twist> {
-  if odd_twists(bubbles, remaining).min() is some(twist) { return [twist] }
+  odd = odd_twists(bubbles, remaining)
+  loosest = odd.min_by(twist => (remaining.count(index => bubbles[index].touches(twist)), twist))
+  if loosest is some(twist) { return [twist] }
 
   var twists = List<Twist>()
   for index in remaining {
