@@ -1,0 +1,101 @@
+// A scene lists what a picture shows, flat and in order from back to front.
+import math
+import ./camera { Camera, Frame, Point }
+import ./color { Color }
+import ./creature { face_bubble }
+import ./curves
+import ./parts { Part }
+import ./sculpture { Sculpture, Tube }
+import ./vector { Vector, toward }
+
+pub data Scene { frame: Frame, sausages: List<Sausage>, shadows: List<Shadow> = [] }
+
+// One bubble, as it's seen. `bubble` is its index in the plan.
+pub data Sausage {
+  bubble: Int,
+  part: Part,
+  color: Color,
+  spine: List<Point>,
+  radius: F64,
+  from: Point,
+  to: Point,
+  eyes: List<Eye> = [],
+}
+
+// An eye is a disk on the side of the face, so it's seen `squashed` along the angle `facing`.
+pub data Eye { center: Point, radius: F64, facing: F64, squashed: F64 }
+
+pub data Shadow { center: Point, radius: F64, strength: F64 }
+
+pub fn portrait(sculpture: Sculpture, frame: Frame, turn: F64) -> Scene {
+  // The portrait doesn't zoom in when the creature turns its narrow side to the front.
+  usual = Camera(camera.usual_turn).framing(sculpture.tubes, frame, frame.height / 36.0)
+  lens = Camera(turn).framing(sculpture.tubes, frame, usual.scale)
+  Scene {
+    frame,
+    sausages: sausages_of(sculpture.tubes, lens),
+    shadows: shadows_of(sculpture.tubes, lens),
+  }
+}
+
+pub fn sausages_of(tubes: [Tube], lens: Camera) -> List<Sausage> {
+  // Each tube is drawn exactly once.
+  claim every index in 0..tubes.size { result.count(sausage => sausage.bubble == index) == 1 }
+  claim result.size == tubes.size
+
+  var sausages = List<Sausage>()
+  for index, tube in tubes { sausages.push(flattened(index, tube, lens)) }
+
+  depths =
+    tubes.map(tube => math.sum_of(tube.spine, place => lens.depth(place)) / F64(tube.spine.size))
+  sausages.sort_by(sausage => depths[sausage.bubble].ordered_bits())
+  sausages
+}
+
+fn flattened(bubble: Int, tube: Tube, lens: Camera) -> Sausage {
+  claim result.bubble == bubble
+
+  Sausage {
+    bubble,
+    part: tube.part,
+    color: tube.color,
+    spine: tube.spine.map(place => lens.project(place)),
+    radius: tube.radius * lens.scale,
+    from: lens.project(tube.from),
+    to: lens.project(tube.to),
+    eyes: if bubble == face_bubble { eyes_on(tube, lens) } else { [] },
+  }
+}
+
+fn eyes_on(face: Tube, lens: Camera) -> List<Eye> {
+  brow = curves.point_along(face.spine, 1.6)
+  [1.0, -1.0].filter_map(side => {
+    outward = toward(-0.1, 0.42, side)
+    if lens.depth(outward) < 0.3 { return none }
+    center = lens.project(brow + outward * (face.radius * 0.86))
+    away = center - lens.project(brow)
+    some(Eye {
+      center,
+      radius: 1.08 * lens.scale,
+      facing: away.y.atan2(away.x),
+      squashed: lens.depth(outward),
+    })
+  })
+}
+
+// Each bubble casts a soft spot on the floor, which is wider and fainter the higher it is.
+fn shadows_of(tubes: [Tube], lens: Camera) -> List<Shadow> {
+  var floor = 0.0
+  for tube in tubes {
+    for place in tube.spine { floor = min(floor, place.y - tube.radius) }
+  }
+
+  tubes.flat_map(tube => [tube.spine[0], tube.spine[tube.spine.size - 1]]).map(place => {
+    height = place.y - floor
+    Shadow {
+      center: lens.project(Vector { ..place, y: floor }),
+      radius: (4.0 + min(height, 24.0) * 0.35) * lens.scale,
+      strength: 0.75 / (height + 1.0),
+    }
+  })
+}

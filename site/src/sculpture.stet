@@ -1,0 +1,70 @@
+// The finished animal in space, as its plan would make it. Every picture is drawn from this.
+import ./anatomy
+import ./color { Color }
+import ./creature { Creature, radius }
+import ./curves { Line }
+import ./design { Design }
+import ./network { Bubble, Stock }
+import ./parts { Part }
+import ./plan { Plan }
+import ./planner { Remedy }
+import ./vector { Vector, leftward }
+
+// An inflated bubble is everything within `radius` of its spine. It narrows to a twist at each end.
+pub data Tube { part: Part, color: Color, spine: Line, radius: F64, from: Vector, to: Vector }
+
+pub type Sculpture {
+  pub readonly plan: Plan,
+  pub readonly tubes: List<Tube>,
+  pub readonly twists: List<Vector>,
+}
+  // There's a tube for each of the plan's bubbles, twins included, and no other.
+  claim @tubes.size == @plan.bubbles.size
+  claim every i, tube in @tubes { tube.color == @plan.bubbles[i].color }
+
+pub fn Sculpture.new(
+  design: Design,
+  stock: Stock = Stock {},
+  remedy: Remedy = :double_a_bubble,
+) -> Sculpture {
+  creature = anatomy.build(design)
+  plan = planner.plan_for(creature.bubbles, stock, remedy)
+  var tubes = List<Tube>()
+  for index in 0..plan.bubbles.size { tubes.push(tube_for(creature, plan.bubbles, index)) }
+
+  Sculpture { plan, tubes, twists: creature.twists }
+}
+
+fn tube_for(creature: Creature, bubbles: [Bubble], index: Int) -> Tube {
+  claim result.color == bubbles[index].color
+
+  bubble = bubbles[index]
+  shape = creature.shapes[bubble.twin_of else index]
+  line = if bubble.twin_of is not none {
+    curves.nudged(shape.line, room_for_twin(shape.line) * -1.0)
+  } else if bubbles.any(other => other.twin_of == index) {
+    curves.nudged(shape.line, room_for_twin(shape.line))
+  } else {
+    shape.line
+  }
+
+  // A very short bubble is a small ball.
+  length = F64(bubble.length)
+  thickness = min(radius, length / 2.0 - 0.01)
+  Tube {
+    part: shape.part,
+    color: bubble.color,
+    spine: curves.stretch(line, thickness, length - thickness),
+    radius: thickness,
+    from: creature.twists[bubble.from],
+    to: creature.twists[bubble.to],
+  }
+}
+
+// How far a bubble moves over for its twin. Straight ones part so that both show from the side,
+// which curly ones can't do without crossing.
+fn room_for_twin(line: [Vector]) -> Vector {
+  chord = line[line.size - 1] - line[0]
+  is_straight = chord.length() > 0.95 * curves.length_of(line)
+  (if is_straight { chord.cross(leftward).unit() } else { leftward }) * radius
+}
