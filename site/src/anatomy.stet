@@ -48,7 +48,7 @@ fn add_face(edit creature: Creature, face: Piece) {
         creature.twists[mouth],
         toward(-1.0, -0.6),
         F64(face.length),
-        t => 3.6 * t - 5.8 * t * t,
+        t => 3.9 * t - 6.6 * t * t,
       )
       creature.along(cut(face, "trunk"), mouth, line)
     }
@@ -68,7 +68,7 @@ fn add_ears(edit creature: Creature, ears: Piece) {
       :round_ears => creature.pinch(ear, head, toward(0.2, 1.0, 0.85 * z), across: leftward)
       :bunny_ears =>
         creature.petal(ear, head, toward(0.45 + 0.2 * z, 1.0, 0.35 * z), fullness: 0.19)
-      :jumbo_ears => creature.petal(ear, head, toward(0.55, 0.35, z), across: up, fullness: 0.52)
+      :jumbo_ears => creature.petal(ear, head, toward(0.12, 0.3, z), across: up, fullness: 0.52)
       else => {}
     }
   }
@@ -79,9 +79,10 @@ fn add_horns(edit creature: Creature, horns: Piece) {
     :unicorn_horn => creature.single(cut(horns, "horn"), head, toward(-0.5, 1.0))
     :crest => creature.petal(cut(horns, "crest"), head, toward(-0.25, 1.0), fullness: 0.3)
     :antlers => for (side, z) in sides {
-      fork = creature.single(cut(horns, "{side} antler"), head, toward(-0.2, 1.0, 0.75 * z))
-      creature.single(cut(horns, "{side} front tine"), fork, toward(-0.9, 0.9, 0.2 * z), bend: -0.7)
-      creature.single(cut(horns, "{side} back tine"), fork, toward(0.5, 1.0, 0.5 * z), bend: 0.5)
+      fork =
+        creature.single(cut(horns, "{side} antler"), head, toward(0.2 * z - 0.1, 1.0, 0.75 * z))
+      creature.single(cut(horns, "{side} inner tine"), fork, toward(-0.1, 1.0, -0.1 * z))
+      creature.single(cut(horns, "{side} outer tine"), fork, toward(0.45 * z, 0.45, z))
     }
     :feelers => for (side, z) in sides {
       tip = creature.single(
@@ -145,7 +146,7 @@ fn add_body(edit creature: Creature, body: Piece, shoulder: Twist) -> Twist {
     }
     :spiky_body => for slope in [0.2, 0.0, -0.2] {
       if end != shoulder {
-        creature.single(cut(body, "spike").sized(7), end, toward(0.2 - slope, 1.0))
+        creature.single(cut(body, "spike").sized(7), end, toward(0.15, 1.0))
       }
 
       end = creature.single(cut(body, "body"), end, toward(1.0, slope))
@@ -179,7 +180,7 @@ fn add_legs(edit creature: Creature, legs: Piece, at: Twist, end: End) {
       )
     }
     :bird_legs if end == :back => for (side, z) in sides {
-      ankle = creature.single(cut(legs, "{side} leg"), at, toward(-0.3 - 0.12 * z, -1.0, 0.25 * z))
+      ankle = creature.single(cut(legs, "{side} leg"), at, toward(-0.3 + 0.14 * z, -1.0, 0.16 * z))
       creature.single(cut(legs, "{side} foot").sized(7), ankle, forward)
     }
     :flippers => for (side, z) in sides {
@@ -197,28 +198,38 @@ fn add_legs(edit creature: Creature, legs: Piece, at: Twist, end: End) {
 fn add_wings(edit creature: Creature, wings: Piece, at: Twist) {
   for (side, z) in sides {
     match wings.style {
-      :loop_wings =>
-        creature.petal(cut(wings, "{side} wing"), at, toward(0.8, 0.8, 0.7 * z), across: up)
+      :loop_wings => creature.petal(
+        cut(wings, "{side} wing"),
+        at,
+        toward(0.6 + 0.12 * z, 1.0, 0.45 * z),
+        across: up,
+      )
       :butterfly_wings => {
-        lower = cut(wings, "{side} lower wing").sized(wings.length * 7 / 10)
+        lower = cut(wings, "{side} lower wing").sized(wings.length * 6 / 10)
         creature.petal(
           cut(wings, "{side} upper wing"),
           at,
-          toward(0.55, 1.0, 0.7 * z),
-          fullness: 0.44,
+          toward(0.32, 1.0, 0.42 * z),
+          fullness: 0.34,
         )
-        creature.petal(lower, at, toward(1.0, 0.05, 0.75 * z), across: up, fullness: 0.42)
+        creature.petal(lower, at, toward(1.0, 0.5, 0.5 * z), across: up, fullness: 0.32)
       }
-      :feathered_wings => for i, rise in [1.3, 0.65, 0.2] {
+      :feathered_wings => for i, rise in [2.4, 1.1, 0.55] {
         feather = cut(wings, "{side} feather").sized(wings.length * (10 - 2 * i) / 10)
-        creature.petal(feather, at, toward(0.85, rise, 0.6 * z), across: up, fullness: 0.15)
+        creature.petal(
+          feather,
+          at,
+          toward(0.9, rise, (0.3 + 0.3 * rise) * z),
+          across: up,
+          fullness: 0.15,
+        )
       }
       :dragon_wings => {
-        wrist = creature.single(cut(wings, "{side} wing arm"), at, toward(0.2, 1.0, 0.55 * z))
+        wrist = creature.single(cut(wings, "{side} wing arm"), at, toward(0.3, 1.0, 0.36 * z))
         tip = creature.single(
           cut(wings, "{side} wing top"),
           wrist,
-          toward(1.0, 0.1, 0.3 * z),
+          toward(1.0, 0.35, 0.3 * z),
           bend: -0.9,
         )
         span = (creature.distance(tip, at) * 1.02).ceil().to_int_clamped()

@@ -8,7 +8,7 @@ import ./parts { Part }
 import ./vector { Vector, back, leftward }
 
 // Half the thickness of an inflated balloon, in centimeters.
-pub const radius = 2.35
+pub const radius = 2.1
 
 // Where a bubble lies, from its `from` twist to its `to` twist.
 pub data Shape { part: Part, line: Line }

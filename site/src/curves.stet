@@ -2,7 +2,7 @@
 import math { pi }
 import ./vector { Vector }
 
-const segments = 20
+const segments = 40
 
 pub type Line = List<Vector>
 
@@ -68,7 +68,7 @@ pub fn petal(at: Vector, direction: Vector, across: Vector, fullness: F64, lengt
 
 // A pinch twist is a loop that's too short to have a hole. It curls round its twist like a bean.
 pub fn bean(at: Vector, direction: Vector, across: Vector, length: F64) -> Line {
-  radius = 3.8
+  radius = 3.5
   sampled(t => {
     angle = (t - 0.5) * length / radius
     at + (direction * angle.cos() + across * angle.sin()) * radius
@@ -96,6 +96,6 @@ pub fn point_along(line: [Vector], distance: F64) -> Vector {
 
 // The stretch between two distances from the line's start, with a point every centimeter or so.
 pub fn stretch(line: [Vector], from: F64, to: F64) -> Line {
-  count = (to - from).to_int_clamped(2, 48)
+  count = (to - from).to_int_clamped(2, 70)
   List.filled_by(count + 1, i => point_along(line, from + (to - from) * F64(i) / F64(count)))
 }

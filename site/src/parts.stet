@@ -18,7 +18,7 @@ pub table Style   | part: Part | label: Str    | shortest: Int | usual: Int | lo
   button_nose     | :face      | "Button nose" | 7             | 8          | 18           | "doodle"
   jaws            | :face      | "Jaws"        | 7             | 11         | 22           | "saurus"
   bill            | :face      | "Bill"        | 16            | 20         | 34           | "duck"
-  trunk           | :face      | "Trunk"       | 16            | 28         | 48           | "phant"
+  trunk           | :face      | "Trunk"       | 16            | 26         | 48           | "phant"
 
   no_ears         | :ears      | "None"        | 0             | 0          | 0            | ""
   perky_ears      | :ears      | "Perky"       | 6             | 10         | 24           | "Perki"
@@ -29,7 +29,7 @@ pub table Style   | part: Part | label: Str    | shortest: Int | usual: Int | lo
 
   no_horns        | :horns     | "None"        | 0             | 0          | 0            | ""
   unicorn_horn    | :horns     | "Unicorn"     | 8             | 15         | 30           | "Uni"
-  antlers         | :horns     | "Antlers"     | 7             | 9          | 15           | "Moosa"
+  antlers         | :horns     | "Antlers"     | 7             | 10         | 16           | "Moosa"
   feelers         | :horns     | "Feelers"     | 6             | 9          | 22           | "Buzza"
   crest           | :horns     | "Crest"       | 16            | 20         | 34           | "Cocka"
 
@@ -53,10 +53,10 @@ pub table Style   | part: Part | label: Str    | shortest: Int | usual: Int | lo
   flippers        | :legs      | "Flippers"    | 16            | 20         | 32           | "Paddling"
 
   no_wings        | :wings     | "None"        | 0             | 0          | 0            | ""
-  loop_wings      | :wings     | "Loops"       | 24            | 38         | 66           | "Flappa"
-  butterfly_wings | :wings     | "Butterfly"   | 28            | 42         | 62           | "Flutter"
+  loop_wings      | :wings     | "Loops"       | 28            | 48         | 70           | "Flappa"
+  butterfly_wings | :wings     | "Butterfly"   | 34            | 54         | 70           | "Flutter"
   dragon_wings    | :wings     | "Dragon"      | 14            | 22         | 34           | "Draco"
-  feathered_wings | :wings     | "Feathered"   | 30            | 44         | 64           | "Pega"
+  feathered_wings | :wings     | "Feathered"   | 34            | 54         | 70           | "Pega"
 
   no_tail         | :tail      | "None"        | 0             | 0          | 0            | ""
   perky_tail      | :tail      | "Perky"       | 5             | 10         | 32           | ""

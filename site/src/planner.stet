@@ -4,7 +4,7 @@ import ./plan { Move, Plan }
 import ./routes { Route, clusters, find_routes, odd_twists }
 
 // With more twins than this in one cluster, the creature stops looking like what was designed.
-const most_twins = 3
+const most_twins = 2
 
 // What to do where a single route can't work. Doubling still adds balloons if it isn't enough.
 pub type Remedy = double_a_bubble | add_a_balloon
