@@ -1,19 +1,78 @@
+import icons { Icon }
+import widgets/shortcuts { Command }
+import widgets/tooltips
 import ./camera { Frame }
-import ./design { Design }
 import ./picture { Picture }
 import ./scene
-import ./sculpture { Sculpture }
+import ./studio
+import ./workbench { Workbench }
+import ./zoo
 
 const frame = Frame { width: 1400.0, height: 1000.0, margin: 90.0 }
 
+type Shortcut = undo | redo
+
+const commands: List<Command<Shortcut>> = [
+  Command { id: Shortcut.undo, label: "Undo", keys: "mod+z" },
+  Command { id: Shortcut.redo, label: "Redo", keys: "mod+shift+z" },
+]
+
+var listener = shortcuts.Listener()
+
+fn hear(key: KeyEvent) {
+  match @listener.press(key, commands) else return {
+    :undo => studio.step_back()
+    :redo => studio.step_forward()
+  }
+}
+
 view Page() {
-  <main class="flow">
-    <h1>"Balloon Animal Inventor"</h1>
-    <Picture
-      scene={scene.portrait(Sculpture(Design(:pink)), frame, camera.usual_turn)}
-      role="img"
-      aria-label="A balloon dog"
-      style.width="100%"
-    />
+  <main on.keydown={hear(event)}>
+    <Masthead/>
+    <div class="studio">
+      <Picture
+        scene={scene.portrait(studio.model, frame, camera.usual_turn)}
+        id="portrait"
+        role="img"
+        aria-label={studio.name}
+      />
+      <Workbench/>
+    </div>
+    <tooltips.Tooltips/>
   </main>
+}
+
+view Masthead() {
+  <header class="masthead">
+    <hgroup>
+      <h1>"Balloon Animal " <em>"Inventor"</em></h1>
+      <p>"Mix up a creature, and get the order of twists that makes it."</p>
+    </hgroup>
+    <div class="row">
+      <button
+        class="ghost icon"
+        aria-label="Undo"
+        data-tip="Undo"
+        disabled={not studio.can_undo}
+        on.click={studio.step_back()}
+      >
+        <Icon name={icons.undo_2}/>
+      </button>
+      <button
+        class="ghost icon"
+        aria-label="Redo"
+        data-tip="Redo"
+        disabled={not studio.can_redo}
+        on.click={studio.step_forward()}
+      >
+        <Icon name={icons.redo_2}/>
+      </button>
+      <button
+        class="primary"
+        on.click={studio.change(zoo.surprise(u64(Random.below(1_000_000_000))))}
+      >
+        <Icon name={icons.dices}/>"Surprise me"
+      </button>
+    </div>
+  </header>
 }

@@ -1,9 +1,56 @@
 import test_tabs { css, open_tab }
 
-test "the page paints a pink dog on a clear background" with test_tabs {
+with test_tabs
+
+test "the page paints a pink dog, and repaints it in a new color" {
   tab = open_tab("/")
-  box = tab.bounding_box(css("canvas"))
-  body = tab.color_at(css("canvas"), box.width * 0.55, box.height * 0.58)
-  expect body.a == 255 and body.r > body.b > body.g
-  expect tab.color_at(css("canvas"), 5.0, 5.0).a == 0
+  box = tab.bounding_box(css("#portrait"))
+  pink = tab.color_at(css("#portrait"), box.width * 0.55, box.height * 0.57)
+  expect pink.a == 255 and pink.r > pink.b > pink.g
+  expect tab.color_at(css("#portrait"), 5.0, 5.0).a == 0
+
+  tab.click("Blue")
+  tab.click("Make it blue all over")
+  blue = tab.color_at(css("#portrait"), box.width * 0.55, box.height * 0.57)
+  expect blue.b > blue.g > blue.r
+}
+
+test "swapping a part changes its slider, and a part that's absent has none to move" {
+  tab = open_tab("/")
+  expect tab.is_disabled("Wings length")
+  tab.click("Wings")
+  expect tab.is_disabled("Blue")
+  tab.click("Butterfly")
+  expect tab.value("Wings length") == "54"
+  tab.type("Neck length", "30")
+  expect tab.texts(css(".sliders output"))
+    == ["10 cm", "10 cm", "none", "30 cm", "16 cm", "11 cm", "54 cm", "10 cm"]
+}
+
+test "Undo takes back a whole drag, and only that drag" {
+  tab = open_tab("/")
+  expect tab.is_disabled("Undo")
+  box = tab.bounding_box("Neck length")
+  tab.point_at("Neck length", box.width * 0.4, box.height / 2.0)
+  tab.pointer_down()
+  for across in [0.6, 0.8, 0.999] {
+    tab.point_at("Neck length", box.width * across, box.height / 2.0)
+  }
+
+  tab.pointer_up()
+  tab.type("Neck length", "30")
+
+  tab.click("Undo")
+  expect tab.value("Neck length") == "45"
+  tab.press("control+z")
+  expect tab.value("Neck length") == "9" and tab.is_disabled("Undo")
+  tab.click("Redo")
+  expect tab.value("Neck length") == "45"
+}
+
+test "choosing what's already chosen leaves nothing to undo" {
+  tab = open_tab("/")
+  tab.click("Perky")
+  tab.click("Pink")
+  expect tab.is_disabled("Undo")
 }

@@ -69,6 +69,12 @@ fn across_to_light(spine: [Point]) -> Point {
   across / across.length()
 }
 
+// This expects a pen that paints behind, so the inside comes before the outline.
+pub fn paint_ghost(pen: Pen, sausage: Sausage) {
+  stroke_line(pen, sausage.spine, max(1.0, 2.0 * sausage.radius - 3.0), "#f5f1fa")
+  stroke_line(pen, sausage.spine, 2.0 * sausage.radius, "#d9d0e6")
+}
+
 // A bubble darkens those behind it, but not the background.
 pub fn paint_contact_shadow(pen: Pen, sausage: Sausage) {
   pen.global_composite_operation = :source_atop

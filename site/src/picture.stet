@@ -1,5 +1,6 @@
 // Shows a scene on a canvas.
 import browser
+import math
 import ./gloss { Pen }
 import ./scene { Scene, Shadow }
 
@@ -25,28 +26,43 @@ pub fn paint(pen: Pen, scene: Scene) {
   pen.clear_rect(0, 0, scene.frame.width, scene.frame.height)
   pen.line_cap = :round
   pen.line_join = :round
-  for sausage in scene.sausages { gloss.paint_necks(pen, sausage) }
+  solid = scene.sausages.filter(sausage => sausage.finish != :ghost)
+  for sausage in solid { gloss.paint_necks(pen, sausage) }
 
-  for sausage in scene.sausages {
+  for sausage in solid {
     gloss.paint_contact_shadow(pen, sausage)
     gloss.paint_latex(pen, sausage)
     for eye in sausage.eyes { gloss.paint_eye(pen, eye) }
   }
 
+  // The rest goes behind what has been painted, so it's taken from front to back.
   pen.global_composite_operation = :destination_over
+  for sausage in reverse scene.sausages {
+    if sausage.finish == :ghost { gloss.paint_ghost(pen, sausage) }
+  }
+
   for shadow in scene.shadows { paint_shadow(pen, shadow) }
 
   pen.global_composite_operation = :source_over
 }
 
+// Not every browser can blur a shape, but each can blur a shape's shadow. So the spots are filled
+// far above the canvas, and only their shadow lands on it.
 fn paint_shadow(pen: Pen, shadow: Shadow) {
-  fade = pen.create_radial_gradient(0, 0, 0, 0, 0, 1)
-  fade.add_color_stop(0, "rgb(60 20 80 / {shadow.strength})")
-  fade.add_color_stop(1, "rgb(60 20 80 / 0)")
+  (lift, flatness) = (4000.0, 0.3)
   pen.save()
-  pen.translate(shadow.center.x, shadow.center.y)
-  pen.scale(shadow.radius, shadow.radius * 0.26)
-  pen.fill_style = fade
-  pen.fill_rect(-1, -1, 2, 2)
+  pen.shadow_color = "rgb(70 20 90 / {shadow.strength})"
+  pen.shadow_blur = shadow.blur
+  pen.shadow_offset_y = lift
+  pen.scale(1, flatness)
+  pen.begin_path()
+  for spot in shadow.spots {
+    y = (spot.y - lift) / flatness
+    pen.move_to(spot.x + shadow.radius, y)
+    pen.arc(spot.x, y, shadow.radius, 0, math.tau)
+  }
+
+  pen.fill_style = "black"
+  pen.fill()
   pen.restore()
 }

@@ -4,7 +4,8 @@ import ./camera { Camera, Frame, Point }
 import ./color { Color }
 import ./creature { face_bubble }
 import ./curves
-import ./parts { Part }
+import ./design { Design, usual }
+import ./parts { Part, Style }
 import ./sculpture { Sculpture, Tube }
 import ./vector { Vector, toward }
 
@@ -20,22 +21,40 @@ pub data Sausage {
   from: Point,
   to: Point,
   eyes: List<Eye> = [],
+  finish: Finish = :glossy,
 }
+
+// A ghost is a faint outline, which shows where a bubble goes without drawing the eye.
+pub type Finish = glossy | ghost
 
 // An eye is a disk on the side of the face, so it's seen `squashed` along the angle `facing`.
 pub data Eye { center: Point, radius: F64, facing: F64, squashed: F64 }
 
-pub data Shadow { center: Point, radius: F64, strength: F64 }
+pub data Shadow { spots: List<Point>, radius: F64, blur: F64, strength: F64 }
 
 pub fn portrait(sculpture: Sculpture, frame: Frame, turn: F64) -> Scene {
   // The portrait doesn't zoom in when the creature turns its narrow side to the front.
-  usual = Camera(camera.usual_turn).framing(sculpture.tubes, frame, frame.height / 36.0)
-  lens = Camera(turn).framing(sculpture.tubes, frame, usual.scale)
+  widest = Camera(camera.usual_turn).framing(sculpture.tubes, frame, frame.height / 36.0)
+  lens = Camera(turn).framing(sculpture.tubes, frame, widest.scale)
   Scene {
     frame,
     sausages: sausages_of(sculpture.tubes, lens),
     shadows: shadows_of(sculpture.tubes, lens),
   }
+}
+
+// Shows a style on the ghost of a plain dog.
+pub fn sample(style: Style, color: Color, frame: Frame) -> Scene {
+  dog = Design(color, changes: [usual(:no_ears, color), usual(style, color)])
+  tubes = Sculpture(dog, remedy: :add_a_balloon).tubes
+  featured = if style.is_absent() { tubes } else { tubes.filter(tube => tube.part == style.part) }
+  lens = Camera(camera.usual_turn).framing(featured, frame, frame.height / 19.0)
+  var sausages = sausages_of(tubes, lens)
+  for edit sausage in sausages {
+    if sausage.part != style.part { sausage.finish = :ghost }
+  }
+
+  Scene { frame, sausages }
 }
 
 pub fn sausages_of(tubes: [Tube], lens: Camera) -> List<Sausage> {
@@ -83,19 +102,17 @@ fn eyes_on(face: Tube, lens: Camera) -> List<Eye> {
   })
 }
 
-// Each bubble casts a soft spot on the floor, which is wider and fainter the higher it is.
+// The whole creature casts a faint shadow, and whatever is near the floor casts a darker one.
 fn shadows_of(tubes: [Tube], lens: Camera) -> List<Shadow> {
-  var floor = 0.0
-  for tube in tubes {
-    for place in tube.spine { floor = min(floor, place.y - tube.radius) }
-  }
-
-  tubes.flat_map(tube => [tube.spine[0], tube.spine[tube.spine.size - 1]]).map(place => {
-    height = place.y - floor
+  places = tubes.flat_map(tube => tube.spine)
+  floor = (places.map(place => place.y).min() else 0.0) - creature.radius
+  [(F64.max_value(), 3.6, 0.2), (4.0, 1.3, 0.34)].map(((reach, blur, strength)) => {
+    near = places.filter(place => place.y - floor < reach)
     Shadow {
-      center: lens.project(Vector { ..place, y: floor }),
-      radius: (4.0 + min(height, 24.0) * 0.35) * lens.scale,
-      strength: 0.75 / (height + 1.0),
+      spots: near.map(place => lens.project(Vector { ..place, y: floor })),
+      radius: creature.radius * 1.4 * lens.scale,
+      blur: blur * lens.scale,
+      strength,
     }
   })
 }
