@@ -1,0 +1,131 @@
+// Puts a plan into words: a numbered instruction for each step, with letters for the twists.
+import ./color { Color }
+import ./network { Twist }
+import ./plan { Plan, Step }
+
+// A loop this short is a pinch twist.
+const longest_pinch = 9
+
+pub data Instruction {
+  key number: Int,
+  step: Step,
+  title: Text,
+  start: Text,
+  end: Text,
+  // The bubble starts from a twist that's already there.
+  is_attached: Bool,
+  // The bubble ends at a twist that's already there, so it has to be locked into it.
+  is_locked: Bool,
+  // An earlier step whose bubble runs between the same two twists.
+  beside: Int?,
+  // Balloons are numbered from 1, as steps are.
+  balloon: Int,
+  starts_balloon: Bool,
+  ends_balloon: Bool,
+}
+
+pub fn instructions_for(plan: Plan) -> List<Instruction> {
+  // The instructions are the plan's steps, in order.
+  claim result.map(it => it.step) == plan.steps()
+  claim every i, it in result { it.number == i + 1 }
+
+  // They ask for a lock just where a bubble comes back to a twist.
+  claim every i, it in result { it.is_locked == comes_back(plan.steps(), i) }
+
+  steps = plan.steps()
+  owners = balloon_numbers(plan)
+  letters = twist_letters(steps)
+  var instructions = List<Instruction>()
+  for i, step in steps {
+    bubble = plan.bubbles[step.bubble]
+    earlier = steps[..i]
+    beside = earlier.find_last_where(it => plan.bubbles[it.bubble].joins(step.start, step.end))
+    instructions.push(Instruction {
+      number: i + 1,
+      step,
+      title: if bubble.twin_of is none { bubble.name } else { "{bubble.name}, doubled" },
+      start: letters[step.start],
+      end: letters[step.end],
+      is_attached: reaches(earlier, step.start),
+      is_locked: bubble.is_loop() or reaches(earlier, step.end),
+      beside: if bubble.is_loop() { none } else { beside.map(index => index + 1) },
+      balloon: owners[i],
+      starts_balloon: i == 0 or owners[i - 1] != owners[i],
+      ends_balloon: owners.get(i + 1) != owners[i],
+    })
+  }
+
+  instructions
+}
+
+spec fn comes_back(steps: [Step], i: Int) -> Bool {
+  step = steps.get(i) else return false
+  step.start == step.end or any j in 0..i { steps[j].start == step.end or steps[j].end == step.end }
+}
+
+fn reaches(steps: [Step], twist: Twist) -> Bool {
+  steps.any(step => step.start == twist or step.end == twist)
+}
+
+fn balloon_numbers(plan: Plan) -> List<Int> {
+  var numbers = List<Int>()
+  for i, balloon in plan.balloons { numbers.grow_by(balloon.steps.size, i + 1) }
+
+  numbers
+}
+
+// Twists are lettered in the order that they're made.
+fn twist_letters(steps: [Step]) -> Map<Twist, Text> {
+  var letters = Map<Twist, Text>()
+  for twist in steps.flat_map(step => [step.start, step.end]) {
+    if not letters.has(twist) { letters[twist] = letter(letters.size) }
+  }
+
+  letters
+}
+
+fn letter(index: Int) -> Text {
+  last = "{Char(u8(65 + index % 26))}"
+  if index < 26 { last } else { letter(index / 26 - 1) + last }
+}
+
+pub fn Instruction.wording(self) -> Text {
+  opening = match (@starts_balloon, @is_attached) {
+    (false, _) => ""
+    (true, false) => "The knot is {@start}. "
+    (true, true) => "Tie the knot into {@start}. "
+  }
+
+  closing = if @ends_balloon { " Tie off, and trim what's left." } else { "" }
+  "{opening}{@twisting()}{closing}"
+}
+
+fn Instruction.twisting(self) -> Text {
+  if @start == @end {
+    shape = if @step.length <= longest_pinch {
+      "Pinch it into a bean"
+    } else {
+      "Fold it into a loop"
+    }
+
+    return "{shape}, and lock it at {@end}."
+  }
+
+  if @beside is some(other) {
+    return "Fold it beside bubble {other}, and lock it at {@end}."
+  }
+
+  if @is_locked {
+    "Bring it from {@start}, and lock it at {@end}."
+  } else {
+    "Measure from {@start}, and twist to make {@end}."
+  }
+}
+
+// How many balloons of each color to take from the bag, in the order they're first needed.
+pub fn supplies(plan: Plan) -> List<(Color, Int)> {
+  var counts = Map<Color, Int>()
+  for balloon in plan.balloons { counts.get_or_insert(balloon.color, 0) += 1 }
+
+  counts.map((color, count) => (color, count))
+}
