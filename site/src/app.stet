@@ -3,6 +3,7 @@ import widgets/shortcuts { Command }
 import widgets/tooltips
 import ./camera { Frame }
 import ./picture { Picture }
+import ./recipe { Recipe }
 import ./scene
 import ./studio
 import ./workbench { Workbench }
@@ -38,6 +39,7 @@ view Page() {
       />
       <Workbench/>
     </div>
+    <Recipe/>
     <tooltips.Tooltips/>
   </main>
 }

@@ -54,3 +54,33 @@ test "choosing what's already chosen leaves nothing to undo" {
   tab.click("Pink")
   expect tab.is_disabled("Undo")
 }
+
+test "the dog's steps and lengths add up, and a longer neck takes a second balloon" {
+  tab = open_tab("/")
+  expect tab.texts(css(".step h4")) == [
+    "snout 10 cm",
+    "left ear 10 cm",
+    "right ear 10 cm",
+    "neck 9 cm",
+    "front left leg 11 cm",
+    "front right leg 11 cm",
+    "body 16 cm",
+    "back left leg 11 cm",
+    "back right leg 11 cm",
+    "tail 10 cm",
+  ]
+  expect tab.texts(css(".step p"))[2] == "Fold it beside bubble 2, and lock it at B."
+  expect tab.texts(css(".strip .bubble")).join(" ") == "10 10 10 9 11 11 16 11 11 10"
+  expect tab.texts(css(".sum"))
+    == ["Uses 133 of 150 cm: 109 for bubbles, 20 for twists and 4 for the knot."]
+
+  tab.type("Neck length", "26")
+  expect tab.texts(css(".supplies li")) == ["1 pink balloon"]
+  tab.type("Neck length", "27")
+  expect tab.texts(css(".supplies li")) == ["2 pink balloons"]
+  expect tab.texts(css(".sum")) == [
+    "Uses 139 of 150 cm: 117 for bubbles, 18 for twists and 4 for the knot.",
+    "Uses 16 of 150 cm: 10 for bubbles, 2 for twists and 4 for the knot.",
+  ]
+  expect tab.texts(css(".step-number")).join(" ") == "1 2 3 4 5 6 7 8 9 10"
+}

@@ -11,9 +11,17 @@ const tilt = 0.2
 pub data Point { x: F64 = 0.0, y: F64 = 0.0 }
 pub Point is vector
 
-pub fn Point.length(self) -> F64 { @x.hypot(@y) }
+pub fn Point.length(self) -> F64 { @dot(self).sqrt() }
+
+pub fn Point.dot(self, other: Point) -> F64 { @x * other.x + @y * other.y }
+
+pub fn Point.unit(self) -> Point {
+  if @length() == 0.0 { self } else { self / @length() }
+}
 
 pub data Frame { width: F64, height: F64, margin: F64 }
+
+fn Frame.middle(self) -> Point { Point { x: @width / 2.0, y: @height / 2.0 } }
 
 // `scale` is in pixels to the centimeter, and `origin` is where the origin of space is drawn.
 pub data Camera { right: Vector, upward: Vector, nearer: Vector, scale: F64, origin: Point }
@@ -32,19 +40,39 @@ pub fn Camera.depth(self, place: Vector) -> F64 { place.dot(@nearer) }
 
 // Zooms and pans so that the tubes fill the frame, but to no more than `largest_scale`.
 pub fn Camera.framing(self, tubes: [Tube], frame: Frame, largest_scale: F64) -> Camera {
-  plain = Camera { ..self, scale: 1.0, origin: Point {} }
-  var low = Point { x: F64.max_value(), y: F64.max_value() }, high = low * -1.0
-  for tube in tubes {
-    for place in tube.spine {
-      point = plain.project(place)
-      low = Point { x: min(low.x, point.x - tube.radius), y: min(low.y, point.y - tube.radius) }
-      high = Point { x: max(high.x, point.x + tube.radius), y: max(high.y, point.y + tube.radius) }
-    }
-  }
-
+  (low, high) = Camera { ..self, scale: 1.0, origin: Point {} }.bounds(tubes)
   across = (frame.width - 2.0 * frame.margin) / (high.x - low.x)
   downward = (frame.height - 2.0 * frame.margin) / (high.y - low.y)
   scale = min(largest_scale, min(across, downward))
-  middle = Point { x: frame.width / 2.0, y: frame.height / 2.0 }
-  Camera { ..self, scale, origin: middle - (low + high) * (scale / 2.0) }
+  Camera { ..self, scale, origin: frame.middle() - (low + high) * (scale / 2.0) }
+}
+
+pub fn Camera.zoomed(self, scale: F64, frame: Frame) -> Camera {
+  Camera { ..self, scale, origin: frame.middle() + (@origin - frame.middle()) * (scale / @scale) }
+}
+
+// Pans as little as it can to bring a tube inside the frame's margins.
+pub fn Camera.panned_to(self, tube: Tube, frame: Frame) -> Camera {
+  (low, high) = @bounds([tube])
+  shift = Point {
+    x: max(0.0, frame.margin - low.x) + min(0.0, frame.width - frame.margin - high.x),
+    y: max(0.0, frame.margin - low.y) + min(0.0, frame.height - frame.margin - high.y),
+  }
+
+  Camera { ..self, origin: @origin + shift }
+}
+
+// The top left and bottom right corners of the box round the tubes.
+fn Camera.bounds(self, tubes: [Tube]) -> (Point, Point) {
+  var low = Point { x: F64.max_value(), y: F64.max_value() }, high = low * -1.0
+  for tube in tubes {
+    radius = tube.radius * @scale
+    for place in tube.spine {
+      point = @project(place)
+      low = Point { x: min(low.x, point.x - radius), y: min(low.y, point.y - radius) }
+      high = Point { x: max(high.x, point.x + radius), y: max(high.y, point.y + radius) }
+    }
+  }
+
+  (low, high)
 }

@@ -65,8 +65,21 @@ fn paint_shine(pen: Pen, sausage: Sausage) {
 fn across_to_light(spine: [Point]) -> Point {
   chord = spine[spine.size - 1] - spine[0]
   along = chord / (chord.length() + 1.0)
-  across = light - along * (0.6 * (along.x * light.x + along.y * light.y))
-  across / across.length()
+  across = light - along * (0.6 * along.dot(light))
+  across.unit()
+}
+
+pub fn paint_faded(pen: Pen, sausage: Sausage) {
+  (spine, radius) = (sausage.spine, sausage.radius)
+  paler = (98.0 - F64(sausage.color.lightness)) * 0.6 - 3.0
+  stroke_line(pen, spine, 2.0 * radius, shade(sausage.color, paler - 11.0))
+  stroke_line(pen, spine, max(1.0, 2.0 * radius - 4.0), shade(sausage.color, paler))
+  stroke_line(pen, spine, radius * 0.3, "rgb(255 255 255 / 0.55)", shift: light * (radius * 0.45))
+}
+
+pub fn paint_outline(pen: Pen, sausage: Sausage) {
+  stroke_line(pen, sausage.spine, sausage.radius * 2.6, "white")
+  stroke_line(pen, sausage.spine, sausage.radius * 2.2, ink)
 }
 
 // This expects a pen that paints behind, so the inside comes before the outline.

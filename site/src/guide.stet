@@ -1,7 +1,7 @@
 // Puts a plan into words: a numbered instruction for each step, with letters for the twists.
 import ./color { Color }
-import ./network { Twist }
-import ./plan { Plan, Step }
+import ./network { Stock, Twist, knot_allowance }
+import ./plan { Balloon, Plan, Step }
 
 // A loop this short is a pinch twist.
 const longest_pinch = 9
@@ -120,6 +120,14 @@ fn Instruction.twisting(self) -> Text {
   } else {
     "Measure from {@start}, and twist to make {@end}."
   }
+}
+
+// Shows where a balloon's length goes.
+pub fn arithmetic(balloon: Balloon, stock: Stock) -> Text {
+  bubbles = balloon.steps.sum(step => step.length)
+  twists = balloon.steps.size * stock.twist_allowance
+  "Uses {balloon.length_used(stock)} of {stock.length} cm: "
+    + "{bubbles} for bubbles, {twists} for twists and {knot_allowance} for the knot."
 }
 
 // How many balloons of each color to take from the bag, in the order they're first needed.

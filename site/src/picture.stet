@@ -2,7 +2,8 @@
 import browser
 import math
 import ./gloss { Pen }
-import ./scene { Scene, Shadow }
+import ./lettering
+import ./scene { Sausage, Scene, Shadow }
 
 pub view Picture(scene: Scene, ...canvas) {
   var surface: HTMLCanvasElement? = none
@@ -26,14 +27,13 @@ pub fn paint(pen: Pen, scene: Scene) {
   pen.clear_rect(0, 0, scene.frame.width, scene.frame.height)
   pen.line_cap = :round
   pen.line_join = :round
-  solid = scene.sausages.filter(sausage => sausage.finish != :ghost)
-  for sausage in solid { gloss.paint_necks(pen, sausage) }
-
-  for sausage in solid {
-    gloss.paint_contact_shadow(pen, sausage)
-    gloss.paint_latex(pen, sausage)
-    for eye in sausage.eyes { gloss.paint_eye(pen, eye) }
+  for sausage in scene.sausages {
+    if sausage.finish == :glossy { gloss.paint_necks(pen, sausage) }
   }
+
+  for sausage in scene.sausages { paint_sausage(pen, sausage) }
+
+  lettering.paint_labels(pen, scene.labels)
 
   // The rest goes behind what has been painted, so it's taken from front to back.
   pen.global_composite_operation = :destination_over
@@ -44,6 +44,18 @@ pub fn paint(pen: Pen, scene: Scene) {
   for shadow in scene.shadows { paint_shadow(pen, shadow) }
 
   pen.global_composite_operation = :source_over
+}
+
+fn paint_sausage(pen: Pen, sausage: Sausage) {
+  match sausage.finish {
+    :ghost => return
+    :faded => return gloss.paint_faded(pen, sausage)
+    :glossy => gloss.paint_contact_shadow(pen, sausage)
+    :featured => gloss.paint_outline(pen, sausage)
+  }
+
+  gloss.paint_latex(pen, sausage)
+  for eye in sausage.eyes { gloss.paint_eye(pen, eye) }
 }
 
 // Not every browser can blur a shape, but each can blur a shape's shadow. So the spots are filled

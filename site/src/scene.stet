@@ -9,7 +9,12 @@ import ./parts { Part, Style }
 import ./sculpture { Sculpture, Tube }
 import ./vector { Vector, toward }
 
-pub data Scene { frame: Frame, sausages: List<Sausage>, shadows: List<Shadow> = [] }
+pub data Scene {
+  frame: Frame,
+  sausages: List<Sausage>,
+  shadows: List<Shadow> = [],
+  labels: List<Label> = [],
+}
 
 // One bubble, as it's seen. `bubble` is its index in the plan.
 pub data Sausage {
@@ -24,8 +29,30 @@ pub data Sausage {
   finish: Finish = :glossy,
 }
 
-// A ghost is a faint outline, which shows where a bubble goes without drawing the eye.
-pub type Finish = glossy | ghost
+// In a diagram, the new bubble is featured, earlier ones are faded, and later ones are ghosts.
+pub type Finish = glossy | featured | faded | ghost
+
+pub fn Sausage.reversed(self) -> Sausage {
+  Sausage { ..self, spine: @spine.reversed(), from: @to, to: @from }
+}
+
+// A label is a pill whose height is twice its `size`.
+pub data Label { kind: LabelKind, text: Text, at: Point, points_to: Point, size: F64 }
+pub type LabelKind = length | twist | lock
+
+pub fn Label.half_width(self) -> F64 {
+  @size * (0.7 + 0.31 * F64(@text.size) + (if @kind == :lock { 0.6 } else { 0.0 }))
+}
+
+pub fn Label.kept_within(self, frame: Frame) -> Label {
+  (across, down) = (@half_width() + 4.0, @size + 4.0)
+  at = Point {
+    x: @at.x.clamp(across, frame.width - across),
+    y: @at.y.clamp(down, frame.height - down),
+  }
+
+  Label { ..self, at }
+}
 
 // An eye is a disk on the side of the face, so it's seen `squashed` along the angle `facing`.
 pub data Eye { center: Point, radius: F64, facing: F64, squashed: F64 }

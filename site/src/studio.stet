@@ -1,6 +1,7 @@
 // The creature that's being worked on, and its history.
 import extra/undo
 import ./design { Design }
+import ./guide
 import ./parts { Part }
 import ./sculpture { Sculpture }
 import ./zoo
@@ -10,6 +11,7 @@ pub var open_part = Part.ears
 
 pub live name = zoo.name_of(@current)
 pub live model = Sculpture(@current.named(""))
+pub live instructions = guide.instructions_for(@model.plan)
 
 var history = undo.History<Design>.new()
 

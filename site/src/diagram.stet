@@ -1,0 +1,82 @@
+// The picture for one step: the new bubble among the old ones, with its length and its twists.
+import ./camera { Camera, Frame, Point }
+import ./guide { Instruction }
+import ./scene { Finish, Label, Sausage, Scene }
+import ./sculpture { Sculpture }
+
+pub fn of_step(model: Sculpture, instruction: Instruction, frame: Frame) -> Scene {
+  index = instruction.step.bubble
+  made = model.plan.steps()[..instruction.number].map(step => step.bubble)
+  var sausages = scene.sausages_of(model.tubes, lens_for(model, index, frame))
+  for edit sausage in sausages {
+    sausage.finish = finish_of(sausage.bubble, index, made)
+    sausage.eyes = []
+  }
+
+  // The new bubble goes in front, even if it's on the creature's far side.
+  sausages.sort_by(sausage => sausage.bubble == index)
+  newest = sausages[sausages.size - 1]
+  is_backward = model.plan.bubbles[index].from != instruction.step.start
+  labels = labels_for(if is_backward { newest.reversed() } else { newest }, instruction, frame)
+  Scene { frame, sausages, labels }
+}
+
+fn finish_of(bubble: Int, newest: Int, made: [Int]) -> Finish {
+  if bubble == newest { :featured } else if made.has(bubble) { :faded } else { :ghost }
+}
+
+// Shows the whole creature if it's small, and otherwise the region round the bubble.
+fn lens_for(model: Sculpture, index: Int, frame: Frame) -> Camera {
+  plain = Camera(camera.usual_turn)
+  roomy = Frame { ..frame, margin: frame.height * 0.24 }
+  whole = plain.framing(model.tubes, frame, frame.height / 30.0)
+  close = plain.framing([model.tubes[index]], roomy, max(whole.scale, frame.height / 46.0))
+  whole.zoomed(close.scale, frame).panned_to(model.tubes[index], roomy)
+}
+
+// The length goes on the outside of the bubble's curve, and the twists' letters on the inside.
+fn labels_for(sausage: Sausage, instruction: Instruction, frame: Frame) -> List<Label> {
+  size = frame.height * 0.062
+  middle = sausage.spine[sausage.spine.size / 2]
+  along = (sausage.to - sausage.from).unit()
+  outward = outside_of(sausage)
+  tag_gap = Point { x: outward.x * 2.5, y: outward.y * 1.35 } * size + outward * sausage.radius
+  letter_gap = outward * -(sausage.radius + size * 1.2)
+
+  // The letters of a very short bubble move apart to make room for each other.
+  spread = along * max(size * 0.6, size * 1.7 - (sausage.to - sausage.from).length() / 2.0)
+
+  var labels: List<Label> = [
+    Label {
+      kind: :length,
+      text: "{instruction.step.length} cm",
+      at: middle + tag_gap,
+      points_to: middle,
+      size,
+    },
+  ]
+  if instruction.start != instruction.end {
+    at = sausage.from + letter_gap - spread
+    labels.push(Label { kind: :twist, text: instruction.start, at, points_to: sausage.from, size })
+  }
+
+  labels.push(Label {
+    kind: if instruction.is_locked { :lock } else { :twist },
+    text: instruction.end,
+    at: sausage.to + letter_gap + spread,
+    points_to: sausage.to,
+    size,
+  })
+
+  labels.map(label => label.kept_within(frame))
+}
+
+fn outside_of(sausage: Sausage) -> Point {
+  bulge = sausage.spine[sausage.spine.size / 2] - (sausage.from + sausage.to) / 2.0
+  chord = sausage.to - sausage.from
+  if chord.length() < 1.0 { return bulge.unit() }
+
+  normal = Point { x: chord.y, y: -chord.x }.unit()
+  lean = if bulge.length() > sausage.radius * 1.2 { bulge } else { Point { x: 0.3, y: -1.0 } }
+  if normal.dot(lean) >= 0.0 { normal } else { normal * -1.0 }
+}

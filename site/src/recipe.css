@@ -1,0 +1,55 @@
+.recipe { display: grid; grid-template-columns: minmax(0, 1fr); gap: 18px; margin-top: 40px; scroll-margin-top: 16px; }
+header { display: flex; flex-wrap: wrap; align-items: center; gap: 8px 18px; }
+h2 { margin: 0; font-size: 1.6rem; font-weight: 800; overflow-wrap: anywhere; }
+
+.supplies { display: flex; flex-wrap: wrap; gap: 6px 16px; margin: 0; padding: 0; list-style: none; }
+.supplies li { display: flex; align-items: center; gap: 6px; margin: 0; }
+.supplies i { width: 26px; height: 10px; border-radius: 9px; box-shadow: inset 0 -2px 2px #0003; }
+
+.balloon { padding: 20px; }
+.balloon header { align-items: baseline; justify-content: space-between; }
+h3 { margin: 0; font-size: 1.15rem; }
+.sum { margin: 0; color: var(--muted-foreground); }
+
+.strip { display: flex; align-items: center; height: 30px; margin: 14px 0 18px; }
+.strip span { flex: none; background-color: currentColor; }
+.knot { height: 13px; clip-path: polygon(45% 0, 55% 0, 66% 32%, 78% 10%, 100% 38%, 100% 62%, 78% 90%, 66% 68%, 55% 100%, 45% 100%); }
+.twist { height: 4px; }
+.spare { height: 8px; border-radius: 0 8px 8px 0; opacity: 0.35; }
+.bubble {
+  display: grid;
+  place-content: center;
+  height: 100%;
+  border-radius: 99px;
+  background-image: linear-gradient(#fff2, #fffa 18%, #fff4 32%, #fff2 60%, #0003);
+}
+.bubble b { color: #1a1026; font-size: 0.8rem; }
+.dark-latex .bubble b { color: white; text-shadow: 0 0 3px #000; }
+
+ol { display: grid; grid-template-columns: repeat(auto-fill, minmax(210px, 1fr)); gap: 18px 14px; margin: 0; padding: 0; list-style: none; }
+.step { position: relative; margin: 0; }
+.step :global(canvas) { border: 1px solid #ece5f3; border-radius: 14px; background: var(--paper); }
+.step h4 { display: flex; justify-content: space-between; gap: 8px; margin: 8px 2px 2px; font-size: 0.95rem; }
+.step h4 span::first-letter { text-transform: uppercase; }
+.step h4 b { white-space: nowrap; }
+.step p { margin: 0 2px; color: var(--muted-foreground); font-size: 0.88rem; line-height: 1.35; }
+
+.step-number {
+  position: absolute;
+  top: 7px;
+  left: 7px;
+  min-width: 26px;
+  border-radius: 8px;
+  background: #ece5f3;
+  color: var(--ink);
+  font-weight: 800;
+  line-height: 26px;
+  text-align: center;
+}
+
+@media (max-width: 560px) {
+  .balloon { padding: 14px; }
+  .strip { height: 14px; }
+  .bubble b { display: none; }
+  ol { grid-template-columns: 1fr 1fr; }
+}
