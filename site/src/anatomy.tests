@@ -42,3 +42,9 @@ test "every balloon after the first is joined to one before it" (
     for twist in twists { made.add(twist) }
   }
 }
+
+test "wings that need two balloons get one each" {
+  dragon = build(Design(:red, changes: [usual(:dragon_wings, :blue)]))
+  plan = plan_for(dragon.bubbles, Stock {}, :double_a_bubble)
+  expect plan.balloons.map(balloon => balloon.steps.size) == [10, 3, 3]
+}

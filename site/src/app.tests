@@ -79,8 +79,8 @@ test "the dog's steps and lengths add up, and a longer neck takes a second ballo
   tab.type("Neck length", "27")
   expect tab.texts(css(".supplies li")) == ["2 pink balloons"]
   expect tab.texts(css(".sum")) == [
-    "Uses 139 of 150 cm: 117 for bubbles, 18 for twists and 4 for the knot.",
-    "Uses 16 of 150 cm: 10 for bubbles, 2 for twists and 4 for the knot.",
+    "Uses 95 of 150 cm: 79 for bubbles, 12 for twists and 4 for the knot.",
+    "Uses 60 of 150 cm: 48 for bubbles, 8 for twists and 4 for the knot.",
   ]
   expect tab.texts(css(".step-number")).join(" ") == "1 2 3 4 5 6 7 8 9 10"
 }

@@ -103,34 +103,51 @@ fn starting_twists(bubbles: [Bubble], remaining: [Int]) -> List<Twist> {
   twists
 }
 
-// Tries each way of going on with this route, and then tries ending it here.
+// Tries both ending this route here and going on with it, whichever looks better first.
 fn Search.extend(edit self, route: [Move], here: Position) -> List<Route>? {
   if @dead_ends.size >= patience or @dead_ends.has(here) { return none }
 
+  for is_ending in if @is_good_end(here) { [true, false] } else { [false, true] } {
+    found = if is_ending { @end_route(route, here) } else { @go_on(route, here) }
+    if found is not none { return found }
+  }
+
+  @dead_ends.add(here)
+  none
+}
+
+// A balloon is best ended at a junction, once it has done its share. Then a pair of wings gets a
+// balloon each, and no balloon is opened for a last scrap.
+fn Search.is_good_end(self, here: Position) -> Bool {
+  used = @stock.length - knot_allowance - here.room
+  still_needed = here.remaining.sum(index => @bubbles[index].length + @stock.twist_allowance)
+  is_junction = @bubbles.count(bubble => bubble.touches(here.twist)) > 2
+  is_junction and still_needed <= used * here.spare
+}
+
+fn Search.end_route(edit self, route: [Move], here: Position) -> List<Route>? {
+  if route.is_empty() { return none }
+  var routes = try @cover(here.remaining, here.spare)
+  routes.insert(0, route)
+  routes
+}
+
+fn Search.go_on(edit self, route: [Move], here: Position) -> List<Route>? {
   for index in here.remaining {
     bubble = @bubbles[index]
     room = here.room - bubble.length - @stock.twist_allowance
     if room < 0 or not bubble.touches(here.twist) { continue }
 
-    is_backward = bubble.from != here.twist
+    move = Move { bubble: index, is_backward: bubble.from != here.twist }
     next = Position {
-      twist: if is_backward { bubble.from } else { bubble.to },
+      twist: if move.is_backward { bubble.from } else { bubble.to },
       remaining: here.remaining.filter(other => other != index),
       room,
       spare: here.spare,
     }
 
-    if @extend(route + [Move { bubble: index, is_backward }], next) is some(routes) {
-      return routes
-    }
+    if @extend(route + [move], next) is some(routes) { return routes }
   }
 
-  if not route.is_empty() and @cover(here.remaining, here.spare) is some(rest) {
-    var routes: List<Route> = [route]
-    routes.extend(rest)
-    return routes
-  }
-
-  @dead_ends.add(here)
   none
 }
