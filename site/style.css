@@ -28,6 +28,7 @@ canvas { display: block; width: 100%; height: auto; }
 .masthead .row { flex-wrap: nowrap; --gap: 4px; }
 
 .studio { display: grid; grid-template-columns: minmax(0, 1fr) 430px; gap: 18px; }
+.showcase { display: flex; flex-direction: column; gap: 12px; }
 
 .tile {
   display: grid;

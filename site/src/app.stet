@@ -1,15 +1,12 @@
 import icons { Icon }
 import widgets/shortcuts { Command }
 import widgets/tooltips
-import ./camera { Frame }
-import ./picture { Picture }
 import ./recipe { Recipe }
-import ./scene
+import ./shelf { Starters }
+import ./stage { Stage }
 import ./studio
 import ./workbench { Workbench }
 import ./zoo
-
-const frame = Frame { width: 1400.0, height: 1000.0, margin: 90.0 }
 
 type Shortcut = undo | redo
 
@@ -31,12 +28,7 @@ view Page() {
   <main on.keydown={hear(event)}>
     <Masthead/>
     <div class="studio">
-      <Picture
-        scene={scene.portrait(studio.model, frame, camera.usual_turn)}
-        id="portrait"
-        role="img"
-        aria-label={studio.name}
-      />
+      <div class="showcase"><Stage/><Starters/></div>
       <Workbench/>
     </div>
     <Recipe/>

@@ -58,16 +58,16 @@ test "choosing what's already chosen leaves nothing to undo" {
 test "the dog's steps and lengths add up, and a longer neck takes a second balloon" {
   tab = open_tab("/")
   expect tab.texts(css(".step h4")) == [
-    "snout 10 cm",
-    "left ear 10 cm",
-    "right ear 10 cm",
-    "neck 9 cm",
-    "front left leg 11 cm",
-    "front right leg 11 cm",
-    "body 16 cm",
-    "back left leg 11 cm",
-    "back right leg 11 cm",
-    "tail 10 cm",
+    "Snout 10 cm",
+    "Left ear 10 cm",
+    "Right ear 10 cm",
+    "Neck 9 cm",
+    "Front left leg 11 cm",
+    "Front right leg 11 cm",
+    "Body 16 cm",
+    "Back left leg 11 cm",
+    "Back right leg 11 cm",
+    "Tail 10 cm",
   ]
   expect tab.texts(css(".step p"))[2] == "Fold it beside bubble 2, and lock it at B."
   expect tab.texts(css(".strip .bubble")).join(" ") == "10 10 10 9 11 11 16 11 11 10"

@@ -1,6 +1,6 @@
 // Puts a plan into words: a numbered instruction for each step, with letters for the twists.
 import ./color { Color }
-import ./network { Stock, Twist, knot_allowance }
+import ./network { Bubble, Stock, Twist, knot_allowance }
 import ./plan { Balloon, Plan, Step }
 
 // A loop this short is a pinch twist.
@@ -43,7 +43,7 @@ pub fn instructions_for(plan: Plan) -> List<Instruction> {
     instructions.push(Instruction {
       number: i + 1,
       step,
-      title: if bubble.twin_of is none { bubble.name } else { "{bubble.name}, doubled" },
+      title: title_of(bubble),
       start: letters[step.start],
       end: letters[step.end],
       is_attached: reaches(earlier, step.start),
@@ -65,6 +65,12 @@ spec fn comes_back(steps: [Step], i: Int) -> Bool {
 
 fn reaches(steps: [Step], twist: Twist) -> Bool {
   steps.any(step => step.start == twist or step.end == twist)
+}
+
+fn title_of(bubble: Bubble) -> Text {
+  name = if bubble.twin_of is none { bubble.name } else { "{bubble.name}, doubled" }
+  initial = name.first_bytes(1)
+  initial.upper_ascii() + name[initial.size..]
 }
 
 fn balloon_numbers(plan: Plan) -> List<Int> {

@@ -15,24 +15,24 @@ expect [0, 25, 26, 27, 52].map(index => letter(index)).join(" ") == "A Z AA AB B
 
 test "the dog is locked at its head, its shoulders and its hips" {
   expect lines(plan_with([])) == [
-    "snout 10: The knot is A. Measure from A, and twist to make B.",
-    "left ear 10: Measure from B, and twist to make C.",
-    "right ear 10: Fold it beside bubble 2, and lock it at B.",
-    "neck 9: Measure from B, and twist to make D.",
-    "front left leg 11: Measure from D, and twist to make E.",
-    "front right leg 11: Fold it beside bubble 5, and lock it at D.",
-    "body 16: Measure from D, and twist to make F.",
-    "back left leg 11: Measure from F, and twist to make G.",
-    "back right leg 11: Fold it beside bubble 8, and lock it at F.",
-    "tail 10: Measure from F, and twist to make H. Tie off, and trim what's left.",
+    "Snout 10: The knot is A. Measure from A, and twist to make B.",
+    "Left ear 10: Measure from B, and twist to make C.",
+    "Right ear 10: Fold it beside bubble 2, and lock it at B.",
+    "Neck 9: Measure from B, and twist to make D.",
+    "Front left leg 11: Measure from D, and twist to make E.",
+    "Front right leg 11: Fold it beside bubble 5, and lock it at D.",
+    "Body 16: Measure from D, and twist to make F.",
+    "Back left leg 11: Measure from F, and twist to make G.",
+    "Back right leg 11: Fold it beside bubble 8, and lock it at F.",
+    "Tail 10: Measure from F, and twist to make H. Tie off, and trim what's left.",
   ]
 }
 
 test "wings of another color are tied in at the shoulders" {
   plan = plan_with([usual(:loop_wings, :blue)])
   expect lines(plan)[10..] == [
-    "left wing 48: Tie the knot into D. Fold it into a loop, and lock it at D.",
-    "right wing 48: Fold it into a loop, and lock it at D. Tie off, and trim what's left.",
+    "Left wing 48: Tie the knot into D. Fold it into a loop, and lock it at D.",
+    "Right wing 48: Fold it into a loop, and lock it at D. Tie off, and trim what's left.",
   ]
   expect supplies(plan) == [(Color.red, 1), (Color.blue, 1)]
 }
@@ -41,9 +41,9 @@ test "a doubled horn goes out and comes back" {
   plan =
     plan_with([usual(:round_ears, :red), Piece { style: :unicorn_horn, length: 8, color: :red }])
   expect lines(plan)[2..5] == [
-    "right ear 6: Pinch it into a bean, and lock it at B.",
-    "horn 8: Measure from B, and twist to make C.",
-    "horn, doubled 8: Fold it beside bubble 4, and lock it at B.",
+    "Right ear 6: Pinch it into a bean, and lock it at B.",
+    "Horn 8: Measure from B, and twist to make C.",
+    "Horn, doubled 8: Fold it beside bubble 4, and lock it at B.",
   ]
 }
 

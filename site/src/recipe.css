@@ -30,7 +30,6 @@ ol { display: grid; grid-template-columns: repeat(auto-fill, minmax(210px, 1fr))
 .step { position: relative; margin: 0; }
 .step :global(canvas) { border: 1px solid #ece5f3; border-radius: 14px; background: var(--paper); }
 .step h4 { display: flex; justify-content: space-between; gap: 8px; margin: 8px 2px 2px; font-size: 0.95rem; }
-.step h4 span::first-letter { text-transform: uppercase; }
 .step h4 b { white-space: nowrap; }
 .step p { margin: 0 2px; color: var(--muted-foreground); font-size: 0.88rem; line-height: 1.35; }
 

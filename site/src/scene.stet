@@ -70,6 +70,12 @@ pub fn portrait(sculpture: Sculpture, frame: Frame, turn: F64) -> Scene {
   }
 }
 
+// The part that's in front at a point, if any is there.
+pub fn Scene.part_at(self, point: Point) -> Part? {
+  hit = @sausages.last_where(it => it.spine.any(center => (center - point).length() <= it.radius))
+  hit?.part
+}
+
 // Shows a style on the ghost of a plain dog.
 pub fn sample(style: Style, color: Color, frame: Frame) -> Scene {
   dog = Design(color, changes: [usual(:no_ears, color), usual(style, color)])
@@ -98,6 +104,12 @@ pub fn sausages_of(tubes: [Tube], lens: Camera) -> List<Sausage> {
   sausages
 }
 
+// Height counts for little, or a tall horn would be painted over the face that it stands behind.
+fn depth_of(tube: Tube, lens: Camera) -> F64 {
+  total = math.sum_of(tube.spine, place => lens.depth(Vector { ..place, y: place.y * 0.1 }))
+  total / F64(tube.spine.size)
+}
+
 fn flattened(bubble: Int, tube: Tube, lens: Camera) -> Sausage {
   claim result.bubble == bubble
 
@@ -114,7 +126,7 @@ fn flattened(bubble: Int, tube: Tube, lens: Camera) -> Sausage {
 }
 
 fn eyes_on(face: Tube, lens: Camera) -> List<Eye> {
-  brow = curves.point_along(face.spine, 1.6)
+  brow = curves.point_along(face.spine, 2.0)
   [1.0, -1.0].filter_map(side => {
     outward = toward(-0.1, 0.42, side)
     if lens.depth(outward) < 0.3 { return none }

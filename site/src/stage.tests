@@ -1,0 +1,81 @@
+import test_tabs { BrowserTab, css, open_blank_tab, open_tab }
+
+with test_tabs
+
+// Places on the portrait of the dog, as fractions of its width and height.
+const body = (0.53, 0.58)
+const snout = (0.31, 0.36)
+const sky = (0.9, 0.2)
+
+fn point_at(tab: BrowserTab, place: (F64, F64)) {
+  box = tab.bounding_box(css("#portrait"))
+  tab.point_at(css("#portrait"), place.0 * box.width, place.1 * box.height)
+}
+
+fn click_at(tab: BrowserTab, place: (F64, F64)) {
+  point_at(tab, place)
+  tab.pointer_down()
+  tab.pointer_up()
+}
+
+fn is_painted(tab: BrowserTab, place: (F64, F64)) -> Bool {
+  box = tab.bounding_box(css("#portrait"))
+  tab.color_at(css("#portrait"), place.0 * box.width, place.1 * box.height).a == 255
+}
+
+fn open_tabs(tab: BrowserTab) -> List<Text> { tab.texts(css("[role=tab][aria-selected=true]")) }
+
+test "clicking a bubble opens its part, and clicking the sky does nothing" {
+  tab = open_tab("/")
+  click_at(tab, body)
+  expect open_tabs(tab) == ["Body"]
+  click_at(tab, snout)
+  expect open_tabs(tab) == ["Face"]
+  click_at(tab, sky)
+  expect open_tabs(tab) == ["Face"]
+}
+
+test "dragging turns the creature without picking a part, until it's turned back" {
+  tab = open_tab("/")
+  expect is_painted(tab, snout)
+  point_at(tab, snout)
+  tab.pointer_down()
+  point_at(tab, (0.52, 0.5))
+  tab.pointer_up()
+  expect not is_painted(tab, snout) and open_tabs(tab) == ["Ears"]
+
+  tab.click("Turn it back")
+  point_at(tab, sky)
+  expect is_painted(tab, snout) and not tab.is_visible("Turn it back")
+}
+
+test "a touch that the browser takes over to scroll picks nothing" {
+  tab = open_blank_tab()
+  tab.add_touch_screen()
+  tab.visit("/")
+  box = tab.bounding_box(css("#portrait"))
+  tab.finger_down(css("#portrait"), body.0 * box.width, body.1 * box.height)
+  tab.cancel_touch()
+  point_at(tab, sky)
+  expect open_tabs(tab) == ["Ears"] and not tab.is_visible("Turn it back")
+}
+
+test "a typed name replaces the suggested one, until it's cleared" {
+  tab = open_tab("/")
+  tab.click("Open the Giraffe")
+  expect tab.texts(css(".recipe h2")) == ["How to twist the Giraffe"]
+  tab.type("Name", "Tall Order")
+  expect tab.texts(css(".recipe h2")) == ["How to twist the Tall Order"]
+  tab.type("Name", "")
+  expect tab.texts(css(".recipe h2")) == ["How to twist the Giraffe"]
+}
+
+test "the portrait's tally matches the steps, for every ready-made animal" {
+  tab = open_tab("/")
+  expect tab.texts(css(".tally")) == ["1 balloon · 10 bubbles"]
+  for animal in zoo.animals[1..] {
+    tab.click("Open the {animal.name}")
+    balloons = tab.count(css(".balloon")).with_noun("balloon", "balloons")
+    expect tab.texts(css(".tally")) == ["{balloons} · {tab.count(css(".step"))} bubbles"]
+  }
+}
