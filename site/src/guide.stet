@@ -143,3 +143,23 @@ pub fn supplies(plan: Plan) -> List<(Color, Int)> {
 
   counts.map((color, count) => (color, count))
 }
+
+// Says what doubling bubbles does for a creature, given its plans with and without.
+pub fn doubling_verdict(doubling: Plan, plain: Plan, is_chosen: Bool) -> Text {
+  twins = doubling.bubbles.filter(bubble => bubble.twin_of is not none)
+  if twins.is_empty() {
+    return if plain.balloons.size == 1 {
+      "This creature is a single route, so it needs neither."
+    } else {
+      "No doubling was found that saves this creature a balloon."
+    }
+  }
+
+  which = match twins {
+    [only] => "the {only.name}"
+    else => "{twins.size} bubbles"
+  }
+
+  saving = (plain.balloons.size - doubling.balloons.size).with_noun("balloon", "balloons")
+  "Doubling {which} {if is_chosen { "saves" } else { "would save" }} {saving}."
+}

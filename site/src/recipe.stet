@@ -3,6 +3,7 @@ import ./camera { Frame }
 import ./diagram
 import ./guide { Instruction }
 import ./network { Stock, knot_allowance }
+import ./options { Options }
 import ./picture { Picture }
 import ./plan { Balloon }
 import ./studio
@@ -24,6 +25,7 @@ pub view Recipe() {
         }
       </ul>
     </header>
+    <Options/>
     for i, balloon in @plan.balloons key i {
       <BalloonSteps number={i + 1} balloon={balloon} stock={@plan.stock}/>
     }

@@ -4,13 +4,24 @@ import ./design { Design }
 import ./guide
 import ./parts { Part }
 import ./sculpture { Sculpture }
+import ./settings
 import ./zoo
 
 pub var current = zoo.animals[0].design
 pub var open_part = Part.ears
 
 pub live name = zoo.name_of(@current)
-pub live model = Sculpture(@current.named(""))
+
+// Typing a name changes nothing that has to be planned or painted again.
+live pieces = @current.named("")
+live with_doubling = Sculpture(@pieces, stock: settings.stock, remedy: :double_a_bubble)
+live without_doubling = Sculpture(@pieces, stock: settings.stock, remedy: :add_a_balloon)
+
+pub live model = if settings.doubles_bubbles { @with_doubling } else { @without_doubling }
+
+pub live doubling_verdict =
+  guide.doubling_verdict(@with_doubling.plan, @without_doubling.plan, settings.doubles_bubbles)
+
 pub live instructions = guide.instructions_for(@model.plan)
 
 var history = undo.History<Design>.new()

@@ -1,0 +1,9 @@
+.options { display: flex; flex-wrap: wrap; align-items: end; gap: 12px 24px; }
+.options p { margin: 0; font-size: 0.88rem; }
+#remedy { margin-bottom: 4px; }
+.options .verdict { flex: 1 1 260px; display: flex; align-items: center; min-height: 2.5rem; color: var(--muted-foreground); }
+.slider { flex: 0 1 170px; }
+
+@media (max-width: 560px) {
+  .slider { flex: 1 1 150px; }
+}

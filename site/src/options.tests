@@ -1,0 +1,45 @@
+import test_tabs { BrowserTab, css, open_tab }
+
+with test_tabs
+
+fn tally(tab: BrowserTab) -> Text { tab.texts(css(".tally")).join("") }
+
+fn verdict(tab: BrowserTab) -> Text { tab.texts(css(".verdict")).join("") }
+
+test "a small horn is doubled, or else takes a second balloon" {
+  tab = open_tab("/")
+  expect verdict(tab) == "This creature is a single route, so it needs neither."
+  tab.click("Horns")
+  tab.click("Unicorn")
+  expect verdict(tab) == "No doubling was found that saves this creature a balloon."
+
+  // The dog takes 133 cm, and two horns of 8 cm with their twists would make that 153.
+  tab.type("Horns length", "8")
+  tab.type("Balloon length", "152")
+  expect tally(tab) == "2 balloons · 11 bubbles"
+  tab.type("Balloon length", "153")
+  expect tally(tab) == "1 balloon · 12 bubbles"
+  expect verdict(tab) == "Doubling the horn saves 1 balloon."
+  expect tab.texts(css(".step h4"))[3..5] == ["Horn 8 cm", "Horn, doubled 8 cm"]
+
+  tab.click("Add a balloon")
+  expect tally(tab) == "2 balloons · 11 bubbles"
+  expect verdict(tab) == "Doubling the horn would save 1 balloon."
+}
+
+test "the twist allowance counts against the balloon, and is remembered" {
+  tab = open_tab("/")
+  tab.type("Each twist takes", "3")
+  tab.reload()
+  expect tab.texts(css(".sum"))
+    == ["Uses 143 of 150 cm: 109 for bubbles, 30 for twists and 4 for the knot."]
+  tab.type("Each twist takes", "4")
+  expect tally(tab) == "2 balloons · 10 bubbles"
+}
+
+test "saved settings that are out of range give way to the usual ones" {
+  tab = open_tab("/")
+  tab.store(:local, "settings", `{"balloon_length":5}`)
+  tab.reload()
+  expect tab.value("Balloon length") == "150"
+}

@@ -1,0 +1,27 @@
+// How this entertainer works. It's kept in her browser, and applies to every creature.
+import json { Json }
+import storage
+import ./network { BalloonLength, Stock, TwistAllowance }
+
+data Settings is Json {
+  balloon_length: BalloonLength = 150,
+  twist_allowance: TwistAllowance = 2,
+  doubles_bubbles: Bool = true,
+}
+
+live saved = storage.slot("settings", Settings {})
+
+pub live stock = Stock {
+  length: @saved.value.balloon_length,
+  twist_allowance: @saved.value.twist_allowance,
+}
+
+pub live doubles_bubbles = @saved.value.doubles_bubbles
+
+pub fn set_balloon_length(length: BalloonLength) { @saved.change(it => it.balloon_length = length) }
+
+pub fn set_twist_allowance(allowance: TwistAllowance) {
+  @saved.change(it => it.twist_allowance = allowance)
+}
+
+pub fn set_doubling(is_on: Bool) { @saved.change(it => it.doubles_bubbles = is_on) }
