@@ -1,4 +1,4 @@
-import test_tabs { css, open_tab }
+import test_tabs { css, open_tab, wait }
 
 with test_tabs
 
@@ -83,4 +83,17 @@ test "the dog's steps and lengths add up, and a longer neck takes a second ballo
     "Uses 60 of 150 cm: 48 for bubbles, 8 for twists and 4 for the knot.",
   ]
   expect tab.texts(css(".step-number")).join(" ") == "1 2 3 4 5 6 7 8 9 10"
+}
+
+test "a step's picture that's out of sight catches up with a change" {
+  tab = open_tab("/")
+  tab.click("Blue")
+  tab.click("Make it blue all over")
+  wait(1s)
+
+  // The seventh step makes the body, which is a little below and to the right of the middle.
+  picture = css(".step:nth-of-type(7) canvas")
+  box = tab.bounding_box(picture)
+  body = tab.color_at(picture, box.width * 0.55, box.height * 0.59)
+  expect body.b > 180 and body.r < 100
 }

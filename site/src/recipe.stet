@@ -1,14 +1,11 @@
 // The instructions: each balloon laid out flat, and then a card for each of its steps.
-import ./camera { Frame }
-import ./diagram
 import ./guide { Instruction }
 import ./network { Stock, knot_allowance }
 import ./options { Options }
 import ./picture { Picture }
 import ./plan { Balloon }
+import ./sketches
 import ./studio
-
-const card_frame = Frame { width: 440.0, height: 350.0, margin: 20.0 }
 
 pub view Recipe() {
   live plan = studio.model.plan
@@ -70,7 +67,7 @@ view Strip(balloon: Balloon, stock: Stock) {
 
 view Card(instruction: Instruction) {
   <li class="step">
-    <Picture scene={diagram.of_step(studio.model, instruction, card_frame)} aria-hidden="true"/>
+    <Picture scene={sketches.for_step(instruction.number)} aria-hidden="true"/>
     <span class="step-number">{instruction.number}</span>
     <h4><span>{instruction.title}</span>" "<b>"{instruction.step.length} cm"</b></h4>
     <p>{instruction.wording()}</p>

@@ -16,7 +16,7 @@ pub view Starters() {
 }
 
 view AnimalTile(design: Design) {
-  live model = Sculpture(design)
+  live portrait = scene.portrait(Sculpture(design), frame, camera.usual_turn)
 
   <button
     class="plain tile"
@@ -24,7 +24,7 @@ view AnimalTile(design: Design) {
     aria-pressed={design == studio.current}
     on.click={studio.change(design)}
   >
-    <Picture scene={scene.portrait(@model, frame, camera.usual_turn)} aria-hidden="true"/>
+    <Picture scene={@portrait} aria-hidden="true"/>
     <span>{zoo.name_of(design)}</span>
   </button>
 }
