@@ -9,6 +9,7 @@
   /* Pictures are painted for a pale background, so they keep one in dark mode too. */
   --paper: #fdfbff;
   --ink: #2a1b3d;
+  --strip-height: 30px;
 }
 
 body { background: light-dark(#fbf4f1, #191320); }
@@ -62,4 +63,8 @@ canvas { display: block; width: 100%; height: auto; }
   main { padding-inline: 12px; }
   .masthead { flex-wrap: wrap; gap: 8px; padding: 12px 0; }
   .studio { grid-template-columns: minmax(0, 1fr); gap: 12px; }
+}
+
+@media (max-width: 560px) {
+  :root { --strip-height: 14px; }
 }

@@ -5,6 +5,7 @@ import ./recipe { Recipe }
 import ./shelf { Starters }
 import ./stage { Stage }
 import ./studio
+import ./walkthrough { Walkthrough }
 import ./workbench { Workbench }
 import ./zoo
 
@@ -32,6 +33,7 @@ view Page() {
       <Workbench/>
     </div>
     <Recipe/>
+    <Walkthrough/>
     <tooltips.Tooltips/>
   </main>
 }

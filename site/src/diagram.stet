@@ -15,10 +15,22 @@ pub fn of_step(model: Sculpture, instruction: Instruction, frame: Frame) -> Scen
 
   // The new bubble goes in front, even if it's on the creature's far side.
   sausages.sort_by(sausage => sausage.bubble == index)
-  newest = sausages[sausages.size - 1]
-  is_backward = model.plan.bubbles[index].from != instruction.step.start
-  labels = labels_for(if is_backward { newest.reversed() } else { newest }, instruction, frame)
+  edit newest = sausages[sausages.size - 1]
+  if model.plan.bubbles[index].from != instruction.step.start { newest = newest.reversed() }
+  labels = labels_for(newest, instruction, frame)
   Scene { frame, sausages, labels }
+}
+
+// The same picture, with its new bubble a fraction of the way from its start to its end.
+pub fn partly_grown(take picture: Scene, fraction: F64) -> Scene {
+  eased = 1.0 - (1.0 - fraction) * (1.0 - fraction)
+  for edit sausage in picture.sausages {
+    if sausage.finish != :featured { continue }
+    sausage.spine.truncate((F64(sausage.spine.size) * eased).to_int_clamped(2, 1000))
+    sausage.radius *= min(1.0, 0.3 + 1.5 * eased)
+  }
+
+  picture
 }
 
 fn finish_of(bubble: Int, newest: Int, made: [Int]) -> Finish {
@@ -36,7 +48,7 @@ fn lens_for(model: Sculpture, index: Int, frame: Frame) -> Camera {
 
 // The length goes on the outside of the bubble's curve, and the twists' letters on the inside.
 fn labels_for(sausage: Sausage, instruction: Instruction, frame: Frame) -> List<Label> {
-  size = frame.height * 0.062
+  size = min(frame.height * 0.062, 40.0)
   middle = sausage.spine[sausage.spine.size / 2]
   along = (sausage.to - sausage.from).unit()
   outward = outside_of(sausage)

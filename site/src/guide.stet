@@ -128,6 +128,11 @@ fn Instruction.twisting(self) -> Text {
   }
 }
 
+// Twisting pushes air along the balloon, so only the bubbles' own length is blown up.
+pub fn preparation(balloon: Balloon) -> Text {
+  "Inflate about {balloon.steps.sum(step => step.length)} cm, leave the rest flat, and knot it."
+}
+
 // Shows where a balloon's length goes.
 pub fn arithmetic(balloon: Balloon, stock: Stock) -> Text {
   bubbles = balloon.steps.sum(step => step.length)

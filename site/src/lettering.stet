@@ -40,7 +40,7 @@ fn paint_label(pen: Pen, label: Label) {
     )
   }
 
-  pen.font = "bold {size * 1.2}px system-ui, sans-serif"
+  pen.font = "bold {size * 1.12}px system-ui, sans-serif"
   pen.text_align = :center
   pen.text_baseline = :middle
   pen.fill_style = if label.kind == :length { "white" } else { ink }

@@ -11,27 +11,15 @@ h2 { margin: 0; font-size: 1.6rem; font-weight: 800; overflow-wrap: anywhere; }
 h3 { margin: 0; font-size: 1.15rem; }
 .sum { margin: 0; color: var(--muted-foreground); }
 
-.strip { display: flex; align-items: center; height: 30px; margin: 14px 0 18px; }
-.strip span { flex: none; background-color: currentColor; }
-.knot { height: 13px; clip-path: polygon(45% 0, 55% 0, 66% 32%, 78% 10%, 100% 38%, 100% 62%, 78% 90%, 66% 68%, 55% 100%, 45% 100%); }
-.twist { height: 4px; }
-.spare { height: 8px; border-radius: 0 8px 8px 0; opacity: 0.35; }
-.bubble {
-  display: grid;
-  place-content: center;
-  height: 100%;
-  border-radius: 99px;
-  background-image: linear-gradient(#fff2, #fffa 18%, #fff4 32%, #fff2 60%, #0003);
-}
-.bubble b { color: #1a1026; font-size: 0.8rem; }
-.dark-latex .bubble b { color: white; text-shadow: 0 0 3px #000; }
-
 ol { display: grid; grid-template-columns: repeat(auto-fill, minmax(210px, 1fr)); gap: 18px 14px; margin: 0; padding: 0; list-style: none; }
 .step { position: relative; margin: 0; }
 .step :global(canvas) { border: 1px solid #ece5f3; border-radius: 14px; background: var(--paper); }
 .step h4 { display: flex; justify-content: space-between; gap: 8px; margin: 8px 2px 2px; font-size: 0.95rem; }
 .step h4 b { white-space: nowrap; }
 .step p { margin: 0 2px; color: var(--muted-foreground); font-size: 0.88rem; line-height: 1.35; }
+
+.step button { display: block; width: 100%; padding: 0; border-radius: 14px; cursor: zoom-in; }
+.preparation { margin: 2px 0 0; }
 
 .step-number {
   position: absolute;
@@ -44,11 +32,10 @@ ol { display: grid; grid-template-columns: repeat(auto-fill, minmax(210px, 1fr))
   font-weight: 800;
   line-height: 26px;
   text-align: center;
+  pointer-events: none;
 }
 
 @media (max-width: 560px) {
   .balloon { padding: 14px; }
-  .strip { height: 14px; }
-  .bubble b { display: none; }
   ol { grid-template-columns: 1fr 1fr; }
 }

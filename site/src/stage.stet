@@ -4,6 +4,7 @@ import ./camera { Frame, Point, usual_turn }
 import ./picture { Picture }
 import ./scene
 import ./studio
+import ./walkthrough
 import ./zoo
 
 const frame = Frame { width: 1500.0, height: 1000.0, margin: 95.0 }
@@ -85,6 +86,9 @@ pub view Stage() {
           <Icon name={icons.rotate_ccw}/>"Turn it back"
         </button>
       }
+      <button class="small" on.click={walkthrough.open_at(1)}>
+        <Icon name={icons.play}/>"Twist along"
+      </button>
     </footer>
   </section>
 }

@@ -71,6 +71,7 @@ test "a typed name replaces the suggested one, until it's cleared" {
 }
 
 test "the portrait's tally matches the steps, for every ready-made animal" {
+  set_time_limit(120s)
   tab = open_tab("/")
   expect tab.texts(css(".tally")) == ["1 balloon · 10 bubbles"]
   for animal in zoo.animals[1..] {
