@@ -1,9 +1,55 @@
-// The picture for one step: the new bubble among the old ones, with its length and its twists.
+// Pictures that explain a plan.
 import ./camera { Camera, Frame, Point }
 import ./guide { Instruction }
-import ./scene { Finish, Label, Sausage, Scene }
+import ./plan { Step }
+import ./scene { Finish, Label, Sausage, Scene, Trail }
 import ./sculpture { Sculpture }
 
+// Draws each balloon's route through the portrait, and numbers every bubble with its step.
+pub fn of_routes(model: Sculpture, take portrait: Scene) -> Scene {
+  for edit sausage in portrait.sausages { sausage.finish = :faded }
+
+  by_bubble = portrait.sausages.sorted_by(sausage => sausage.bubble)
+  for balloon in model.plan.balloons {
+    var points = List<Point>()
+    for step in balloon.steps {
+      sausage = as_twisted(by_bubble[step.bubble], step, model)
+      points.append([sausage.from] + sausage.spine + [sausage.to])
+      size = sausage.radius.clamp(18.0, 24.0)
+      at = clear_spot(sausage.spine, portrait.labels, size * 2.6)
+      portrait.labels.push(Label {
+        kind: :number,
+        text: "{portrait.labels.size + 1}",
+        at,
+        points_to: at,
+        size,
+      })
+    }
+
+    portrait.trails.push(Trail { color: balloon.color, points })
+  }
+
+  portrait
+}
+
+// The point that's nearest the middle of a spine, among those that have the most room for a label.
+fn clear_spot(spine: [Point], labels: [Label], room_needed: F64) -> Point {
+  var best = spine[0], most_room = -1.0
+  for i in List.filled_by(spine.size, i => i).sorted_by(i => (i - spine.size / 2).abs()) {
+    nearest = labels.map(label => (label.at - spine[i]).length()).min() else room_needed
+    room = min(nearest, room_needed)
+    if room > most_room { (best, most_room) = (spine[i], room) }
+  }
+
+  best
+}
+
+// Turns a bubble to run from its step's start to its end.
+fn as_twisted(sausage: Sausage, step: Step, model: Sculpture) -> Sausage {
+  if model.plan.bubbles[step.bubble].from == step.start { sausage } else { sausage.reversed() }
+}
+
+// Shows the new bubble among the old ones, with its length and its twists.
 pub fn of_step(model: Sculpture, instruction: Instruction, frame: Frame) -> Scene {
   index = instruction.step.bubble
   made = model.plan.steps()[..instruction.number].map(step => step.bubble)
@@ -16,7 +62,7 @@ pub fn of_step(model: Sculpture, instruction: Instruction, frame: Frame) -> Scen
   // The new bubble goes in front, even if it's on the creature's far side.
   sausages.sort_by(sausage => sausage.bubble == index)
   edit newest = sausages[sausages.size - 1]
-  if model.plan.bubbles[index].from != instruction.step.start { newest = newest.reversed() }
+  newest = as_twisted(newest, instruction.step, model)
   labels = labels_for(newest, instruction, frame)
   Scene { frame, sausages, labels }
 }

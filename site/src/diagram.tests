@@ -52,3 +52,14 @@ fn gap_between(one: Label, other: Label) -> F64 {
   across = max(0.0, (one.at.x - other.at.x).abs() - flat_parts)
   across.hypot(one.at.y - other.at.y) - 2.0 * one.size
 }
+
+test "the route map numbers each bubble once, with its step" (changes: List<Piece>) {
+  model = Sculpture(Design(:red, changes: changes))
+  map = of_routes(model, scene.portrait(model, frame, camera.usual_turn))
+  expect map.labels.size == map.sausages.size
+  expect map.trails.map(trail => trail.color) == model.plan.balloons.map(balloon => balloon.color)
+  for instruction in instructions_for(model.plan) {
+    label = map.labels.first_where(it => it.text == "{instruction.number}") else panic("no label")
+    expect map.sausages.any(it => it.bubble == instruction.step.bubble and it.spine.has(label.at))
+  }
+}

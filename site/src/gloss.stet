@@ -11,7 +11,7 @@ pub type Pen = CanvasRenderingContext2D
 const light = Point { x: -0.55, y: -0.83 }
 pub const ink = "#2a1b3d"
 
-fn shade(color: Color, lighter: F64, opacity: F64 = 1.0) -> Text {
+pub fn shade(color: Color, lighter: F64, opacity: F64 = 1.0) -> Text {
   lightness = (F64(color.lightness) + lighter).clamp(4.0, 99.0)
   "hsl({color.hue} {color.saturation}% {lightness}% / {opacity})"
 }

@@ -1,15 +1,22 @@
-// Paints the labels of a diagram.
+// Paints the labels and routes of a diagram.
 import browser
 import math { pi }
 import ./camera { Point }
 import ./gloss { Pen, fill_disk, ink, stroke_line }
-import ./scene { Label }
+import ./scene { Label, Trail }
 
 const amber = "#ffc531"
 
+pub fn paint_trail(pen: Pen, trail: Trail) {
+  color = gloss.shade(trail.color, F64(30 - trail.color.lightness))
+  stroke_line(pen, trail.points, 13.0, "white")
+  stroke_line(pen, trail.points, 7.0, color)
+  fill_disk(pen, trail.points[0], 14.0, color)
+}
+
 pub fn paint_labels(pen: Pen, labels: [Label]) {
   for label in labels {
-    if label.kind != :length { paint_pointer(pen, label) }
+    if label.kind is :twist | :lock { paint_pointer(pen, label) }
   }
 
   for label in labels { paint_label(pen, label) }

@@ -14,6 +14,7 @@ pub data Scene {
   sausages: List<Sausage>,
   shadows: List<Shadow> = [],
   labels: List<Label> = [],
+  trails: List<Trail> = [],
 }
 
 // One bubble, as it's seen. `bubble` is its index in the plan.
@@ -38,7 +39,7 @@ pub fn Sausage.reversed(self) -> Sausage {
 
 // A label is a pill whose height is twice its `size`.
 pub data Label { kind: LabelKind, text: Text, at: Point, points_to: Point, size: F64 }
-pub type LabelKind = length | twist | lock
+pub type LabelKind = length | twist | lock | number
 
 pub fn Label.half_width(self) -> F64 {
   @size * (0.7 + 0.31 * F64(@text.size) + (if @kind == :lock { 0.6 } else { 0.0 }))
@@ -56,6 +57,9 @@ pub fn Label.kept_within(self, frame: Frame) -> Label {
 
 // An eye is a disk on the side of the face, so it's seen `squashed` along the angle `facing`.
 pub data Eye { center: Point, radius: F64, facing: F64, squashed: F64 }
+
+// The route of one balloon, from its knot to its end.
+pub data Trail { color: Color, points: List<Point> }
 
 pub data Shadow { spots: List<Point>, radius: F64, blur: F64, strength: F64 }
 

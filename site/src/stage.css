@@ -12,12 +12,13 @@
   color: var(--ink);
 }
 
-header, footer { position: absolute; z-index: 1; inset-inline: 16px; display: flex; align-items: center; justify-content: space-between; gap: 4px 12px; pointer-events: none; }
+header, footer { position: absolute; z-index: 1; inset-inline: 16px; display: flex; align-items: center; justify-content: space-between; gap: 8px; pointer-events: none; }
 header > *, footer button { pointer-events: auto; }
 header { top: 12px; }
 footer { bottom: 10px; min-height: 32px; justify-content: start; }
 footer small { margin-right: auto; color: #64557a; }
-footer button { color: var(--ink); }
+footer button { flex: none; background: #fffd; color: var(--ink); }
+footer button[aria-pressed="true"] { background: var(--ink); color: white; }
 
 .name { display: flex; flex-direction: row-reverse; align-items: center; justify-content: start; gap: 4px; min-width: 0; color: #64557a; }
 .name input {
@@ -37,7 +38,7 @@ footer button { color: var(--ink); }
 .name input:focus::placeholder { opacity: 0.35; }
 .name input:hover { background: #fff8; }
 
-.tally { flex: none; margin: 0; padding: 5px 12px; border-radius: 99px; background: #fffb; font-weight: 600; }
+.tally { display: flex; flex: none; align-items: center; gap: 6px; color: inherit; text-decoration: none; padding: 5px 12px; border-radius: 99px; background: #fffb; font-weight: 600; }
 
 .turntable { cursor: grab; touch-action: pan-y pinch-zoom; user-select: none; outline-offset: -4px; }
 .turntable:active { cursor: grabbing; }
@@ -45,5 +46,8 @@ footer button { color: var(--ink); }
 @media (max-width: 560px) {
   header { inset-inline: 8px; top: 8px; }
   .name input { font-size: 1.15rem; }
+  footer { justify-content: end; }
+  footer small { display: none; }
+  .stage { padding: 40px 0 34px; }
   .tally { padding: 3px 8px; font-size: 0.75rem; }
 }

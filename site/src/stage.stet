@@ -1,6 +1,7 @@
 // The portrait, which can be turned by dragging, and whose parts can be picked by clicking.
 import icons { Icon }
 import ./camera { Frame, Point, usual_turn }
+import ./diagram
 import ./picture { Picture }
 import ./scene
 import ./studio
@@ -16,8 +17,10 @@ type Grip { pointer: Int, x: F64, turn: F64, is_drag: Bool = false }
 
 var turn = usual_turn
 var grip: Grip? = none
+var shows_routes = false
 
 live portrait = scene.portrait(studio.model, frame, @turn)
+live picture = if @shows_routes { diagram.of_routes(studio.model, @portrait) } else { @portrait }
 
 fn take_hold(event: PointerEvent) {
   if event.button == 0 { @grip = Grip { pointer: event.id, x: event.x, turn: @turn } }
@@ -56,9 +59,10 @@ pub view Stage() {
           on.change={studio.finish_adjusting()}
         />
       </label>
-      <p class="tally" role="status">
+      <a class="tally" href="#recipe" on.click.prevent={Window.scroll_to("recipe")}>
         "{@plan.balloons.size.with_noun("balloon", "balloons")} · {@plan.bubbles.size} bubbles"
-      </p>
+        <Icon name={icons.arrow_down}/>
+      </a>
     </header>
     <div
       class="turntable"
@@ -73,19 +77,32 @@ pub view Stage() {
       on.keydown.right.prevent={@turn += 0.26}
     >
       <Picture
-        scene={@portrait}
+        scene={@picture}
         id="portrait"
         role="img"
         aria-label="Portrait of the {studio.name}"
       />
     </div>
     <footer>
-      <small>"Drag to turn it. Click a bubble to change that part."</small>
+      <small>
+        if @shows_routes {
+          "Each line is one balloon, and each number is a step."
+        } else {
+          "Drag to turn it. Click a bubble to change that part."
+        }
+      </small>
       if @turn != usual_turn {
         <button class="ghost small" on.click={@turn = usual_turn}>
           <Icon name={icons.rotate_ccw}/>"Turn it back"
         </button>
       }
+      <button
+        class="small"
+        aria-pressed={@shows_routes}
+        on.click={@shows_routes = not @shows_routes}
+      >
+        <Icon name={icons.route}/>"Routes"
+      </button>
       <button class="small" on.click={walkthrough.open_at(1)}>
         <Icon name={icons.play}/>"Twist along"
       </button>

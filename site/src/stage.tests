@@ -1,4 +1,4 @@
-import test_tabs { BrowserTab, css, open_blank_tab, open_tab }
+import test_tabs { BoundingBox, BrowserTab, TestColor, css, open_blank_tab, open_tab }
 
 with test_tabs
 
@@ -79,4 +79,20 @@ test "the portrait's tally matches the steps, for every ready-made animal" {
     balloons = tab.count(css(".balloon")).with_noun("balloon", "balloons")
     expect tab.texts(css(".tally")) == ["{balloons} · {tab.count(css(".step"))} bubbles"]
   }
+}
+
+test "Routes draws a dark line through the faded body, until it's pressed again" {
+  tab = open_tab("/")
+  box = tab.bounding_box(css("#portrait"))
+  tab.click("Routes")
+  expect across_the_body(tab, box).any(color => color.r < 170)
+  tab.click("Routes")
+  expect across_the_body(tab, box).all(color => color.r > 200)
+}
+
+fn across_the_body(tab: BrowserTab, box: BoundingBox) -> List<TestColor> {
+  List.filled_by(
+    12,
+    i => tab.color_at(css("#portrait"), body.0 * box.width, body.1 * box.height + F64(2 * i - 12)),
+  )
 }
