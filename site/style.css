@@ -26,13 +26,14 @@ canvas { display: block; width: 100%; height: auto; }
 .masthead h1 { font-size: 1.65rem; font-weight: 800; }
 .masthead em { font-style: normal; color: var(--primary-text); }
 .masthead p { margin: 0; color: var(--muted-foreground); }
-.masthead .row { flex-wrap: nowrap; --gap: 4px; }
+.masthead .row { flex-wrap: nowrap; --gap: 6px; }
 
 .studio { display: grid; grid-template-columns: minmax(0, 1fr) 430px; gap: 18px; }
 .showcase { display: flex; flex-direction: column; gap: 12px; }
 
 .tile {
   display: grid;
+  grid-template-columns: minmax(0, 1fr);
   overflow: hidden;
   padding: 0 0 5px;
   border: 2px solid #ece5f3;

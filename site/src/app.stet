@@ -1,8 +1,10 @@
 import icons { Icon }
 import widgets/shortcuts { Command }
+import widgets/toasts
 import widgets/tooltips
 import ./recipe { Recipe }
-import ./shelf { Starters }
+import ./repertoire
+import ./shelf { Repertoire, Starters }
 import ./stage { Stage }
 import ./studio
 import ./walkthrough { Walkthrough }
@@ -32,13 +34,17 @@ view Page() {
       <div class="showcase"><Stage/><Starters/></div>
       <Workbench/>
     </div>
+    <Repertoire/>
     <Recipe/>
     <Walkthrough/>
+    <toasts.ToastList/>
     <tooltips.Tooltips/>
   </main>
 }
 
 view Masthead() {
+  live is_kept = repertoire.has(studio.current)
+
   <header class="masthead">
     <hgroup>
       <h1>"Balloon Animal " <em>"Inventor"</em></h1>
@@ -62,6 +68,10 @@ view Masthead() {
         on.click={studio.step_forward()}
       >
         <Icon name={icons.redo_2}/>
+      </button>
+      <button disabled={@is_kept} on.click={repertoire.keep(studio.current)}>
+        <Icon name={icons.heart}/>
+        if @is_kept { "Kept" } else { "Keep it" }
       </button>
       <button
         class="primary"

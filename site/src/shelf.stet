@@ -1,18 +1,42 @@
-// Animals to start from.
+// Rows of animals to open: the ready-made ones, and the entertainer's own.
+import icons { Icon }
 import ./camera { Frame }
 import ./design { Design }
 import ./picture { Picture }
+import ./repertoire
 import ./scene
 import ./sculpture { Sculpture }
 import ./studio
 import ./zoo
 
-const frame = Frame { width: 220.0, height: 170.0, margin: 14.0 }
+const frame = Frame { width: 260.0, height: 200.0, margin: 18.0 }
 
 pub view Starters() {
   <div class="shelf" role="group" aria-label="Animals to start from">
     for animal in zoo.animals { <AnimalTile design={animal.design}/> }
   </div>
+}
+
+pub view Repertoire() {
+  if not repertoire.designs.is_empty() {
+    <section class="repertoire" tabindex="-1" aria-label="Your repertoire">
+      <h2>"Your repertoire"</h2>
+      <ul>
+        for kept in repertoire.designs key "{kept.code()} {kept.given_name}" {
+          <li>
+            <AnimalTile design={kept}/>
+            <button
+              class="icon small remove"
+              aria-label="Remove the {zoo.name_of(kept)}"
+              on.click={repertoire.remove(kept)}
+            >
+              <Icon name={icons.x}/>
+            </button>
+          </li>
+        }
+      </ul>
+    </section>
+  }
 }
 
 view AnimalTile(design: Design) {

@@ -1,0 +1,57 @@
+import test_tabs { BrowserTab, css, open_tab }
+
+with test_tabs
+
+fn names(tab: BrowserTab) -> List<Text> { tab.texts(css(".repertoire .tile")) }
+
+fn keep_as(tab: BrowserTab, name: Str) {
+  tab.type("Name", name)
+  tab.click("Keep it")
+}
+
+test "a kept creature comes back in a later visit, and can't be kept twice" {
+  tab = open_tab("/")
+  tab.type("Neck length", "31")
+  keep_as(tab, "Stretch ")
+  expect tab.is_disabled("Kept") and tab.is_visible("The Stretch is in your repertoire.")
+
+  tab.visit("/")
+  expect tab.value("Neck length") == "9" and names(tab) == ["Stretch"]
+  tab.click("Open the Stretch")
+  expect tab.value("Neck length") == "31" and tab.is_disabled("Kept")
+}
+
+test "a removed creature can be put back where it was" {
+  tab = open_tab("/")
+  for name in ["Ann", "Bo", "Cy"] { keep_as(tab, name) }
+  tab.click("Remove the Bo")
+  expect names(tab) == ["Cy", "Ann"]
+  tab.click("Put it back")
+  expect names(tab) == ["Cy", "Bo", "Ann"]
+}
+
+test "putting back a creature that has been kept again doesn't repeat it" {
+  tab = open_tab("/")
+  keep_as(tab, "Ann")
+  tab.click("Remove the Ann")
+  tab.click("Keep it")
+  tab.click("Put it back")
+  expect names(tab) == ["Ann"]
+}
+
+test "two tabs add to one repertoire, and leave alone an entry that they can't read" {
+  (one, other) = (open_tab("/"), open_tab("/"))
+  one.store(:local, "repertoire", `{"entries":[{"name":"Hydra","code":"three_heads"}]}`)
+  keep_as(one, "Ann")
+  keep_as(other, "Bo")
+  expect names(one) == ["Bo", "Ann"]
+  expect (one.stored(:local, "repertoire") else "").contains("three_heads")
+}
+
+test "a creature isn't said to be kept when the browser has no room" {
+  tab = open_tab("/")
+  tab.set_storage_full(true)
+  keep_as(tab, "Ann")
+  expect not tab.is_visible("The Ann is in your repertoire.")
+  expect tab.is_enabled("Keep it")
+}
