@@ -69,3 +69,14 @@ canvas { display: block; width: 100%; height: auto; }
 @media (max-width: 560px) {
   :root { --strip-height: 14px; }
 }
+
+.sharing { --gap: 2px; }
+
+/* On paper there's just the portrait and the instructions. */
+@media print {
+  body { background: none; }
+  main { padding: 0; print-color-adjust: exact; }
+  .masthead, .workbench, .shelf, .repertoire, .options, .sharing, .stage > footer { display: none !important; }
+  .studio { display: block; width: 13cm; margin: 0 auto; }
+  .panel { box-shadow: none; }
+}

@@ -39,3 +39,11 @@ ol { display: grid; grid-template-columns: repeat(auto-fill, minmax(210px, 1fr))
   .balloon { padding: 14px; }
   ol { grid-template-columns: 1fr 1fr; }
 }
+
+@media print {
+  .recipe { display: block; margin-top: 16px; }
+  .balloon { padding: 14px 0 0; }
+  .balloon header, .preparation { break-after: avoid; }
+  ol { grid-template-columns: repeat(4, 1fr); break-before: avoid; }
+  .step { break-inside: avoid; }
+}

@@ -4,6 +4,7 @@ import ./network { Stock }
 import ./options { Options }
 import ./picture { Picture }
 import ./plan { Balloon }
+import ./sharing { SharingButtons }
 import ./sketches
 import ./strip { Strip }
 import ./studio
@@ -23,6 +24,7 @@ pub view Recipe() {
           </li>
         }
       </ul>
+      <SharingButtons/>
     </header>
     <Options/>
     for i, balloon in @plan.balloons key i {

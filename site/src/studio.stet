@@ -34,6 +34,9 @@ pub live can_redo = @history.can_redo()
 
 pub fn open(part: Part) { @open_part = part }
 
+// Unlike a change, this leaves nothing to undo.
+pub fn start_from(first: Design) { @current = first }
+
 pub fn change(changed: Design) {
   @gesture = none
   @history.change(edit @current, it => it = changed)

@@ -1,0 +1,81 @@
+// Ways to take a creature away: as a link, as a picture, or on paper.
+import browser
+import icons { Icon }
+import router
+import widgets/toasts
+import ./camera { Frame }
+import ./design
+import ./picture
+import ./scene
+import ./studio
+
+const photo_frame = Frame { width: 2000.0, height: 1500.0, margin: 190.0 }
+
+// The address opens a creature, and from then on follows it, so a reload loses nothing.
+var has_read_address = false
+
+task read_address {
+  if router.query("animal") is some(code) {
+    if design.from_code(code) is some(linked) {
+      studio.start_from(linked.named(router.query("name") else ""))
+    } else {
+      toasts.show("That link's creature couldn't be read, so here's a dog.", kind: :warning)
+    }
+  }
+
+  @has_read_address = true
+}
+
+task follow_design {
+  run while @has_read_address
+  restart on studio.current
+
+  // Browsers refuse to change the address as often as a slider moves.
+  await sleep(200ms)
+  write_address()
+}
+
+fn write_address() {
+  (code, name) = (studio.current.code(), studio.current.given_name.trim())
+  if name.is_empty() {
+    router.replace("?animal={code}")
+  } else {
+    router.replace("?animal={code}&name={name}")
+  }
+}
+
+fn copy_link() {
+  write_address()
+  if await Clipboard.write(window.location.href) {
+    toasts.show("The link is copied.", kind: :success)
+  } else {
+    toasts.show("This browser wouldn't copy the link. It's in the address bar.", kind: :warning)
+  }
+}
+
+fn save_picture() {
+  file_name = "{studio.name}.png"
+  canvas = document.create_element("canvas")
+  canvas.width = photo_frame.width
+  canvas.height = photo_frame.height
+  pen = canvas.get_context("2d") else return
+  picture.paint(pen, scene.portrait(studio.model, photo_frame, camera.usual_turn))
+  pen.global_composite_operation = :destination_over
+  pen.fill_style = "#fdf6fb"
+  pen.fill_rect(0, 0, photo_frame.width, photo_frame.height)
+  if await canvas.blob("image/png") is some(blob) {
+    Files.download(File([blob], file_name, type: "image/png"))
+  } else {
+    toasts.show("This browser wouldn't make the picture.", kind: :error)
+  }
+}
+
+pub view SharingButtons() {
+  <div class="row end sharing">
+    <button class="ghost" on.click={await copy_link()}><Icon name={icons.link}/>"Copy link"</button>
+    <button class="ghost" on.click={await save_picture()}>
+      <Icon name={icons.download}/>"Save picture"
+    </button>
+    <button class="ghost" on.click={Window.print()}><Icon name={icons.printer}/>"Print"</button>
+  </div>
+}

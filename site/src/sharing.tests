@@ -1,0 +1,50 @@
+import test_tabs { becomes_true, css, open_tab, wait }
+
+with test_tabs
+
+test "a copied link opens the same creature in someone else's browser" {
+  tab = open_tab("/")
+  tab.click("Open the Elephant")
+  tab.type("Name", "Salt & Pepper #2")
+  tab.type("Face length", "40")
+  tab.click("Copy link")
+  (_, query) = (tab.copied() else "").cut('?')
+
+  friend = open_tab("/?{query else ""}", browser: "friend")
+  expect friend.texts(css(".recipe h2")) == ["How to twist the Salt & Pepper #2"]
+  expect friend.texts(css(".step h4")) == tab.texts(css(".step h4"))
+  expect friend.value("Face length") == "40" and friend.is_disabled("Undo")
+}
+
+test "a reload keeps the creature" {
+  tab = open_tab("/")
+  tab.type("Legs length", "30")
+  wait(1s)
+  tab.reload()
+  expect tab.value("Legs length") == "30"
+}
+
+test "a damaged link says so, and opens the dog" {
+  tab = open_tab("/?animal=snout-999-pink")
+  expect tab.is_visible("That link's creature couldn't be read, so here's a dog.")
+  expect tab.texts(css(".recipe h2")) == ["How to twist the Dog"]
+}
+
+test "the saved picture is a PNG that's named after the creature" {
+  tab = open_tab("/")
+  tab.click("Save picture")
+  expect becomes_true(10s, () => tab.downloads().size == 1)
+  file = tab.downloads()[0]
+  expect file.name == "Dog.png" and file.body[1..4] == "PNG".bytes
+
+  // An empty picture of this size would take much less.
+  expect file.body.size > 150_000
+}
+
+test "a printout has the portrait and the steps, without the controls" {
+  tab = open_tab("/")
+  expect tab.is_visible("Surprise me") and tab.is_visible("Proportions")
+  tab.set_printing(true)
+  expect tab.is_visible(css("#portrait")) and tab.is_visible("Snout")
+  expect not tab.is_visible("Surprise me") and not tab.is_visible("Proportions")
+}
