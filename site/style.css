@@ -17,7 +17,7 @@ main { max-width: 1320px; margin: 0 auto; padding: 0 24px 64px; }
 canvas { display: block; width: 100%; height: auto; }
 
 .panel {
-  background: var(--card);
+  background: light-dark(white, #251d30);
   border-radius: 22px;
   box-shadow: 0 1px 2px rgb(60 20 80 / 0.08), 0 8px 28px rgb(60 20 80 / 0.07);
 }
@@ -56,7 +56,7 @@ canvas { display: block; width: 100%; height: auto; }
 
 /* The tabs' markup is the widget's, so these can't go in workbench.css. */
 .workbench [role="tablist"] { display: grid; grid-template-columns: repeat(4, 1fr); gap: 6px; border: 0; box-shadow: none; }
-.workbench [role="tab"] { justify-content: center; margin: 0; min-height: 32px; height: auto; padding: 0; border: 0; border-radius: 99px; background: var(--muted); color: var(--foreground); font-weight: 600; box-shadow: none; }
+.workbench [role="tab"] { justify-content: center; margin: 0; min-height: 32px; height: auto; padding: 0; border: 0; border-radius: 99px; background: light-dark(#f5f0f8, #382d47); color: var(--foreground); font-weight: 600; box-shadow: none; }
 .workbench [role="tab"][aria-selected="true"] { background: var(--foreground); color: var(--card); }
 .workbench [role="tabpanel"] { padding: 0; }
 
@@ -64,6 +64,12 @@ canvas { display: block; width: 100%; height: auto; }
   main { padding-inline: 12px; }
   .masthead { flex-wrap: wrap; gap: 8px; padding: 12px 0; }
   .studio { grid-template-columns: minmax(0, 1fr); gap: 12px; }
+  .showcase { display: contents; }
+}
+
+/* On a phone, the portrait stays in sight while the controls scroll under it. */
+@media screen and (max-width: 600px) and (min-height: 620px) {
+  .studio .stage { position: sticky; top: 0; z-index: 2; }
 }
 
 @media (max-width: 560px) {
@@ -76,7 +82,7 @@ canvas { display: block; width: 100%; height: auto; }
 @media print {
   body { background: none; }
   main { padding: 0; print-color-adjust: exact; }
-  .masthead, .workbench, .shelf, .repertoire, .options, .sharing, .stage > footer { display: none !important; }
+  .masthead, .workbench, .shelf, .repertoire, .options, .sharing, .stage > footer, .stage svg { display: none !important; }
   .studio { display: block; width: 13cm; margin: 0 auto; }
   .panel { box-shadow: none; }
 }

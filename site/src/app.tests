@@ -97,3 +97,13 @@ test "a step's picture that's out of sight catches up with a change" {
   body = tab.color_at(picture, box.width * 0.55, box.height * 0.59)
   expect body.b > 180 and body.r < 100
 }
+
+test "the page fits a phone, even with a long name" {
+  tab = open_tab("/")
+  tab.resize(360, 740)
+  tab.click("Open the Dragon")
+  tab.type("Name", "W".repeat(40))
+  tab.click("Keep it")
+  expect not tab.overflows_horizontally(css("html"))
+  expect not tab.bounding_box("Name").overlaps(tab.bounding_box(css(".tally")))
+}

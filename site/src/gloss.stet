@@ -71,8 +71,11 @@ fn across_to_light(spine: [Point]) -> Point {
 
 pub fn paint_faded(pen: Pen, sausage: Sausage) {
   (spine, radius) = (sausage.spine, sausage.radius)
-  paler = (98.0 - F64(sausage.color.lightness)) * 0.6 - 3.0
-  stroke_line(pen, spine, 2.0 * radius, shade(sausage.color, paler - 11.0))
+  lightness = F64(sausage.color.lightness)
+  paler = (98.0 - lightness) * 0.6 - 3.0
+
+  // The edge is equally dark for every color, so that white can be told from a ghost.
+  stroke_line(pen, spine, 2.0 * radius, shade(sausage.color, 58.0 - lightness))
   stroke_line(pen, spine, max(1.0, 2.0 * radius - 4.0), shade(sausage.color, paler))
   stroke_line(pen, spine, radius * 0.3, "rgb(255 255 255 / 0.55)", shift: light * (radius * 0.45))
 }

@@ -6,15 +6,17 @@ h2 { margin: 0; font-size: 1.6rem; font-weight: 800; overflow-wrap: anywhere; }
 .supplies li { display: flex; align-items: center; gap: 6px; margin: 0; }
 .supplies i { width: 26px; height: 10px; border-radius: 9px; box-shadow: inset 0 -2px 2px #0003; }
 
-.balloon { padding: 20px; }
-.balloon header { align-items: baseline; justify-content: space-between; }
+.balloons { display: flex; flex-wrap: wrap; gap: 18px; }
+.balloon { flex-grow: 1; min-width: 0; padding: 20px; }
+.balloon header { align-items: baseline; justify-content: space-between; row-gap: 0; }
 h3 { margin: 0; font-size: 1.15rem; }
 .sum { margin: 0; color: var(--muted-foreground); }
 
 ol { display: grid; grid-template-columns: repeat(auto-fill, minmax(210px, 1fr)); gap: 18px 14px; margin: 0; padding: 0; list-style: none; }
-.step { position: relative; margin: 0; }
+.step { margin: 0; }
 .step :global(canvas) { border: 1px solid #ece5f3; border-radius: 14px; background: var(--paper); }
-.step h4 { display: flex; justify-content: space-between; gap: 8px; margin: 8px 2px 2px; font-size: 0.95rem; }
+.step-title { display: flex; align-items: baseline; gap: 7px; margin: 8px 2px 4px; }
+.step h4 { display: flex; flex: 1; justify-content: space-between; gap: 8px; margin: 0; font-size: 0.95rem; }
 .step h4 b { white-space: nowrap; }
 .step p { margin: 0 2px; color: var(--muted-foreground); font-size: 0.88rem; line-height: 1.35; }
 
@@ -22,17 +24,15 @@ ol { display: grid; grid-template-columns: repeat(auto-fill, minmax(210px, 1fr))
 .preparation { margin: 2px 0 0; }
 
 .step-number {
-  position: absolute;
-  top: 7px;
-  left: 7px;
-  min-width: 26px;
-  border-radius: 8px;
-  background: #ece5f3;
-  color: var(--ink);
+  flex: none;
+  min-width: 24px;
+  border-radius: 7px;
+  background: var(--foreground);
+  color: var(--card);
+  font-size: 0.85rem;
   font-weight: 800;
-  line-height: 26px;
+  line-height: 22px;
   text-align: center;
-  pointer-events: none;
 }
 
 @media (max-width: 560px) {
@@ -41,7 +41,7 @@ ol { display: grid; grid-template-columns: repeat(auto-fill, minmax(210px, 1fr))
 }
 
 @media print {
-  .recipe { display: block; margin-top: 16px; }
+  .recipe, .balloons { display: block; margin-top: 16px; }
   .balloon { padding: 14px 0 0; }
   .balloon header, .preparation { break-after: avoid; }
   ol { grid-template-columns: repeat(4, 1fr); break-before: avoid; }

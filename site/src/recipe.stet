@@ -27,14 +27,17 @@ pub view Recipe() {
       <SharingButtons/>
     </header>
     <Options/>
-    for i, balloon in @plan.balloons key i {
-      <BalloonSteps number={i + 1} balloon={balloon} stock={@plan.stock}/>
-    }
+    <div class="balloons">
+      for i, balloon in @plan.balloons key i {
+        <BalloonSteps number={i + 1} balloon={balloon} stock={@plan.stock}/>
+      }
+    </div>
   </section>
 }
 
 view BalloonSteps(number: Int, balloon: Balloon, stock: Stock) {
-  <article class="balloon panel">
+  // Balloons with few steps share a row.
+  <article class="balloon panel" style.flex-basis="{max(2, balloon.steps.size) * 224 + 30}px">
     <header>
       <h3>"Balloon {number}: {balloon.color.name}"</h3>
       <p class="sum">{guide.arithmetic(balloon, stock)}</p>
@@ -58,8 +61,10 @@ view Card(instruction: Instruction) {
     >
       <Picture scene={sketches.for_step(instruction.number)} aria-hidden="true"/>
     </button>
-    <span class="step-number">{instruction.number}</span>
-    <h4><span>{instruction.title}</span>" "<b>"{instruction.step.length} cm"</b></h4>
+    <div class="step-title">
+      <span class="step-number">{instruction.number}</span>
+      <h4><span>{instruction.title}</span>" "<b>"{instruction.step.length} cm"</b></h4>
+    </div>
     <p>{instruction.wording()}</p>
   </li>
 }

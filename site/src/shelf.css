@@ -8,6 +8,10 @@
 .repertoire .tile { width: 100%; }
 .remove { position: absolute; top: 5px; right: 5px; border-radius: 50%; }
 
+@media (max-width: 1200px) {
+  .shelf .tile span { padding: 0; font-size: 0.76rem; }
+}
+
 @media (max-width: 640px) {
-  .shelf { grid-template-columns: repeat(8, 84px); overflow-x: auto; }
+  .shelf { grid-template-columns: repeat(8, 21%); overflow-x: auto; }
 }
