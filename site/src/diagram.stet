@@ -45,7 +45,7 @@ fn clear_spot(spine: [Point], labels: [Label], room_needed: F64) -> Point {
 }
 
 // Turns a bubble to run from its step's start to its end.
-fn as_twisted(sausage: Sausage, step: Step, model: Sculpture) -> Sausage {
+fn as_twisted(take sausage: Sausage, step: Step, model: Sculpture) -> Sausage {
   if model.plan.bubbles[step.bubble].from == step.start { sausage } else { sausage.reversed() }
 }
 

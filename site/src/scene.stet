@@ -33,7 +33,7 @@ pub data Sausage {
 // In a diagram, the new bubble is featured, earlier ones are faded, and later ones are ghosts.
 pub type Finish = glossy | featured | faded | ghost
 
-pub fn Sausage.reversed(self) -> Sausage {
+pub fn Sausage.reversed(take self) -> Sausage {
   Sausage { ..self, spine: @spine.reversed(), from: @to, to: @from }
 }
 
@@ -76,8 +76,13 @@ pub fn portrait(sculpture: Sculpture, frame: Frame, turn: F64) -> Scene {
 
 // The part that's in front at a point, if any is there.
 pub fn Scene.part_at(self, point: Point) -> Part? {
-  hit = @sausages.last_where(it => it.spine.any(center => (center - point).length() <= it.radius))
-  hit?.part
+  for sausage in reverse @sausages {
+    if sausage.spine.any(center => (center - point).length() <= sausage.radius) {
+      return sausage.part
+    }
+  }
+
+  none
 }
 
 // Shows a style on the ghost of a plain dog.
@@ -102,8 +107,7 @@ pub fn sausages_of(tubes: [Tube], lens: Camera) -> List<Sausage> {
   var sausages = List<Sausage>()
   for index, tube in tubes { sausages.push(flattened(index, tube, lens)) }
 
-  depths =
-    tubes.map(tube => math.sum_of(tube.spine, place => lens.depth(place)) / F64(tube.spine.size))
+  depths = tubes.map(tube => depth_of(tube, lens))
   sausages.sort_by(sausage => depths[sausage.bubble].ordered_bits())
   sausages
 }
