@@ -107,3 +107,8 @@ test "the page fits a phone, even with a long name" {
   expect not tab.overflows_horizontally(css("html"))
   expect not tab.bounding_box("Name").overlaps(tab.bounding_box(css(".tally")))
 }
+
+test "random clicking and typing never breaks the page" {
+  set_time_limit(5m)
+  open_tab("/").run_random_steps(40)
+}

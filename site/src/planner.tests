@@ -46,6 +46,7 @@ test "bubbles are doubled only when that saves a balloon" (sketch: Sketch, stock
 
   doubling = plan_for(bubbles, stock, :double_a_bubble)
   adding = plan_for(bubbles, stock, :add_a_balloon)
+  expect doubling.balloons.size == propose(bubbles, stock, :double_a_bubble).routes.size
   if twins(doubling).is_empty() {
     expect doubling.balloons.size == adding.balloons.size
   } else {

@@ -1,0 +1,51 @@
+import math
+import ./design { Piece }
+import ./parts { Style }
+
+// These look only at the shapes that get drawn, and not at the numbers that name the twists.
+fn expect_twistable(model: Sculpture) {
+  for balloon in model.plan.balloons {
+    tubes = balloon.steps.map(step => model.tubes[step.bubble])
+    for i in 1..tubes.size {
+      ends = [tubes[i - 1].from, tubes[i - 1].to]
+      expect ends.has(tubes[i].from) or ends.has(tubes[i].to)
+      expect tubes[i].color == tubes[0].color
+    }
+
+    needed =
+      4.0 + math.sum_of(tubes, tube => drawn_length(tube) + F64(model.plan.stock.twist_allowance))
+    expect needed.is_near(F64(balloon.length_used(model.plan.stock)), 0.05 * needed)
+  }
+
+  // No bubble floats away from its twists, and none hides inside another.
+  for i, tube in model.tubes {
+    expect (tube.spine[0] - tube.from).length() < 2.5 * radius
+    expect (tube.spine[tube.spine.size - 1] - tube.to).length() < 2.5 * radius
+    expect model.tubes[..i].all(other => (middle(other) - middle(tube)).length() > 0.1)
+  }
+}
+
+fn drawn_length(tube: Tube) -> F64 { curves.length_of(tube.spine) + 2.0 * tube.radius }
+
+fn middle(tube: Tube) -> Vector { tube.spine[tube.spine.size / 2] }
+
+test "the shapes of any creature can be twisted as its plan says" (
+  changes: List<Piece>,
+  stock: Stock,
+  remedy: Remedy,
+) {
+  expect_twistable(Sculpture(Design(:red, changes: changes), stock: stock, remedy: remedy))
+}
+
+fn busiest() -> Design {
+  styles: List<Style> = [
+    :jaws, :jumbo_ears, :antlers, :ruff, :spiky_body, :paws, :feathered_wings, :fan_tail,
+  ]
+  Design(:red, changes: styles.map(style => Piece { style, length: style.longest, color: :red }))
+}
+
+test "the busiest creature can be twisted from the shortest balloons" {
+  model = Sculpture(busiest(), stock: Stock { length: 90, twist_allowance: 5 })
+  expect model.tubes.size >= 39
+  expect_twistable(model)
+}
