@@ -1,6 +1,6 @@
 import ./design { usual }
 import ./network { Stock }
-import ./parts { Style }
+import ./parts { Part, Style }
 import ./planner { plan_for }
 
 test "the classic dog is one balloon, twisted from nose to tail" {
@@ -47,4 +47,13 @@ test "wings that need two balloons get one each" {
   dragon = build(Design(:red, changes: [usual(:dragon_wings, :blue)]))
   plan = plan_for(dragon.bubbles, Stock {}, :double_a_bubble)
   expect plan.balloons.map(balloon => balloon.steps.size) == [10, 3, 3]
+}
+
+test "the style with the most twists for every part still fits in a set of twists" {
+  knottiest = Part.all.filter_map(part => part.styles().max_by(style => twist_count([style])))
+  expect twist_count(knottiest) == 30
+}
+
+fn twist_count(styles: [Style]) -> Int {
+  build(Design(:red, changes: styles.map(style => usual(style, :red)))).twists.size
 }

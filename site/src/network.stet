@@ -12,8 +12,11 @@ pub type TwistAllowance = Int where 1 <= it <= 5
 // The entertainer's balloons: how long one is, and how much of it each twist takes.
 pub data Stock { length: BalloonLength = 150, twist_allowance: TwistAllowance = 2 }
 
-// Twists are known by number.
-pub type Twist = Int
+// Twists are known by number. No creature has more than 30, so a set of them fits in a word.
+pub type Twist = Int where 0 <= it < 32
+pub type TwistSet = u32
+
+pub fn only(twist: Twist) -> TwistSet { u32(1) << twist }
 
 // A bubble that starts and ends at the same twist is a loop.
 pub data Bubble {

@@ -68,7 +68,7 @@ fn doublings(designed: [Bubble], cluster: [Int], most: Int) -> List<List<Int>> {
 
   var worthwhile = List<List<Int>>(), fewest_odd = Int.max_value()
   for option in options {
-    odd = odd_twists(designed, cluster + option).size
+    odd = odd_twists(designed, cluster + option).count_ones()
     if odd >= fewest_odd { continue }
     fewest_odd = odd
     worthwhile.push(option)

@@ -1,13 +1,14 @@
 // Finds continuous routes through a network, one for each balloon. What it finds is only a
 // suggestion, which `Plan.new` holds to the rules.
-import ./network { Bubble, Stock, Twist, knot_allowance }
+import ./color { Color }
+import ./network { Bubble, Stock, Twist, TwistSet, knot_allowance, only }
 import ./plan { Move }
 
 pub type Route = List<Move>
 
 // How many dead ends to explore before settling for one more balloon. The page plans again at each
 // move of a slider, so the search can't take long.
-const patience = 600
+const patience = 300
 
 // Returns routes that cover the chosen bubbles, which must all be one color. There are as few as it
 // can find, and it's none if that would be more than `limit`.
@@ -28,33 +29,36 @@ pub fn find_routes(bubbles: [Bubble], chosen: [Int], stock: Stock, limit: Int) -
 pub fn clusters(bubbles: [Bubble], chosen: [Int]) -> List<List<Int>> {
   var found = List<List<Int>>(), rest: List<Int> = chosen
   while not rest.is_empty() {
-    var cluster: List<Int> = [rest.remove(0)], explored = 0
-    while explored < cluster.size {
-      bubble = bubbles[cluster[explored]]
-      cluster.append(rest.filter(index => can_follow(bubble, bubbles[index])))
-      rest.retain(index => not can_follow(bubble, bubbles[index]))
-      explored += 1
+    seed = bubbles[rest[0]]
+    var reached = only(seed.from)
+    loop {
+      before = reached
+      for index in rest {
+        bubble = bubbles[index]
+        if is_reached(bubble, seed.color, reached) { reached |= ends_of(bubble) }
+      }
+
+      if reached == before { break }
     }
 
-    found.push(cluster.sorted())
+    found.push(rest.filter(index => is_reached(bubbles[index], seed.color, reached)))
+    rest.retain(index => not is_reached(bubbles[index], seed.color, reached))
   }
 
   found
 }
 
-fn can_follow(one: Bubble, other: Bubble) -> Bool {
-  one.color == other.color and (other.touches(one.from) or other.touches(one.to))
+fn ends_of(bubble: Bubble) -> TwistSet { only(bubble.from) | only(bubble.to) }
+
+fn is_reached(bubble: Bubble, color: Color, reached: TwistSet) -> Bool {
+  bubble.color == color and (ends_of(bubble) & reached) != 0
 }
 
 // The twists at which an odd number of the chosen bubbles end. A route that passes through a twist
 // uses two ends, so some balloon has to start or finish at each of these.
-pub fn odd_twists(bubbles: [Bubble], chosen: [Int]) -> List<Twist> {
-  var odd = List<Twist>()
-  for index in chosen {
-    for twist in [bubbles[index].from, bubbles[index].to] {
-      if odd.find(twist) is some(at) { _ = odd.remove(at) } else { odd.push(twist) }
-    }
-  }
+pub fn odd_twists(bubbles: [Bubble], chosen: [Int]) -> TwistSet {
+  var odd: TwistSet = 0
+  for index in chosen { odd ^= only(bubbles[index].from) ^ only(bubbles[index].to) }
 
   odd
 }
@@ -63,7 +67,10 @@ pub fn odd_twists(bubbles: [Bubble], chosen: [Int]) -> List<Twist> {
 fn fewest_conceivable(bubbles: [Bubble], chosen: [Int], stock: Stock) -> Int {
   clusters(bubbles, chosen).sum(cluster => {
     length = cluster.sum(index => bubbles[index].length + stock.twist_allowance)
-    max(odd_twists(bubbles, cluster).size / 2, length.ceil_div(stock.length - knot_allowance))
+    max(
+      odd_twists(bubbles, cluster).count_ones() / 2,
+      length.ceil_div(stock.length - knot_allowance),
+    )
   })
 }
 
@@ -89,10 +96,6 @@ fn Search.cover(edit self, remaining: [Int], balloons: Int) -> List<Route>? {
 // Some route has to start at an odd twist, so if there is one, no other start needs trying. A
 // loose end, such as the nose, is the natural one to choose.
 fn starting_twists(bubbles: [Bubble], remaining: [Int]) -> List<Twist> {
-  odd = odd_twists(bubbles, remaining)
-  loosest = odd.min_by(twist => (remaining.count(index => bubbles[index].touches(twist)), twist))
-  if loosest is some(twist) { return [twist] }
-
   var twists = List<Twist>()
   for index in remaining {
     for twist in [bubbles[index].from, bubbles[index].to] {
@@ -100,7 +103,10 @@ fn starting_twists(bubbles: [Bubble], remaining: [Int]) -> List<Twist> {
     }
   }
 
-  twists
+  odd_set = odd_twists(bubbles, remaining)
+  odd = twists.filter(twist => (only(twist) & odd_set) != 0)
+  loosest = odd.min_by(twist => (remaining.count(index => bubbles[index].touches(twist)), twist))
+  if loosest is some(twist) { [twist] } else { twists }
 }
 
 // Tries both ending this route here and going on with it, whichever looks better first.
@@ -133,10 +139,15 @@ fn Search.end_route(edit self, route: [Move], here: Position) -> List<Route>? {
 }
 
 fn Search.go_on(edit self, route: [Move], here: Position) -> List<Route>? {
+  var tried = List<(TwistSet, Int)>()
   for index in here.remaining {
     bubble = @bubbles[index]
     room = here.room - bubble.length - @stock.twist_allowance
     if room < 0 or not bubble.touches(here.twist) { continue }
+
+    // It makes no difference which of two matching legs comes first.
+    if tried.has((ends_of(bubble), bubble.length)) { continue }
+    tried.push((ends_of(bubble), bubble.length))
 
     move = Move { bubble: index, is_backward: bubble.from != here.twist }
     next = Position {
