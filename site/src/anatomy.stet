@@ -4,7 +4,7 @@ import ./creature { Creature, cut, head }
 import ./curves
 import ./design { Design, Piece }
 import ./network { Twist }
-import ./vector { back, down, forward, leftward, toward, up }
+import ./vector { back, forward, leftward, toward, up }
 
 const sides: List<(Text, F64)> = [("left", 1.0), ("right", -1.0)]
 

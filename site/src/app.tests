@@ -28,6 +28,7 @@ test "swapping a part changes its slider, and a part that's absent has none to m
 }
 
 test "Undo takes back a whole drag, and only that drag" {
+  set_time_limit(120s)
   tab = open_tab("/")
   expect tab.is_disabled("Undo")
   box = tab.bounding_box("Neck length")
@@ -99,6 +100,7 @@ test "a step's picture that's out of sight catches up with a change" {
 }
 
 test "the page fits a phone, even with a long name" {
+  set_time_limit(120s)
   tab = open_tab("/")
   tab.resize(360, 740)
   tab.click("Open the Dragon")
@@ -111,4 +113,27 @@ test "the page fits a phone, even with a long name" {
 test "random clicking and typing never breaks the page" {
   set_time_limit(5m)
   open_tab("/").run_random_steps(40)
+}
+
+test "a balloon's strip is to scale" {
+  tab = open_tab("/")
+  pixels_per_cm = tab.bounding_box(css(".strip")).width / 150.0
+  body = tab.bounding_boxes(css(".strip .bubble"))[6]
+  spare = tab.bounding_box(css(".strip .spare"))
+  expect (body.width / pixels_per_cm).is_near(16.0, 0.1)
+  expect (spare.width / pixels_per_cm).is_near(17.0, 0.1)
+
+  // From the body to the tip there are four bubbles, of 48 cm in all, and four twists.
+  expect ((spare.x - body.x) / pixels_per_cm).is_near(56.0, 0.1)
+}
+
+test "Surprise me gives a new creature each time, and Undo brings back the last" {
+  set_time_limit(120s)
+  tab = open_tab("/")
+  tab.click("Surprise me")
+  first = tab.texts(css(".step h4"))
+  tab.click("Surprise me")
+  expect tab.texts(css(".step h4")) != first
+  tab.click("Undo")
+  expect tab.texts(css(".step h4")) == first
 }

@@ -1,10 +1,10 @@
 import ./design { usual }
-import ./vector { down }
+import ./vector { up }
 
 test "a pair of legs shares both its twists, and lies side by side" {
   legs = usual(:classic_legs, :red)
   var creature = Creature()
-  foot = creature.bundle([cut(legs, "left"), cut(legs, "right")], head, down)
+  foot = creature.bundle([cut(legs, "left"), cut(legs, "right")], head, up * -1.0)
   expect creature.bubbles.map(bubble => (bubble.from, bubble.to)) == [(head, foot), (head, foot)]
   expect creature.distance(head, foot).is_near(11.0, 0.001)
 

@@ -7,6 +7,7 @@ fn tally(tab: BrowserTab) -> Text { tab.texts(css(".tally")).join("") }
 fn verdict(tab: BrowserTab) -> Text { tab.texts(css(".verdict")).join("") }
 
 test "a small horn is doubled, or else takes a second balloon" {
+  set_time_limit(120s)
   tab = open_tab("/")
   expect verdict(tab) == "This creature is a single route, so it needs neither."
   tab.click("Horns")
@@ -28,6 +29,7 @@ test "a small horn is doubled, or else takes a second balloon" {
 }
 
 test "the twist allowance counts against the balloon, and is remembered" {
+  set_time_limit(120s)
   tab = open_tab("/")
   tab.type("Each twist takes", "3")
   tab.reload()

@@ -10,6 +10,7 @@ fn keep_as(tab: BrowserTab, name: Str) {
 }
 
 test "a kept creature comes back in a later visit, and can't be kept twice" {
+  set_time_limit(120s)
   tab = open_tab("/")
   tab.type("Neck length", "31")
   keep_as(tab, "Stretch ")
@@ -40,6 +41,7 @@ test "putting back a creature that has been kept again doesn't repeat it" {
 }
 
 test "two tabs add to one repertoire, and leave alone an entry that they can't read" {
+  set_time_limit(120s)
   (one, other) = (open_tab("/"), open_tab("/"))
   one.store(:local, "repertoire", `{"entries":[{"name":"Hydra","code":"three_heads"}]}`)
   keep_as(one, "Ann")

@@ -64,6 +64,12 @@ pub data Trail { color: Color, points: List<Point> }
 pub data Shadow { spots: List<Point>, radius: F64, blur: F64, strength: F64 }
 
 pub fn portrait(sculpture: Sculpture, frame: Frame, turn: F64) -> Scene {
+  // It shows each of the plan's bubbles once, and nothing else.
+  claim result.sausages.size == sculpture.plan.bubbles.size
+  claim every index in 0..sculpture.plan.bubbles.size {
+    result.sausages.count(sausage => sausage.bubble == index) == 1
+  }
+
   // The portrait doesn't zoom in when the creature turns its narrow side to the front.
   widest = Camera(camera.usual_turn).framing(sculpture.tubes, frame, frame.height / 36.0)
   lens = Camera(turn).framing(sculpture.tubes, frame, widest.scale)

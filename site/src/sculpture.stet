@@ -13,11 +13,7 @@ import ./vector { Vector, leftward }
 // An inflated bubble is everything within `radius` of its spine. It narrows to a twist at each end.
 pub data Tube { part: Part, color: Color, spine: Line, radius: F64, from: Vector, to: Vector }
 
-pub type Sculpture {
-  pub readonly plan: Plan,
-  pub readonly tubes: List<Tube>,
-  pub readonly twists: List<Vector>,
-}
+pub type Sculpture { pub readonly plan: Plan, pub readonly tubes: List<Tube> }
   // There's a tube for each of the plan's bubbles, twins included, and no other.
   claim @tubes.size == @plan.bubbles.size
   claim every i, tube in @tubes { tube.color == @plan.bubbles[i].color }
@@ -27,12 +23,14 @@ pub fn Sculpture.new(
   stock: Stock = Stock {},
   remedy: Remedy = :double_a_bubble,
 ) -> Sculpture {
+  claim result.plan.stock == stock
+
   creature = anatomy.build(design)
   plan = planner.plan_for(creature.bubbles, stock, remedy)
   var tubes = List<Tube>()
   for index in 0..plan.bubbles.size { tubes.push(tube_for(creature, plan.bubbles, index)) }
 
-  Sculpture { plan, tubes, twists: creature.twists }
+  Sculpture { plan, tubes }
 }
 
 fn tube_for(creature: Creature, bubbles: [Bubble], index: Int) -> Tube {

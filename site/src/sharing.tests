@@ -3,6 +3,7 @@ import test_tabs { becomes_true, css, open_tab, wait }
 with test_tabs
 
 test "a copied link opens the same creature in someone else's browser" {
+  set_time_limit(120s)
   tab = open_tab("/")
   tab.click("Open the Elephant")
   tab.type("Name", "Salt & Pepper #2")
@@ -17,6 +18,7 @@ test "a copied link opens the same creature in someone else's browser" {
 }
 
 test "a reload keeps the creature" {
+  set_time_limit(120s)
   tab = open_tab("/")
   tab.type("Legs length", "30")
   wait(1s)

@@ -6,7 +6,6 @@ pub Vector is vector
 pub const forward = Vector { x: -1.0 }
 pub const back = Vector { x: 1.0 }
 pub const up = Vector { y: 1.0 }
-pub const down = Vector { y: -1.0 }
 pub const leftward = Vector { z: 1.0 }
 
 pub fn toward(x: F64, y: F64, z: F64 = 0.0) -> Vector { Vector { x, y, z }.unit() }
