@@ -37,6 +37,11 @@ test "wings of another color are tied in at the shoulders" {
   expect supplies(plan) == [(Color.red, 1), (Color.blue, 1)]
 }
 
+test "a horn of another color is tied in at the head, and its tip is a new twist" {
+  expect lines(plan_with([usual(:unicorn_horn, :blue)]))[10]
+    == "Horn 15: Tie the knot into B. Measure from B, and twist to make I. Tie off, and trim what's left."
+}
+
 test "a doubled horn goes out and comes back" {
   plan =
     plan_with([usual(:round_ears, :red), Piece { style: :unicorn_horn, length: 8, color: :red }])

@@ -26,6 +26,8 @@ test "a small horn is doubled, or else takes a second balloon" {
   tab.click("Add a balloon")
   expect tally(tab) == "2 balloons · 11 bubbles"
   expect verdict(tab) == "Doubling the horn would save 1 balloon."
+  expect tab.texts(css(".sum"))[0]
+    == "Uses 50 of 153 cm: 38 for bubbles, 8 for twists and 4 for the knot."
 }
 
 test "the twist allowance counts against the balloon, and is remembered" {
