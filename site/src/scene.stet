@@ -70,6 +70,18 @@ pub fn portrait(sculpture: Sculpture, frame: Frame, turn: F64) -> Scene {
     result.sausages.count(sausage => sausage.bubble == index) == 1
   }
 
+  // Whatever it shows is made by exactly one step, and has that step's color.
+  spec steps = sculpture.plan.steps()
+  claim every sausage in result.sausages { steps.count(step => step.bubble == sausage.bubble) == 1 }
+  claim every sausage in result.sausages {
+    every step in steps {
+      if step.bubble == sausage.bubble { sausage.color == step.color }
+    }
+  }
+
+  // None of it is faded or a ghost, which would hide its color.
+  claim every sausage in result.sausages { sausage.finish == :glossy }
+
   // The portrait doesn't zoom in when the creature turns its narrow side to the front.
   widest = Camera(camera.usual_turn).framing(sculpture.tubes, frame, frame.height / 36.0)
   lens = Camera(turn).framing(sculpture.tubes, frame, widest.scale)
@@ -109,6 +121,9 @@ pub fn sausages_of(tubes: [Tube], lens: Camera) -> List<Sausage> {
   // Each tube is drawn exactly once.
   claim every index in 0..tubes.size { result.count(sausage => sausage.bubble == index) == 1 }
   claim result.size == tubes.size
+  claim every sausage in result {
+    is_painted_like(sausage, tubes) and sausage.finish == :glossy
+  }
 
   var sausages = List<Sausage>()
   for index, tube in tubes { sausages.push(flattened(index, tube, lens)) }
@@ -118,6 +133,11 @@ pub fn sausages_of(tubes: [Tube], lens: Camera) -> List<Sausage> {
   sausages
 }
 
+pub spec fn is_painted_like(sausage: Sausage, tubes: [Tube]) -> Bool {
+  tube = tubes.get(sausage.bubble) else return false
+  sausage.color == tube.color and sausage.part == tube.part
+}
+
 // Height counts for little, or a tall horn would be painted over the face that it stands behind.
 fn depth_of(tube: Tube, lens: Camera) -> F64 {
   total = math.sum_of(tube.spine, place => lens.depth(Vector { ..place, y: place.y * 0.1 }))
@@ -125,7 +145,8 @@ fn depth_of(tube: Tube, lens: Camera) -> F64 {
 }
 
 fn flattened(bubble: Int, tube: Tube, lens: Camera) -> Sausage {
-  claim result.bubble == bubble
+  claim result.bubble == bubble and result.finish == :glossy
+  claim result.color == tube.color and result.part == tube.part
 
   Sausage {
     bubble,

@@ -25,6 +25,11 @@ pub fn Sculpture.new(
 ) -> Sculpture {
   claim result.plan.stock == stock
 
+  // The plan is for this design's own bubbles, and has more only if doubling was asked for.
+  spec designed = anatomy.build(design).bubbles
+  claim designed.is_prefix_of(result.plan.bubbles)
+  claim if remedy == :add_a_balloon { result.plan.bubbles == designed }
+
   creature = anatomy.build(design)
   plan = planner.plan_for(creature.bubbles, stock, remedy)
   var tubes = List<Tube>()

@@ -17,6 +17,11 @@ fn expect_twistable(model: Sculpture) {
     expect needed.is_near(F64(balloon.length_used(model.plan.stock)), 0.05 * needed)
   }
 
+  // A bubble that moves aside for its partner bows a little, which adds to its length.
+  for step in model.plan.steps() {
+    expect drawn_length(model.tubes[step.bubble]).is_near(F64(step.length), 1.0)
+  }
+
   // No bubble floats away from its twists, and none hides inside another.
   for i, tube in model.tubes {
     expect (tube.spine[0] - tube.from).length() < 2.5 * radius

@@ -1,4 +1,10 @@
 import test_tabs { BoundingBox, BrowserTab, TestColor, css, open_blank_tab, open_tab }
+import ./color { Color }
+import ./design { Design, usual }
+import ./parts { Part, Style }
+import ./pixels { color_seen }
+import ./scene { Scene }
+import ./sculpture { Sculpture }
 
 with test_tabs
 
@@ -95,4 +101,36 @@ fn across_the_body(tab: BrowserTab, box: BoundingBox) -> List<TestColor> {
     12,
     i => tab.color_at(css("#portrait"), body.0 * box.width, body.1 * box.height + F64(2 * i - 12)),
   )
+}
+
+test "each of a creature's parts reaches the canvas in the color that was chosen for it" {
+  set_time_limit(120s)
+  styles: List<Style> = [
+    :snout, :perky_ears, :unicorn_horn, :straight_neck, :slim_body, :classic_legs, :loop_wings,
+    :perky_tail,
+  ]
+
+  // Between them, the two creatures use all twelve colors.
+  for colors in [Color.all[..8], Color.all[4..]] {
+    pieces = List.filled_by(8, i => usual(styles[i], colors[i]))
+
+    // The wings would hide all of a shorter body.
+    patchwork = Design(:red, changes: pieces).with_length(:body, 40)
+    tab = open_tab("/?animal={patchwork.code()}")
+    shown = scene.portrait(Sculpture(patchwork), frame, usual_turn)
+    for i, style in styles {
+      expect color_seen(tab, "#portrait", frame, clear_spot_on(shown, style.part)) == colors[i]
+    }
+  }
+}
+
+// A point along the middle of one of a part's bubbles that no other bubble comes near.
+fn clear_spot_on(shown: Scene, part: Part) -> Point {
+  others = shown.sausages.filter(it => it.part != part).flat_map(it => it.spine)
+  own = shown.sausages.last_where(it => it.part == part) else panic("the part isn't shown")
+  spot = own.spine.max_by(point => {
+    (others.map(other => (other - point).length()).min() else 0.0).to_int_clamped()
+  })
+
+  spot else panic("a spine is never empty")
 }

@@ -1,0 +1,30 @@
+import ./design { Piece }
+import ./network { Stock, Twist }
+import ./planner { Remedy }
+
+const frame = Frame { width: 1500.0, height: 1000.0, margin: 95.0 }
+
+type Degrees = Int where 0 <= it < 360
+
+test "from any side, the portrait's bubbles are whole, and meet where the plan joins them" (
+  changes: List<Piece>,
+  stock: Stock,
+  remedy: Remedy,
+  degrees: Degrees,
+) {
+  model = Sculpture(Design(:red, changes: changes), stock: stock, remedy: remedy)
+  var places = Map<Twist, Point>()
+  for sausage in portrait(model, frame, F64(degrees) * math.pi / 180.0).sausages {
+    bubble = model.plan.bubbles[sausage.bubble]
+    expect places.get_or_insert(bubble.from, sausage.from) == sausage.from
+    expect places.get_or_insert(bubble.to, sausage.to) == sausage.to
+
+    reach = 2.5 * creature.radius * sausage.radius / model.tubes[sausage.bubble].radius
+    expect (sausage.spine[0] - sausage.from).length() < reach
+    expect (sausage.spine[sausage.spine.size - 1] - sausage.to).length() < reach
+    for center in sausage.spine {
+      expect sausage.radius < center.x < frame.width - sausage.radius
+      expect sausage.radius < center.y < frame.height - sausage.radius
+    }
+  }
+}
