@@ -130,11 +130,20 @@ fn Instruction.twisting(self) -> Text {
 
 // Twisting pushes air along the balloon, so only the bubbles' own length is blown up.
 pub fn preparation(balloon: Balloon) -> Text {
+  spec air = balloon.steps.sum(step => step.length)
+  claim result == "Inflate about {air} cm, leave the rest flat, and knot it."
+
   "Inflate about {balloon.steps.sum(step => step.length)} cm, leave the rest flat, and knot it."
 }
 
 // Shows where a balloon's length goes.
 pub fn arithmetic(balloon: Balloon, stock: Stock) -> Text {
+  // The three amounts add up to the total that's shown.
+  spec air = balloon.steps.sum(step => step.length)
+  spec slack = balloon.steps.size * stock.twist_allowance
+  claim result == "Uses {air + slack + 4} of {stock.length} cm: "
+    + "{air} for bubbles, {slack} for twists and 4 for the knot."
+
   bubbles = balloon.steps.sum(step => step.length)
   twists = balloon.steps.size * stock.twist_allowance
   "Uses {balloon.length_used(stock)} of {stock.length} cm: "
@@ -143,8 +152,27 @@ pub fn arithmetic(balloon: Balloon, stock: Stock) -> Text {
 
 // How many balloons of each color to take from the bag, in the order they're first needed.
 pub fn supplies(plan: Plan) -> List<(Color, Int)> {
+  // A color is listed once, with the number of balloons that the plan has of it.
+  claim every (color, count) in result {
+    count > 0 and count == plan.balloons.count(balloon => balloon.color == color)
+  }
+
+  claim every balloon in plan.balloons { result.count(((color, _)) => color == balloon.color) == 1 }
+
+  // She never runs out, and takes none that she doesn't need.
+  claim result.sum(((_, count)) => count) == plan.balloons.size
+
   var counts = Map<Color, Int>()
-  for balloon in plan.balloons { counts.get_or_insert(balloon.color, 0) += 1 }
+  for i, balloon in plan.balloons {
+    invariant every color: Color {
+      (counts.get(color) else 0) == plan.balloons[..i].count(it => it.color == color)
+    }
+
+    invariant every _, count in counts { count > 0 }
+    invariant counts.values().sum() == i
+
+    counts.get_or_insert(balloon.color, 0) += 1
+  }
 
   counts.map((color, count) => (color, count))
 }
