@@ -29,14 +29,51 @@ pub fn instructions_for(plan: Plan) -> List<Instruction> {
   claim result.map(it => it.step) == plan.steps()
   claim every i, it in result { it.number == i + 1 }
 
+  // Those that are listed under a balloon are its own steps, from its knot to where it's tied off.
+  claim every i, it in result { is_on_balloon(plan.balloons, i, it.balloon) }
+  claim every i, it in result {
+    it.starts_balloon == (i == 0 or result[i - 1].balloon != it.balloon)
+      and it.ends_balloon == (i == result.size - 1 or result[i + 1].balloon != it.balloon)
+  }
+
   // They ask for a lock just where a bubble comes back to a twist.
   claim every i, it in result { it.is_locked == comes_back(plan.steps(), i) }
+  claim every i, it in result {
+    it.is_attached == is_made_before(plan.steps(), i, it.step.start)
+  }
+
+  // A twist has the same letter wherever it's named, and no other twist has that letter.
+  claim every one in result {
+    every other in result {
+      (one.start == other.start) == (one.step.start == other.step.start)
+        and (one.start == other.end) == (one.step.start == other.step.end)
+        and (one.end == other.end) == (one.step.end == other.step.end)
+    }
+  }
+
+  // A bubble is folded beside an earlier one just when one runs between the same two twists.
+  claim every i, it in result {
+    match it.beside {
+      some(number) => 1 <= number <= i and are_side_by_side(plan.steps()[number - 1], it.step)
+      none => every j in 0..i { not are_side_by_side(plan.steps()[j], it.step) }
+    }
+  }
 
   steps = plan.steps()
   owners = balloon_numbers(plan)
   letters = twist_letters(steps)
   var instructions = List<Instruction>()
   for i, step in steps {
+    invariant every j, it in instructions {
+      it.balloon == owners[j]
+        and it.starts_balloon == (j == 0 or owners[j - 1] != owners[j])
+        and it.ends_balloon == (j == steps.size - 1 or owners[j + 1] != owners[j])
+    }
+
+    invariant every it in instructions {
+      letters.get(it.step.start) == it.start and letters.get(it.step.end) == it.end
+    }
+
     bubble = plan.bubbles[step.bubble]
     earlier = steps[..i]
     beside = earlier.find_last_where(it => plan.bubbles[it.bubble].joins(step.start, step.end))
@@ -58,9 +95,26 @@ pub fn instructions_for(plan: Plan) -> List<Instruction> {
   instructions
 }
 
+// Whether the balloon with this number makes step i of the whole plan.
+spec fn is_on_balloon(balloons: [Balloon], i: Int, number: Int) -> Bool {
+  1 <= number <= balloons.size
+    and balloons[..number - 1].sum(it => it.steps.size) <= i
+    and i < balloons[..number].sum(it => it.steps.size)
+}
+
 spec fn comes_back(steps: [Step], i: Int) -> Bool {
   step = steps.get(i) else return false
   step.start == step.end or any j in 0..i { steps[j].start == step.end or steps[j].end == step.end }
+}
+
+spec fn is_made_before(steps: [Step], i: Int, twist: Twist) -> Bool {
+  any j, step in steps { j < i and (step.start == twist or step.end == twist) }
+}
+
+spec fn are_side_by_side(one: Step, other: Step) -> Bool {
+  is_along = one.start == other.start and one.end == other.end
+  is_against = one.start == other.end and one.end == other.start
+  one.start != one.end and (is_along or is_against)
 }
 
 fn reaches(steps: [Step], twist: Twist) -> Bool {
@@ -74,28 +128,60 @@ fn title_of(bubble: Bubble) -> Text {
 }
 
 fn balloon_numbers(plan: Plan) -> List<Int> {
+  claim result.size == plan.steps().size
+  claim every i, number in result { is_on_balloon(plan.balloons, i, number) }
+
   var numbers = List<Int>()
-  for i, balloon in plan.balloons { numbers.grow_by(balloon.steps.size, i + 1) }
+  for i, balloon in plan.balloons {
+    invariant numbers.size == plan.balloons[..i].sum(it => it.steps.size)
+    invariant every j, number in numbers { is_on_balloon(plan.balloons, j, number) }
+
+    numbers.grow_by(balloon.steps.size, i + 1)
+  }
 
   numbers
 }
 
 // Twists are lettered in the order that they're made.
 fn twist_letters(steps: [Step]) -> Map<Twist, Text> {
+  claim every one, first in result {
+    every other, second in result { (first == second) == (one == other) }
+  }
+
   var letters = Map<Twist, Text>()
   for twist in steps.flat_map(step => [step.start, step.end]) {
+    invariant every _, text in letters { index_of(text) < letters.size }
+    invariant every one, first in letters {
+      every other, second in letters { (first == second) == (one == other) }
+    }
+
     if not letters.has(twist) { letters[twist] = letter(letters.size) }
   }
 
   letters
 }
 
-fn letter(index: Int) -> Text {
+// A is 0, Z is 25 and AA is 26.
+spec fn index_of(letters: [u8]) -> Int {
+  last = letters.last() else return -1
+  (index_of(letters[..letters.size - 1]) + 1) * 26 + Int(last) - 65
+}
+
+fn letter(index: Size) -> Text {
+  claim index_of(result) == index
+
   last = "{Char(u8(65 + index % 26))}"
   if index < 26 { last } else { letter(index / 26 - 1) + last }
 }
 
 pub fn Instruction.wording(self) -> Text {
+  // It says where a balloon's knot goes, and when the balloon is finished.
+  spec knot = if @is_attached { "Tie the knot into {@start}. " } else { "The knot is {@start}. " }
+  claim result
+    == (if @starts_balloon { knot } else { "" })
+      + @twisting()
+      + (if @ends_balloon { " Tie off, and trim what's left." } else { "" })
+
   opening = match (@starts_balloon, @is_attached) {
     (false, _) => ""
     (true, false) => "The knot is {@start}. "
@@ -107,6 +193,22 @@ pub fn Instruction.wording(self) -> Text {
 }
 
 fn Instruction.twisting(self) -> Text {
+  // A bubble that's locked is locked at its end, and any other makes its end.
+  spec is_loop = @start == @end
+  claim if is_loop or @beside is not none or @is_locked {
+    result.ends_with(", and lock it at {@end}.")
+  } else {
+    result == "Measure from {@start}, and twist to make {@end}."
+  }
+
+  claim if not is_loop and @beside is some(other) {
+    result.starts_with("Fold it beside bubble {other},")
+  }
+
+  claim if not is_loop and @beside is none and @is_locked {
+    result.starts_with("Bring it from {@start},")
+  }
+
   if @start == @end {
     shape = if @step.length <= longest_pinch {
       "Pinch it into a bean"
@@ -141,8 +243,9 @@ pub fn arithmetic(balloon: Balloon, stock: Stock) -> Text {
   // The three amounts add up to the total that's shown.
   spec air = balloon.steps.sum(step => step.length)
   spec slack = balloon.steps.size * stock.twist_allowance
-  claim result == "Uses {air + slack + 4} of {stock.length} cm: "
-    + "{air} for bubbles, {slack} for twists and 4 for the knot."
+  claim result
+    == "Uses {air + slack + 4} of {stock.length} cm: "
+      + "{air} for bubbles, {slack} for twists and 4 for the knot."
 
   bubbles = balloon.steps.sum(step => step.length)
   twists = balloon.steps.size * stock.twist_allowance
