@@ -32,3 +32,26 @@ test "the Dragon takes three orange balloons, and each balloon's length is accou
     "Inflate about {air} cm, leave the rest flat, and knot it."
   })
 }
+
+fn cards_of(tab: BrowserTab, balloon: Int) -> List<Text> {
+  parts = ["h4", "p", ".step-number"].map(it => ".balloon:nth-of-type({balloon}) .step {it}")
+  tab.texts(css(parts.join(", "))).chunks(3).map(card => card.join(" | "))
+}
+
+test "each of the Dragon's steps is listed under its own balloon, in its own words" {
+  set_time_limit(120s)
+  tab = open_dragon()
+  expect [1, 2, 3, 4, 5, 6].map(balloon => cards_of(tab, balloon).size) == [4, 1, 7, 5, 3, 3]
+  expect cards_of(tab, 4) == [
+    "13 | Spike 7 cm | The knot is K. Bring it from K, and lock it at J.",
+    "14 | Body 9 cm | Measure from J, and twist to make L.",
+    "15 | Back left leg 10 cm | Measure from L, and twist to make M.",
+    "16 | Back right leg 10 cm | Fold it beside bubble 15, and lock it at L.",
+    "17 | Tail 38 cm | Measure from L, and twist to make N. Tie off, and trim what's left.",
+  ]
+  expect cards_of(tab, 6) == [
+    "21 | Right wing arm 22 cm | Tie the knot into F. Measure from F, and twist to make Q.",
+    "22 | Right wing top 22 cm | Measure from Q, and twist to make R.",
+    "23 | Right wing edge 35 cm | Bring it from R, and lock it at F. Tie off, and trim what's left.",
+  ]
+}

@@ -1,6 +1,6 @@
 import math
 import ./design { Piece }
-import ./parts { Style }
+import ./specimens { busiest, stingiest_stock }
 
 // These look only at the shapes that get drawn, and not at the numbers that name the twists.
 fn expect_twistable(model: Sculpture) {
@@ -42,15 +42,8 @@ test "the shapes of any creature can be twisted as its plan says" (
   expect_twistable(Sculpture(Design(:red, changes: changes), stock: stock, remedy: remedy))
 }
 
-fn busiest() -> Design {
-  styles: List<Style> = [
-    :jaws, :jumbo_ears, :antlers, :ruff, :spiky_body, :paws, :feathered_wings, :fan_tail,
-  ]
-  Design(:red, changes: styles.map(style => Piece { style, length: style.longest, color: :red }))
-}
-
 test "the busiest creature can be twisted from the shortest balloons" {
-  model = Sculpture(busiest(), stock: Stock { length: 90, twist_allowance: 5 })
+  model = Sculpture(busiest(), stock: stingiest_stock)
   expect model.tubes.size >= 39
   expect_twistable(model)
 }

@@ -39,3 +39,36 @@ test "a card opens its own step, which survives a change of plan in another tab"
   tab.press("escape")
   expect tab.count(css("dialog")) == 0
 }
+
+test "twisting along with the Dragon gives every card's words, and says when to take a balloon" {
+  set_time_limit(120s)
+  tab = open_tab("/")
+  tab.click("Open the Dragon")
+  (titles, words) = (tab.texts(css(".step h4")), tab.texts(css(".step p")))
+  tab.click("Twist along")
+
+  var step = 0
+  for i, (color, steps, air) in [
+    ("lime", 4, 38), ("orange", 1, 9), ("green", 7, 71), ("green", 5, 74), ("orange", 3, 79),
+    ("orange", 3, 79),
+  ] {
+    for j in 0..steps {
+      [whereabouts, title, wording] = page_of(tab) else panic("no step is showing")
+      expect whereabouts == "Step {step + 1} of 23 · Balloon {i + 1} of 6, {color}"
+      expect title.replace(":", "") == titles[step]
+      inflate = if j == 0 {
+        "Inflate about {air} cm, leave the rest flat, and knot it. "
+      } else {
+        ""
+      }
+
+      expect wording == "{inflate}{words[step]}"
+      expect tab.count(css("dialog .strip .bubble")) == steps
+      expect tab.count(css("dialog .strip .featured:nth-child({2 * j + 2})")) == 1
+      tab.press("right")
+      step += 1
+    }
+  }
+
+  expect page_of(tab)[..2] == ["All 23 bubbles are made", "Ta-da! One Dragon."]
+}

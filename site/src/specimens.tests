@@ -1,0 +1,30 @@
+// Creatures for tests. A generated list of pieces tends to give a dog in many colors, which is
+// easy to plan, so these change every part and have long stretches of one color.
+import random
+import ./color { Color }
+import ./design { Design, Piece }
+import ./network { Stock }
+import ./parts { Part, Style }
+
+// Any style and length for each part, in up to three colors.
+pub fn drawn_design(seed: u64) -> Design {
+  var rng = random.new(seed), pieces = List<Piece>()
+  colors = 1 + rng.below(3)
+  for part in Part.all {
+    styles = part.styles()
+    style = styles[rng.below(styles.size)]
+    length = style.shortest + rng.below(style.longest - style.shortest + 1)
+    pieces.push(Piece { style, length, color: Color.all[rng.below(colors)] })
+  }
+
+  Design(:red, changes: pieces)
+}
+
+pub fn busiest() -> Design {
+  styles: List<Style> = [
+    :jaws, :jumbo_ears, :antlers, :ruff, :spiky_body, :paws, :feathered_wings, :fan_tail,
+  ]
+  Design(:red, changes: styles.map(style => Piece { style, length: style.longest, color: :red }))
+}
+
+pub const stingiest_stock = Stock { length: 90, twist_allowance: 5 }

@@ -1,0 +1,116 @@
+// An entertainer who is given only the words of each step, and does just what they say. What she
+// ends up holding has to be the creature.
+import ./anatomy
+import ./design { Design }
+import ./guide { instructions_for }
+import ./network { Stock, Twist }
+import ./plan { Plan }
+import ./planner { Remedy, plan_for }
+import ./specimens { busiest, drawn_design, stingiest_stock }
+import ./zoo
+
+const alphabet = "A B C D E F G H I J K L M N O P Q R S T U V W X Y Z AA AB AC AD AE AF"
+
+// `held` is the twist that the unused end of her balloon comes out of, while she has one in hand.
+type Twister {
+  twists: List<Text> = [],
+  bubbles: List<(Text, Text)> = [],
+  held: Text? = none,
+  knots: Int = 0,
+}
+
+fn Twister.follow(edit self, wording: Str, length: Int) {
+  for sentence in wording.strip_suffix(".")?.split_text(". ").list() else [] {
+    match sentence.replace(",", "").words().list() {
+      ["The", "knot", "is", name] => {
+        @make_twist(name)
+        @take_up(name)
+      }
+      ["Tie", "the", "knot", "into", name] => @take_up(name)
+      ["Measure", "from", from, "and", "twist", "to", "make", to] => {
+        expect @held == from
+        @make_twist(to)
+        @make_bubble(to)
+      }
+      ["Bring", "it", "from", from, "and", "lock", "it", "at", to] => {
+        expect @held == from and from != to
+        @make_bubble(to)
+      }
+      ["Fold", "it", "beside", "bubble", number, "and", "lock", "it", "at", to] => {
+        (one, other) = @bubbles[(number.to_int() else panic("not a number")) - 1]
+        expect one != other
+        expect (@held == one and to == other) or (@held == other and to == one)
+        @make_bubble(to)
+      }
+      [verb, "it", "into", "a", shape, "and", "lock", "it", "at", at] => {
+        expect "{verb} {shape}" == if length <= 9 { "Pinch bean" } else { "Fold loop" }
+        expect @held == at
+        @make_bubble(at)
+      }
+      ["Tie", "off", "and", "trim", "what's", "left"] => expect @held.take() is not none
+      else => panic("she can't follow \"{sentence}\"")
+    }
+  }
+}
+
+fn Twister.make_twist(edit self, name: Str) {
+  expect name == alphabet.words().list()[@twists.size]
+  @twists.push(name)
+}
+
+fn Twister.take_up(edit self, at: Str) {
+  expect @held is none and @twists.has(at)
+  @held = at
+  @knots += 1
+}
+
+fn Twister.make_bubble(edit self, to: Str) {
+  expect @twists.has(to)
+  @bubbles.push((@held else panic("she has no balloon in hand"), to))
+  @held = to
+}
+
+fn expect_words_to_make(design: Design, stock: Stock, remedy: Remedy) {
+  plan = plan_for(anatomy.build(design).bubbles, stock, remedy)
+  var twister = Twister {}, twist_named = Map<Text, Twist>()
+  for instruction in instructions_for(plan) {
+    twister.follow(instruction.wording(), instruction.step.length)
+    expect twister.bubbles.size == instruction.number and twister.knots == instruction.balloon
+
+    // Each letter stands for one of the creature's twists throughout.
+    (from, to) = twister.bubbles[instruction.number - 1]
+    start = twist_named.get_or_insert(from, instruction.step.start)
+    end = twist_named.get_or_insert(to, instruction.step.end)
+    bubble = plan.bubbles[instruction.step.bubble]
+    expect bubble.joins(start, end)
+    expect instruction.title.lower_ascii()
+      == if bubble.twin_of is none { bubble.name } else { "{bubble.name}, doubled" }
+  }
+
+  expect twister.held is none and twister.knots == plan.balloons.size
+  expect twister.twists.size == anatomy.build(design).twists.size
+}
+
+test "the words alone make each ready-made animal" {
+  for animal in zoo.animals {
+    for remedy in Remedy.all { expect_words_to_make(animal.design, Stock {}, remedy) }
+  }
+}
+
+test "the words alone make the busiest creature, and one whose letters go past Z" {
+  knottiest = Design(:red)
+    .with_style(:jaws)
+    .with_style(:antlers)
+    .with_style(:beaded_neck)
+    .with_style(:spiky_body)
+    .with_style(:stilts)
+    .with_style(:dragon_wings)
+  expect anatomy.build(knottiest).twists.size > 26
+  for design in [busiest(), knottiest] {
+    for remedy in Remedy.all { expect_words_to_make(design, stingiest_stock, remedy) }
+  }
+}
+
+test "the words alone make any creature" (seed: u64, stock: Stock, remedy: Remedy) {
+  expect_words_to_make(drawn_design(seed), stock, remedy)
+}
