@@ -2,7 +2,7 @@
 import ./camera { Camera, Frame, Point }
 import ./guide { Instruction }
 import ./plan { Step }
-import ./scene { Finish, Label, Sausage, Scene, Trail }
+import ./scene { Finish, Label, LabelKind, Sausage, Scene, Trail }
 import ./sculpture { Sculpture }
 
 // Draws each balloon's route through the portrait, and numbers every bubble with its step.
@@ -51,6 +51,19 @@ fn as_twisted(take sausage: Sausage, step: Step, model: Sculpture) -> Sausage {
 
 // Shows the new bubble among the old ones, with its length and its twists.
 pub fn of_step(model: Sculpture, instruction: Instruction, frame: Frame) -> Scene {
+  // It has each bubble once, in its own color, and features just the one that the step makes.
+  claim every index in 0..model.tubes.size {
+    result.sausages.count(sausage => sausage.bubble == index) == 1
+  }
+
+  claim every sausage in result.sausages { scene.is_painted_like(sausage, model.tubes) }
+  claim every sausage in result.sausages {
+    (sausage.finish == :featured) == (sausage.bubble == instruction.step.bubble)
+  }
+
+  // Its labels say what the step's words do.
+  claim result.labels.map(label => (label.kind, label.text)) == captions(instruction)
+
   index = instruction.step.bubble
   made = model.plan.steps()[..instruction.number].map(step => step.bubble)
   var sausages = scene.sausages_of(model.tubes, lens_for(model, index, frame))
@@ -65,6 +78,14 @@ pub fn of_step(model: Sculpture, instruction: Instruction, frame: Frame) -> Scen
   newest = as_twisted(newest, instruction.step, model)
   labels = labels_for(newest, instruction, frame)
   Scene { frame, sausages, labels }
+}
+
+// The length, the start unless it's a loop, and the end, which has a padlock if it's to be locked.
+spec fn captions(instruction: Instruction) -> [(LabelKind, Text)] {
+  length: (LabelKind, Text) = (:length, "{instruction.step.length} cm")
+  start: (LabelKind, Text) = (:twist, instruction.start)
+  end: (LabelKind, Text) = (if instruction.is_locked { :lock } else { :twist }, instruction.end)
+  if instruction.start == instruction.end { [length, end] } else { [length, start, end] }
 }
 
 // The same picture, with its new bubble a fraction of the way from its start to its end.

@@ -1,5 +1,8 @@
 import ./design { Design, Piece, usual }
 import ./guide { instructions_for }
+import ./network { Stock, Twist }
+import ./planner { Remedy }
+import ./specimens { drawn_design }
 
 const frame = Frame { width: 440.0, height: 350.0, margin: 20.0 }
 
@@ -61,5 +64,61 @@ test "the route map numbers each bubble once, with its step" (changes: List<Piec
   for instruction in instructions_for(model.plan) {
     label = map.labels.first_where(it => it.text == "{instruction.number}") else panic("no label")
     expect map.sausages.any(it => it.bubble == instruction.step.bubble and it.spine.has(label.at))
+  }
+}
+
+// Every place in a picture where a bubble that's at this twist ends.
+fn places_of(twist: Twist, model: Sculpture, sausages: [Sausage]) -> List<Point> {
+  sausages.flat_map(sausage => {
+    bubble = model.plan.bubbles[sausage.bubble]
+    ends = [(bubble.from, sausage.from), (bubble.to, sausage.to)]
+    ends.filter(end => end.0 == twist).map(end => end.1)
+  })
+}
+
+test "a step's letters point at their own twists, and just the earlier bubbles are made" (
+  seed: u64,
+  remedy: Remedy,
+) {
+  set_time_limit(120s)
+  model = Sculpture(drawn_design(seed), remedy: remedy)
+  var made = List<Int>()
+  for instruction in instructions_for(model.plan) {
+    picture = of_step(model, instruction, frame)
+    expect bubbles_in(picture, :faded) == made.sorted()
+    made.push(instruction.step.bubble)
+
+    // The new bubble is turned to run from its start, so the others show where the twists are.
+    newest = picture.sausages[picture.sausages.size - 1]
+    others = picture.sausages[..picture.sausages.size - 1]
+    expect places_of(instruction.step.start, model, others).all(place => place == newest.from)
+    expect places_of(instruction.step.end, model, others).all(place => place == newest.to)
+    for label in picture.labels {
+      if label.kind == :length { expect newest.spine.has(label.points_to) }
+      if label.text == instruction.start { expect label.points_to == newest.from }
+      if label.text == instruction.end { expect label.points_to == newest.to }
+    }
+  }
+}
+
+test "a balloon's route runs from its knot through each of its bubbles, and never jumps" (
+  seed: u64,
+  stock: Stock,
+  remedy: Remedy,
+) {
+  model = Sculpture(drawn_design(seed), stock: stock, remedy: remedy)
+  portrait = scene.portrait(model, frame, camera.usual_turn)
+  map = of_routes(model, portrait)
+  for i, balloon in model.plan.balloons {
+    var points = List<Point>()
+    for step in balloon.steps {
+      sausage = portrait.sausages.first_where(it => it.bubble == step.bubble) else panic("missing")
+      start = places_of(step.start, model, portrait.sausages)[0]
+      end = places_of(step.end, model, portrait.sausages)[0]
+      spine = if start == sausage.from { sausage.spine } else { sausage.spine.reversed() }
+      points.append([start] + spine + [end])
+    }
+
+    expect map.trails[i].points == points
   }
 }

@@ -20,9 +20,15 @@ table look_of(color: Color) -> (Int, Int, Int) {
 }
 
 // The balloon color that's most like what a canvas has at a point of its frame, if it's painted.
-pub fn color_seen(tab: BrowserTab, canvas: Str, frame: Frame, point: Point) -> Color? {
-  place = point * (tab.bounding_box(css(canvas)).width / frame.width)
-  pixel = tab.color_at(css(canvas), place.x, place.y)
+pub fn color_seen(
+  tab: BrowserTab,
+  canvas: Str,
+  frame: Frame,
+  point: Point,
+  border: F64 = 0.0,
+) -> Color? {
+  place = point * ((tab.bounding_box(css(canvas)).width - 2.0 * border) / frame.width)
+  pixel = tab.color_at(css(canvas), border + place.x, border + place.y)
   if pixel.a < 255 { return none }
   Color.all.min_by(color => {
     (red, green, blue) = look_of(color)

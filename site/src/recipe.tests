@@ -1,6 +1,13 @@
-import test_tabs { BrowserTab, css, open_tab }
+import test_tabs { BrowserTab, css, open_tab, wait }
+import ./camera { Frame }
+import ./diagram
+import ./pixels { color_seen }
+import ./sculpture { Sculpture }
+import ./zoo
 
 with test_tabs
+
+const card_frame = Frame { width: 440.0, height: 350.0, margin: 20.0 }
 
 // The Dragon has several balloons of a color, twins, and a balloon whose knot starts out loose.
 fn open_dragon() -> BrowserTab {
@@ -54,4 +61,18 @@ test "each of the Dragon's steps is listed under its own balloon, in its own wor
     "22 | Right wing top 22 cm | Measure from Q, and twist to make R.",
     "23 | Right wing edge 35 cm | Bring it from R, and lock it at F. Tie off, and trim what's left.",
   ]
+}
+
+test "each of the Dragon's cards has the picture of its own step" {
+  set_time_limit(120s)
+  tab = open_dragon()
+  wait(1s)
+  model = Sculpture(zoo.animals[1].design)
+  for instruction in guide.instructions_for(model.plan) {
+    picture = diagram.of_step(model, instruction, card_frame)
+    spine = picture.sausages[picture.sausages.size - 1].spine
+    canvas = "[aria-label='Enlarge step {instruction.number}'] canvas"
+    seen = color_seen(tab, canvas, card_frame, spine[spine.size / 2], border: 1.0)
+    expect seen == instruction.step.color
+  }
 }
