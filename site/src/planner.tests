@@ -1,5 +1,9 @@
-import ./network
+import ./anatomy
 import ./color { Color }
+import ./fewest { fewest_balloons }
+import ./network
+import ./specimens { drawn_design, drawn_stock }
+import ./zoo
 
 fn red(from: Twist, to: Twist, length: Int) -> Bubble { Bubble { from, to, length, color: :red } }
 
@@ -52,4 +56,41 @@ test "bubbles are doubled only when that saves a balloon" (sketch: Sketch, stock
   } else {
     expect doubling.balloons.size < adding.balloons.size
   }
+}
+
+fn needless_balloons(plan: Plan) -> Int {
+  plan.balloons.size - fewest_balloons(plan.bubbles, plan.stock)
+}
+
+test "a ready-made animal gets the fewest balloons possible, whatever the settings" {
+  set_time_limit(120s)
+  for animal in zoo.animals {
+    bubbles = anatomy.build(animal.design).bubbles
+    for length in 90..=160 {
+      for twist_allowance in 1..=5 {
+        for remedy in Remedy.all {
+          expect needless_balloons(plan_for(bubbles, Stock { length, twist_allowance }, remedy))
+            == 0
+        }
+      }
+    }
+  }
+}
+
+// The search has a fixed effort, so it misses a few. These are its scores today, on creatures that
+// are the same in every run. Tighten them when it improves. A new style changes the creatures.
+test "of a thousand creatures, few get a needless balloon, with doubling or without" {
+  set_time_limit(120s)
+  var wasteful = 0, with_doubling = 0
+  for seed in u64(0)..1000 {
+    (bubbles, stock) = (anatomy.build(drawn_design(seed)).bubbles, drawn_stock(seed))
+    adding = plan_for(bubbles, stock, :add_a_balloon)
+    needless = needless_balloons(adding)
+    expect needless == 0 or needless == 1
+    wasteful += needless
+    with_doubling += plan_for(bubbles, stock, :double_a_bubble).balloons.size
+  }
+
+  expect wasteful <= 19
+  expect with_doubling <= 6242
 }

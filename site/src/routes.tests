@@ -1,3 +1,4 @@
+import ./fewest { fewest_balloons }
 import ./plan { Plan }
 
 fn red(from: Twist, to: Twist, length: Int = 10) -> Bubble {
@@ -61,6 +62,9 @@ test "a small network gets the fewest balloons possible" (sketch: Sketch, stock:
   bubbles = sketch.map(((from, to, length)) => red(from, to, length))
   routes = routes_for(bubbles, stock: stock)
   expect routes.size == fewest_by_brute_force(bubbles, 0, 0, stock)
+
+  // The solver that judges whole creatures agrees.
+  expect fewest_balloons(bubbles, stock) == routes.size
 
   // The plan finds nothing to cut or add.
   followed =

@@ -20,6 +20,11 @@ pub fn drawn_design(seed: u64) -> Design {
   Design(:red, changes: pieces)
 }
 
+pub fn drawn_stock(seed: u64) -> Stock {
+  var rng = random.new(~seed)
+  Stock { length: 90 + rng.below(71), twist_allowance: 1 + rng.below(5) }
+}
+
 pub fn busiest() -> Design {
   styles: List<Style> = [
     :jaws, :jumbo_ears, :antlers, :ruff, :spiky_body, :paws, :feathered_wings, :fan_tail,
