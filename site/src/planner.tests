@@ -91,6 +91,6 @@ test "of a thousand creatures, few get a needless balloon, with doubling or with
     with_doubling += plan_for(bubbles, stock, :double_a_bubble).balloons.size
   }
 
-  expect wasteful <= 19
-  expect with_doubling <= 6242
+  expect wasteful <= 11
+  expect with_doubling <= 6229
 }

@@ -66,12 +66,17 @@ pub fn odd_twists(bubbles: [Bubble], chosen: [Int]) -> TwistSet {
 // Each cluster needs a balloon for every two odd twists, and enough balloons for its length.
 fn fewest_conceivable(bubbles: [Bubble], chosen: [Int], stock: Stock) -> Int {
   clusters(bubbles, chosen).sum(cluster => {
-    length = cluster.sum(index => bubbles[index].length + stock.twist_allowance)
-    max(
-      odd_twists(bubbles, cluster).count_ones() / 2,
-      length.ceil_div(stock.length - knot_allowance),
-    )
+    balloons_for(odd_twists(bubbles, cluster), length_of(bubbles, cluster, stock), stock)
   })
+}
+
+fn balloons_for(odd: TwistSet, length: Int, stock: Stock) -> Int {
+  max(odd.count_ones() / 2, length.ceil_div(stock.length - knot_allowance))
+}
+
+// How much balloon the chosen bubbles take, with a twist after each.
+fn length_of(bubbles: [Bubble], chosen: [Int], stock: Stock) -> Int {
+  chosen.sum(index => bubbles[index].length + stock.twist_allowance)
 }
 
 type Search { bubbles: [Bubble], stock: Stock, dead_ends: Set<Position> = Set() }
@@ -113,6 +118,10 @@ fn starting_twists(bubbles: [Bubble], remaining: [Int]) -> List<Twist> {
 fn Search.extend(edit self, route: [Move], here: Position) -> List<Route>? {
   if @dead_ends.size >= patience or @dead_ends.has(here) { return none }
 
+  // Only a move to another twist can cut bubbles off.
+  has_moved = route.last() is some(last) and not @bubbles[last.bubble].is_loop()
+  if has_moved and @is_hopeless(here) { return none }
+
   for is_ending in if @is_good_end(here) { [true, false] } else { [false, true] } {
     found = if is_ending { @end_route(route, here) } else { @go_on(route, here) }
     if found is not none { return found }
@@ -122,11 +131,27 @@ fn Search.extend(edit self, route: [Move], here: Position) -> List<Route>? {
   none
 }
 
+// Whether what's left needs more balloons than are spare, even if the one in hand does all it can.
+// That one can only help in the cluster that it has reached. With none spare, this refuses every
+// wrong turn at once, so a single route is found however little patience there is.
+fn Search.is_hopeless(self, here: Position) -> Bool {
+  needed = clusters(@bubbles, here.remaining).sum(cluster => {
+    (odd, length) = (odd_twists(@bubbles, cluster), length_of(@bubbles, cluster, @stock))
+    if cluster.any(index => @bubbles[index].touches(here.twist)) {
+      balloons_for(odd ^ only(here.twist), length - here.room, @stock)
+    } else {
+      balloons_for(odd, length, @stock)
+    }
+  })
+
+  needed > here.spare
+}
+
 // A balloon is best ended at a junction, once it has done its share. Then a pair of wings gets a
 // balloon each, and no balloon is opened for a last scrap.
 fn Search.is_good_end(self, here: Position) -> Bool {
   used = @stock.length - knot_allowance - here.room
-  still_needed = here.remaining.sum(index => @bubbles[index].length + @stock.twist_allowance)
+  still_needed = length_of(@bubbles, here.remaining, @stock)
   is_junction = @bubbles.count(bubble => bubble.touches(here.twist)) > 2
   is_junction and still_needed <= used * here.spare
 }

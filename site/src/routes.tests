@@ -1,3 +1,4 @@
+import random
 import ./fewest { fewest_balloons }
 import ./plan { Plan }
 
@@ -70,4 +71,26 @@ test "a small network gets the fewest balloons possible" (sketch: Sketch, stock:
   followed =
     Plan(bubbles, stock, routes).balloons.map(balloon => balloon.steps.map(step => step.bubble))
   expect followed == routes.map(route => route.map(move => move.bubble))
+}
+
+test "a single route is found even when the first turn that's tried leads into a maze" {
+  // The triangle has to come before the ten loops at the far end of the first bubble.
+  var bubbles: List<Bubble> = [red(0, 1, 3), red(1, 2, 3), red(1, 3, 3), red(3, 4, 3), red(4, 1, 3)]
+  for length in 3..13 { bubbles.push(red(2, 2, length)) }
+
+  expect routes_for(bubbles).size == 1
+}
+
+type Walk = List<(Twist, Length)> where 1 <= it.size <= 26
+type Length = Int where 3 <= it <= 5
+
+test "a network that was laid down in one walk gets one route" (walk: Walk, seed: u64) {
+  var bubbles = List<Bubble>(), at: Twist = 0, rng = random.new(seed)
+  for (twist, length) in walk {
+    bubbles.push(red(at, twist % 12, length))
+    at = twist % 12
+  }
+
+  rng.shuffle(edit bubbles)
+  expect routes_for(bubbles, stock: Stock { length: 160, twist_allowance: 1 }).size == 1
 }
