@@ -1,7 +1,7 @@
 // Plans a whole creature: which bubbles to double, the routes, and the order of the balloons.
 import ./network { Bubble, Stock, Twist }
 import ./plan { Move, Plan }
-import ./routes { Route, clusters, find_routes, odd_twists }
+import ./routes { Route, clusters, find_routes, length_of, odd_twists }
 
 // With more twins than this in one cluster, the creature stops looking like what was designed.
 const most_twins = 2
@@ -42,6 +42,7 @@ fn propose(designed: [Bubble], stock: Stock, remedy: Remedy) -> Proposal {
     for doubled in doublings(
       designed,
       cluster,
+      stock,
       if remedy == :add_a_balloon { 0 } else { most_twins },
     ) {
       bubbles = with_twins(designed, copy whole.doubled + doubled)
@@ -60,11 +61,11 @@ fn propose(designed: [Bubble], stock: Stock, remedy: Remedy) -> Proposal {
   whole
 }
 
-// The sets of bubbles that are worth doubling, from the empty one up. Each is the shortest that
-// leaves so few odd twists.
-fn doublings(designed: [Bubble], cluster: [Int], most: Int) -> List<List<Int>> {
+// The sets of bubbles that are worth doubling, from the empty one up. Each takes the least balloon,
+// twists included, of those that leave so few odd twists.
+fn doublings(designed: [Bubble], cluster: [Int], stock: Stock, most: Int) -> List<List<Int>> {
   var options = subsets(cluster.filter(index => is_single(designed, index)), most)
-  options.sort_by(option => option.sum(index => designed[index].length))
+  options.sort_by(option => length_of(designed, option, stock))
 
   var worthwhile = List<List<Int>>(), fewest_odd = Int.max_value()
   for option in options {

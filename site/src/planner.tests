@@ -27,6 +27,13 @@ test "nothing is doubled if the twin wouldn't fit on the balloon" {
   expect twins(plan_for(fork, Stock { length: 151 }, :double_a_bubble)) == [1]
 }
 
+test "one long bubble is doubled where two short ones, with their twists, wouldn't fit" {
+  // These take 79 cm. A second leg takes 24 more, and a second tail and pom-pom would take 27.
+  rump = [red(0, 1, 19), red(0, 2, 19), red(0, 3, 12), red(3, 4, 5)]
+  plan = plan_for(rump, Stock { length: 103, twist_allowance: 5 }, :double_a_bubble)
+  expect twins(plan) == [0] and plan.balloons.size == 1
+}
+
 test "one of a pair is never doubled" {
   fork = [red(0, 1, 20), red(1, 2, 5), red(1, 2, 5), red(2, 3, 20), red(1, 4, 30), red(2, 5, 25)]
   expect not twins(plan_for(fork, Stock { length: 160 }, :double_a_bubble))
@@ -93,4 +100,51 @@ test "of a thousand creatures, few get a needless balloon, with doubling or with
 
   expect wasteful <= 11
   expect with_doubling <= 6229
+}
+
+// Each bubble hangs from a twist that's already there, so they're all joined, and none is a pair.
+type Branches = List<(SmallTwist, ShortLength)> where 1 <= it.size <= 6
+type ShortLength = Int where 3 <= it <= 24
+
+test "if doubling one or two bubbles allows a single route, that's what is done" (
+  branches: Branches,
+  twist_allowance: network.TwistAllowance,
+) {
+  var bubbles = List<Bubble>()
+  for i, (from, length) in branches { bubbles.push(red(from % (i + 1), i + 1, length)) }
+
+  for i, one in bubbles {
+    for j, other in bubbles[..i + 1] {
+      doubled = if j == i { bubbles + [one] } else { bubbles + [one, other] }
+
+      // The tightest balloon is where a poor choice shows.
+      needed = 4 + doubled.sum(bubble => bubble.length + twist_allowance)
+      stock = Stock { length: needed.clamp(90, 160), twist_allowance }
+      if fewest_balloons(doubled, stock) == 1 {
+        expect plan_for(bubbles, stock, :double_a_bubble).balloons.size == 1
+      }
+    }
+  }
+}
+
+test "a creature has at most two twins in a stretch of one color, and they save a balloon there" (
+  seed: u64,
+  stock: Stock,
+) {
+  bubbles = anatomy.build(drawn_design(seed)).bubbles
+  doubling = plan_for(bubbles, stock, :double_a_bubble)
+  adding = plan_for(bubbles, stock, :add_a_balloon)
+  expect Set.of(twins(doubling)).size == twins(doubling).size
+  for cluster in clusters(bubbles, List.filled_by(bubbles.size, i => i)) {
+    count = twins(doubling).count(index => cluster.has(index))
+    saved = balloons_in(adding, cluster) - balloons_in(doubling, cluster)
+    expect count <= 2 and (if count == 0 { saved == 0 } else { saved > 0 })
+  }
+}
+
+fn balloons_in(plan: Plan, cluster: [Int]) -> Int {
+  plan.balloons.count(balloon => {
+    index = balloon.steps[0].bubble
+    cluster.has(plan.bubbles[index].twin_of else index)
+  })
 }

@@ -75,7 +75,7 @@ fn balloons_for(odd: TwistSet, length: Int, stock: Stock) -> Int {
 }
 
 // How much balloon the chosen bubbles take, with a twist after each.
-fn length_of(bubbles: [Bubble], chosen: [Int], stock: Stock) -> Int {
+pub fn length_of(bubbles: [Bubble], chosen: [Int], stock: Stock) -> Int {
   chosen.sum(index => bubbles[index].length + stock.twist_allowance)
 }
 
