@@ -17,6 +17,11 @@ pub fn plan_for(designed: [Bubble], stock: Stock, remedy: Remedy) -> Plan {
   claim every extra in result.bubbles[designed.size..] { is_twin(extra, designed) }
   claim if remedy == :add_a_balloon { result.bubbles.size == designed.size }
 
+  // A twin never turns a loop into two, or a pair of legs into three.
+  claim every extra in result.bubbles[designed.size..] {
+    extra.twin_of is some(index) and stands_alone(designed, index)
+  }
+
   proposal = propose(designed, stock, remedy)
   bubbles = with_twins(designed, if remedy == :add_a_balloon { [] } else { proposal.doubled })
   Plan(bubbles, stock, in_working_order(bubbles, proposal.routes))
@@ -28,6 +33,11 @@ spec fn is_twin(extra: Bubble, designed: [Bubble]) -> Bool {
   extra == Bubble { ..original, twin_of: extra.twin_of }
 }
 
+spec fn stands_alone(designed: [Bubble], index: Int) -> Bool {
+  bubble = designed.get(index) else return false
+  bubble.from != bubble.to and designed.count(other => other.joins(bubble.from, bubble.to)) == 1
+}
+
 fn with_twins(designed: [Bubble], doubled: [Int]) -> List<Bubble> {
   designed + doubled.map(index => Bubble { ..designed[index], twin_of: index })
 }
@@ -36,6 +46,8 @@ fn with_twins(designed: [Bubble], doubled: [Int]) -> List<Bubble> {
 type Proposal { doubled: List<Int> = [], routes: List<Route> = [] }
 
 fn propose(designed: [Bubble], stock: Stock, remedy: Remedy) -> Proposal {
+  claim every index in result.doubled { stands_alone(designed, index) }
+
   var whole = Proposal {}
   for cluster in clusters(designed, List.filled_by(designed.size, index => index)) {
     var best = Proposal {}, limit = cluster.size
@@ -64,6 +76,10 @@ fn propose(designed: [Bubble], stock: Stock, remedy: Remedy) -> Proposal {
 // The sets of bubbles that are worth doubling, from the empty one up. Each takes the least balloon,
 // twists included, of those that leave so few odd twists.
 fn doublings(designed: [Bubble], cluster: [Int], stock: Stock, most: Int) -> List<List<Int>> {
+  claim every option in result {
+    every index in option { stands_alone(designed, index) }
+  }
+
   var options = subsets(cluster.filter(index => is_single(designed, index)), most)
   options.sort_by(option => length_of(designed, option, stock))
 
@@ -80,11 +96,17 @@ fn doublings(designed: [Bubble], cluster: [Int], stock: Stock, most: Int) -> Lis
 
 // Doubling a loop never helps, and doubling one of a pair of legs would make three.
 fn is_single(bubbles: [Bubble], index: Int) -> Bool {
+  claim result == stands_alone(bubbles, index)
+
   bubble = bubbles[index]
   not bubble.is_loop() and bubbles.count(other => other.joins(bubble.from, bubble.to)) == 1
 }
 
 fn subsets(items: [Int], most: Int) -> List<List<Int>> {
+  claim every subset in result {
+    every item in subset { items.has(item) }
+  }
+
   var found: List<List<Int>> = [[]]
   for item in items {
     larger = found.filter(subset => subset.size < most).map(subset => subset + [item])
