@@ -36,6 +36,14 @@ pub fn instructions_for(plan: Plan) -> List<Instruction> {
       and it.ends_balloon == (i == result.size - 1 or result[i + 1].balloon != it.balloon)
   }
 
+  // She's told to make each bubble once. She's never told to jump to another twist, or to change
+  // color, without being told to take a new balloon.
+  claim every index in 0..plan.bubbles.size { result.count(it => it.step.bubble == index) == 1 }
+  claim every i in 1..result.size {
+    (previous, it) = (result[i - 1], result[i])
+    it.starts_balloon or (it.start == previous.end and it.step.color == previous.step.color)
+  }
+
   // They ask for a lock just where a bubble comes back to a twist.
   claim every i, it in result { it.is_locked == comes_back(plan.steps(), i) }
   claim every i, it in result {
@@ -102,6 +110,14 @@ spec fn is_on_balloon(balloons: [Balloon], i: Int, number: Int) -> Bool {
     and i < balloons[..number].sum(it => it.steps.size)
 }
 
+// Each step goes on from the one before, unless it has another balloon's number.
+spec fn is_unbroken(steps: [Step], numbers: [Int]) -> Bool {
+  steps.size == numbers.size and every i in 1..steps.size {
+    numbers[i - 1] != numbers[i]
+      or (steps[i - 1].end == steps[i].start and steps[i - 1].color == steps[i].color)
+  }
+}
+
 spec fn comes_back(steps: [Step], i: Int) -> Bool {
   step = steps.get(i) else return false
   step.start == step.end or any j in 0..i { steps[j].start == step.end or steps[j].end == step.end }
@@ -130,12 +146,18 @@ fn title_of(bubble: Bubble) -> Text {
 fn balloon_numbers(plan: Plan) -> List<Int> {
   claim result.size == plan.steps().size
   claim every i, number in result { is_on_balloon(plan.balloons, i, number) }
+  claim is_unbroken(plan.steps(), result)
 
   var numbers = List<Int>()
   for i, balloon in plan.balloons {
     invariant numbers.size == plan.balloons[..i].sum(it => it.steps.size)
     invariant every j, number in numbers { is_on_balloon(plan.balloons, j, number) }
 
+    invariant every number in numbers { number <= i }
+    invariant is_unbroken(plan.balloons[..i].flat_map(it => it.steps), numbers)
+
+    prove plan.balloons[..i + 1].flat_map(it => it.steps)
+      == plan.balloons[..i].flat_map(it => it.steps) + balloon.steps
     numbers.grow_by(balloon.steps.size, i + 1)
   }
 
