@@ -1,7 +1,8 @@
 // For tests that read colors back from a canvas.
-import test_tabs { BrowserTab, css }
+import test_tabs { BrowserTab, TestColor, css }
 import ./camera { Frame, Point }
 import ./color { Color }
+import ./scene { Scene }
 
 // How each color looks along the middle of a glossy bubble.
 table look_of(color: Color) -> (Int, Int, Int) {
@@ -19,19 +20,50 @@ table look_of(color: Color) -> (Int, Int, Int) {
   :black  => (59, 56, 74)
 }
 
-// The balloon color that's most like what a canvas has at a point of its frame, if it's painted.
-pub fn color_seen(
-  tab: BrowserTab,
-  canvas: Str,
-  frame: Frame,
-  point: Point,
-  border: F64 = 0.0,
-) -> Color? {
-  place = point * ((tab.bounding_box(css(canvas)).width - 2.0 * border) / frame.width)
-  pixel = tab.color_at(css(canvas), border + place.x, border + place.y)
+// A canvas on the page, by its selector, and the width of its border.
+pub data Canvas { selector: Text, frame: Frame, border: F64 = 0.0 }
+
+pub fn Canvas.pixels(self, tab: BrowserTab, points: [Point]) -> List<TestColor> {
+  scale = (tab.bounding_box(css(@selector)).width - 2.0 * @border) / @frame.width
+  points.map(it => tab.color_at(css(@selector), @border + it.x * scale, @border + it.y * scale))
+}
+
+// The balloon color that's most like what's at a point of the frame, if anything solid is there.
+pub fn Canvas.color_at(self, tab: BrowserTab, point: Point) -> Color? {
+  pixel = @pixels(tab, [point])[0]
   if pixel.a < 255 { return none }
   Color.all.min_by(color => {
     (red, green, blue) = look_of(color)
     (pixel.r - red).pow(2) + (pixel.g - green).pow(2) + (pixel.b - blue).pow(2)
   })
+}
+
+// The points along a bubble's middle that are clear of its eyes, its labels and what's in front.
+pub fn clear_spots(scene: Scene, position: Int) -> List<Point> {
+  sausage = scene.sausages[position]
+  sausage.spine.filter(point => {
+    is_covered = scene.sausages[position + 1..].any(other => {
+      other.spine.any(center => (center - point).length() < 1.4 * other.radius)
+    })
+
+    is_on_eye = sausage.eyes.any(eye => (eye.center - point).length() < 1.4 * eye.radius)
+    is_on_label = scene.labels.any(label => (label.at - point).length() < label.half_width())
+    not (is_covered or is_on_eye or is_on_label)
+  })
+}
+
+// Expects each shiny bubble that isn't hidden to be there in its color, and says how many were.
+pub fn Canvas.expect_bubbles(self, tab: BrowserTab, scene: Scene) -> Int {
+  var seen = 0
+  for i, sausage in scene.sausages {
+    if sausage.finish is :faded | :ghost { continue }
+    spots = clear_spots(scene, i)
+    if spots.size < 3 { continue }
+
+    // A white highlight can cross the middle, so one spot isn't enough to go by.
+    expect [spots.size / 2, 0, spots.size - 1].any(j => @color_at(tab, spots[j]) == sausage.color)
+    seen += 1
+  }
+
+  seen
 }

@@ -1,7 +1,7 @@
 import test_tabs { BrowserTab, css, open_tab, wait }
 import ./camera { Frame }
 import ./diagram
-import ./pixels { color_seen }
+import ./pixels { Canvas }
 import ./sculpture { Sculpture }
 import ./zoo
 
@@ -63,16 +63,19 @@ test "each of the Dragon's steps is listed under its own balloon, in its own wor
   ]
 }
 
-test "each of the Dragon's cards has the picture of its own step" {
+fn expect_own_pictures(tab: BrowserTab, model: Sculpture) {
+  wait(1s)
+  for instruction in guide.instructions_for(model.plan) {
+    selector = "[aria-label='Enlarge step {instruction.number}'] canvas"
+    card = Canvas { selector, frame: card_frame, border: 1.0 }
+    expect card.expect_bubbles(tab, diagram.of_step(model, instruction, card_frame)) == 1
+  }
+}
+
+test "each of the Dragon's cards has the picture of its own step, and follows a change of plan" {
   set_time_limit(120s)
   tab = open_dragon()
-  wait(1s)
-  model = Sculpture(zoo.animals[1].design)
-  for instruction in guide.instructions_for(model.plan) {
-    picture = diagram.of_step(model, instruction, card_frame)
-    spine = picture.sausages[picture.sausages.size - 1].spine
-    canvas = "[aria-label='Enlarge step {instruction.number}'] canvas"
-    seen = color_seen(tab, canvas, card_frame, spine[spine.size / 2], border: 1.0)
-    expect seen == instruction.step.color
-  }
+  expect_own_pictures(tab, Sculpture(zoo.animals[1].design))
+  tab.click("Add a balloon")
+  expect_own_pictures(tab, Sculpture(zoo.animals[1].design, remedy: :add_a_balloon))
 }

@@ -50,3 +50,16 @@ test "a printout has the portrait and the steps, without the controls" {
   expect tab.is_visible(css("#portrait")) and tab.is_visible("Snout")
   expect not tab.is_visible("Surprise me") and not tab.is_visible("Proportions")
 }
+
+test "the saved picture is of the creature that's open" {
+  set_time_limit(120s)
+  tab = open_tab("/")
+  for i, name in ["Dog", "Dragon", "Dog"] {
+    tab.click("Open the {name}")
+    tab.click("Save picture")
+    expect becomes_true(10s, () => tab.downloads().size == i + 1)
+  }
+
+  [dog, dragon, dog_again] = tab.downloads() else panic("a picture is missing")
+  expect dragon.name == "Dragon.png" and dragon.body != dog.body and dog_again.body == dog.body
+}

@@ -1,10 +1,10 @@
 import test_tabs { BoundingBox, BrowserTab, TestColor, css, open_blank_tab, open_tab }
 import ./color { Color }
 import ./design { Design, usual }
-import ./parts { Part, Style }
-import ./pixels { color_seen }
-import ./scene { Scene }
+import ./parts { Style }
+import ./pixels { Canvas, clear_spots }
 import ./sculpture { Sculpture }
+import ./specimens { busiest }
 
 with test_tabs
 
@@ -12,6 +12,8 @@ with test_tabs
 const body = (0.53, 0.58)
 const snout = (0.31, 0.36)
 const sky = (0.9, 0.2)
+
+const easel = Canvas { selector: "#portrait", frame }
 
 fn point_at(tab: BrowserTab, place: (F64, F64)) {
   box = tab.bounding_box(css("#portrait"))
@@ -119,18 +121,50 @@ test "each of a creature's parts reaches the canvas in the color that was chosen
     tab = open_tab("/?animal={patchwork.code()}")
     shown = scene.portrait(Sculpture(patchwork), frame, usual_turn)
     for i, style in styles {
-      expect color_seen(tab, "#portrait", frame, clear_spot_on(shown, style.part)) == colors[i]
+      nearest = shown.sausages.find_last_where(it => it.part == style.part) else panic("not shown")
+      spots = clear_spots(shown, nearest)
+      expect easel.color_at(tab, spots[spots.size / 2]) == colors[i]
     }
   }
 }
 
-// A point along the middle of one of a part's bubbles that no other bubble comes near.
-fn clear_spot_on(shown: Scene, part: Part) -> Point {
-  others = shown.sausages.filter(it => it.part != part).flat_map(it => it.spine)
-  own = shown.sausages.last_where(it => it.part == part) else panic("the part isn't shown")
-  spot = own.spine.max_by(point => {
-    (others.map(other => (other - point).length()).min() else 0.0).to_int_clamped()
+test "a creature with many bubbles is painted right through to the nearest" {
+  set_time_limit(120s)
+  tab = open_tab("/?animal={busiest().code()}")
+  shown = scene.portrait(Sculpture(busiest()), frame, usual_turn)
+  expect easel.expect_bubbles(tab, shown) >= 20
+}
+
+test "the portrait has the Dragon's twins only while its steps do" {
+  set_time_limit(120s)
+  tab = open_tab("/")
+  tab.click("Open the Dragon")
+  dragon = zoo.animals[1].design
+  doubled = scene.portrait(Sculpture(dragon), frame, usual_turn)
+  plain = scene.portrait(Sculpture(dragon, remedy: :add_a_balloon), frame, usual_turn)
+  twins = doubled.sausages.filter(it => it.bubble >= plain.sausages.size)
+
+  // The places that nothing but a twin reaches.
+  sides = [Point { x: 0.7 }, Point { x: -0.7 }, Point { y: 0.7 }, Point { y: -0.7 }]
+  edges =
+    twins.flat_map(twin => sides.map(side => twin.spine[twin.spine.size / 2] + side * twin.radius))
+  spots = edges.filter(point => {
+    plain.sausages.all(it => it.spine.all(center => (center - point).length() > 1.2 * it.radius))
   })
 
-  spot else panic("a spine is never empty")
+  expect not spots.is_empty()
+  expect easel.pixels(tab, spots).all(pixel => pixel.a == 255)
+  tab.click("Add a balloon")
+  expect easel.pixels(tab, spots).all(pixel => pixel.a < 255)
+  tab.click("Double a bubble")
+  expect easel.pixels(tab, spots).all(pixel => pixel.a == 255)
+}
+
+test "the arrow keys turn the creature, each undoing the other" {
+  tab = open_tab("/")
+  tab.press_in(css(".turntable"), "left")
+  expect easel.expect_bubbles(tab, scene.portrait(Sculpture(Design(:pink)), frame, 0.26)) >= 6
+  expect tab.is_visible("Turn it back")
+  tab.press("right")
+  expect not tab.is_visible("Turn it back")
 }

@@ -1,4 +1,9 @@
-import test_tabs { BrowserTab, css, open_tab }
+import test_tabs { BrowserTab, TestColor, css, open_tab, wait }
+import ./camera { Point }
+import ./guide
+import ./pixels { Canvas }
+import ./sculpture { Sculpture }
+import ./zoo
 
 with test_tabs
 
@@ -71,4 +76,41 @@ test "twisting along with the Dragon gives every card's words, and says when to 
   }
 
   expect page_of(tab)[..2] == ["All 23 bubbles are made", "Ta-da! One Dragon."]
+}
+
+const screen = Canvas { selector: "dialog canvas", frame }
+
+fn is_ink(pixel: TestColor) -> Bool { pixel.a == 255 and pixel.r < 90 and pixel.b < 110 }
+
+fn is_amber(pixel: TestColor) -> Bool { pixel.r > 240 and pixel.g > 180 and pixel.b < 80 }
+
+fn is_white(pixel: TestColor) -> Bool { pixel.r > 230 and pixel.g > 230 and pixel.b > 230 }
+
+test "a large step grows to its full length, and shows its length, its letters and its padlock" {
+  set_time_limit(120s)
+  tab = open_tab("/")
+  tab.click("Open the Dragon")
+  tab.click("Enlarge step 23")
+  wait(1s)
+  model = Sculpture(zoo.animals[1].design)
+  picture = diagram.of_step(model, guide.instructions_for(model.plan)[22], frame)
+  spine = picture.sausages[picture.sausages.size - 1].spine
+  for point in [spine[1], spine[spine.size - 2]] { expect screen.color_at(tab, point) == :orange }
+
+  // A line across a label's middle meets both its text and its pill.
+  [length, start, lock] = picture.labels else panic("a label is missing")
+  across = List.filled_by(15, i => Point { x: F64(i - 7) * 0.07 * lock.size })
+  for label in [length, start] {
+    pixels = screen.pixels(tab, across.map(offset => label.at + offset))
+    expect pixels.any(is_ink) and pixels.any(is_white)
+  }
+
+  letter = lock.at + Point { x: 0.55 * lock.size }
+  pixels = screen.pixels(tab, across.map(offset => letter + offset))
+  expect pixels.any(is_ink) and pixels.any(is_amber)
+  padlock = lock.at + Point { x: -0.5 * lock.size, y: 0.2 * lock.size }
+  expect is_ink(screen.pixels(tab, [padlock])[0])
+
+  tab.click("Next")
+  expect screen.expect_bubbles(tab, scene.portrait(model, frame, camera.usual_turn)) >= 14
 }
