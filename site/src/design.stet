@@ -32,6 +32,10 @@ fn Design.put(edit self, piece: Piece) { @pieces[Int(piece.style.part)] = piece 
 
 // The new style keeps the part's proportion, so a giraffe's neck stays long.
 pub fn Design.with_style(self, style: Style) -> Design {
+  claim result.piece(style.part).style == style
+  claim result.piece(style.part).color == @piece(style.part).color
+  claim differs_only_in(style.part, result, self)
+
   before = @piece(style.part)
   is_fresh = before.style.is_absent()
   length = if is_fresh { style.usual } else { before.length * style.usual / before.style.usual }
@@ -41,10 +45,23 @@ pub fn Design.with_style(self, style: Style) -> Design {
 }
 
 pub fn Design.with_length(self, part: Part, length: Int) -> Design {
+  spec piece = @piece(part)
+  claim result.piece(part).style == piece.style and result.piece(part).color == piece.color
+  claim if piece.style.shortest <= length <= piece.style.longest {
+    result.piece(part).length == length
+  }
+
+  claim differs_only_in(part, result, self)
+
   before = @piece(part)
   var changed = self
   changed.put(Piece { ..before, length: length.clamp(before.style.shortest, before.style.longest) })
   changed
+}
+
+spec fn differs_only_in(part: Part, one: Design, other: Design) -> Bool {
+  one.given_name == other.given_name
+    and every i, piece in one.pieces { i == Int(part) or piece == other.pieces[i] }
 }
 
 // A part that's absent and matched the body goes on matching it, ready for when it's added.

@@ -148,3 +148,18 @@ fn balloons_in(plan: Plan, cluster: [Int]) -> Int {
     cluster.has(plan.bubbles[index].twin_of else index)
   })
 }
+
+test "a later balloon joins on to the work, and from its knot if either end can" (
+  seed: u64,
+  stock: Stock,
+  remedy: Remedy,
+) {
+  plan = plan_for(anatomy.build(drawn_design(seed)).bubbles, stock, remedy)
+  var made = Set<Twist>()
+  for i, balloon in plan.balloons {
+    twists = balloon.steps.flat_map(step => [step.start, step.end])
+    expect i == 0 or twists.any(twist => made.has(twist))
+    expect made.has(twists[0]) or not made.has(twists[twists.size - 1])
+    for twist in twists { made.add(twist) }
+  }
+}

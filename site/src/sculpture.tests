@@ -1,6 +1,6 @@
 import math
 import ./design { Piece }
-import ./specimens { busiest, stingiest_stock }
+import ./specimens { busiest, drawn_design, stingiest_stock }
 
 // These look only at the shapes that get drawn, and not at the numbers that name the twists.
 fn expect_twistable(model: Sculpture) {
@@ -20,6 +20,12 @@ fn expect_twistable(model: Sculpture) {
   // A bubble that moves aside for its partner bows a little, which adds to its length.
   for step in model.plan.steps() {
     expect drawn_length(model.tubes[step.bubble]).is_near(F64(step.length), 1.0)
+  }
+
+  // A twin stands clear of its original, so that both can be seen.
+  for i, bubble in model.plan.bubbles {
+    original = bubble.twin_of else continue
+    expect (middle(model.tubes[i]) - middle(model.tubes[original])).length() > 1.8 * radius
   }
 
   // No bubble floats away from its twists, and none hides inside another.
@@ -46,4 +52,12 @@ test "the busiest creature can be twisted from the shortest balloons" {
   model = Sculpture(busiest(), stock: stingiest_stock)
   expect model.tubes.size >= 39
   expect_twistable(model)
+}
+
+test "a creature in few colors, with long balloons and twins, can be twisted as its plan says" (
+  seed: u64,
+  stock: Stock,
+  remedy: Remedy,
+) {
+  expect_twistable(Sculpture(drawn_design(seed), stock: stock, remedy: remedy))
 }
