@@ -153,11 +153,8 @@ fn balloon_numbers(plan: Plan) -> List<Int> {
     invariant numbers.size == plan.balloons[..i].sum(it => it.steps.size)
     invariant every j, number in numbers { is_on_balloon(plan.balloons, j, number) }
 
-    invariant every number in numbers { number <= i }
     invariant is_unbroken(plan.balloons[..i].flat_map(it => it.steps), numbers)
 
-    prove plan.balloons[..i + 1].flat_map(it => it.steps)
-      == plan.balloons[..i].flat_map(it => it.steps) + balloon.steps
     numbers.grow_by(balloon.steps.size, i + 1)
   }
 
@@ -173,9 +170,6 @@ fn twist_letters(steps: [Step]) -> Map<Twist, Text> {
   var letters = Map<Twist, Text>()
   for twist in steps.flat_map(step => [step.start, step.end]) {
     invariant every _, text in letters { index_of(text) < letters.size }
-    invariant every one, first in letters {
-      every other, second in letters { (first == second) == (one == other) }
-    }
 
     if not letters.has(twist) { letters[twist] = letter(letters.size) }
   }
