@@ -27,30 +27,65 @@ only in Chromium.
 A creature is a network of bubbles that are joined at twists. A search suggests routes through it,
 and `Plan.new` in [plan.stet](site/src/plan.stet) follows them only as far as the rules allow.
 
-**These are proved,** for every network and whatever the search suggests:
+**These are proved,** for every network and whatever the search suggests.
+
+The plan:
 
 - Every bubble is in exactly one step, which gives its own length, color and twists.
 - Each bubble of a balloon starts at the twist where the one before it ended.
 - No balloon uses more than its length. That counts its bubbles, a twist allowance after each, and
   4 cm for the knot.
 - A balloon's bubbles are all its own color, so a new color always starts a new balloon.
-- A plan has the creature's bubbles, unchanged, and any more are exact twins of them. With "Add a
-  balloon" there are no twins.
-- The portrait is painted from a list that has each of the plan's bubbles once, twins included.
-- The instructions are the plan's steps in order, numbered from 1. A step is marked to end in a
-  lock just when its bubble ends at a twist that's already there.
+- A plan has the creature's bubbles, unchanged, and any more are exact twins of them. A loop is
+  never doubled, and nor is a bubble that shares both its twists with another. With "Add a balloon"
+  there are no twins.
+
+The words:
+
+- The instructions are the plan's steps in order, numbered from 1, each under its own balloon. A
+  balloon's first step says where the knot goes, and its last says to tie off.
+- A twist has the same letter in every step, and no two twists share one.
+- "From" names the twist where the bubble starts, and "lock it at" or "twist to make" the one where
+  it ends. A step says to lock just when that twist is already there.
+- "Fold it beside bubble N" names an earlier bubble that runs between the same two twists.
+- The balloons to take list each of the plan's colors once, with how many balloons it has of that
+  color. The lengths in a balloon's heading are its own, and add up.
+
+The pictures and the design:
+
+- The portrait is painted from a list that has each of the plan's bubbles once, twins included, in
+  the color of the one step that makes it.
+- A step's picture is painted from a list that features just that step's bubble. Its labels have
+  that step's length and letters, and a padlock just when the step is locked.
+- Choosing a style or moving a slider changes no other part, and no color.
+
+The proofs stop at those lists and sentences. They don't cover where anything is drawn, the painting
+of a list on a canvas, or which plan a view shows. They also say nothing of a call that panics.
+
+**These are checked as it runs,** and a failure is a panic: that a creature has at most 32 twists,
+that its bubbles are 3 to 70 cm long, and that indexes are in range. Tests try every stop of every
+slider, and the creature with the most twists.
 
 **These are only tested:**
 
-- That plans are good. A balloon for every bubble would keep all of the rules above. On networks of
-  up to five bubbles, the search matches a brute-force count of the fewest balloons. On a busy
-  creature it stops after a fixed effort, and may use more balloons than it has to.
-- That bubbles are doubled only when that saves a balloon, and that each balloon joins on to the
-  work so far.
-- That each part becomes the right bubbles, which are drawn at their lengths and meet at their
-  twists.
-- The words, letters and pictures of the steps, what reaches the screen, and all of the controls,
-  links and saving.
+- That plans use few balloons. A balloon for every bubble would keep all of the rules above. A slow,
+  exact solver in [fewest.tests](site/src/fewest.tests) is the judge. Each ready-made animal gets the
+  fewest balloons for its bubbles at every setting. The search stops after a fixed effort, so with
+  "Add a balloon", 11 of 1,000 drawn creatures get one more than they need. A test fails if that
+  rises.
+- That a stretch of one color is made as a single route whenever it can be, by doubling if that's
+  allowed. Doubling is only used where it saves a balloon, though it may not save the most that it
+  could.
+- That each balloon joins on to the work so far.
+- That the words make the creature. In [twister.tests](site/src/twister.tests) a model of the
+  entertainer follows the sentences alone. That also covers the order of the letters, the steps'
+  titles, and whether a loop is pinched or folded.
+- That each part becomes the right bubbles in its chosen color, which are drawn at their lengths and
+  meet at their twists, and that labels and routes are in the right places.
+- What reaches the screen. Page tests read back the Dog's and the Dragon's instructions, and sample
+  the pixels of portraits, step pictures and labels. They see that a label has text, but can't read
+  it.
+- The controls, links and saving.
 
 No plan has been tried with a real balloon. The allowances are estimates, and bubbles in the
 portrait can pass through each other where real ones would be pushed aside.
@@ -59,7 +94,7 @@ portrait can pass through each other where real ones would be pushed aside.
 
 - A step makes one bubble. A loop, such as a wing, is one bubble that's locked at its own start.
 - A doubled bubble shows in the portrait, and has a step of its own. At most two are doubled in
-  each stretch of one color, and never a loop or one of a pair.
+  each stretch of one color, and never a loop or one of a pair that lies side by side.
 - A slider sets a part's main bubble, such as each bead of a beaded neck. Small trimmings, such as
   a nose or a paw, keep their size.
 - The eyes are drawn on with a pen, so they aren't bubbles.
@@ -75,6 +110,7 @@ All of it is in site/src.
 | Pictures | camera, scene and diagram say what to paint. picture, gloss and lettering paint it |
 | State | studio, settings, repertoire, sketches |
 | Views | app, stage, workbench, shelf, recipe, options, strip, walkthrough, sharing |
+| Only for tests | specimens draws creatures, fewest and twister judge their plans, and pixels reads a canvas |
 
 It uses Stet's look, icons, tabs, dialog, toasts, tooltips, shortcuts and undo. It leaves
 extra/zoomable, since dragging the portrait turns it and doesn't pan it, and extra/data_table, since
