@@ -1,7 +1,9 @@
 import ./anatomy
 import ./color { Color }
+import ./design { Design }
 import ./fewest { fewest_balloons }
 import ./network
+import ./parts { Style }
 import ./specimens { drawn_design, drawn_stock }
 import ./zoo
 
@@ -32,6 +34,19 @@ test "one long bubble is doubled where two short ones, with their twists, wouldn
   rump = [red(0, 1, 19), red(0, 2, 19), red(0, 3, 12), red(3, 4, 5)]
   plan = plan_for(rump, Stock { length: 103, twist_allowance: 5 }, :double_a_bubble)
   expect twins(plan) == [0] and plan.balloons.size == 1
+}
+
+fn dog_with(one: Style, other: Style) -> List<Bubble> {
+  anatomy.build(Design(:red).with_style(one).with_style(other)).bubbles
+}
+
+test "a dog with feelers and a fan tail takes two balloons, though not by the cheapest doubling" {
+  expect plan_for(dog_with(:feelers, :fan_tail), Stock {}, :double_a_bubble).balloons.size == 2
+}
+
+test "a dog with jaws and a hump takes two balloons with one twin, so it doesn't get a second" {
+  plan = plan_for(dog_with(:jaws, :humped_body), Stock {}, :double_a_bubble)
+  expect (plan.balloons.size, twins(plan).size) == (2, 1)
 }
 
 test "one of a pair is never doubled" {
