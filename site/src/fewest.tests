@@ -8,8 +8,27 @@ type Bunch = u64
 fn bit(index: Int) -> Bunch { u64(1) << index }
 
 pub fn fewest_balloons(bubbles: [Bubble], stock: Stock) -> Int {
-  var solver = Solver { bubbles, room: stock.length - 4, allowance: stock.twist_allowance }
+  var solver = Solver(bubbles, stock)
   solver.pieces(bit(bubbles.size) - 1).sum(piece => solver.fewest(piece, bubbles.size))
+}
+
+// The same, if each piece may have twins of up to two bubbles that aren't loops or one of a pair.
+pub fn fewest_with_twins(bubbles: [Bubble], stock: Stock) -> Int {
+  whole = Solver(bubbles, stock)
+  whole.pieces(bit(bubbles.size) - 1).sum(piece => {
+    own = whole.members(piece).map(i => bubbles[i])
+    single = own.filter(it => it.from != it.to and own.count(o => o.joins(it.from, it.to)) == 1)
+    var best = fewest_balloons(own, stock)
+    for i, one in single {
+      for j, other in single[..i + 1] {
+        doubled = if j == i { own + [one] } else { own + [one, other] }
+        var solver = Solver(doubled, stock)
+        best = min(best, solver.fewest(bit(doubled.size) - 1, best - 1))
+      }
+    }
+
+    best
+  })
 }
 
 // `at_least` has what's been learned about the balloons that a piece needs.
@@ -19,6 +38,10 @@ type Solver {
   allowance: Int,
   at_least: Map<Bunch, Int> = Map(),
   is_exact: Set<Bunch> = Set(),
+}
+
+fn Solver.new(bubbles: [Bubble], stock: Stock) -> Solver {
+  Solver { bubbles, room: stock.length - 4, allowance: stock.twist_allowance }
 }
 
 // Some bubbles that one balloon can make, with the twists at its two ends.

@@ -1,7 +1,7 @@
 import ./anatomy
 import ./color { Color }
 import ./design { Design }
-import ./fewest { fewest_balloons }
+import ./fewest { fewest_balloons, fewest_with_twins }
 import ./network
 import ./parts { Style }
 import ./specimens { drawn_design, drawn_stock }
@@ -96,6 +96,32 @@ test "a ready-made animal gets the fewest balloons possible, whatever the settin
         }
       }
     }
+  }
+}
+
+// No other choice of twins would save a balloon, and she couldn't do without any of these.
+fn expect_best_doubling(bubbles: [Bubble]) {
+  plan = plan_for(bubbles, Stock {}, :double_a_bubble)
+  expect plan.balloons.size == fewest_with_twins(bubbles, Stock {})
+  for twin in bubbles.size..plan.bubbles.size {
+    without = plan.bubbles[..twin] + plan.bubbles[twin + 1..]
+    expect fewest_balloons(without, Stock {}) > plan.balloons.size
+  }
+}
+
+test "a dog with any two parts swapped gets the best doubling" {
+  set_time_limit(120s)
+  for one in Style.all {
+    for other in Style.all {
+      if Int(one.part) < Int(other.part) { expect_best_doubling(dog_with(one, other)) }
+    }
+  }
+}
+
+test "a thousand surprises get the best doubling" {
+  set_time_limit(120s)
+  for seed in u64(0)..1000 {
+    expect_best_doubling(anatomy.build(zoo.surprise(seed)).bubbles)
   }
 }
 
