@@ -1,10 +1,17 @@
 // Plans a whole creature: which bubbles to double, the routes, and the order of the balloons.
 import ./network { Bubble, Stock, Twist }
 import ./plan { Move, Plan }
-import ./routes { Route, clusters, find_routes, length_of, odd_twists }
+import ./routes { Route, clusters, find_routes, full_patience, length_of, odd_twists }
 
 // With more twins than this in one cluster, the creature stops looking like what was designed.
 const most_twins = 2
+
+// A doubling's rivals are the cheaper ones that leave no more odd twists. It may still fit the
+// balloons where they don't, so it gets a brief search. A large cluster has too many to try them
+// all.
+const brief_patience = 30
+const large_cluster = 21
+const most_rivals = 5
 
 // What to do where a single route can't work. Doubling still adds balloons if it isn't enough.
 pub type Remedy = double_a_bubble | add_a_balloon
@@ -51,15 +58,13 @@ fn propose(designed: [Bubble], stock: Stock, remedy: Remedy) -> Proposal {
   var whole = Proposal {}
   for cluster in clusters(designed, List.filled_by(designed.size, index => index)) {
     var best = Proposal {}, limit = cluster.size
-    for doubled in doublings(
-      designed,
-      cluster,
-      stock,
-      if remedy == :add_a_balloon { 0 } else { most_twins },
-    ) {
+    most = if remedy == :add_a_balloon { 0 } else { most_twins }
+    for doubling in doublings(designed, cluster, stock, most) {
+      doubled = doubling.bubbles
       bubbles = with_twins(designed, copy whole.doubled + doubled)
       twins = List.filled_by(doubled.size, i => bubbles.size - doubled.size + i)
-      routes = find_routes(bubbles, cluster + twins, stock, limit) else continue
+      routes = find_routes(bubbles, cluster + twins, stock, limit, patience: doubling.patience)
+        else continue
 
       // The cheapest doublings come first, so a later one has to save a balloon.
       limit = routes.size - 1
@@ -73,22 +78,26 @@ fn propose(designed: [Bubble], stock: Stock, remedy: Remedy) -> Proposal {
   whole
 }
 
-// The sets of bubbles that are worth doubling, from the empty one up. Each takes the least balloon,
-// twists included, of those that leave so few odd twists.
-fn doublings(designed: [Bubble], cluster: [Int], stock: Stock, most: Int) -> List<List<Int>> {
-  claim every option in result {
-    every index in option { stands_alone(designed, index) }
+// A set of bubbles to double, and how hard to search for routes through them.
+type Doubling { bubbles: List<Int>, patience: Int }
+
+// The doublings that are worth trying, from the empty one up, by how much balloon they take.
+fn doublings(designed: [Bubble], cluster: [Int], stock: Stock, most: Int) -> List<Doubling> {
+  claim every doubling in result {
+    every index in doubling.bubbles { stands_alone(designed, index) }
   }
 
   var options = subsets(cluster.filter(index => is_single(designed, index)), most)
   options.sort_by(option => length_of(designed, option, stock))
 
-  var worthwhile = List<List<Int>>(), fewest_odd = Int.max_value()
+  var worthwhile = List<Doubling>(), odd_counts = List<Int>()
   for option in options {
     odd = odd_twists(designed, cluster + option).count_ones()
-    if odd >= fewest_odd { continue }
-    fewest_odd = odd
-    worthwhile.push(option)
+    rivals = odd_counts.count(other => other <= odd)
+    if cluster.size >= large_cluster and rivals > most_rivals { continue }
+    odd_counts.push(odd)
+    patience = if rivals == 0 { full_patience } else { brief_patience }
+    worthwhile.push(Doubling { bubbles: option, patience })
   }
 
   worthwhile

@@ -140,7 +140,7 @@ test "of a thousand creatures, few get a needless balloon, with doubling or with
   }
 
   expect wasteful <= 11
-  expect with_doubling <= 6229
+  expect with_doubling <= 6182
 }
 
 // Each bubble hangs from a twist that's already there, so they're all joined, and none is a pair.

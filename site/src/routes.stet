@@ -8,16 +8,16 @@ pub type Route = List<Move>
 
 // How many dead ends to explore before settling for one more balloon. The page plans again at each
 // move of a slider, so the search can't take long.
-const patience = 300
+pub const full_patience = 300
 
 // Returns routes that cover the chosen bubbles, which must all be one color. There are as few as it
 // can find, and it's none if that would be more than `limit`.
-pub fn find_routes(bubbles: [Bubble], chosen: [Int], stock: Stock, limit: Int) -> List<Route>? {
+pub fn find_routes(bubbles: [Bubble], chosen: [Int], stock: Stock, limit: Int, patience: Int = full_patience) -> List<Route>? {
   // A twin is tried along with its original, so that the route goes there and straight back.
   remaining =
     chosen.sorted_by(index => (not bubbles[index].is_loop(), bubbles[index].twin_of else index))
   for balloons in fewest_conceivable(bubbles, chosen, stock)..=limit {
-    var search = Search { bubbles, stock }
+    var search = Search { bubbles, stock, patience }
     if search.cover(remaining, balloons) is some(routes) { return routes }
   }
 
@@ -79,7 +79,7 @@ pub fn length_of(bubbles: [Bubble], chosen: [Int], stock: Stock) -> Int {
   chosen.sum(index => bubbles[index].length + stock.twist_allowance)
 }
 
-type Search { bubbles: [Bubble], stock: Stock, dead_ends: Set<Position> = Set() }
+type Search { bubbles: [Bubble], stock: Stock, patience: Int, dead_ends: Set<Position> = Set() }
 
 // A moment partway along a balloon. `room` is what's left of it, and `spare` is how many more
 // balloons may be used after it.
@@ -116,7 +116,7 @@ fn starting_twists(bubbles: [Bubble], remaining: [Int]) -> List<Twist> {
 
 // Tries both ending this route here and going on with it, whichever looks better first.
 fn Search.extend(edit self, route: [Move], here: Position) -> List<Route>? {
-  if @dead_ends.size >= patience or @dead_ends.has(here) { return none }
+  if @dead_ends.size >= @patience or @dead_ends.has(here) { return none }
 
   // Only a move to another twist can cut bubbles off.
   has_moved = route.last() is some(last) and not @bubbles[last.bubble].is_loop()
