@@ -3,6 +3,7 @@ import ./guide { instructions_for }
 import ./network { Stock, Twist }
 import ./planner { Remedy }
 import ./specimens { drawn_design }
+import ./zoo
 
 const frame = Frame { width: 440.0, height: 350.0, margin: 20.0 }
 
@@ -65,6 +66,20 @@ test "the route map numbers each bubble once, with its step" (changes: List<Piec
     label = map.labels.first_where(it => it.text == "{instruction.number}") else panic("no label")
     expect map.sausages.any(it => it.bubble == instruction.step.bubble and it.spine.has(label.at))
   }
+}
+
+const stage_frame = Frame { width: 1500.0, height: 1000.0, margin: 95.0 }
+
+fn expect_readable_numbers(model: Sculpture, turn: F64) {
+  labels = of_routes(model, scene.portrait(model, stage_frame, turn)).labels
+  for i, label in labels {
+    for other in labels[..i] { expect gap_between(label, other) >= 0.0 }
+  }
+}
+
+test "the numbers on the Reindeer's ruff don't cover each other" {
+  reindeer = zoo.animals.first_where(it => it.name == "Reindeer") else panic("no reindeer")
+  expect_readable_numbers(Sculpture(reindeer.design), camera.usual_turn)
 }
 
 // Every place in a picture where a bubble that's at this twist ends.
