@@ -1,8 +1,9 @@
+import math
 import ./design { Design, Piece, usual }
 import ./guide { instructions_for }
 import ./network { Stock, Twist }
 import ./planner { Remedy }
-import ./specimens { drawn_design }
+import ./specimens { busiest, drawn_design }
 import ./zoo
 
 const frame = Frame { width: 440.0, height: 350.0, margin: 20.0 }
@@ -73,6 +74,8 @@ const stage_frame = Frame { width: 1500.0, height: 1000.0, margin: 95.0 }
 fn expect_readable_numbers(model: Sculpture, turn: F64) {
   labels = of_routes(model, scene.portrait(model, stage_frame, turn)).labels
   for i, label in labels {
+    expect label.half_width() < label.at.x < stage_frame.width - label.half_width()
+    expect label.size < label.at.y < stage_frame.height - label.size
     for other in labels[..i] { expect gap_between(label, other) >= 0.0 }
   }
 }
@@ -80,6 +83,19 @@ fn expect_readable_numbers(model: Sculpture, turn: F64) {
 test "the numbers on the Reindeer's ruff don't cover each other" {
   reindeer = zoo.animals.first_where(it => it.name == "Reindeer") else panic("no reindeer")
   expect_readable_numbers(Sculpture(reindeer.design), camera.usual_turn)
+}
+
+type Degrees = Int where 0 <= it < 360
+
+test "from any side, every number on the route map can be read" (seed: u64, degrees: Degrees) {
+  expect_readable_numbers(Sculpture(drawn_design(seed)), F64(degrees) * math.pi / 180.0)
+}
+
+test "the busiest creature's numbers can be read all the way round" {
+  model = Sculpture(busiest())
+  for degrees in 0..360 by 5 {
+    expect_readable_numbers(model, F64(degrees) * math.pi / 180.0)
+  }
 }
 
 // Every place in a picture where a bubble that's at this twist ends.
