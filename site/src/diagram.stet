@@ -5,6 +5,9 @@ import ./plan { Step }
 import ./scene { Finish, Label, LabelKind, Sausage, Scene, Trail }
 import ./sculpture { Sculpture }
 
+// Places that are this many radians apart round a spiral are spread evenly.
+const golden_angle = 2.4
+
 // Draws each balloon's route through the portrait, and numbers every bubble with its step.
 pub fn of_routes(model: Sculpture, take portrait: Scene) -> Scene {
   for edit sausage in portrait.sausages { sausage.finish = :faded }
@@ -17,13 +20,8 @@ pub fn of_routes(model: Sculpture, take portrait: Scene) -> Scene {
       points.append([sausage.from] + sausage.spine + [sausage.to])
       size = sausage.radius.clamp(18.0, 24.0)
       at = clear_spot(sausage.spine, portrait.labels, size * 2.6)
-      portrait.labels.push(Label {
-        kind: :number,
-        text: "{portrait.labels.size + 1}",
-        at,
-        points_to: at,
-        size,
-      })
+      label = Label { kind: :number, text: "{portrait.labels.size + 1}", at, points_to: at, size }
+      portrait.labels.push(moved_clear(label, portrait.labels))
     }
 
     portrait.trails.push(Trail { color: balloon.color, points })
@@ -42,6 +40,18 @@ fn clear_spot(spine: [Point], labels: [Label], room_needed: F64) -> Point {
   }
 
   best
+}
+
+// A label that has no room on its own bubble spirals outward until it covers no other.
+fn moved_clear(label: Label, others: [Label]) -> Label {
+  var moved = label, tries = 0.0
+  while others.any(other => moved.overlaps(other)) {
+    tries += 1.0
+    (angle, reach) = (tries * golden_angle, tries.sqrt() * label.size * 0.3)
+    moved.at = label.at + Point { x: angle.cos(), y: angle.sin() } * reach
+  }
+
+  moved
 }
 
 // Turns a bubble to run from its step's start to its end.

@@ -53,9 +53,9 @@ fn expect_clear_pictures(changes: [Piece]) {
 }
 
 fn gap_between(one: Label, other: Label) -> F64 {
-  flat_parts = one.half_width() + other.half_width() - 2.0 * one.size
+  flat_parts = one.half_width() + other.half_width() - one.size - other.size
   across = max(0.0, (one.at.x - other.at.x).abs() - flat_parts)
-  across.hypot(one.at.y - other.at.y) - 2.0 * one.size
+  across.hypot(one.at.y - other.at.y) - one.size - other.size
 }
 
 test "the route map numbers each bubble once, with its step" (changes: List<Piece>) {
@@ -65,7 +65,14 @@ test "the route map numbers each bubble once, with its step" (changes: List<Piec
   expect map.trails.map(trail => trail.color) == model.plan.balloons.map(balloon => balloon.color)
   for instruction in instructions_for(model.plan) {
     label = map.labels.first_where(it => it.text == "{instruction.number}") else panic("no label")
-    expect map.sausages.any(it => it.bubble == instruction.step.bubble and it.spine.has(label.at))
+    expect map.sausages.any(
+      it => it.bubble == instruction.step.bubble and it.spine.has(label.points_to)
+    )
+
+    // It leaves its bubble only if it would cover an earlier number there.
+    in_place = Label { ..label, at: label.points_to }
+    earlier = map.labels[..instruction.number - 1]
+    expect label == in_place or earlier.any(other => gap_between(in_place, other) < 0.0)
   }
 }
 

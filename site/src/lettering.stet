@@ -16,7 +16,7 @@ pub fn paint_trail(pen: Pen, trail: Trail) {
 
 pub fn paint_labels(pen: Pen, labels: [Label]) {
   for label in labels {
-    if label.kind is :twist | :lock { paint_pointer(pen, label) }
+    if label.kind != :length { paint_pointer(pen, label) }
   }
 
   for label in labels { paint_label(pen, label) }

@@ -45,6 +45,13 @@ pub fn Label.half_width(self) -> F64 {
   @size * (0.7 + 0.31 * F64(@text.size) + (if @kind == :lock { 0.6 } else { 0.0 }))
 }
 
+pub fn Label.overlaps(self, other: Label) -> Bool {
+  round_ends = @size + other.size
+  straight = @half_width() + other.half_width() - round_ends
+  apart = @at - other.at
+  Point { x: max(0.0, apart.x.abs() - straight), y: apart.y }.length() < round_ends
+}
+
 pub fn Label.kept_within(self, frame: Frame) -> Label {
   (across, down) = (@half_width() + 4.0, @size + 4.0)
   at = Point {
