@@ -1,4 +1,5 @@
 import test_tabs { becomes_true, css, open_tab, wait }
+import ./zoo
 
 with test_tabs
 
@@ -30,6 +31,14 @@ test "a damaged link says so, and opens the dog" {
   tab = open_tab("/?animal=snout-999-pink")
   expect tab.is_visible("That link's creature couldn't be read, so here's a dog.")
   expect tab.texts(css(".recipe h2")) == ["How to twist the Dog"]
+}
+
+const dragon_link = "/?animal={zoo.animals[1].design.code()}"
+
+test "a link that has picked up a full stop stays in the address bar, where it can be mended" {
+  tab = open_tab("{dragon_link}.")
+  wait(1s)
+  expect tab.address() == "{dragon_link}."
 }
 
 test "the saved picture is a PNG that's named after the creature" {
