@@ -41,6 +41,26 @@ test "a link that has picked up a full stop stays in the address bar, where it c
   expect tab.address() == "{dragon_link}."
 }
 
+test "whatever address is opened, it's left alone until she changes the creature" {
+  set_time_limit(120s)
+  address = each(
+    "/",
+    "/?name=Rex",
+    "/?animal=&name=Rex",
+    "/?animal=three_heads-9-red&name=Hydra",
+    dragon_link.first_bytes(80),
+    "{dragon_link}&name=Puff&from=Ann",
+  )
+  tab = open_tab(address)
+  tab.click("Add a balloon")
+  wait(1s)
+  expect tab.address() == address
+
+  tab.click("Open the Giraffe")
+  wait(1s)
+  expect tab.address() == "/?animal={zoo.animals[2].design.code()}"
+}
+
 test "the saved picture is a PNG that's named after the creature" {
   tab = open_tab("/")
   tab.click("Save picture")
