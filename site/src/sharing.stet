@@ -4,15 +4,16 @@ import icons { Icon }
 import router
 import widgets/toasts
 import ./camera { Frame }
-import ./design
+import ./design { Design }
 import ./picture
 import ./scene
 import ./studio
 
 const photo_frame = Frame { width: 2000.0, height: 1500.0, margin: 190.0 }
 
-// The address opens a creature, and from then on follows it, so a reload loses nothing.
-var has_read_address = false
+// The address opens a creature, and then follows her changes to it. This is the one that it opens
+// now. A link that can't be read opens the dog, and is left for her to mend.
+var addressed: Design? = none
 
 task read_address {
   if router.query("animal") is some(code) {
@@ -23,19 +24,20 @@ task read_address {
     }
   }
 
-  @has_read_address = true
+  @addressed = studio.current
 }
 
 task follow_design {
-  run while @has_read_address
+  run while @addressed is not none
   restart on studio.current
 
   // Browsers refuse to change the address as often as a slider moves.
   await sleep(200ms)
-  write_address()
+  if studio.current != @addressed { write_address() }
 }
 
 fn write_address() {
+  @addressed = studio.current
   (code, name) = (studio.current.code(), studio.current.given_name.trim())
   if name.is_empty() {
     router.replace("?animal={code}")
