@@ -12,7 +12,13 @@ pub const full_patience = 300
 
 // Returns routes that cover the chosen bubbles, which must all be one color. There are as few as it
 // can find, and it's none if that would be more than `limit`.
-pub fn find_routes(bubbles: [Bubble], chosen: [Int], stock: Stock, limit: Int, patience: Int = full_patience) -> List<Route>? {
+pub fn find_routes(
+  bubbles: [Bubble],
+  chosen: [Int],
+  stock: Stock,
+  limit: Int,
+  patience: Int = full_patience,
+) -> List<Route>? {
   // A twin is tried along with its original, so that the route goes there and straight back.
   remaining =
     chosen.sorted_by(index => (not bubbles[index].is_loop(), bubbles[index].twin_of else index))

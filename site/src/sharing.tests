@@ -1,4 +1,4 @@
-import test_tabs { becomes_true, css, open_tab, wait }
+import test_tabs { BrowserTab, css, open_tab, wait }
 import ./zoo
 
 with test_tabs
@@ -61,10 +61,20 @@ test "whatever address is opened, it's left alone until she changes the creature
   expect tab.address() == "/?animal={zoo.animals[2].design.code()}"
 }
 
-test "the saved picture is a PNG that's named after the creature" {
-  tab = open_tab("/")
+// Chromium encodes a picture in real time, which the test's clock can outrun. So this is bounded by
+// the test's own time limit.
+fn click_save(tab: BrowserTab) {
+  before = tab.downloads().size
   tab.click("Save picture")
-  expect becomes_true(10s, () => tab.downloads().size == 1)
+  while tab.downloads().size == before { wait(10ms) }
+
+  expect tab.downloads().size == before + 1
+}
+
+test "the saved picture is a PNG that's named after the creature" {
+  set_time_limit(120s)
+  tab = open_tab("/")
+  click_save(tab)
   file = tab.downloads()[0]
   expect file.name == "Dog.png" and file.body[1..4] == "PNG".bytes
 
@@ -83,10 +93,9 @@ test "a printout has the portrait and the steps, without the controls" {
 test "the saved picture is of the creature that's open" {
   set_time_limit(120s)
   tab = open_tab("/")
-  for i, name in ["Dog", "Dragon", "Dog"] {
+  for name in ["Dog", "Dragon", "Dog"] {
     tab.click("Open the {name}")
-    tab.click("Save picture")
-    expect becomes_true(10s, () => tab.downloads().size == i + 1)
+    click_save(tab)
   }
 
   [dog, dragon, dog_again] = tab.downloads() else panic("a picture is missing")
