@@ -27,6 +27,13 @@ test "a reload keeps the creature" {
   expect tab.value("Legs length") == "30"
 }
 
+test "a reload straight after a change keeps it" {
+  tab = open_tab("/")
+  tab.type("Legs length", "30")
+  tab.reload()
+  expect tab.value("Legs length") == "30"
+}
+
 test "a damaged link says so, and opens the dog" {
   tab = open_tab("/?animal=snout-999-pink")
   expect tab.is_visible("That link's creature couldn't be read, so here's a dog.")
