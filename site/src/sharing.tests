@@ -34,6 +34,34 @@ test "a reload straight after a change keeps it" {
   expect tab.value("Legs length") == "30"
 }
 
+fn creature_on(tab: BrowserTab) -> List<Text> { tab.texts(css(".recipe h2, .supplies, .step h4")) }
+
+test "whichever control makes a change, the address has it at once" {
+  set_time_limit(120s)
+  tab = open_tab("/")
+  for control in ["Floppy", "Blue", "Name", "Surprise me", "Undo", "Redo", "Open the Giraffe"] {
+    wait(1s)
+    before = creature_on(tab)
+    if control == "Name" { tab.type(control, "Rex") } else { tab.click(control) }
+    expect creature_on(tab) != before
+    other = open_tab(tab.address())
+    expect creature_on(other) == creature_on(tab)
+    other.close()
+  }
+}
+
+test "a run of changes writes the address at its start and its end, since browsers limit that" {
+  tab = open_tab("/")
+  for length in 20..24 {
+    tab.type("Legs length", "{length}")
+    wait(100ms)
+    expect tab.address().contains("classic_legs-20-")
+  }
+
+  wait(200ms)
+  expect tab.address().contains("classic_legs-23-")
+}
+
 test "a damaged link says so, and opens the dog" {
   tab = open_tab("/?animal=snout-999-pink")
   expect tab.is_visible("That link's creature couldn't be read, so here's a dog.")
