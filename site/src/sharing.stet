@@ -27,13 +27,22 @@ task read_address {
   @addressed = studio.current
 }
 
+// A browser may refuse to change the address more than 100 times in 30 seconds. So after this many
+// changes in that time, the next ones wait for a pause.
+const most_prompt_writes = 60
+
+var recent_writes = List<Moment>()
+
 task follow_design {
   run while @addressed is not none
   restart on studio.current
 
-  // Browsers refuse to change the address as often as a slider moves.
-  await sleep(200ms)
-  if studio.current != @addressed { write_address() }
+  if studio.current == @addressed { return }
+  now = Clock.now()
+  @recent_writes.retain(moment => now - moment < 30s)
+  if @recent_writes.size >= most_prompt_writes { await sleep(200ms) }
+  @recent_writes.push(now)
+  write_address()
 }
 
 fn write_address() {

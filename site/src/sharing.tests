@@ -50,16 +50,20 @@ test "whichever control makes a change, the address has it at once" {
   }
 }
 
-test "a run of changes writes the address at its start and its end, since browsers limit that" {
+test "a long run of changes waits for a pause, since browsers limit how often the address changes" {
+  set_time_limit(120s)
   tab = open_tab("/")
-  for length in 20..24 {
-    tab.type("Legs length", "{length}")
-    wait(100ms)
-    expect tab.address().contains("classic_legs-20-")
-  }
-
+  (first, second) = ("a".repeat(40), "b".repeat(40))
+  tab.type("Name", first)
+  expect tab.address().ends_with("&name={first}")
+  tab.type("Name", second)
+  expect not tab.address().ends_with("&name={second}")
   wait(200ms)
-  expect tab.address().contains("classic_legs-23-")
+  expect tab.address().ends_with("&name={second}")
+
+  wait(30s)
+  tab.type("Name", "Rex")
+  expect tab.address().ends_with("&name=Rex")
 }
 
 test "a damaged link says so, and opens the dog" {
