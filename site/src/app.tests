@@ -110,6 +110,16 @@ test "the page fits a phone, even with a long name" {
   expect not tab.bounding_box("Name").overlaps(tab.bounding_box(css(".tally")))
 }
 
+test "on a phone, a color that's reached by the keyboard isn't under the portrait" {
+  tab = open_tab("/")
+  tab.resize(390, 700)
+  teal = css(".swatch[aria-label=Teal]")
+  tab.focus("Tail length")
+  while not tab.is_focused(teal) { tab.press("shift+tab") }
+
+  expect not tab.bounding_box(teal).overlaps(tab.bounding_box(css(".stage")))
+}
+
 test "random clicking and typing never breaks the page" {
   set_time_limit(5m)
   open_tab("/").run_random_steps(40)
