@@ -70,6 +70,9 @@ canvas { display: block; width: 100%; height: auto; }
 /* On a phone, the portrait stays in sight while the controls scroll under it. */
 @media screen and (max-width: 600px) and (min-height: 620px) {
   .studio .stage { position: sticky; top: 0; z-index: 2; }
+
+  /* So a control that takes the focus has to be scrolled clear of the portrait's height. */
+  .studio :is(.shelf, .workbench) * { scroll-margin-top: calc(100vw * 2 / 3 + 64px); }
 }
 
 @media (max-width: 560px) {

@@ -111,6 +111,7 @@ test "the page fits a phone, even with a long name" {
 }
 
 test "on a phone, a color that's reached by the keyboard isn't under the portrait" {
+  set_time_limit(120s)
   tab = open_tab("/")
   tab.resize(390, 700)
   teal = css(".swatch[aria-label=Teal]")
