@@ -10,6 +10,10 @@ const golden_angle = 2.4
 
 // Draws each balloon's route through the portrait, and numbers every bubble with its step.
 pub fn of_routes(model: Sculpture, take portrait: Scene) -> Scene {
+  // It has the portrait's own bubbles in their colors.
+  claim result.sausages.map(it => (it.bubble, it.color))
+    == (old portrait).sausages.map(it => (it.bubble, it.color))
+
   for edit sausage in portrait.sausages { sausage.finish = :faded }
 
   by_bubble = portrait.sausages.sorted_by(sausage => sausage.bubble)
@@ -100,6 +104,12 @@ spec fn captions(instruction: Instruction) -> [(LabelKind, Text)] {
 
 // The same picture, with its new bubble a fraction of the way from its start to its end.
 pub fn partly_grown(take picture: Scene, fraction: F64) -> Scene {
+  // It still features the same bubble, in the same color and with the same labels.
+  claim result.sausages.map(it => (it.bubble, it.color, it.finish))
+    == (old picture).sausages.map(it => (it.bubble, it.color, it.finish))
+  claim result.labels.map(it => (it.kind, it.text))
+    == (old picture).labels.map(it => (it.kind, it.text))
+
   eased = 1.0 - (1.0 - fraction) * (1.0 - fraction)
   for edit sausage in picture.sausages {
     if sausage.finish != :featured { continue }

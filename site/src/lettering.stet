@@ -15,6 +15,10 @@ pub fn paint_trail(pen: Pen, trail: Trail) {
 }
 
 pub fn paint_labels(pen: Pen, labels: [Label]) {
+  // Each label is written once, in its own words. No test can read a canvas's text.
+  claim write_centered.calls.size == labels.size
+  claim before write_centered(text: written) { written == labels[write_centered.calls.size].text }
+
   for label in labels {
     if label.kind != :length { paint_pointer(pen, label) }
   }
@@ -47,18 +51,25 @@ fn paint_label(pen: Pen, label: Label) {
     )
   }
 
-  pen.font = "bold {size * 1.12}px system-ui, sans-serif"
-  pen.text_align = :center
-  pen.text_baseline = :middle
-  pen.fill_style = if label.kind == :length { "white" } else { ink }
-  pen.fill_text(
+  middle = at + Point { x: if label.kind == :lock { size * 0.55 } else { 0.0 }, y: size * 0.06 }
+  write_centered(
+    pen,
     label.text,
-    at.x + (if label.kind == :lock { size * 0.55 } else { 0.0 }),
-    at.y + size * 0.06,
+    middle,
+    size * 1.12,
+    if label.kind == :length { "white" } else { ink },
   )
   if label.kind == :lock {
     paint_padlock(pen, at - reach + Point { x: size * 0.1 }, size)
   }
+}
+
+fn write_centered(pen: Pen, text: Str, at: Point, height: F64, style: Str) {
+  pen.font = "bold {height}px system-ui, sans-serif"
+  pen.text_align = :center
+  pen.text_baseline = :middle
+  pen.fill_style = style
+  pen.fill_text(text, at.x, at.y)
 }
 
 fn paint_padlock(pen: Pen, at: Point, size: F64) {
