@@ -9,18 +9,43 @@ only in Chromium.
     stet test           # runs its tests, which need Chromium
     stet release        # writes the site to site/dist
 
+## Questions for the owner
+
+The spec doesn't settle these. Each says what the page does today, and what it could do.
+
+1. **Should a balloon keep some length for tying off?** The first knot gets 4 cm, but the end gets
+   only the last bubble's twist allowance, which can be 1 cm. A dog with a 26 cm neck uses 150 of
+   150 cm, and still says "Tie off". Keeping 4 cm more would give some creatures another balloon.
+2. **Must a plan use the fewest balloons?** About 1 or 2 in 100 busy creatures get one too many, or
+   a twin that they could do without. An exact search would make the sliders stall, so it would have
+   to run after she lets go, and the plan could then change before her eyes.
+3. **Should a link, or a kept creature, hold the balloon settings?** Neither does, so the same link
+   can give a friend other twins and other steps. Holding them would override the friend's own.
+4. **Is the browser a safe enough place for the repertoire?** There's no export. A browser that's
+   killed can lose the last minute's saves. A repertoire whose saved text is damaged shows as empty,
+   with no warning, and the next save moves that text to the key "repertoire.unread".
+5. **Should each style remember its length?** Swapping keeps the proportion within the new style's
+   range, so a 45 cm neck comes back from Beaded at 16 cm. Undo restores it.
+6. **Should the saved picture and the tiles follow the screen?** The picture is always from the
+   usual side, however she has turned it. Tiles use the usual settings, so their twins can differ
+   from hers.
+
 ## Using it
 
 - Start from a ready-made animal or **Surprise me**. Pick a style and a color for each part, and
   slide its length. Drag the portrait to turn it, or click a bubble to change that part.
 - The instructions are below. Each balloon is laid out to scale, and each bubble has a picture with
   its length, its lettered twists, and a padlock where it's locked.
-- **Routes** draws each balloon's way through the portrait. **Twist along** shows one large step at
-  a time, and takes the arrow keys.
+- **Routes** draws each balloon's way through the portrait, and numbers its steps. A number with no
+  room on its bubble sits nearby, on a line. **Twist along** shows one large step at a time, and
+  takes the arrow keys.
 - Where a single route can't work, choose whether to **double a bubble** or **add a balloon**. Set
   the balloon length and the twist allowance to match your own balloons and hands.
 - **Keep it** adds a creature to your repertoire, which stays in this browser. You can also copy a
   link, save the portrait, or print. A link holds the creature, but not your balloon settings.
+- The address follows each change, so a reload keeps the creature. After 60 changes in 30 seconds,
+  it waits for a pause of 200 ms. A link that can't be read stays as it is until you change
+  something.
 
 ## The rules
 
@@ -54,13 +79,15 @@ The words:
 The pictures and the design:
 
 - The portrait is painted from a list that has each of the plan's bubbles once, twins included, in
-  the color of the one step that makes it.
+  the color of the one step that makes it. Routes keeps those bubbles and colors.
 - A step's picture is painted from a list that features just that step's bubble. Its labels have
-  that step's length and letters, and a padlock just when the step is locked.
+  that step's length and letters, and a padlock just when the step is locked. That holds while it
+  grows in Twist along, too.
+- Each label's own text is passed, once, to the few lines that write on the canvas.
 - Choosing a style or moving a slider changes no other part, and no color.
 
-The proofs stop at those lists and sentences. They don't cover where anything is drawn, the painting
-of a list on a canvas, or which plan a view shows. They also say nothing of a call that panics.
+The proofs stop at those lists and sentences. They don't cover where anything is drawn, the rest of
+the painting, or which plan a view shows. They also say nothing of a call that panics.
 
 **These are checked as it runs,** and a failure is a panic: that a creature has at most 32 twists,
 that its bubbles are 3 to 70 cm long, and that indexes are in range. Tests try every stop of every
@@ -69,23 +96,28 @@ slider, and the creature with the most twists.
 **These are only tested:**
 
 - That plans use few balloons. A balloon for every bubble would keep all of the rules above. A slow,
-  exact solver in [fewest.tests](site/src/fewest.tests) is the judge. Each ready-made animal gets the
-  fewest balloons for its bubbles at every setting. The search stops after a fixed effort, so with
-  "Add a balloon", 11 of 1,000 drawn creatures get one more than they need. A test fails if that
-  rises.
+  exact solver in [fewest.tests](site/src/fewest.tests) is the judge. Each ready-made animal gets
+  the fewest balloons for its bubbles at every setting. The search stops after a fixed effort, so
+  with "Add a balloon", 11 of 1,000 drawn creatures get one more than they need. A test fails if
+  that rises.
 - That a stretch of one color is made as a single route whenever it can be, by doubling if that's
-  allowed. Doubling is only used where it saves a balloon, though it may not save the most that it
-  could.
+  allowed. A stretch has at most two twins, of different bubbles, and only if it then takes fewer
+  balloons than with "Add a balloon".
+- That the right bubbles are doubled. At the usual settings, the solver finds no better choice and
+  no spare twin for any dog with two parts swapped, or for 1,000 surprises. Busier creatures and
+  other settings can miss: the 1,000 drawn ones get 23 needless balloons and 11 needless twins in
+  all. A test fails if their balloons rise.
 - That each balloon joins on to the work so far.
 - That the words make the creature. In [twister.tests](site/src/twister.tests) a model of the
   entertainer follows the sentences alone. That also covers the order of the letters, the steps'
   titles, and whether a loop is pinched or folded.
 - That each part becomes the right bubbles in its chosen color, which are drawn at their lengths and
-  meet at their twists, and that labels and routes are in the right places.
+  meet at their twists, that labels and routes are in the right places, and that no label covers
+  another.
 - What reaches the screen. Page tests read back the Dog's and the Dragon's instructions, and sample
   the pixels of portraits, step pictures and labels. They see that a label has text, but can't read
   it.
-- The controls, links and saving.
+- The controls, links and saving, and that the portrait doesn't hide the focus in a narrow window.
 
 No plan has been tried with a real balloon. The allowances are estimates, and bubbles in the
 portrait can pass through each other where real ones would be pushed aside.

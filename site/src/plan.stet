@@ -26,7 +26,7 @@ pub type Plan {
   claim every step in @balloons.flat_map(balloon => balloon.steps) { is_true_to(step, @bubbles) }
   // No balloon uses more than its length.
   claim every balloon in @balloons { length_needed(balloon.steps, @stock) <= @stock.length }
-  // Whatever the allowances, she never reaches the end of a balloon with nothing left to tie.
+  // Whatever the allowances, the bubbles alone never take the whole balloon.
   claim every balloon in @balloons { balloon.steps.sum(step => step.length) < @stock.length }
 
 spec fn is_true_to(step: Step, bubbles: [Bubble]) -> Bool {
