@@ -16,7 +16,7 @@ The spec doesn't settle these. Each says what the page does today, and what it c
 1. **Should a balloon keep some length for tying off?** The first knot gets 4 cm, but the end gets
    only the last bubble's twist allowance, which can be 1 cm. A dog with a 26 cm neck uses 150 of
    150 cm, and still says "Tie off". Keeping 4 cm more would give some creatures another balloon.
-2. **Must a plan use the fewest balloons?** About 1 or 2 in 100 busy creatures get one too many, or
+2. **Must a plan use the fewest balloons?** About 1 to 3 in 100 busy creatures get one too many, or
    a twin that they could do without. An exact search would make the sliders stall, so it would have
    to run after she lets go, and the plan could then change before her eyes.
 3. **Should a link, or a kept creature, hold the balloon settings?** Neither does, so the same link
