@@ -40,6 +40,17 @@ test "the Dragon takes three orange balloons, and each balloon's length is accou
   })
 }
 
+test "each of the Elephant's two balloons has enough left to tie off" {
+  set_time_limit(120s)
+  tab = open_tab("/")
+  tab.click("Open the Elephant")
+  expect tab.texts(css(".supplies li")) == ["2 blue balloons"]
+  expect tab.texts(css(".sum")).map(sum => Text(sum.cut(':').0))
+    == ["Uses 139 of 150 cm", "Uses 142 of 150 cm"]
+  expect tab.texts(css(".balloon:nth-of-type(1) h4 span"))
+    == ["Trunk", "Head", "Left ear", "Right ear", "Neck"]
+}
+
 fn cards_of(tab: BrowserTab, balloon: Int) -> List<Text> {
   parts = ["h4", "p", ".step-number"].map(it => ".balloon:nth-of-type({balloon}) .step {it}")
   tab.texts(css(parts.join(", "))).chunks(3).map(card => card.join(" | "))
