@@ -28,6 +28,10 @@ pub type Plan {
   claim every balloon in @balloons { length_needed(balloon.steps, @stock) <= @stock.length }
   // Whatever the allowances, the bubbles alone never take the whole balloon.
   claim every balloon in @balloons { balloon.steps.sum(step => step.length) < @stock.length }
+  // She never makes a bubble, and then has too little left to tie off.
+  claim every balloon in @balloons {
+    every made in 1..=balloon.steps.size { left_after(balloon.steps[..made], @stock) >= 4 }
+  }
 
 spec fn is_true_to(step: Step, bubbles: [Bubble]) -> Bool {
   bubble = bubbles.get(step.bubble) else return false
@@ -39,6 +43,11 @@ spec fn is_true_to(step: Step, bubbles: [Bubble]) -> Bool {
 // A balloon needs a knot, its bubbles, and a twist after each bubble.
 spec fn length_needed(steps: [Step], stock: Stock) -> Int {
   knot_allowance + steps.sum(step => step.length) + steps.size * stock.twist_allowance
+}
+
+// What's still in her hand, once she has tied the knot and twisted these bubbles.
+spec fn left_after(steps: [Step], stock: Stock) -> Int {
+  stock.length - 4 - steps.sum(step => step.length + stock.twist_allowance)
 }
 
 // A suggestion for the next step. It can be wrong in any way without harming the plan.
