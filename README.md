@@ -13,9 +13,6 @@ only in Chromium.
 
 The spec doesn't settle these. Each says what the page does today, and what it could do.
 
-1. **Should a balloon keep some length for tying off?** The first knot gets 4 cm, but the end gets
-   only the last bubble's twist allowance, which can be 1 cm. A dog with a 26 cm neck uses 150 of
-   150 cm, and still says "Tie off". Keeping 4 cm more would give some creatures another balloon.
 2. **Must a plan use the fewest balloons?** About 1 to 3 in 100 busy creatures get one too many, or
    a twin that they could do without. An exact search would make the sliders stall, so it would have
    to run after she lets go, and the plan could then change before her eyes.
@@ -36,6 +33,8 @@ The spec doesn't settle these. Each says what the page does today, and what it c
   slide its length. Drag the portrait to turn it, or click a bubble to change that part.
 - The instructions are below. Each balloon is laid out to scale, and each bubble has a picture with
   its length, its lettered twists, and a padlock where it's locked.
+- Every balloon keeps 4 cm to tie off, which is laid out as a second knot, before the pale length
+  that's spare. It isn't inflated, and an exact fit is allowed.
 - **Routes** draws each balloon's way through the portrait, and numbers its steps. A number with no
   room on its bubble sits nearby, on a line. **Twist along** shows one large step at a time, and
   takes the arrow keys.
@@ -58,8 +57,8 @@ The plan:
 
 - Every bubble is in exactly one step, which gives its own length, color and twists.
 - Each bubble of a balloon starts at the twist where the one before it ended.
-- No balloon uses more than its length. That counts its bubbles, a twist allowance after each, and
-  4 cm for the knot.
+- No balloon uses more than its length. That counts its bubbles, a twist allowance after each, the
+  last included, 4 cm for the knot and 4 cm to tie off.
 - A balloon's bubbles are all its own color, so a new color always starts a new balloon.
 - A plan has the creature's bubbles, unchanged, and any more are exact twins of them. A loop is
   never doubled, and nor is a bubble that shares both its twists with another. With "Add a balloon"
@@ -98,14 +97,14 @@ slider, and the creature with the most twists.
 - That plans use few balloons. A balloon for every bubble would keep all of the rules above. A slow,
   exact solver in [fewest.tests](site/src/fewest.tests) is the judge. Each ready-made animal gets
   the fewest balloons for its bubbles at every setting. The search stops after a fixed effort, so
-  with "Add a balloon", 11 of 1,000 drawn creatures get one more than they need. A test fails if
-  that rises.
+  with "Add a balloon", 12 of 1,000 drawn creatures get one more than they need, and one gets two
+  more. A test fails if that rises.
 - That a stretch of one color is made as a single route whenever it can be, by doubling if that's
   allowed. A stretch has at most two twins, of different bubbles, and only if it then takes fewer
   balloons than with "Add a balloon".
 - That the right bubbles are doubled. At the usual settings, the solver finds no better choice and
   no spare twin for any dog with two parts swapped, or for 1,000 surprises. Busier creatures and
-  other settings can miss: the 1,000 drawn ones get 23 needless balloons and 11 needless twins in
+  other settings can miss: the 1,000 drawn ones get 24 needless balloons and 14 needless twins in
   all. A test fails if their balloons rise.
 - That each balloon joins on to the work so far.
 - That the words make the creature. In [twister.tests](site/src/twister.tests) a model of the

@@ -73,15 +73,20 @@ test "the dog's steps and lengths add up, and a longer neck takes a second ballo
   expect tab.texts(css(".step p"))[2] == "Fold it beside bubble 2, and lock it at B."
   expect tab.texts(css(".strip .bubble")).join(" ") == "10 10 10 9 11 11 16 11 11 10"
   expect tab.texts(css(".sum"))
-    == ["Uses 133 of 150 cm: 109 for bubbles, 20 for twists and 4 for the knot."]
+    == ["Uses 137 of 150 cm: 109 for bubbles, 20 for twists, 4 for the knot and 4 to tie off."]
 
-  tab.type("Neck length", "26")
+  tab.type("Neck length", "22")
   expect tab.texts(css(".supplies li")) == ["1 pink balloon"]
-  tab.type("Neck length", "27")
-  expect tab.texts(css(".supplies li")) == ["2 pink balloons"]
+  expect tab.texts(css(".sum"))
+    == ["Uses 150 of 150 cm: 122 for bubbles, 20 for twists, 4 for the knot and 4 to tie off."]
+  for neck in ["23", "26", "27"] {
+    tab.type("Neck length", neck)
+    expect tab.texts(css(".supplies li")) == ["2 pink balloons"]
+  }
+
   expect tab.texts(css(".sum")) == [
-    "Uses 95 of 150 cm: 79 for bubbles, 12 for twists and 4 for the knot.",
-    "Uses 60 of 150 cm: 48 for bubbles, 8 for twists and 4 for the knot.",
+    "Uses 99 of 150 cm: 79 for bubbles, 12 for twists, 4 for the knot and 4 to tie off.",
+    "Uses 64 of 150 cm: 48 for bubbles, 8 for twists, 4 for the knot and 4 to tie off.",
   ]
   expect tab.texts(css(".step-number")).join(" ") == "1 2 3 4 5 6 7 8 9 10"
 }
@@ -150,12 +155,15 @@ test "a balloon's strip is to scale" {
   tab = open_tab("/")
   pixels_per_cm = tab.bounding_box(css(".strip")).width / 150.0
   body = tab.bounding_boxes(css(".strip .bubble"))[6]
+  tie_off = tab.bounding_box(css(".strip .tie-off"))
   spare = tab.bounding_box(css(".strip .spare"))
   expect (body.width / pixels_per_cm).is_near(16.0, 0.1)
-  expect (spare.width / pixels_per_cm).is_near(17.0, 0.1)
+  expect (tie_off.width / pixels_per_cm).is_near(4.0, 0.1)
+  expect (spare.width / pixels_per_cm).is_near(13.0, 0.1)
 
-  // From the body to the tip there are four bubbles, of 48 cm in all, and four twists.
-  expect ((spare.x - body.x) / pixels_per_cm).is_near(56.0, 0.1)
+  // From the body to the tie-off there are four bubbles, of 48 cm in all, and four twists.
+  expect ((tie_off.x - body.x) / pixels_per_cm).is_near(56.0, 0.1)
+  expect ((spare.x - body.x) / pixels_per_cm).is_near(60.0, 0.1)
 }
 
 test "Surprise me gives a new creature each time, and Undo brings back the last" {

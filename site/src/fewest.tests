@@ -41,7 +41,8 @@ type Solver {
 }
 
 fn Solver.new(bubbles: [Bubble], stock: Stock) -> Solver {
-  Solver { bubbles, room: stock.length - 4, allowance: stock.twist_allowance }
+  // The knot takes 4 cm, and so does tying off.
+  Solver { bubbles, room: stock.length - 4 - 4, allowance: stock.twist_allowance }
 }
 
 // Some bubbles that one balloon can make, with the twists at its two ends.

@@ -1,6 +1,6 @@
 // Puts a plan into words: a numbered instruction for each step, with letters for the twists.
 import ./color { Color }
-import ./network { Bubble, Stock, Twist, knot_allowance }
+import ./network { Bubble, Stock, Twist, knot_allowance, tie_off_allowance }
 import ./plan { Balloon, Plan, Step }
 
 // A loop this short is a pinch twist.
@@ -256,17 +256,18 @@ pub fn preparation(balloon: Balloon) -> Text {
 
 // Shows where a balloon's length goes.
 pub fn arithmetic(balloon: Balloon, stock: Stock) -> Text {
-  // The three amounts add up to the total that's shown.
+  // The four amounts add up to the total that's shown.
   spec air = balloon.steps.sum(step => step.length)
   spec slack = balloon.steps.size * stock.twist_allowance
   claim result
-    == "Uses {air + slack + 4} of {stock.length} cm: "
-      + "{air} for bubbles, {slack} for twists and 4 for the knot."
+    == "Uses {air + slack + 4 + 4} of {stock.length} cm: "
+      + "{air} for bubbles, {slack} for twists, 4 for the knot and 4 to tie off."
 
   bubbles = balloon.steps.sum(step => step.length)
   twists = balloon.steps.size * stock.twist_allowance
   "Uses {balloon.length_used(stock)} of {stock.length} cm: "
-    + "{bubbles} for bubbles, {twists} for twists and {knot_allowance} for the knot."
+    + "{bubbles} for bubbles, {twists} for twists, "
+    + "{knot_allowance} for the knot and {tie_off_allowance} to tie off."
 }
 
 // How many balloons of each color to take from the bag, in the order they're first needed.

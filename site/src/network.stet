@@ -1,8 +1,9 @@
 // A creature is a network of bubbles that are joined at twists. All lengths are in centimeters.
 import ./color { Color }
 
-// The knot at the start of a balloon takes this much of it.
+// The knot at the start of a balloon takes this much of it, and so does tying off its end.
 pub const knot_allowance = 4
+pub const tie_off_allowance = 4
 
 // Even the longest bubble fits on the shortest balloon, so every network can be twisted.
 pub type BubbleLength = Int where 3 <= it <= 70
@@ -11,6 +12,9 @@ pub type TwistAllowance = Int where 1 <= it <= 5
 
 // The entertainer's balloons: how long one is, and how much of it each twist takes.
 pub data Stock { length: BalloonLength = 150, twist_allowance: TwistAllowance = 2 }
+
+// What a new balloon has for its bubbles and their twists.
+pub fn Stock.room(self) -> Int { @length - knot_allowance - tie_off_allowance }
 
 // Twists are known by number. No creature has more than 30, so a set of them fits in a word.
 pub type Twist = Int where 0 <= it < 32

@@ -14,11 +14,11 @@ test "a small horn is doubled, or else takes a second balloon" {
   tab.click("Unicorn")
   expect verdict(tab) == "No doubling was found that saves this creature a balloon."
 
-  // The dog takes 133 cm, and two horns of 8 cm with their twists would make that 153.
+  // The dog takes 137 cm, and two horns of 8 cm with their twists would make that 157.
   tab.type("Horns length", "8")
-  tab.type("Balloon length", "152")
+  tab.type("Balloon length", "156")
   expect tally(tab) == "2 balloons · 11 bubbles"
-  tab.type("Balloon length", "153")
+  tab.type("Balloon length", "157")
   expect tally(tab) == "1 balloon · 12 bubbles"
   expect verdict(tab) == "Doubling the horn saves 1 balloon."
   expect tab.texts(css(".step h4"))[3..5] == ["Horn 8 cm", "Horn, doubled 8 cm"]
@@ -27,7 +27,7 @@ test "a small horn is doubled, or else takes a second balloon" {
   expect tally(tab) == "2 balloons · 11 bubbles"
   expect verdict(tab) == "Doubling the horn would save 1 balloon."
   expect tab.texts(css(".sum"))[0]
-    == "Uses 50 of 153 cm: 38 for bubbles, 8 for twists and 4 for the knot."
+    == "Uses 54 of 157 cm: 38 for bubbles, 8 for twists, 4 for the knot and 4 to tie off."
 }
 
 test "the twist allowance counts against the balloon, and is remembered" {
@@ -36,9 +36,32 @@ test "the twist allowance counts against the balloon, and is remembered" {
   tab.type("Each twist takes", "3")
   tab.reload()
   expect tab.texts(css(".sum"))
-    == ["Uses 143 of 150 cm: 109 for bubbles, 30 for twists and 4 for the knot."]
+    == ["Uses 147 of 150 cm: 109 for bubbles, 30 for twists, 4 for the knot and 4 to tie off."]
   tab.type("Each twist takes", "4")
   expect tally(tab) == "2 balloons · 10 bubbles"
+}
+
+test "the dog fits a balloon of 137 cm exactly, and the tie-off isn't inflated" {
+  set_time_limit(120s)
+  tab = open_tab("/")
+  tab.type("Balloon length", "137")
+  expect tally(tab) == "1 balloon · 10 bubbles"
+  expect tab.texts(css(".preparation"))
+    == ["Inflate about 109 cm, leave the rest flat, and knot it."]
+  tab.type("Balloon length", "136")
+  expect tally(tab) == "2 balloons · 10 bubbles"
+}
+
+test "the longest bubble can be tied off on the shortest balloon" {
+  set_time_limit(120s)
+  tab = open_tab("/")
+  for control in ["Wings", "Loops", "Blue"] { tab.click(control) }
+  tab.type("Wings length", "70")
+  tab.type("Balloon length", "90")
+  tab.type("Each twist takes", "5")
+  expect tab.texts(css(".supplies li")) == ["3 pink balloons", "2 blue balloons"]
+  wing = "Uses 83 of 90 cm: 70 for bubbles, 5 for twists, 4 for the knot and 4 to tie off."
+  expect tab.texts(css(".sum")).count(sum => sum == wing) == 2
 }
 
 test "saved settings that are out of range give way to the usual ones" {
@@ -54,9 +77,10 @@ test "a strip stays to scale when the balloon's length and the twist allowance c
   tab.type("Balloon length", "160")
   tab.type("Each twist takes", "4")
 
-  // The dog now takes 4 + 109 + 40 cm, which leaves 7.
+  // The dog now takes 4 + 109 + 40 + 4 cm, which leaves 3.
   pixels_per_cm = tab.bounding_box(css(".strip")).width / 160.0
   expect (tab.bounding_boxes(css(".strip .bubble"))[6].width / pixels_per_cm).is_near(16.0, 0.1)
   expect (tab.bounding_boxes(css(".strip .twist"))[6].width / pixels_per_cm).is_near(4.0, 0.1)
-  expect (tab.bounding_box(css(".strip .spare")).width / pixels_per_cm).is_near(7.0, 0.1)
+  expect (tab.bounding_box(css(".strip .tie-off")).width / pixels_per_cm).is_near(4.0, 0.1)
+  expect (tab.bounding_box(css(".strip .spare")).width / pixels_per_cm).is_near(3.0, 0.1)
 }

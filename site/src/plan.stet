@@ -1,7 +1,7 @@
 // A plan is the order of twists that makes a network. The page's rules are claims on its types,
 // so there's no way to make a plan that breaks one.
 import ./color { Color }
-import ./network { Bubble, BubbleLength, Stock, Twist, knot_allowance }
+import ./network { Bubble, BubbleLength, Stock, Twist, knot_allowance, tie_off_allowance }
 
 // A step makes one bubble, which is given by its index, working from `start` to `end`.
 pub data Step { bubble: Int, start: Twist, end: Twist, length: BubbleLength, color: Color }
@@ -40,9 +40,9 @@ spec fn is_true_to(step: Step, bubbles: [Bubble]) -> Bool {
   (is_forward or is_backward) and step.length == bubble.length and step.color == bubble.color
 }
 
-// A balloon needs a knot, its bubbles, and a twist after each bubble.
+// A balloon needs a knot, its bubbles, a twist after each bubble, and enough to tie off.
 spec fn length_needed(steps: [Step], stock: Stock) -> Int {
-  knot_allowance + steps.sum(step => step.length) + steps.size * stock.twist_allowance
+  4 + steps.sum(step => step.length) + steps.size * stock.twist_allowance + 4
 }
 
 // What's still in her hand, once she has tied the knot and twisted these bubbles.
@@ -75,11 +75,12 @@ pub fn Plan.new(bubbles: [Bubble], stock: Stock, routes: [List<Move>]) -> Plan {
 
 pub fn Plan.steps(self) -> List<Step> { @balloons.flat_map(balloon => balloon.steps) }
 
-// How much of the balloon goes into its knot, its bubbles and its twists.
+// How much of the balloon goes into its knot, its bubbles, its twists and its tie-off.
 pub fn Balloon.length_used(self, stock: Stock) -> Int {
   claim result == length_needed(@steps, stock)
 
-  knot_allowance + @steps.sum(step => step.length) + @steps.size * stock.twist_allowance
+  twists = @steps.size * stock.twist_allowance
+  knot_allowance + @steps.sum(step => step.length) + twists + tie_off_allowance
 }
 
 // A plan that may still lack some bubbles.

@@ -9,12 +9,13 @@ fn bubbles_by_balloon(plan: Plan) -> List<List<Int>> {
 }
 
 test "a balloon can be used to its last centimeter, and no further" {
-  // The knot takes 4 cm and the three twists take 6, which leaves 140 for the bubbles.
-  exact = Plan([red(0, 1, 60), red(1, 2, 60), red(2, 3, 20)], Stock {}, [in_order(3)])
+  // The knot and the tie-off take 8 cm and the three twists take 6, which leaves 136 for the
+  // bubbles.
+  exact = Plan([red(0, 1, 60), red(1, 2, 60), red(2, 3, 16)], Stock {}, [in_order(3)])
   expect bubbles_by_balloon(exact) == [[0, 1, 2]]
   expect exact.balloons[0].length_used(exact.stock) == 150
 
-  over = Plan([red(0, 1, 60), red(1, 2, 60), red(2, 3, 21)], Stock {}, [in_order(3)])
+  over = Plan([red(0, 1, 60), red(1, 2, 60), red(2, 3, 17)], Stock {}, [in_order(3)])
   expect bubbles_by_balloon(over) == [[0, 1], [2]]
 }
 

@@ -23,16 +23,16 @@ test "a fork is made from one balloon by doubling its shortest prong" {
 }
 
 test "nothing is doubled if the twin wouldn't fit on the balloon" {
-  // With a twin of the shortest prong, this takes 4 + 139 + 8 = 151 cm.
+  // With a twin of the shortest prong, this takes 4 + 139 + 8 + 4 = 155 cm.
   fork = [red(0, 1, 50), red(1, 2, 20), red(1, 3, 49)]
-  expect twins(plan_for(fork, Stock { length: 150 }, :double_a_bubble)).is_empty()
-  expect twins(plan_for(fork, Stock { length: 151 }, :double_a_bubble)) == [1]
+  expect twins(plan_for(fork, Stock { length: 154 }, :double_a_bubble)).is_empty()
+  expect twins(plan_for(fork, Stock { length: 155 }, :double_a_bubble)) == [1]
 }
 
 test "one long bubble is doubled where two short ones, with their twists, wouldn't fit" {
-  // These take 79 cm. A second leg takes 24 more, and a second tail and pom-pom would take 27.
+  // These take 83 cm. A second leg takes 24 more, and a second tail and pom-pom would take 27.
   rump = [red(0, 1, 19), red(0, 2, 19), red(0, 3, 12), red(3, 4, 5)]
-  plan = plan_for(rump, Stock { length: 103, twist_allowance: 5 }, :double_a_bubble)
+  plan = plan_for(rump, Stock { length: 107, twist_allowance: 5 }, :double_a_bubble)
   expect twins(plan) == [0] and plan.balloons.size == 1
 }
 
@@ -129,18 +129,19 @@ test "a thousand surprises get the best doubling" {
 // are the same in every run. Tighten them when it improves. A new style changes the creatures.
 test "of a thousand creatures, few get a needless balloon, with doubling or without" {
   set_time_limit(120s)
-  var wasteful = 0, with_doubling = 0
+  var wasteful = 0, twice_over = 0, with_doubling = 0
   for seed in u64(0)..1000 {
     (bubbles, stock) = (anatomy.build(drawn_design(seed)).bubbles, drawn_stock(seed))
     adding = plan_for(bubbles, stock, :add_a_balloon)
     needless = needless_balloons(adding)
-    expect needless == 0 or needless == 1
+    expect 0 <= needless <= 2
     wasteful += needless
+    twice_over += Int(needless == 2)
     with_doubling += plan_for(bubbles, stock, :double_a_bubble).balloons.size
   }
 
-  expect wasteful <= 11
-  expect with_doubling <= 6182
+  expect wasteful <= 14 and twice_over <= 1
+  expect with_doubling <= 6367
 }
 
 // Each bubble hangs from a twist that's already there, so they're all joined, and none is a pair.
@@ -159,7 +160,7 @@ test "if doubling one or two bubbles allows a single route, that's what is done"
       doubled = if j == i { bubbles + [one] } else { bubbles + [one, other] }
 
       // The tightest balloon is where a poor choice shows.
-      needed = 4 + doubled.sum(bubble => bubble.length + twist_allowance)
+      needed = 4 + doubled.sum(bubble => bubble.length + twist_allowance) + 4
       stock = Stock { length: needed.clamp(90, 160), twist_allowance }
       if fewest_balloons(doubled, stock) == 1 {
         expect plan_for(bubbles, stock, :double_a_bubble).balloons.size == 1

@@ -28,12 +28,12 @@ test "the Dragon takes three orange balloons, and each balloon's length is accou
   expect tab.texts(css(".strip .bubble")).join(" ")
     == "12 7 7 12 9 19 10 10 9 7 7 9 7 9 10 10 38 22 22 35 22 22 35"
   expect tab.texts(css(".sum")) == [
-    "Uses 50 of 150 cm: 38 for bubbles, 8 for twists and 4 for the knot.",
-    "Uses 15 of 150 cm: 9 for bubbles, 2 for twists and 4 for the knot.",
-    "Uses 89 of 150 cm: 71 for bubbles, 14 for twists and 4 for the knot.",
-    "Uses 88 of 150 cm: 74 for bubbles, 10 for twists and 4 for the knot.",
-    "Uses 89 of 150 cm: 79 for bubbles, 6 for twists and 4 for the knot.",
-    "Uses 89 of 150 cm: 79 for bubbles, 6 for twists and 4 for the knot.",
+    "Uses 54 of 150 cm: 38 for bubbles, 8 for twists, 4 for the knot and 4 to tie off.",
+    "Uses 19 of 150 cm: 9 for bubbles, 2 for twists, 4 for the knot and 4 to tie off.",
+    "Uses 93 of 150 cm: 71 for bubbles, 14 for twists, 4 for the knot and 4 to tie off.",
+    "Uses 92 of 150 cm: 74 for bubbles, 10 for twists, 4 for the knot and 4 to tie off.",
+    "Uses 93 of 150 cm: 79 for bubbles, 6 for twists, 4 for the knot and 4 to tie off.",
+    "Uses 93 of 150 cm: 79 for bubbles, 6 for twists, 4 for the knot and 4 to tie off.",
   ]
   expect tab.texts(css(".preparation")) == [38, 9, 71, 74, 79, 79].map(air => {
     "Inflate about {air} cm, leave the rest flat, and knot it."

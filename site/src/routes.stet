@@ -1,7 +1,7 @@
 // Finds continuous routes through a network, one for each balloon. What it finds is only a
 // suggestion, which `Plan.new` holds to the rules.
 import ./color { Color }
-import ./network { Bubble, Stock, Twist, TwistSet, knot_allowance, only }
+import ./network { Bubble, Stock, Twist, TwistSet, only }
 import ./plan { Move }
 
 pub type Route = List<Move>
@@ -77,7 +77,7 @@ fn fewest_conceivable(bubbles: [Bubble], chosen: [Int], stock: Stock) -> Int {
 }
 
 fn balloons_for(odd: TwistSet, length: Int, stock: Stock) -> Int {
-  max(odd.count_ones() / 2, length.ceil_div(stock.length - knot_allowance))
+  max(odd.count_ones() / 2, length.ceil_div(stock.room()))
 }
 
 // How much balloon the chosen bubbles take, with a twist after each.
@@ -95,7 +95,7 @@ fn Search.cover(edit self, remaining: [Int], balloons: Int) -> List<Route>? {
   if remaining.is_empty() { return List<Route>() }
   if fewest_conceivable(@bubbles, remaining, @stock) > balloons { return none }
 
-  room = @stock.length - knot_allowance
+  room = @stock.room()
   for twist in starting_twists(@bubbles, remaining) {
     start = Position { twist, remaining: copy remaining, room, spare: balloons - 1 }
     if @extend([], start) is some(routes) { return routes }
@@ -156,7 +156,7 @@ fn Search.is_hopeless(self, here: Position) -> Bool {
 // A balloon is best ended at a junction, once it has done its share. Then a pair of wings gets a
 // balloon each, and no balloon is opened for a last scrap.
 fn Search.is_good_end(self, here: Position) -> Bool {
-  used = @stock.length - knot_allowance - here.room
+  used = @stock.room() - here.room
   still_needed = length_of(@bubbles, here.remaining, @stock)
   is_junction = @bubbles.count(bubble => bubble.touches(here.twist)) > 2
   is_junction and still_needed <= used * here.spare

@@ -27,7 +27,7 @@ test "a star with four points takes two routes, and can't be done in one" {
 test "loops are shared out so that they fill the balloons" {
   // Taken in order, 60 + 60 would leave 70 + 70 + 12 + 12, which is too much for a second balloon.
   loops = [60, 60, 70, 70, 10, 10].map(length => red(0, 0, length))
-  expect routes_for(loops).size == 2
+  expect routes_for(loops, stock: Stock { length: 154 }).size == 2
 }
 
 test "clusters are split by color and by gaps" {
@@ -49,7 +49,7 @@ fn fewest_by_brute_force(bubbles: [Bubble], at: Twist, room: Int, stock: Stock) 
       needed = if start == at and cost <= room {
         fewest_by_brute_force(rest, end, room - cost, stock)
       } else {
-        1 + fewest_by_brute_force(rest, end, stock.length - 4 - cost, stock)
+        1 + fewest_by_brute_force(rest, end, stock.length - 4 - 4 - cost, stock)
       }
 
       best = min(best, needed)

@@ -12,8 +12,9 @@ fn expect_twistable(model: Sculpture) {
       expect tubes[i].color == tubes[0].color
     }
 
+    // The knot and the tie-off take 4 cm each.
     needed =
-      4.0 + math.sum_of(tubes, tube => drawn_length(tube) + F64(model.plan.stock.twist_allowance))
+      8.0 + math.sum_of(tubes, tube => drawn_length(tube) + F64(model.plan.stock.twist_allowance))
     expect needed.is_near(F64(balloon.length_used(model.plan.stock)), 0.05 * needed)
   }
 

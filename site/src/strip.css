@@ -2,6 +2,7 @@
 .strip span { flex: none; background-color: currentColor; }
 .knot { height: 13px; clip-path: polygon(45% 0, 55% 0, 66% 32%, 78% 10%, 100% 38%, 100% 62%, 78% 90%, 66% 68%, 55% 100%, 45% 100%); }
 .twist { height: 4px; }
+.tie-off { height: 13px; clip-path: polygon(0 35%, 22% 10%, 42% 35%, 100% 19%, 100% 81%, 42% 65%, 22% 90%, 0 65%); }
 .spare { height: 8px; border-radius: 0 8px 8px 0; opacity: 0.35; }
 .bubble {
   display: grid;

@@ -1,4 +1,4 @@
-import ./network { Stock, knot_allowance }
+import ./network { Stock, knot_allowance, tie_off_allowance }
 import ./plan { Balloon }
 
 // The balloon laid out straight and to scale, with a gap for each twist's allowance.
@@ -24,6 +24,7 @@ pub view Strip(balloon: Balloon, stock: Stock, featured: Int? = none) {
       </span>
       <span class="twist" style.width="{F64(stock.twist_allowance) * @percent}%"></span>
     }
+    <span class="tie-off" style.width="{F64(tie_off_allowance) * @percent}%"></span>
     <span class="spare" style.width="{F64(@spare) * @percent}%"></span>
   </div>
 }
