@@ -28,6 +28,12 @@ pub fn Canvas.pixels(self, tab: BrowserTab, points: [Point]) -> List<TestColor> 
   points.map(it => tab.color_at(css(@selector), @border + it.x * scale, @border + it.y * scale))
 }
 
+// Points down a diagonal through the middle, which are enough to tell two pictures apart.
+pub fn Canvas.cross_section(self, tab: BrowserTab, count: Int) -> List<TestColor> {
+  corner = Point { x: @frame.width, y: @frame.height }
+  @pixels(tab, List.filled_by(count, i => corner * (0.3 + 0.4 * F64(i) / F64(count))))
+}
+
 // The balloon color that's most like what's at a point of the frame, if anything solid is there.
 pub fn Canvas.color_at(self, tab: BrowserTab, point: Point) -> Color? {
   pixel = @pixels(tab, [point])[0]

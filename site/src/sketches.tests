@@ -1,4 +1,4 @@
-import test_tabs { BrowserTab, css, open_tab, wait }
+import test_tabs { BrowserTab, TestColor, css, open_tab, wait }
 import ./guide
 import ./pixels { Canvas }
 import ./sculpture { Sculpture }
@@ -36,4 +36,34 @@ test "a printout straight after opening the Dragon has its pictures, and after U
   expect_printout_of(tab, Sculpture(zoo.animals[1].design))
   tab.click("Undo")
   expect_printout_of(tab, Sculpture(zoo.animals[0].design))
+}
+
+fn printed_pixels(tab: BrowserTab) -> List<TestColor> {
+  tab.set_printing(true)
+  cards = List.filled_by(tab.count(css(".step")), i => card(i + 1))
+  pixels = cards.flat_map(it => it.cross_section(tab, 6))
+  tab.set_printing(false)
+  pixels
+}
+
+test "whatever changes the plan, a printout at once is the same as one that's made later" {
+  set_time_limit(5m)
+  tab = open_with_steps_out_of_sight()
+  var earlier = printed_pixels(tab)
+  for change in [
+    "Floppy", "Blue", "slider", "Undo", "Redo", "Open the Dragon", "another tab", "Surprise me",
+  ] {
+    tab.scroll_by(css("html"), 0.0, -100_000.0)
+    match change {
+      "slider" => tab.type("Neck length", "20")
+      "another tab" => tab.store(:local, "settings", `{"doubles_bubbles":false}`)
+      else => tab.click(change)
+    }
+
+    expect tab.bounding_boxes(css(".step"))[0].y > 720.0
+    at_once = printed_pixels(tab)
+    wait(1s)
+    expect at_once == printed_pixels(tab) and at_once != earlier
+    earlier = at_once
+  }
 }
