@@ -42,6 +42,8 @@ The spec doesn't settle these. Each says what the page does today, and what it c
   the balloon length and the twist allowance to match your own balloons and hands.
 - **Keep it** adds a creature to your repertoire, which stays in this browser. You can also copy a
   link, save the portrait, or print. A link holds the creature, but not your balloon settings.
+- A printout has the current plan's pictures, however soon it follows a change, by **Print** or by
+  the browser's own command.
 - The address follows each change, so a reload keeps the creature. After 60 changes in 30 seconds,
   it waits for a pause of 200 ms. A link that can't be read stays as it is until you change
   something.
@@ -116,6 +118,8 @@ slider, and the creature with the most twists.
 - What reaches the screen. Page tests read back the Dog's and the Dragon's instructions, and sample
   the pixels of portraits, step pictures and labels. They see that a label has text, but can't read
   it.
+- That the pictures are current when printing begins. It's proved that Print asks for them and waits
+  for the page to be drawn, but no test makes a real printout.
 - The controls, links and saving, and that the portrait doesn't hide the focus in a narrow window.
 
 No plan has been tried with a real balloon. The allowances are estimates, and bubbles in the

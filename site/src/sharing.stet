@@ -7,6 +7,7 @@ import ./camera { Frame }
 import ./design { Design }
 import ./picture
 import ./scene
+import ./sketches
 import ./studio
 
 const photo_frame = Frame { width: 2000.0, height: 1500.0, margin: 190.0 }
@@ -87,6 +88,8 @@ pub view SharingButtons() {
     <button class="ghost" on.click={await save_picture()}>
       <Icon name={icons.download}/>"Save picture"
     </button>
-    <button class="ghost" on.click={Window.print()}><Icon name={icons.printer}/>"Print"</button>
+    <button class="ghost" on.click={await sketches.print_page()}>
+      <Icon name={icons.printer}/>"Print"
+    </button>
   </div>
 }

@@ -18,9 +18,11 @@ fn card(number: Int) -> Canvas {
   Canvas { selector: "[aria-label='Enlarge step {number}'] canvas", frame, border: 1.0 }
 }
 
+type Way = by_the_browser | by_the_button
+
 // No time passes before the pictures are read.
-fn expect_printout_of(tab: BrowserTab, model: Sculpture) {
-  tab.set_printing(true)
+fn expect_printout_of(tab: BrowserTab, model: Sculpture, way: Way) {
+  if way == :by_the_button { tab.click("Print") } else { tab.set_printing(true) }
   for instruction in guide.instructions_for(model.plan) {
     picture = diagram.of_step(model, instruction, frame)
     expect card(instruction.number).expect_bubbles(tab, picture) == 1
@@ -32,10 +34,11 @@ fn expect_printout_of(tab: BrowserTab, model: Sculpture) {
 test "a printout straight after opening the Dragon has its pictures, and after Undo the Dog's" {
   set_time_limit(120s)
   tab = open_with_steps_out_of_sight()
+  way = each(Way.by_the_browser, Way.by_the_button)
   tab.click("Open the Dragon")
-  expect_printout_of(tab, Sculpture(zoo.animals[1].design))
+  expect_printout_of(tab, Sculpture(zoo.animals[1].design), way)
   tab.click("Undo")
-  expect_printout_of(tab, Sculpture(zoo.animals[0].design))
+  expect_printout_of(tab, Sculpture(zoo.animals[0].design), way)
 }
 
 fn printed_pixels(tab: BrowserTab) -> List<TestColor> {

@@ -1,4 +1,5 @@
 // One large step at a time, for following along with a balloon in both hands.
+import browser
 import icons { Icon }
 import widgets/dialog
 import ./camera { Frame }
@@ -70,9 +71,11 @@ view LargeStep(instruction: Instruction) {
     start = await Window.next_frame()
     while @growth < 1.0 {
       now = await Window.next_frame()
-      @growth = min(1.0, (now - start) / growth_ms)
+      @growth = ((now - start) / growth_ms).clamp(@growth, 1.0)
     }
   }
+
+  task finish_for_paper { window.on_beforeprint(_ => @growth = 1.0) }
 
   balloon = @plan.balloons.get(instruction.balloon - 1) else return
 
