@@ -21,8 +21,6 @@ The spec doesn't settle these. Each says what the page does today, and what it c
 4. **Is the browser a safe enough place for the repertoire?** There's no export. A browser that's
    killed can lose the last minute's saves. A repertoire whose saved text is damaged shows as empty,
    with no warning, and the next save moves that text to the key "repertoire.unread".
-5. **Should each style remember its length?** Swapping keeps the proportion within the new style's
-   range, so a 45 cm neck comes back from Beaded at 16 cm. Undo restores it.
 6. **Should the saved picture and the tiles follow the screen?** The picture is always from the
    usual side, however she has turned it. Tiles use the usual settings, so their twins can differ
    from hers.
@@ -31,6 +29,10 @@ The spec doesn't settle these. Each says what the page does today, and what it c
 
 - Start from a ready-made animal or **Surprise me**. Pick a style and a color for each part, and
   slide its length. Drag the portrait to turn it, or click a bubble to change that part.
+- Going back to a style gives the length that it last had on this creature, also by way of None. One
+  that you haven't tried keeps the part's proportion. Opening a creature, Surprise me and a reload
+  forget those lengths, and Undo and Redo put them back as they were at that step. They're no part
+  of the creature, so they aren't in a link or the repertoire, and don't affect "Kept".
 - The instructions are below. Each balloon is laid out to scale, and each bubble has a picture with
   its length, its lettered twists, and a padlock where it's locked.
 - Every balloon keeps 4 cm to tie off, which is laid out as a second knot, before the pale length
@@ -86,6 +88,9 @@ The pictures and the design:
   grows in Twist along, too.
 - Each label's own text is passed, once, to the few lines that write on the canvas.
 - Choosing a style or moving a slider changes no other part, and no color.
+- Choosing a style loses no length of a style that has been tried. Trying any styles for a part and
+  coming back, with no other change, leaves the creature as it was. Which controls keep those
+  lengths, and which forget them, is only tested.
 
 The proofs stop at those lists and sentences. They don't cover where anything is drawn, the rest of
 the painting, or which plan a view shows. They also say nothing of a call that panics.
@@ -141,7 +146,7 @@ All of it is in site/src.
 | Job | Files |
 |-|-|
 | Planning | network, plan, routes, planner, guide |
-| Creatures | color, parts, design, zoo, anatomy, creature, curves, vector, sculpture |
+| Creatures | color, parts, design, fitting, zoo, anatomy, creature, curves, vector, sculpture |
 | Pictures | camera, scene and diagram say what to paint. picture, gloss and lettering paint it |
 | State | studio, settings, repertoire, sketches |
 | Views | app, stage, workbench, shelf, recipe, options, strip, walkthrough, sharing |

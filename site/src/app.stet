@@ -75,7 +75,7 @@ view Masthead() {
       </button>
       <button
         class="primary"
-        on.click={studio.change(zoo.surprise(u64(Random.below(1_000_000_000))))}
+        on.click={studio.switch_to(zoo.surprise(u64(Random.below(1_000_000_000))))}
       >
         <Icon name={icons.dices}/>"Surprise me"
       </button>

@@ -53,6 +53,7 @@ test "choosing what's already chosen leaves nothing to undo" {
   tab = open_tab("/")
   tab.click("Perky")
   tab.click("Pink")
+  tab.click("Open the Dog")
   expect tab.is_disabled("Undo")
 }
 

@@ -59,7 +59,7 @@ pub fn Design.with_length(self, part: Part, length: Int) -> Design {
   changed
 }
 
-spec fn differs_only_in(part: Part, one: Design, other: Design) -> Bool {
+pub spec fn differs_only_in(part: Part, one: Design, other: Design) -> Bool {
   one.given_name == other.given_name
     and every i, piece in one.pieces { i == Int(part) or piece == other.pieces[i] }
 }

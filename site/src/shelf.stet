@@ -46,7 +46,7 @@ view AnimalTile(design: Design) {
     class="plain tile"
     aria-label="Open the {zoo.name_of(design)}"
     aria-pressed={design == studio.current}
-    on.click={studio.change(design)}
+    on.click={studio.switch_to(design)}
   >
     <Picture scene={@portrait} aria-hidden="true"/>
     <span>{zoo.name_of(design)}</span>

@@ -1,15 +1,17 @@
 // The creature that's being worked on, and its history.
 import extra/undo
 import ./design { Design }
+import ./fitting { Fitting }
 import ./guide
-import ./parts { Part }
+import ./parts { Part, Style }
 import ./sculpture { Sculpture }
 import ./settings
 import ./zoo
 
-pub var current = zoo.animals[0].design
+var work = Fitting(zoo.animals[0].design)
 pub var open_part = Part.ears
 
+pub live current = @work.design
 pub live name = zoo.name_of(@current)
 
 // Typing a name changes nothing that has to be planned or painted again.
@@ -24,7 +26,7 @@ pub live doubling_verdict =
 
 pub live instructions = guide.instructions_for(@model.plan)
 
-var history = undo.History<Design>.new()
+var history = undo.History<Fitting>.new()
 
 // The slider or field that made the last change, until it's let go.
 var gesture: Text? = none
@@ -35,29 +37,37 @@ pub live can_redo = @history.can_redo()
 pub fn open(part: Part) { @open_part = part }
 
 // Unlike a change, this leaves nothing to undo.
-pub fn start_from(first: Design) { @current = first }
+pub fn start_from(first: Design) { @work = Fitting(first) }
 
-pub fn change(changed: Design) {
+// Opens another creature, which forgets the lengths of the styles that were tried.
+pub fn switch_to(other: Design) { step_to(Fitting(other)) }
+
+pub fn choose_style(style: Style) { step_to(@work.with_style(style)) }
+
+pub fn change(changed: Design) { step_to(@work.altered_to(changed)) }
+
+fn step_to(next: Fitting) {
   @gesture = none
-  @history.change(edit @current, it => it = changed)
+  if next.design != @current { @history.record(@work) }
+  @work = next
 }
 
 // However many changes a drag or a burst of typing makes, Undo takes them back together.
 pub fn adjust(control: Str, changed: Design) {
   if changed == @current { return }
-  if @gesture != control { @history.record(@current) }
+  if @gesture != control { @history.record(@work) }
   @gesture = control
-  @current = changed
+  @work = @work.altered_to(changed)
 }
 
 pub fn finish_adjusting() { @gesture = none }
 
 pub fn step_back() {
   @gesture = none
-  @history.undo(edit @current)
+  @history.undo(edit @work)
 }
 
 pub fn step_forward() {
   @gesture = none
-  @history.redo(edit @current)
+  @history.redo(edit @work)
 }

@@ -39,11 +39,7 @@ pub view Workbench() {
 }
 
 view StyleButton(style: Style, color: Color, is_chosen: Bool) {
-  <button
-    class="plain tile"
-    aria-pressed={is_chosen}
-    on.click={studio.change(studio.current.with_style(style))}
-  >
+  <button class="plain tile" aria-pressed={is_chosen} on.click={studio.choose_style(style)}>
     <Picture scene={scene.sample(style, color, sample_frame)} aria-hidden="true"/>
     {style.label}
   </button>

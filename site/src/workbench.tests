@@ -1,5 +1,6 @@
 import random
 import test_tabs { BrowserTab, css, open_tab, wait }
+import ./design
 import ./specimens { drawn_design }
 
 with test_tabs
@@ -50,4 +51,56 @@ test "in whatever order she tries a creature's styles, each comes back as she le
 
   wait(1s)
   expect tab.address() == "/?animal={original.code()}"
+}
+
+fn open_beaded_giraffe() -> BrowserTab {
+  tab = open_tab("/")
+  for control in ["Open the Giraffe", "Neck", "Beaded"] { tab.click(control) }
+  tab
+}
+
+test "a length is remembered through other changes to the same creature" {
+  set_time_limit(120s)
+  tab = open_beaded_giraffe()
+  tab.type("Name", "Gertie")
+  tab.type("Legs length", "30")
+  for control in ["Blue", "Make it blue all over", "Keep it", "Add a balloon", "Straight"] {
+    tab.click(control)
+  }
+
+  expect tab.value("Neck length") == "34"
+}
+
+test "a reload forgets the lengths, and so does opening even the creature that's already open" {
+  set_time_limit(120s)
+  tab = open_beaded_giraffe()
+  tab.click("Keep it")
+  if each(true, false) { tab.reload() } else { tab.click(css(".repertoire .tile")) }
+  for control in ["Neck", "Straight"] { tab.click(control) }
+  expect tab.value("Neck length") == "16"
+}
+
+test "a surprise doesn't inherit the last creature's lengths" {
+  set_time_limit(120s)
+  tab = open_tab("/")
+  tab.type("Neck length", "45")
+  for control in ["Neck", "Ruff"] { tab.click(control) }
+  tab.type("Neck length", "36")
+  for control in ["Beaded", "Surprise me"] { tab.click(control) }
+
+  surprise = design.from_code(tab.address().cut('=').1 else "") else panic("no creature")
+  style = if surprise.piece(:neck).style == :ruff { Style.straight_neck } else { Style.ruff }
+  tab.click(style.label)
+  length = surprise.with_style(style).piece(:neck).length
+  expect tab.value("Neck length") == "{length}" and length < style.longest
+}
+
+test "Undo and Redo bring back each creature with its own remembered lengths" {
+  set_time_limit(120s)
+  tab = open_beaded_giraffe()
+  for control in ["Open the Dog", "Swan", "Undo", "Undo"] { tab.click(control) }
+  (redos, neck) = each((0, "34"), (2, "9"))
+  for _ in 0..redos { tab.click("Redo") }
+  tab.click("Straight")
+  expect tab.value("Neck length") == neck
 }
