@@ -57,3 +57,41 @@ test "a creature isn't said to be kept when the browser has no room" {
   expect not tab.is_visible("The Ann is in your repertoire.")
   expect tab.is_enabled("Keep it")
 }
+
+const all_unread = "Your repertoire couldn't be read."
+const one_unread = "1 creature in your repertoire couldn't be read."
+
+fn notices(tab: BrowserTab) -> List<Text> { tab.texts(css(".repertoire .alert")) }
+
+test "a repertoire that's cut short says so until a new one is begun, and its text is set aside" {
+  set_time_limit(120s)
+  tab = open_tab("/")
+  expect notices(tab).is_empty()
+  damaged = `{"entries":[{"name":"Rex","code":"snout-10-pi`
+  tab.store(:local, "repertoire", damaged)
+  tab.reload()
+  expect notices(tab) == [all_unread] and tab.stored(:local, "repertoire") == damaged
+
+  tab.set_printing(true)
+  expect notices(tab).is_empty()
+  tab.set_printing(false)
+
+  keep_as(tab, "Ann")
+  expect names(tab) == ["Ann"] and notices(tab).is_empty()
+  expect tab.stored(:local, "repertoire.unread") == damaged
+}
+
+const good_entry = json.encode(Entry { name: "Rex", code: Design(:red).code() })
+const bad_entry = `{"name":"Hydra","code":"three_heads"}`
+
+fn text_of(entries: [Text]) -> Text { `{"entries":[` + entries.join(",") + `]}` }
+
+test "a creature that can't be read is counted, also after another is kept" {
+  set_time_limit(120s)
+  tab = open_tab("/")
+  tab.store(:local, "repertoire", text_of([good_entry, bad_entry]))
+  tab.reload()
+  expect names(tab) == ["Rex"] and notices(tab) == [one_unread]
+  keep_as(tab, "Ann")
+  expect names(tab) == ["Ann", "Rex"] and notices(tab) == [one_unread]
+}
