@@ -95,3 +95,37 @@ test "a creature that can't be read is counted, also after another is kept" {
   keep_as(tab, "Ann")
   expect names(tab) == ["Ann", "Rex"] and notices(tab) == [one_unread]
 }
+
+test "wherever the saved text is cut, the page says so until it's whole again" {
+  set_time_limit(5m)
+  tab = open_tab("/")
+  whole = text_of([good_entry, bad_entry])
+  for size in 0..whole.size {
+    tab.store(:local, "repertoire", whole.first_bytes(size))
+    expect notices(tab) == [all_unread]
+  }
+
+  tab.store(:local, "repertoire", text_of([good_entry]))
+  expect names(tab) == ["Rex"] and notices(tab).is_empty()
+}
+
+test "whichever of three entries are damaged, each is either shown or counted" {
+  set_time_limit(120s)
+  tab = open_tab("/")
+  for damaged in u8(0)..8 {
+    var entries = List<Text>(), readable = List<Text>()
+    for i, name in ["Ann", "Bo", "Cy"] {
+      is_damaged = ((damaged >> i) & 1) == 1
+      entries.push(if is_damaged { bad_entry } else { good_entry.replace("Rex", name) })
+      if not is_damaged { readable.push(name) }
+    }
+
+    tab.store(:local, "repertoire", text_of(entries))
+    expect names(tab) == readable
+    match 3 - readable.size {
+      0 => expect notices(tab).is_empty()
+      1 => expect notices(tab) == [one_unread]
+      count => expect notices(tab) == ["{count} creatures in your repertoire couldn't be read."]
+    }
+  }
+}
