@@ -18,9 +18,6 @@ The spec doesn't settle these. Each says what the page does today, and what it c
    to run after she lets go, and the plan could then change before her eyes.
 3. **Should a link, or a kept creature, hold the balloon settings?** Neither does, so the same link
    can give a friend other twins and other steps. Holding them would override the friend's own.
-4. **Is the browser a safe enough place for the repertoire?** There's no export. A browser that's
-   killed can lose the last minute's saves. A repertoire whose saved text is damaged shows as empty,
-   with no warning, and the next save moves that text to the key "repertoire.unread".
 6. **Should the saved picture and the tiles follow the screen?** The picture is always from the
    usual side, however she has turned it. Tiles use the usual settings, so their twins can differ
    from hers.
@@ -42,8 +39,14 @@ The spec doesn't settle these. Each says what the page does today, and what it c
   takes the arrow keys.
 - Where a single route can't work, choose whether to **double a bubble** or **add a balloon**. Set
   the balloon length and the twist allowance to match your own balloons and hands.
-- **Keep it** adds a creature to your repertoire, which stays in this browser. You can also copy a
-  link, save the portrait, or print. A link holds the creature, but not your balloon settings.
+- **Keep it** adds a creature to your repertoire, which stays in this browser and has no export. A
+  browser that's killed can lose the last minute's saves.
+- If the repertoire can't be read, or some of its creatures can't, a notice there says so, and isn't
+  printed. A creature whose code can't be read stays saved, and is counted. If the whole text can't
+  be read, the next Keep it moves that to the key "repertoire.unread" and begins a new repertoire,
+  which ends the notice.
+- You can also copy a link, save the portrait, or print. A link holds the creature, but not your
+  balloon settings.
 - A printout has the current plan's pictures, however soon it follows a change, by **Print** or by
   the browser's own command.
 - The address follows each change, so a reload keeps the creature. After 60 changes in 30 seconds,

@@ -14,6 +14,14 @@ live saved = storage.slot("repertoire", Kept {})
 pub live designs =
   @saved.value.entries.filter_map(entry => design.from_code(entry.code)?.named(entry.name))
 
+pub live damage_notice = notice_for(@saved.is_unreadable, @saved.value.entries.size - @designs.size)
+
+fn notice_for(is_all_unreadable: Bool, unreadable: Int) -> Text? {
+  if is_all_unreadable { return "Your repertoire couldn't be read." }
+  if unreadable == 0 { return none }
+  "{unreadable.with_noun("creature", "creatures")} in your repertoire couldn't be read."
+}
+
 fn entry_for(kept: Design) -> Entry { Entry { name: kept.given_name.trim(), code: kept.code() } }
 
 // After a failed save, the list has entries that won't outlast this visit.

@@ -129,3 +129,12 @@ test "whichever of three entries are damaged, each is either shown or counted" {
     }
   }
 }
+
+test "a save that fails leaves the damaged text, and the notice about it" {
+  set_time_limit(120s)
+  tab = open_tab("/")
+  tab.store(:local, "repertoire", `{"entries":[{"na`)
+  tab.set_storage_full(true)
+  keep_as(tab, "Ann")
+  expect tab.stored(:local, "repertoire") == `{"entries":[{"na` and notices(tab) == [all_unread]
+}

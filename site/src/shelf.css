@@ -3,6 +3,7 @@
 
 .repertoire { margin-top: 28px; outline: none; }
 .repertoire h2 { margin: 0 0 10px; font-size: 1.15rem; }
+.repertoire .alert { margin: 0 0 10px; }
 .repertoire ul { display: grid; grid-template-columns: repeat(auto-fill, minmax(140px, 1fr)); gap: 10px; margin: 0; padding: 0; list-style: none; }
 .repertoire li { position: relative; margin: 0; }
 .repertoire .tile { width: 100%; }

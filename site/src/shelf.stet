@@ -18,9 +18,12 @@ pub view Starters() {
 }
 
 pub view Repertoire() {
-  if not repertoire.designs.is_empty() {
+  if not repertoire.designs.is_empty() or repertoire.damage_notice is not none {
     <section class="repertoire" tabindex="-1" aria-label="Your repertoire">
       <h2>"Your repertoire"</h2>
+      if repertoire.damage_notice is some(notice) {
+        <p class="alert warning" role="status">{notice}</p>
+      }
       <ul>
         for kept in repertoire.designs key "{kept.code()} {kept.given_name}" {
           <li>
