@@ -18,9 +18,6 @@ The spec doesn't settle these. Each says what the page does today, and what it c
    to run after she lets go, and the plan could then change before her eyes.
 3. **Should a link, or a kept creature, hold the balloon settings?** Neither does, so the same link
    can give a friend other twins and other steps. Holding them would override the friend's own.
-6. **Should the saved picture and the tiles follow the screen?** The picture is always from the
-   usual side, however she has turned it. Tiles use the usual settings, so their twins can differ
-   from hers.
 
 ## Using it
 
@@ -47,6 +44,8 @@ The spec doesn't settle these. Each says what the page does today, and what it c
   which ends the notice.
 - You can also copy a link, save the portrait, or print. A link holds the creature, but not your
   balloon settings.
+- **Save picture** shows the creature from the side that you've turned it to. Tiles are always from
+  the usual side and at the usual settings, so their twins can differ from yours.
 - A printout has the current plan's pictures, however soon it follows a change, by **Print** or by
   the browser's own command.
 - The address follows each change, so a reload keeps the creature. After 60 changes in 30 seconds,

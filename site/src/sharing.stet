@@ -8,6 +8,7 @@ import ./design { Design }
 import ./picture
 import ./scene
 import ./sketches
+import ./stage
 import ./studio
 
 const photo_frame = Frame { width: 2000.0, height: 1500.0, margin: 190.0 }
@@ -71,7 +72,7 @@ fn save_picture() {
   canvas.width = photo_frame.width
   canvas.height = photo_frame.height
   pen = canvas.get_context("2d") else return
-  picture.paint(pen, scene.portrait(studio.model, photo_frame, camera.usual_turn))
+  picture.paint(pen, scene.portrait(studio.model, photo_frame, stage.turn))
   pen.global_composite_operation = :destination_over
   pen.fill_style = "#fdf6fb"
   pen.fill_rect(0, 0, photo_frame.width, photo_frame.height)

@@ -140,3 +140,16 @@ test "the saved picture is of the creature that's open" {
   [dog, dragon, dog_again] = tab.downloads() else panic("a picture is missing")
   expect dragon.name == "Dragon.png" and dragon.body != dog.body and dog_again.body == dog.body
 }
+
+test "the saved picture turns with the portrait, until that's turned back" {
+  set_time_limit(120s)
+  tab = open_tab(dragon_link)
+  click_save(tab)
+  for _ in 0..6 { tab.press_in(css(".turntable"), "right") }
+  click_save(tab)
+  tab.click("Turn it back")
+  click_save(tab)
+
+  [first, turned, turned_back] = tab.downloads() else panic("a picture is missing")
+  expect turned.body != first.body and turned_back.body == first.body
+}

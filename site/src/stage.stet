@@ -15,7 +15,7 @@ const click_slop = 5.0
 
 type Grip { pointer: Int, x: F64, turn: F64, is_drag: Bool = false }
 
-var turn = usual_turn
+pub var turn = usual_turn
 var grip: Grip? = none
 var shows_routes = false
 
