@@ -9,16 +9,6 @@ only in Chromium.
     stet test           # runs its tests, which need Chromium
     stet release        # writes the site to site/dist
 
-## Questions for the owner
-
-The spec doesn't settle these. Each says what the page does today, and what it could do.
-
-2. **Must a plan use the fewest balloons?** About 1 to 3 in 100 busy creatures get one too many, or
-   a twin that they could do without. An exact search would make the sliders stall, so it would have
-   to run after she lets go, and the plan could then change before her eyes.
-3. **Should a link, or a kept creature, hold the balloon settings?** Neither does, so the same link
-   can give a friend other twins and other steps. Holding them would override the friend's own.
-
 ## Using it
 
 - Start from a ready-made animal or **Surprise me**. Pick a style and a color for each part, and
@@ -36,14 +26,17 @@ The spec doesn't settle these. Each says what the page does today, and what it c
   takes the arrow keys.
 - Where a single route can't work, choose whether to **double a bubble** or **add a balloon**. Set
   the balloon length and the twist allowance to match your own balloons and hands.
+- A plan needn't use the very fewest balloons. To keep the sliders quick, the search gives up after
+  at most 300 dead ends, and tries again with one more balloon. About 1 to 3 in 100 busy creatures
+  get a balloon too many, rarely two, or a twin that they could do without.
 - **Keep it** adds a creature to your repertoire, which stays in this browser and has no export. A
   browser that's killed can lose the last minute's saves.
 - If the repertoire can't be read, or some of its creatures can't, a notice there says so, and isn't
   printed. A creature whose code can't be read stays saved, and is counted. If the whole text can't
   be read, the next Keep it moves that to the key "repertoire.unread" and begins a new repertoire,
   which ends the notice.
-- You can also copy a link, save the portrait, or print. A link holds the creature, but not your
-  balloon settings.
+- You can also copy a link, save the portrait, or print. Links and kept creatures don't hold your
+  balloon settings, so the same link can give a friend other twins and other steps.
 - **Save picture** shows the creature from the side that you've turned it to. Tiles are always from
   the usual side and at the usual settings, so their twins can differ from yours.
 - A printout has the current plan's pictures, however soon it follows a change, by **Print** or by
