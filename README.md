@@ -118,8 +118,8 @@ slider, and the creature with the most twists.
 - What reaches the screen. Page tests read back the Dog's and the Dragon's instructions, and sample
   the pixels of portraits, step pictures and labels. They see that a label has text, but can't read
   it.
-- That the pictures are current when printing begins. It's proved that Print asks for them and waits
-  for the page to be drawn, but no test makes a real printout.
+- That the pictures are current when printing begins. It's proved that Print asks for them and then
+  waits for the page to be drawn, but no test makes a real printout.
 - The controls, links and saving, and that the portrait doesn't hide the focus in a narrow window.
 
 No plan has been tried with a real balloon. The allowances are estimates, and bubbles in the

@@ -25,6 +25,7 @@ task redraw_for_paper { window.on_beforeprint(_ => catch_up()) }
 // When it's the page that asks to print, nothing is painted until the printout has been made. So
 // the listener above would be too late.
 pub fn print_page() {
+  claim before next_draw() { catch_up() returned _ }
   claim before Window.print() { catch_up() returned _ and next_draw() returned _ }
 
   catch_up()
