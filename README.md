@@ -45,6 +45,35 @@ only in Chromium.
   it waits for a pause of 200 ms. A link that can't be read stays as it is until you change
   something.
 
+## Bundles and matching bubbles
+
+- A *bundle* is two or more bubbles between the same two different twists, such as a pair of legs, a
+  plump body, or a bubble and its twin. It comes from one balloon whenever it fits on one, even if
+  the creature then takes more. Its steps needn't be next to each other: paws come between two legs.
+- A bundle that can't fit is split. The instructions, printed too, name it and the length of balloon
+  that it needs. The planner adds no twin that would have to be split off.
+- *Matching bubbles* belong to one part, and have the same name apart from "left" and "right". The
+  planner doubles a whole set or none of it, and adds at most two twins to a stretch. So it never
+  doubles a set of three or more, such as a spiky body's.
+- In Routes, every balloon's knot shows, even where several are tied at one twist.
+
+## Your choices
+
+- Each part lists its sets that can be doubled. **Auto** leaves a set to the planner, and **Never**
+  gives it no twins. **Always** gives each of its bubbles one twin, even with "Add a balloon", and
+  those don't count toward the planner's two. Loops and designed bundles offer no choice.
+- **Own balloon** plans a part as if no other had its color. It may take several balloons.
+- The sentence about what doubling saves counts only the planner's twins, with your choices in force
+  either way. Another says what your choices add or save, against the same creature and settings
+  with none. **Clear my choices** removes them all, remembered ones too.
+- Choices are part of the creature, so links, the address, the repertoire, "Kept" and tiles follow
+  them. Each choice, and clearing, is one step of Undo. Ready-made animals and surprises have none,
+  and a creature with none has the link that it always had. A link whose choices don't suit its
+  styles can't be read.
+- Sliders and colors change no choice. Own balloon stays with its part through a change of style, as
+  its color does. Doubling choices belong to the style. They begin at Auto, and are remembered and
+  forgotten just as its length is.
+
 ## The rules
 
 A creature is a network of bubbles that are joined at twists. A search suggests routes through it,
