@@ -1,5 +1,5 @@
-// Works out the fewest balloons that a network can be made from, however long that takes. It shares
-// no code with the route search, which it judges.
+// Works out the fewest balloons that a network can be made from without splitting a bundle that
+// fits on one, however long that takes. It shares no code with the route search, which it judges.
 import ./network { Bubble, Stock, Twist }
 
 // Bit i stands for bubble i.
@@ -12,12 +12,17 @@ pub fn fewest_balloons(bubbles: [Bubble], stock: Stock) -> Int {
   solver.pieces(bit(bubbles.size) - 1).sum(piece => solver.fewest(piece, bubbles.size))
 }
 
-// The same, if each piece may have twins of up to two bubbles that aren't loops or one of a pair.
+// The same, if each piece may have twins of up to two bubbles that aren't loops or one of a pair,
+// and that fit on a balloon with their twins.
 pub fn fewest_with_twins(bubbles: [Bubble], stock: Stock) -> Int {
   whole = Solver(bubbles, stock)
   whole.pieces(bit(bubbles.size) - 1).sum(piece => {
     own = whole.members(piece).map(i => bubbles[i])
-    single = own.filter(it => it.from != it.to and own.count(o => o.joins(it.from, it.to)) == 1)
+    single = own.filter(it => {
+      is_alone = it.from != it.to and own.count(o => o.joins(it.from, it.to)) == 1
+      is_alone and 2 * (it.length + stock.twist_allowance) <= whole.room
+    })
+
     var best = fewest_balloons(own, stock)
     for i, one in single {
       for j, other in single[..i + 1] {
@@ -36,13 +41,27 @@ type Solver {
   bubbles: [Bubble],
   room: Int,
   allowance: Int,
+  unsplittable: List<Bunch> = [],
   at_least: Map<Bunch, Int> = Map(),
   is_exact: Set<Bunch> = Set(),
 }
 
 fn Solver.new(bubbles: [Bubble], stock: Stock) -> Solver {
   // The knot takes 4 cm, and so does tying off.
-  Solver { bubbles, room: stock.length - 4 - 4, allowance: stock.twist_allowance }
+  var solver = Solver { bubbles, room: stock.length - 4 - 4, allowance: stock.twist_allowance }
+  for one in bubbles {
+    var bundle: Bunch = 0, cost = 0
+    for i, other in bubbles {
+      if one.from != one.to and other.joins(one.from, one.to) and other.color == one.color {
+        bundle |= bit(i)
+        cost += solver.cost(i)
+      }
+    }
+
+    if bundle.count_ones() > 1 and cost <= solver.room { solver.unsplittable.push(bundle) }
+  }
+
+  solver
 }
 
 // Some bubbles that one balloon can make, with the twists at its two ends.
@@ -113,9 +132,9 @@ fn Solver.can_make(edit self, piece: Bunch, balloons: Int) -> Bool {
   total = members.sum(i => @cost(i))
   while strands.pop() is some(strand) {
     rest = piece & ~strand.bunch
-    if total - strand.cost <= (balloons - 1) * @room and @is_enough(rest, balloons - 1) {
-      return true
-    }
+    splits = @unsplittable.any(bundle => (bundle & strand.bunch) != 0 and (bundle & rest) != 0)
+    leaves_room = total - strand.cost <= (balloons - 1) * @room
+    if not splits and leaves_room and @is_enough(rest, balloons - 1) { return true }
 
     for longer in @lengthened(strand, @members(rest)) {
       if not seen.has(longer) {

@@ -40,3 +40,20 @@ pub fn Bubble.touches(self, twist: Twist) -> Bool { @from == twist or @to == twi
 pub fn Bubble.joins(self, one: Twist, other: Twist) -> Bool {
   (@from == one and @to == other) or (@from == other and @to == one)
 }
+
+// A bundle is two or more bubbles that run between the same two different twists. This is true of a
+// bubble and itself, unless it's a loop.
+pub fn Bubble.lies_beside(self, other: Bubble) -> Bool {
+  not @is_loop() and other.joins(@from, @to) and other.color == @color
+}
+
+// How long a balloon has to be to make this bubble and all that lie beside it.
+pub fn Bubble.bundle_needs(self, bubbles: [Bubble], stock: Stock) -> Int {
+  bundle = bubbles.sum(it => if @lies_beside(it) { it.length + stock.twist_allowance } else { 0 })
+  knot_allowance + bundle + tie_off_allowance
+}
+
+// Whether a balloon that makes this bubble has to make the other too.
+pub fn Bubble.stays_with(self, other: Bubble, bubbles: [Bubble], stock: Stock) -> Bool {
+  @lies_beside(other) and @bundle_needs(bubbles, stock) <= stock.length
+}

@@ -32,6 +32,8 @@ pub type Plan {
   claim every balloon in @balloons {
     every made in 1..=balloon.steps.size { left_after(balloon.steps[..made], @stock) >= 4 }
   }
+  // A bundle that fits on one balloon is never split between balloons.
+  claim every balloon in @balloons { has_whole_bundles(balloon.steps, @bubbles, @stock) }
 
 spec fn is_true_to(step: Step, bubbles: [Bubble]) -> Bool {
   bubble = bubbles.get(step.bubble) else return false
@@ -50,25 +52,56 @@ spec fn left_after(steps: [Step], stock: Stock) -> Int {
   stock.length - 4 - steps.sum(step => step.length + stock.twist_allowance)
 }
 
+// With any bubble of a bundle that fits, these steps make all the others.
+spec fn has_whole_bundles(steps: [Step], bubbles: [Bubble], stock: Stock) -> Bool {
+  every step in steps {
+    every index, bubble in bubbles {
+      if is_alongside(bubble, step) and bundle_fits(step, bubbles, stock) {
+        steps.any(other => other.bubble == index)
+      }
+    }
+  }
+}
+
+spec fn is_alongside(bubble: Bubble, step: Step) -> Bool {
+  is_forward = step.start == bubble.from and step.end == bubble.to
+  is_backward = step.start == bubble.to and step.end == bubble.from
+  step.start != step.end and (is_forward or is_backward) and step.color == bubble.color
+}
+
+spec fn bundle_fits(step: Step, bubbles: [Bubble], stock: Stock) -> Bool {
+  4
+      + bubbles.sum(it => if is_alongside(it, step) {
+        it.length + stock.twist_allowance
+      } else {
+        0
+      })
+      + 4
+    <= stock.length
+}
+
 // A suggestion for the next step. It can be wrong in any way without harming the plan.
 pub data Move { bubble: Int, is_backward: Bool = false }
 
 // Follows the suggested routes, with a balloon for each, as far as the rules allow. A route is cut
-// wherever it jumps, changes color or runs out of balloon, and a bubble that no route has gets a
-// balloon of its own.
+// wherever it jumps, changes color or runs out of balloon, and is passed over if it would split a
+// bundle. A bubble that no route makes gets a new balloon, with the rest of its bundle if that
+// fits.
 pub fn Plan.new(bubbles: [Bubble], stock: Stock, routes: [List<Move>]) -> Plan {
   claim result.bubbles == bubbles and result.stock == stock
 
   var draft = Draft(bubbles, stock)
   for route in routes {
-    var may_continue = false
+    var trial = copy draft, may_continue = false
     for move in route {
-      draft.add(move, may_continue)
+      trial.add(move, may_continue)
       may_continue = true
     }
+
+    if trial.balloons.all(balloon => balloon.splits_no_bundle(bubbles, stock)) { draft = trial }
   }
 
-  for index in 0..bubbles.size { draft.add(Move { bubble: index }, false) }
+  for index in 0..bubbles.size { draft.add_with_bundle(index) }
 
   Plan { bubbles: draft.bubbles, stock: draft.stock, balloons: draft.balloons }
 }
@@ -112,6 +145,24 @@ fn Draft.add(edit self, move: Move, may_continue: Bool) {
   @is_made[move.bubble] = true
 }
 
+// The balloon goes to and fro between the bundle's two twists.
+fn Draft.add_with_bundle(edit self, index: Int) {
+  if @is_made[index] { return }
+  first = @bubbles[index]
+  if not first.stays_with(first, @bubbles, @stock) { return @add(Move { bubble: index }, false) }
+
+  var steps = List<Step>(), start = first.from
+  for i, bubble in @bubbles {
+    if not first.lies_beside(bubble) { continue }
+    end = if start == first.from { first.to } else { first.from }
+    steps.push(Step { bubble: i, start, end, length: bubble.length, color: bubble.color })
+    @is_made[i] = true
+    start = end
+  }
+
+  @balloons.push(Balloon { color: first.color, steps })
+}
+
 fn append(edit balloons: List<Balloon>, step: Step, stock: Stock, may_continue: Bool) {
   proved require every balloon in balloons { length_needed(balloon.steps, stock) <= stock.length }
   claim every balloon in balloons { length_needed(balloon.steps, stock) <= stock.length }
@@ -130,4 +181,15 @@ fn append(edit balloons: List<Balloon>, step: Step, stock: Stock, may_continue: 
 fn Balloon.can_take(self, step: Step, stock: Stock) -> Bool {
   has_room = @length_used(stock) + step.length + stock.twist_allowance <= stock.length
   has_room and step.color == @color and step.start == @steps[@steps.size - 1].end
+}
+
+fn Balloon.splits_no_bundle(self, bubbles: [Bubble], stock: Stock) -> Bool {
+  for step in @steps {
+    for index, other in bubbles {
+      is_needed = bubbles[step.bubble].stays_with(other, bubbles, stock)
+      if is_needed and not @steps.any(it => it.bubble == index) { return false }
+    }
+  }
+
+  true
 }

@@ -40,3 +40,19 @@ test "bubbles that are repeated, unknown or forgotten are each made once" {
 }
 
 test "an empty network needs no balloons" { expect Plan([], Stock {}, []).balloons.is_empty() }
+
+test "routes that would split a bundle are passed over, and it gets a balloon of its own" {
+  bubbles = [red(0, 1, 10), red(1, 2, 20), red(2, 1, 20), red(1, 2, 20), red(2, 3, 10)]
+  routes: List<List<Move>> = [in_order(3), [Move { bubble: 3 }, Move { bubble: 4 }]]
+  plan = Plan(bubbles, Stock {}, routes)
+  expect bubbles_by_balloon(plan) == [[0], [1, 2, 3], [4]]
+  expect plan.balloons[1].steps.map(step => step.end) == [2, 1, 2]
+}
+
+test "a bundle is split only if it's too long for one balloon" {
+  // The pair takes 4 + 47 + 47 + 4 cm.
+  pair = [red(0, 1, 45), red(0, 1, 45)]
+  apart: List<List<Move>> = [[Move { bubble: 0 }], [Move { bubble: 1 }]]
+  expect bubbles_by_balloon(Plan(pair, Stock { length: 102 }, apart)) == [[0, 1]]
+  expect bubbles_by_balloon(Plan(pair, Stock { length: 101 }, apart)) == [[0], [1]]
+}

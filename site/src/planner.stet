@@ -87,7 +87,10 @@ fn doublings(designed: [Bubble], cluster: [Int], stock: Stock, most: Int) -> Lis
     every index in doubling.bubbles { stands_alone(designed, index) }
   }
 
-  var options = subsets(cluster.filter(index => is_single(designed, index)), most)
+  singles = cluster.filter(
+    index => is_single(designed, index) and has_room_for_twin(designed[index], stock)
+  )
+  var options = subsets(singles, most)
   options.sort_by(option => length_of(designed, option, stock))
 
   var worthwhile = List<Doubling>(), odd_counts = List<Int>()
@@ -109,6 +112,10 @@ fn is_single(bubbles: [Bubble], index: Int) -> Bool {
 
   bubble = bubbles[index]
   not bubble.is_loop() and bubbles.count(other => other.joins(bubble.from, bubble.to)) == 1
+}
+
+fn has_room_for_twin(bubble: Bubble, stock: Stock) -> Bool {
+  2 * (bubble.length + stock.twist_allowance) <= stock.room()
 }
 
 fn subsets(items: [Int], most: Int) -> List<List<Int>> {

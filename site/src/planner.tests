@@ -4,7 +4,7 @@ import ./design { Design }
 import ./fewest { fewest_balloons, fewest_with_twins }
 import ./network
 import ./parts { Style }
-import ./specimens { drawn_design, drawn_stock }
+import ./specimens { drawn_design, drawn_stock, ready_made }
 import ./zoo
 
 fn red(from: Twist, to: Twist, length: Int) -> Bubble { Bubble { from, to, length, color: :red } }
@@ -53,6 +53,43 @@ test "one of a pair is never doubled" {
   fork = [red(0, 1, 20), red(1, 2, 5), red(1, 2, 5), red(2, 3, 20), red(1, 4, 30), red(2, 5, 25)]
   expect not twins(plan_for(fork, Stock { length: 160 }, :double_a_bubble))
     .any(i => i == 1 or i == 2)
+}
+
+test "no twin is added that would have to be split off" (seed: u64, stock: Stock) {
+  plan = plan_for(anatomy.build(drawn_design(seed)).bubbles, stock, :double_a_bubble)
+  for i, bubble in plan.bubbles {
+    original = bubble.twin_of else continue
+    expect balloon_of(plan, i) == balloon_of(plan, original)
+  }
+}
+
+fn balloon_of(plan: Plan, index: Int) -> Int {
+  plan.balloons.find_where(it => it.steps.any(step => step.bubble == index)) else panic("not made")
+}
+
+fn balloons_with(plan: Plan, names: [Text]) -> Int {
+  plan.balloons.count(it => it.steps.any(step => names.has(plan.bubbles[step.bubble].name)))
+}
+
+fn plan_of(design: Design, stock: Stock = Stock {}, remedy: Remedy = :double_a_bubble) -> Plan {
+  plan_for(anatomy.build(design).bubbles, stock, remedy)
+}
+
+test "the Bunny's front legs come from one balloon, and so does the Flamingo's body" {
+  bunny = plan_of(ready_made("Bunny"))
+  expect bunny.balloons.size == 3
+  expect balloons_with(bunny, ["front left leg", "front right leg"]) == 1
+
+  flamingo = plan_of(ready_made("Flamingo"))
+  expect flamingo.balloons.size == 3 and balloons_with(flamingo, ["back", "flank"]) == 1
+}
+
+test "a plump body that just fits has a balloon to itself, and one that doesn't is split" {
+  dog = Design(:pink).with_style(:plump_body).with_length(:body, 32)
+  exact = plan_of(dog, stock: Stock { length: 110 })
+  expect exact.balloons.size == 3 and balloons_with(exact, ["back", "flank"]) == 1
+  expect exact.balloons.any(it => it.steps.map(step => step.length) == [32, 32, 32])
+  expect balloons_with(plan_of(dog, stock: Stock { length: 109 }), ["back", "flank"]) > 1
 }
 
 test "each balloon starts where it joins the work so far" {
@@ -129,19 +166,18 @@ test "a thousand surprises get the best doubling" {
 // are the same in every run. Tighten them when it improves. A new style changes the creatures.
 test "of a thousand creatures, few get a needless balloon, with doubling or without" {
   set_time_limit(120s)
-  var wasteful = 0, twice_over = 0, with_doubling = 0
+  var wasteful = 0, with_doubling = 0
   for seed in u64(0)..1000 {
     (bubbles, stock) = (anatomy.build(drawn_design(seed)).bubbles, drawn_stock(seed))
     adding = plan_for(bubbles, stock, :add_a_balloon)
     needless = needless_balloons(adding)
-    expect 0 <= needless <= 2
+    expect 0 <= needless <= 1
     wasteful += needless
-    twice_over += Int(needless == 2)
     with_doubling += plan_for(bubbles, stock, :double_a_bubble).balloons.size
   }
 
-  expect wasteful <= 14 and twice_over <= 1
-  expect with_doubling <= 6367
+  expect wasteful <= 19
+  expect with_doubling <= 6512
 }
 
 // Each bubble hangs from a twist that's already there, so they're all joined, and none is a pair.

@@ -10,8 +10,9 @@ pub type Route = List<Move>
 // move of a slider, so the search can't take long.
 pub const full_patience = 300
 
-// Returns routes that cover the chosen bubbles, which must all be one color. There are as few as it
-// can find, and it's none if that would be more than `limit`.
+// Returns routes that cover the chosen bubbles, which must all be one color, and split no bundle
+// that fits on a balloon. There are as few as it can find, and it's none if that would be more than
+// `limit`.
 pub fn find_routes(
   bubbles: [Bubble],
   chosen: [Int],
@@ -19,11 +20,18 @@ pub fn find_routes(
   limit: Int,
   patience: Int = full_patience,
 ) -> List<Route>? {
-  // A twin is tried along with its original, so that the route goes there and straight back.
+  // Loops are tried first, and a twin along with its original.
   remaining =
     chosen.sorted_by(index => (not bubbles[index].is_loop(), bubbles[index].twin_of else index))
-  for balloons in fewest_conceivable(bubbles, chosen, stock)..=limit {
-    var search = Search { bubbles, stock, patience }
+  fewest = fewest_conceivable(bubbles, chosen, stock)
+  if fewest > limit { return none }
+
+  partners = List.filled_by(bubbles.size, index => {
+    chosen.filter(it => it != index and bubbles[index].stays_with(bubbles[it], bubbles, stock))
+  })
+
+  for balloons in fewest..=limit {
+    var search = Search { bubbles, partners, stock, patience }
     if search.cover(remaining, balloons) is some(routes) { return routes }
   }
 
@@ -85,11 +93,19 @@ pub fn length_of(bubbles: [Bubble], chosen: [Int], stock: Stock) -> Int {
   chosen.sum(index => bubbles[index].length + stock.twist_allowance)
 }
 
-type Search { bubbles: [Bubble], stock: Stock, patience: Int, dead_ends: Set<Position> = Set() }
+// A bubble's `partners` are the others that have to come from its balloon.
+type Search {
+  bubbles: [Bubble],
+  partners: [List<Int>],
+  stock: Stock,
+  patience: Int,
+  dead_ends: Set<Position> = Set(),
+}
 
 // A moment partway along a balloon. `room` is what's left of it, and `spare` is how many more
-// balloons may be used after it.
-type Position { twist: Twist, remaining: List<Int>, room: Int, spare: Int }
+// balloons may be used after it. It can't end until it has made the rest of each bundle that it has
+// begun, which are `owed`.
+type Position { twist: Twist, remaining: List<Int>, owed: List<Int> = [], room: Int, spare: Int }
 
 fn Search.cover(edit self, remaining: [Int], balloons: Int) -> List<Route>? {
   if remaining.is_empty() { return List<Route>() }
@@ -141,14 +157,18 @@ fn Search.extend(edit self, route: [Move], here: Position) -> List<Route>? {
 // That one can only help in the cluster that it has reached. With none spare, this refuses every
 // wrong turn at once, so a single route is found however little patience there is.
 fn Search.is_hopeless(self, here: Position) -> Bool {
-  needed = clusters(@bubbles, here.remaining).sum(cluster => {
+  var needed = 0
+  for cluster in clusters(@bubbles, here.remaining) {
     (odd, length) = (odd_twists(@bubbles, cluster), length_of(@bubbles, cluster, @stock))
     if cluster.any(index => @bubbles[index].touches(here.twist)) {
-      balloons_for(odd ^ only(here.twist), length - here.room, @stock)
+      needed += balloons_for(odd ^ only(here.twist), length - here.room, @stock)
+    } else if here.owed.any(index => cluster.has(index)) {
+      // It has begun a bundle that it can't get back to.
+      return true
     } else {
-      balloons_for(odd, length, @stock)
+      needed += balloons_for(odd, length, @stock)
     }
-  })
+  }
 
   needed > here.spare
 }
@@ -163,27 +183,42 @@ fn Search.is_good_end(self, here: Position) -> Bool {
 }
 
 fn Search.end_route(edit self, route: [Move], here: Position) -> List<Route>? {
-  if route.is_empty() { return none }
+  if route.is_empty() or not here.owed.is_empty() { return none }
   var routes = try @cover(here.remaining, here.spare)
   routes.insert(0, route)
   routes
 }
 
 fn Search.go_on(edit self, route: [Move], here: Position) -> List<Route>? {
+  // Coming back along a pair strands whatever is left at its far end, so that's tried last.
+  var ways = here.remaining.filter(index => @bubbles[index].touches(here.twist))
+  if here.owed.size > 0 {
+    ways.sort_by(index => @partners[index].size == 1 and here.owed.has(index))
+  }
+
   var tried = List<(TwistSet, Int)>()
-  for index in here.remaining {
+  for index in ways {
     bubble = @bubbles[index]
     room = here.room - bubble.length - @stock.twist_allowance
-    if room < 0 or not bubble.touches(here.twist) { continue }
+    if room < 0 { continue }
 
     // It makes no difference which of two matching legs comes first.
     if tried.has((ends_of(bubble), bubble.length)) { continue }
     tried.push((ends_of(bubble), bubble.length))
 
+    owed = if here.owed.has(index) {
+      here.owed.filter(other => other != index)
+    } else {
+      here.owed + @partners[index]
+    }
+
+    if length_of(@bubbles, owed, @stock) > room { continue }
+
     move = Move { bubble: index, is_backward: bubble.from != here.twist }
     next = Position {
       twist: if move.is_backward { bubble.from } else { bubble.to },
       remaining: here.remaining.filter(other => other != index),
+      owed,
       room,
       spare: here.spare,
     }

@@ -30,6 +30,18 @@ test "loops are shared out so that they fill the balloons" {
   expect routes_for(loops, stock: Stock { length: 154 }).size == 2
 }
 
+test "a pair stays on one route, though splitting it would save a balloon" {
+  // Each leg would fit with one of the long bubbles, but both don't fit with either.
+  bubbles = [red(0, 1, 60), red(1, 2, 20), red(1, 2, 20), red(1, 3, 60)]
+  expect routes_for(bubbles, stock: Stock { length: 100 }).size == 3
+}
+
+test "a route may leave a pair half made, and come back to it" {
+  leg_paws_leg = [red(0, 1), red(1, 2), red(1, 2), red(2, 2), red(2, 2), red(1, 3)]
+  expect routes_for(leg_paws_leg).map(route => route.map(move => move.bubble))
+    == [[0, 1, 3, 4, 2, 5]]
+}
+
 test "clusters are split by color and by gaps" {
   blue = Bubble { from: 1, to: 2, length: 10, color: :blue }
   bubbles = [red(0, 1), blue, red(2, 3), red(4, 0)]
@@ -40,19 +52,33 @@ type SmallTwist = Int where 0 <= it <= 3
 type Sketch = List<(SmallTwist, SmallTwist, network.BubbleLength)> where it.size <= 5
 
 // Tries every order and direction of the bubbles, and returns the fewest new balloons needed.
-fn fewest_by_brute_force(bubbles: [Bubble], at: Twist, room: Int, stock: Stock) -> Int {
-  var best = bubbles.size
-  for i, bubble in bubbles {
-    rest = bubbles[..i] + bubbles[i + 1..]
+fn fewest_by_brute_force(
+  made: [Bubble],
+  left: [Bubble],
+  at: Twist,
+  room: Int,
+  stock: Stock,
+) -> Int {
+  if left.is_empty() { return 0 }
+  may_end = not made.any(one => {
+    bundle = (made + left).filter(it => one.from != one.to and it.joins(one.from, one.to))
+    fits = 4 + bundle.sum(it => it.length + stock.twist_allowance) + 4 <= stock.length
+    fits and bundle.any(it => left.has(it))
+  })
+
+  var best = 99
+  for i, bubble in left {
+    (done, rest) = (made + [bubble], left[..i] + left[i + 1..])
     cost = bubble.length + stock.twist_allowance
     for (start, end) in [(bubble.from, bubble.to), (bubble.to, bubble.from)] {
-      needed = if start == at and cost <= room {
-        fewest_by_brute_force(rest, end, room - cost, stock)
-      } else {
-        1 + fewest_by_brute_force(rest, end, stock.length - 4 - 4 - cost, stock)
+      if start == at and cost <= room {
+        best = min(best, fewest_by_brute_force(done, rest, end, room - cost, stock))
       }
 
-      best = min(best, needed)
+      if may_end {
+        fresh = stock.length - 4 - 4 - cost
+        best = min(best, 1 + fewest_by_brute_force(done, rest, end, fresh, stock))
+      }
     }
   }
 
@@ -62,7 +88,7 @@ fn fewest_by_brute_force(bubbles: [Bubble], at: Twist, room: Int, stock: Stock) 
 test "a small network gets the fewest balloons possible" (sketch: Sketch, stock: Stock) {
   bubbles = sketch.map(((from, to, length)) => red(from, to, length))
   routes = routes_for(bubbles, stock: stock)
-  expect routes.size == fewest_by_brute_force(bubbles, 0, 0, stock)
+  expect routes.size == fewest_by_brute_force([], bubbles, 0, 0, stock)
 
   // The solver that judges whole creatures agrees.
   expect fewest_balloons(bubbles, stock) == routes.size

@@ -5,6 +5,7 @@ import ./color { Color }
 import ./design { Design, Piece }
 import ./network { Stock }
 import ./parts { Part, Style }
+import ./zoo
 
 // Any style and length for each part, in up to three colors.
 pub fn drawn_design(seed: u64) -> Design {
@@ -23,6 +24,10 @@ pub fn drawn_design(seed: u64) -> Design {
 pub fn drawn_stock(seed: u64) -> Stock {
   var rng = random.new(~seed)
   Stock { length: 90 + rng.below(71), twist_allowance: 1 + rng.below(5) }
+}
+
+pub fn ready_made(name: Str) -> Design {
+  (zoo.animals.first_where(it => it.name == name) else panic("no such animal")).design
 }
 
 pub fn busiest() -> Design {
