@@ -19,7 +19,7 @@ test "at either end of its range, every style is drawn as long as it's twisted" 
       expect creature.bubbles.any(bubble => bubble.color == :blue and bubble.length == length)
         == not style.is_absent()
       for i, bubble in creature.bubbles {
-        expect curves.length_of(creature.shapes[i].line).is_near(F64(bubble.length), 0.4)
+        expect curves.length_of(creature.lines[i]).is_near(F64(bubble.length), 0.4)
       }
     }
   }
@@ -125,8 +125,5 @@ test "every stop of every slider gives a creature, with a bubble of that length"
 
 test "every bubble has the color that was chosen for its part" (seed: u64) {
   design = drawn_design(seed)
-  creature = build(design)
-  for i, bubble in creature.bubbles {
-    expect bubble.color == design.piece(creature.shapes[i].part).color
-  }
+  for bubble in build(design).bubbles { expect bubble.color == design.piece(bubble.part).color }
 }

@@ -4,21 +4,18 @@ import math { tau }
 import ./curves { Line }
 import ./design { Piece }
 import ./network { Bubble, Twist }
-import ./parts { Part }
 import ./vector { Vector, back, leftward }
 
 // Half the thickness of an inflated balloon, in centimeters.
 pub const radius = 2.1
 
-// Where a bubble lies, from its `from` twist to its `to` twist.
-pub data Shape { part: Part, line: Line }
-
 pub type Creature {
   pub readonly twists: List<Vector>,
   pub readonly bubbles: List<Bubble> = [],
-  pub readonly shapes: List<Shape> = [],
+  // Where each bubble lies, from its `from` twist to its `to` twist.
+  pub readonly lines: List<Line> = [],
 }
-  claim @shapes.size == @bubbles.size
+  claim @lines.size == @bubbles.size
 
 // Every creature grows from the twist at the back of its head. Its first bubble has the eyes.
 pub const head: Twist = 0
@@ -34,8 +31,9 @@ pub fn cut(piece: Piece, name: Str) -> Cut { Cut { piece, name, length: piece.le
 pub fn Cut.sized(self, length: Int) -> Cut { Cut { ..self, length } }
 
 fn Creature.add(edit self, cut: Cut, from: Twist, to: Twist, take line: Line) {
-  @bubbles.push(Bubble { from, to, length: cut.length, color: cut.piece.color, name: cut.name })
-  @shapes.push(Shape { part: cut.piece.style.part, line })
+  (part, color) = (cut.piece.style.part, cut.piece.color)
+  @bubbles.push(Bubble { from, to, length: cut.length, color, part, name: cut.name })
+  @lines.push(line)
 }
 
 fn Creature.new_twist(edit self, at: Vector) -> Twist {

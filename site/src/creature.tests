@@ -8,6 +8,6 @@ test "a pair of legs shares both its twists, and lies side by side" {
   expect creature.bubbles.map(bubble => (bubble.from, bubble.to)) == [(head, foot), (head, foot)]
   expect creature.distance(head, foot).is_near(11.0, 0.001)
 
-  knees = creature.shapes.map(shape => curves.point_along(shape.line, 5.5))
+  knees = creature.lines.map(line => curves.point_along(line, 5.5))
   expect (knees[0].z - knees[1].z).is_near(2.0 * radius, 0.2)
 }

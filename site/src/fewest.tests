@@ -13,7 +13,7 @@ pub fn fewest_balloons(bubbles: [Bubble], stock: Stock) -> Int {
 }
 
 // The same, if each piece may have twins of up to two bubbles that aren't loops or one of a pair,
-// and that fit on a balloon with their twins.
+// and that fit on a balloon with their twins. Matching bubbles are all doubled, or none is.
 pub fn fewest_with_twins(bubbles: [Bubble], stock: Stock) -> Int {
   whole = Solver(bubbles, stock)
   whole.pieces(bit(bubbles.size) - 1).sum(piece => {
@@ -26,7 +26,9 @@ pub fn fewest_with_twins(bubbles: [Bubble], stock: Stock) -> Int {
     var best = fewest_balloons(own, stock)
     for i, one in single {
       for j, other in single[..i + 1] {
-        doubled = if j == i { own + [one] } else { own + [one, other] }
+        twins: List<Bubble> = if j == i { [one] } else { [one, other] }
+        if bubbles.count(it => twins.any(twin => are_alike(it, twin))) > twins.size { continue }
+        doubled = own + twins
         var solver = Solver(doubled, stock)
         best = min(best, solver.fewest(bit(doubled.size) - 1, best - 1))
       }
@@ -34,6 +36,12 @@ pub fn fewest_with_twins(bubbles: [Bubble], stock: Stock) -> Int {
 
     best
   })
+}
+
+// Whether two bubbles match.
+pub fn are_alike(one: Bubble, other: Bubble) -> Bool {
+  one.part == other.part
+    and one.name.replace("right", "left") == other.name.replace("right", "left")
 }
 
 // `at_least` has what's been learned about the balloons that a piece needs.

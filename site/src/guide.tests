@@ -66,11 +66,11 @@ test "the instructions are split into balloons just as the plan is" (changes: Li
 }
 
 test "the verdict counts the doubled bubbles, and the balloons that they save" {
-  // The Dragon's doubled head saves a lime balloon, and its doubled spike a green one.
+  // The Dragon's doubled head saves a lime balloon, and its doubled spikes a green one.
   dragon = anatomy.build(zoo.animals[1].design).bubbles
   doubling = plan_for(dragon, Stock {}, :double_a_bubble)
   plain = plan_for(dragon, Stock {}, :add_a_balloon)
   expect (doubling.balloons.size, plain.balloons.size) == (6, 8)
-  expect doubling_verdict(doubling, plain, true) == "Doubling 2 bubbles saves 2 balloons."
-  expect doubling_verdict(doubling, plain, false) == "Doubling 2 bubbles would save 2 balloons."
+  expect doubling_verdict(doubling, plain, true) == "Doubling 3 bubbles saves 2 balloons."
+  expect doubling_verdict(doubling, plain, false) == "Doubling 3 bubbles would save 2 balloons."
 }

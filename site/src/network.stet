@@ -1,5 +1,6 @@
 // A creature is a network of bubbles that are joined at twists. All lengths are in centimeters.
 import ./color { Color }
+import ./parts { Part }
 
 // The knot at the start of a balloon takes this much of it, and so does tying off its end.
 pub const knot_allowance = 4
@@ -28,6 +29,7 @@ pub data Bubble {
   to: Twist,
   length: BubbleLength,
   color: Color,
+  part: Part = :body,
   name: Text = "bubble",
   // If the planner added this bubble by doubling another, this is the other's index.
   twin_of: Int? = none,
@@ -39,6 +41,15 @@ pub fn Bubble.touches(self, twist: Twist) -> Bool { @from == twist or @to == twi
 
 pub fn Bubble.joins(self, one: Twist, other: Twist) -> Bool {
   (@from == one and @to == other) or (@from == other and @to == one)
+}
+
+// Matching bubbles belong to one part, and have the same name apart from "left" and "right".
+pub fn Bubble.matches(self, other: Bubble) -> Bool {
+  @part == other.part and @set_name() == other.set_name()
+}
+
+pub fn Bubble.set_name(self) -> Text {
+  @name.words().list().filter(word => word != "left" and word != "right").join(" ")
 }
 
 // A bundle is two or more bubbles that run between the same two different twists. This is true of a

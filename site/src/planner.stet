@@ -29,6 +29,16 @@ pub fn plan_for(designed: [Bubble], stock: Stock, remedy: Remedy) -> Plan {
     extra.twin_of is some(index) and stands_alone(designed, index)
   }
 
+  // No set of matching bubbles is partly doubled.
+  claim every i, one in designed {
+    every j, other in designed {
+      if one.matches(other) {
+        twin_count(result.bubbles[designed.size..], i)
+          == twin_count(result.bubbles[designed.size..], j)
+      }
+    }
+  }
+
   proposal = propose(designed, stock, remedy)
   bubbles = with_twins(designed, if remedy == :add_a_balloon { [] } else { proposal.doubled })
   Plan(bubbles, stock, in_working_order(bubbles, proposal.routes))
@@ -39,6 +49,8 @@ spec fn is_twin(extra: Bubble, designed: [Bubble]) -> Bool {
   original = designed.get(index) else return false
   extra == Bubble { ..original, twin_of: extra.twin_of }
 }
+
+spec fn twin_count(extras: [Bubble], index: Int) -> Int { extras.count(it => it.twin_of == index) }
 
 spec fn stands_alone(designed: [Bubble], index: Int) -> Bool {
   bubble = designed.get(index) else return false
@@ -87,10 +99,7 @@ fn doublings(designed: [Bubble], cluster: [Int], stock: Stock, most: Int) -> Lis
     every index in doubling.bubbles { stands_alone(designed, index) }
   }
 
-  singles = cluster.filter(
-    index => is_single(designed, index) and has_room_for_twin(designed[index], stock)
-  )
-  var options = subsets(singles, most)
+  var options = unions(doublable_sets(designed, cluster, stock), most)
   options.sort_by(option => length_of(designed, option, stock))
 
   var worthwhile = List<Doubling>(), odd_counts = List<Int>()
@@ -106,6 +115,22 @@ fn doublings(designed: [Bubble], cluster: [Int], stock: Stock, most: Int) -> Lis
   worthwhile
 }
 
+// The cluster's sets of matching bubbles, leaving out any that has one which can't be doubled.
+fn doublable_sets(designed: [Bubble], cluster: [Int], stock: Stock) -> List<List<Int>> {
+  candidates = cluster.filter(
+    index => is_single(designed, index) and has_room_for_twin(designed[index], stock)
+  )
+
+  var sets = List<List<Int>>()
+  for index in candidates {
+    if sets.any(set => set.has(index)) { continue }
+    set = List.filled_by(designed.size, i => i).filter(i => designed[i].matches(designed[index]))
+    if set.all(i => candidates.has(i)) { sets.push(set) }
+  }
+
+  sets
+}
+
 // Doubling a loop never helps, and doubling one of a pair of legs would make three.
 fn is_single(bubbles: [Bubble], index: Int) -> Bool {
   claim result == stands_alone(bubbles, index)
@@ -118,14 +143,11 @@ fn has_room_for_twin(bubble: Bubble, stock: Stock) -> Bool {
   2 * (bubble.length + stock.twist_allowance) <= stock.room()
 }
 
-fn subsets(items: [Int], most: Int) -> List<List<Int>> {
-  claim every subset in result {
-    every item in subset { items.has(item) }
-  }
-
+// The ways to take whole sets, with no more than `most` bubbles in all.
+fn unions(sets: [List<Int>], most: Int) -> List<List<Int>> {
   var found: List<List<Int>> = [[]]
-  for item in items {
-    larger = found.filter(subset => subset.size < most).map(subset => subset + [item])
+  for set in sets {
+    larger = found.filter(union => union.size + set.size <= most).map(union => union + set)
     found.append(larger)
   }
 

@@ -1,13 +1,16 @@
 import ./anatomy
 import ./color { Color }
 import ./design { Design }
-import ./fewest { fewest_balloons, fewest_with_twins }
+import ./fewest { are_alike, fewest_balloons, fewest_with_twins }
 import ./network
 import ./parts { Style }
 import ./specimens { drawn_design, drawn_stock, ready_made }
 import ./zoo
 
-fn red(from: Twist, to: Twist, length: Int) -> Bubble { Bubble { from, to, length, color: :red } }
+// Each has its own name, so that no two match.
+fn red(from: Twist, to: Twist, length: Int) -> Bubble {
+  Bubble { from, to, length, color: :red, name: "{from} to {to}" }
+}
 
 fn twins(plan: Plan) -> List<Int> { plan.bubbles.filter_map(bubble => bubble.twin_of) }
 
@@ -92,6 +95,34 @@ test "a plump body that just fits has a balloon to itself, and one that doesn't 
   expect balloons_with(plan_of(dog, stock: Stock { length: 109 }), ["back", "flank"]) > 1
 }
 
+fn twin_names(plan: Plan) -> List<Text> { twins(plan).map(index => plan.bubbles[index].name) }
+
+test "a dog on stilts has both front legs or both back legs doubled" {
+  plan = plan_of(Design(:pink).with_style(:stilts).with_length(:legs, 20))
+  expect plan.balloons.size == 2
+  expect ["front", "back"].any(end => twin_names(plan) == ["{end} left leg", "{end} right leg"])
+}
+
+test "the Dragon has its head and both spikes doubled" {
+  plan = plan_of(ready_made("Dragon"))
+  expect (plan.balloons.size, plan.bubbles.size) == (6, 24)
+  expect twin_names(plan) == ["head", "spike", "spike"]
+}
+
+test "prongs that match are doubled together, so three of them never are" {
+  prongs = [("left prong", 2), ("right prong", 3), ("prong", 4)].map(((name, to)) => Bubble {
+    ..red(1, to, 5),
+    name,
+  })
+
+  expect twins(plan_for([red(0, 1, 70)] + prongs[..2], Stock {}, :double_a_bubble)) == [1, 2]
+  expect twins(plan_for(prongs, Stock {}, :double_a_bubble)).is_empty()
+
+  // The same name in another part is no match.
+  apart = prongs[..2] + [Bubble { ..prongs[2], part: :tail }]
+  expect twins(plan_for(apart, Stock {}, :double_a_bubble)) == [2]
+}
+
 test "each balloon starts where it joins the work so far" {
   far = Bubble { from: 3, to: 2, length: 10, color: :blue }
   near = Bubble { from: 2, to: 1, length: 10, color: :lime }
@@ -104,7 +135,7 @@ type Sketch = List<(SmallTwist, SmallTwist, network.BubbleLength, Bool)> where i
 
 test "bubbles are doubled only when that saves a balloon" (sketch: Sketch, stock: Stock) {
   bubbles = sketch.map(((from, to, length, is_red)) => {
-    Bubble { from, to, length, color: if is_red { Color.red } else { Color.blue } }
+    Bubble { ..red(from, to, length), color: if is_red { Color.red } else { Color.blue } }
   })
 
   doubling = plan_for(bubbles, stock, :double_a_bubble)
@@ -136,12 +167,13 @@ test "a ready-made animal gets the fewest balloons possible, whatever the settin
   }
 }
 
-// No other choice of twins would save a balloon, and she couldn't do without any of these.
+// No other choice of twins would save a balloon, and she couldn't do without any set of these.
 fn expect_best_doubling(bubbles: [Bubble]) {
   plan = plan_for(bubbles, Stock {}, :double_a_bubble)
   expect plan.balloons.size == fewest_with_twins(bubbles, Stock {})
-  for twin in bubbles.size..plan.bubbles.size {
-    without = plan.bubbles[..twin] + plan.bubbles[twin + 1..]
+  extras = plan.bubbles[bubbles.size..]
+  for twin in extras {
+    without = bubbles + extras.filter(other => not are_alike(twin, other))
     expect fewest_balloons(without, Stock {}) > plan.balloons.size
   }
 }
@@ -177,7 +209,7 @@ test "of a thousand creatures, few get a needless balloon, with doubling or with
   }
 
   expect wasteful <= 19
-  expect with_doubling <= 6512
+  expect with_doubling <= 6532
 }
 
 // Each bubble hangs from a twist that's already there, so they're all joined, and none is a pair.

@@ -9,7 +9,7 @@ with test_tabs
 
 const card_frame = Frame { width: 440.0, height: 350.0, margin: 20.0 }
 
-// The Dragon has several balloons of a color, twins, and a balloon whose knot starts out loose.
+// The Dragon has twins, and several balloons of a color.
 fn open_dragon() -> BrowserTab {
   tab = open_tab("/")
   tab.click("Open the Dragon")
@@ -26,16 +26,16 @@ test "the Dragon takes three orange balloons, and each balloon's length is accou
     "Balloon 5: orange", "Balloon 6: orange",
   ]
   expect tab.texts(css(".strip .bubble")).join(" ")
-    == "12 7 7 12 9 19 10 10 9 7 7 9 7 9 10 10 38 22 22 35 22 22 35"
+    == "12 7 7 12 9 19 10 10 9 7 7 9 7 7 9 10 10 38 22 22 35 22 22 35"
   expect tab.texts(css(".sum")) == [
     "Uses 54 of 150 cm: 38 for bubbles, 8 for twists, 4 for the knot and 4 to tie off.",
     "Uses 19 of 150 cm: 9 for bubbles, 2 for twists, 4 for the knot and 4 to tie off.",
-    "Uses 93 of 150 cm: 71 for bubbles, 14 for twists, 4 for the knot and 4 to tie off.",
-    "Uses 92 of 150 cm: 74 for bubbles, 10 for twists, 4 for the knot and 4 to tie off.",
+    "Uses 111 of 150 cm: 85 for bubbles, 18 for twists, 4 for the knot and 4 to tie off.",
+    "Uses 83 of 150 cm: 67 for bubbles, 8 for twists, 4 for the knot and 4 to tie off.",
     "Uses 93 of 150 cm: 79 for bubbles, 6 for twists, 4 for the knot and 4 to tie off.",
     "Uses 93 of 150 cm: 79 for bubbles, 6 for twists, 4 for the knot and 4 to tie off.",
   ]
-  expect tab.texts(css(".preparation")) == [38, 9, 71, 74, 79, 79].map(air => {
+  expect tab.texts(css(".preparation")) == [38, 9, 85, 67, 79, 79].map(air => {
     "Inflate about {air} cm, leave the rest flat, and knot it."
   })
 }
@@ -59,19 +59,22 @@ fn cards_of(tab: BrowserTab, balloon: Int) -> List<Text> {
 test "each of the Dragon's steps is listed under its own balloon, in its own words" {
   set_time_limit(120s)
   tab = open_dragon()
-  expect [1, 2, 3, 4, 5, 6].map(balloon => cards_of(tab, balloon).size) == [4, 1, 7, 5, 3, 3]
+  expect [1, 2, 3, 4, 5, 6].map(balloon => cards_of(tab, balloon).size) == [4, 1, 9, 4, 3, 3]
   expect cards_of(tab, 4) == [
-    "13 | Spike 7 cm | The knot is K. Bring it from K, and lock it at J.",
-    "14 | Body 9 cm | Measure from J, and twist to make L.",
-    "15 | Back left leg 10 cm | Measure from L, and twist to make M.",
-    "16 | Back right leg 10 cm | Fold it beside bubble 15, and lock it at L.",
-    "17 | Tail 38 cm | Measure from L, and twist to make N. Tie off, and trim what's left.",
+    "15 | Body 9 cm | Tie the knot into J. Measure from J, and twist to make L.",
+    "16 | Back left leg 10 cm | Measure from L, and twist to make M.",
+    "17 | Back right leg 10 cm | Fold it beside bubble 16, and lock it at L.",
+    "18 | Tail 38 cm | Measure from L, and twist to make N. Tie off, and trim what's left.",
   ]
   expect cards_of(tab, 6) == [
-    "21 | Right wing arm 22 cm | Tie the knot into F. Measure from F, and twist to make Q.",
-    "22 | Right wing top 22 cm | Measure from Q, and twist to make R.",
-    "23 | Right wing edge 35 cm | Bring it from R, and lock it at F. Tie off, and trim what's left.",
+    "22 | Right wing arm 22 cm | Tie the knot into F. Measure from F, and twist to make Q.",
+    "23 | Right wing top 22 cm | Measure from Q, and twist to make R.",
+    "24 | Right wing edge 35 cm | Bring it from R, and lock it at F. Tie off, and trim what's left.",
   ]
+
+  // Without twins, it has a balloon whose knot starts out loose.
+  tab.click("Add a balloon")
+  expect cards_of(tab, 5)[0] == "9 | Spike 7 cm | The knot is I. Bring it from I, and lock it at H."
 }
 
 fn expect_own_pictures(tab: BrowserTab, model: Sculpture) {

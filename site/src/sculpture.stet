@@ -42,20 +42,20 @@ fn tube_for(creature: Creature, bubbles: [Bubble], index: Int) -> Tube {
   claim result.color == bubbles[index].color
 
   bubble = bubbles[index]
-  shape = creature.shapes[bubble.twin_of else index]
+  designed = creature.lines[bubble.twin_of else index]
   line = if bubble.twin_of is not none {
-    curves.nudged(shape.line, room_for_twin(shape.line) * -1.0)
+    curves.nudged(designed, room_for_twin(designed) * -1.0)
   } else if bubbles.any(other => other.twin_of == index) {
-    curves.nudged(shape.line, room_for_twin(shape.line))
+    curves.nudged(designed, room_for_twin(designed))
   } else {
-    shape.line
+    designed
   }
 
   // A very short bubble is a small ball.
   length = F64(bubble.length)
   thickness = min(radius, length / 2.0 - 0.01)
   Tube {
-    part: shape.part,
+    part: bubble.part,
     color: bubble.color,
     spine: curves.stretch(line, thickness, length - thickness),
     radius: thickness,

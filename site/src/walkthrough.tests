@@ -54,12 +54,12 @@ test "twisting along with the Dragon gives every card's words, and says when to 
 
   var step = 0
   for i, (color, steps, air) in [
-    ("lime", 4, 38), ("orange", 1, 9), ("green", 7, 71), ("green", 5, 74), ("orange", 3, 79),
+    ("lime", 4, 38), ("orange", 1, 9), ("green", 9, 85), ("green", 4, 67), ("orange", 3, 79),
     ("orange", 3, 79),
   ] {
     for j in 0..steps {
       [whereabouts, title, wording] = page_of(tab) else panic("no step is showing")
-      expect whereabouts == "Step {step + 1} of 23 · Balloon {i + 1} of 6, {color}"
+      expect whereabouts == "Step {step + 1} of 24 · Balloon {i + 1} of 6, {color}"
       expect title.replace(":", "") == titles[step]
       inflate = if j == 0 {
         "Inflate about {air} cm, leave the rest flat, and knot it. "
@@ -75,7 +75,7 @@ test "twisting along with the Dragon gives every card's words, and says when to 
     }
   }
 
-  expect page_of(tab)[..2] == ["All 23 bubbles are made", "Ta-da! One Dragon."]
+  expect page_of(tab)[..2] == ["All 24 bubbles are made", "Ta-da! One Dragon."]
 }
 
 const screen = Canvas { selector: "dialog canvas", frame }
@@ -90,10 +90,10 @@ test "a large step grows to its full length, and shows its length, its letters a
   set_time_limit(120s)
   tab = open_tab("/")
   tab.click("Open the Dragon")
-  tab.click("Enlarge step 23")
+  tab.click("Enlarge step 24")
   wait(1s)
   model = Sculpture(zoo.animals[1].design)
-  picture = diagram.of_step(model, guide.instructions_for(model.plan)[22], frame)
+  picture = diagram.of_step(model, guide.instructions_for(model.plan)[23], frame)
   spine = picture.sausages[picture.sausages.size - 1].spine
   for point in [spine[1], spine[spine.size - 2]] { expect screen.color_at(tab, point) == :orange }
 
