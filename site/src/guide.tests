@@ -2,6 +2,7 @@ import ./anatomy
 import ./design { Design, Piece, usual }
 import ./network { Stock }
 import ./planner { plan_for }
+import ./specimens { drawn_design }
 import ./zoo
 
 fn plan_with(changes: [Piece]) -> Plan {
@@ -73,4 +74,17 @@ test "the verdict counts the doubled bubbles, and the balloons that they save" {
   expect (doubling.balloons.size, plain.balloons.size) == (6, 8)
   expect doubling_verdict(doubling, plain, true) == "Doubling 3 bubbles saves 2 balloons."
   expect doubling_verdict(doubling, plain, false) == "Doubling 3 bubbles would save 2 balloons."
+}
+
+test "there's one notice for each bundle that's split, and no other" (seed: u64, stock: Stock) {
+  plan = plan_for(anatomy.build(drawn_design(seed)).bubbles, stock, :double_a_bubble)
+  instructions = instructions_for(plan)
+  var split = Set<(Twist, Twist)>()
+  for it in instructions {
+    if it.beside is some(number) and instructions[number - 1].balloon != it.balloon {
+      split.add((min(it.step.start, it.step.end), max(it.step.start, it.step.end)))
+    }
+  }
+
+  expect split_notices(plan).size == split.size
 }

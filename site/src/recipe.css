@@ -6,6 +6,8 @@ h2 { margin: 0; font-size: 1.6rem; font-weight: 800; overflow-wrap: anywhere; }
 .supplies li { display: flex; align-items: center; gap: 6px; margin: 0; }
 .supplies i { width: 26px; height: 10px; border-radius: 9px; box-shadow: inset 0 -2px 2px #0003; }
 
+.split { margin: 0; }
+
 .balloons { display: flex; flex-wrap: wrap; gap: 18px; }
 .balloon { flex-grow: 1; min-width: 0; padding: 20px; }
 .balloon header { align-items: baseline; justify-content: space-between; row-gap: 0; }
@@ -42,6 +44,7 @@ ol { display: grid; grid-template-columns: repeat(auto-fill, minmax(210px, 1fr))
 
 @media print {
   .recipe, .balloons { display: block; margin-top: 16px; }
+  .split { margin-top: 8px; }
   .balloon { padding: 14px 0 0; }
   .balloon header, .preparation { break-after: avoid; }
   ol { grid-template-columns: repeat(4, 1fr); break-before: avoid; }

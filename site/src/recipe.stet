@@ -27,6 +27,9 @@ pub view Recipe() {
       <SharingButtons/>
     </header>
     <Options/>
+    for i, notice in guide.split_notices(@plan) key i {
+      <p class="alert warning split">{notice}</p>
+    }
     <div class="balloons">
       for i, balloon in @plan.balloons key i {
         <BalloonSteps number={i + 1} balloon={balloon} stock={@plan.stock}/>

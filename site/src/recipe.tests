@@ -93,3 +93,21 @@ test "each of the Dragon's cards has the picture of its own step, and follows a 
   tab.click("Add a balloon")
   expect_own_pictures(tab, Sculpture(zoo.animals[1].design, remedy: :add_a_balloon))
 }
+
+test "a plump body that's too long for one balloon says what it needs, on paper too" {
+  set_time_limit(120s)
+  tab = open_tab("/")
+  for control in ["Body", "Plump"] { tab.click(control) }
+  tab.type("Body length", "32")
+  tab.type("Balloon length", "110")
+  expect tab.texts(css(".supplies li")) == ["3 pink balloons"] and tab.count(css(".split")) == 0
+  expect tab.texts(css(".sum"))
+    .has("Uses 110 of 110 cm: 96 for bubbles, 6 for twists, 4 for the knot and 4 to tie off.")
+
+  tab.type("Balloon length", "109")
+  notice = "The 3 bubbles of the body (back, flank, flank) are too long for one balloon, "
+    + "so they're split. Together they need a balloon of 110 cm."
+  expect tab.texts(css(".split")) == [notice]
+  tab.set_printing(true)
+  expect tab.is_visible(notice)
+}
