@@ -13,14 +13,15 @@ pub fn fewest_balloons(bubbles: [Bubble], stock: Stock) -> Int {
 }
 
 // The same, if each piece may have twins of up to two bubbles that aren't loops or one of a pair,
-// and that fit on a balloon with their twins. Matching bubbles are all doubled, or none is.
+// and that fit on a balloon with their twins. Matching bubbles are all doubled, or none is. Any
+// twins that she has asked for have to be among the bubbles already.
 pub fn fewest_with_twins(bubbles: [Bubble], stock: Stock) -> Int {
   whole = Solver(bubbles, stock)
   whole.pieces(bit(bubbles.size) - 1).sum(piece => {
     own = whole.members(piece).map(i => bubbles[i])
     single = own.filter(it => {
       is_alone = it.from != it.to and own.count(o => o.joins(it.from, it.to)) == 1
-      is_alone and 2 * (it.length + stock.twist_allowance) <= whole.room
+      it.twins == :auto and is_alone and 2 * (it.length + stock.twist_allowance) <= whole.room
     })
 
     var best = fewest_balloons(own, stock)
@@ -91,7 +92,7 @@ fn Solver.pieces(self, bunch: Bunch) -> List<Bunch> {
       for i in waiting {
         other = @bubbles[i]
         is_joined = other.touches(one.from) or other.touches(one.to)
-        if is_joined and other.color == one.color {
+        if is_joined and other.color == one.color and other.owner == one.owner {
           piece |= bit(i)
           frontier.push(i)
         }

@@ -332,9 +332,9 @@ fn bundle_title(bundle: [Bubble]) -> Text {
   "The {bundle.size} bubbles of the {first.part.name} ({bundle.map(it => it.name).join(", ")})"
 }
 
-// Says what doubling bubbles does for a creature, given its plans with and without.
+// Says what the planner's twins do for a creature, given its plans with and without them.
 pub fn doubling_verdict(doubling: Plan, plain: Plan, is_chosen: Bool) -> Text {
-  twins = doubling.bubbles.filter(bubble => bubble.twin_of is not none)
+  twins = doubling.bubbles.filter(bubble => bubble.twin_of is not none and bubble.twins == :auto)
   if twins.is_empty() {
     return if plain.balloons.size == 1 {
       "This creature is a single route, so it needs neither."

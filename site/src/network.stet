@@ -23,6 +23,13 @@ pub type TwistSet = u32
 
 pub fn only(twist: Twist) -> TwistSet { u32(1) << twist }
 
+// What she has chosen for a set of matching bubbles. Auto leaves it to the planner.
+pub table Twins | label: Str {
+  auto          | "Auto"
+  always        | "Always"
+  never         | "Never"
+}
+
 // A bubble that starts and ends at the same twist is a loop.
 pub data Bubble {
   from: Twist,
@@ -31,7 +38,10 @@ pub data Bubble {
   color: Color,
   part: Part = :body,
   name: Text = "bubble",
-  // If the planner added this bubble by doubling another, this is the other's index.
+  twins: Twins = :auto,
+  // The part that keeps this bubble's balloon to itself, if she has asked for that.
+  owner: Part? = none,
+  // If this bubble was added by doubling another, this is the other's index.
   twin_of: Int? = none,
 }
 
@@ -41,6 +51,10 @@ pub fn Bubble.touches(self, twist: Twist) -> Bool { @from == twist or @to == twi
 
 pub fn Bubble.joins(self, one: Twist, other: Twist) -> Bool {
   (@from == one and @to == other) or (@from == other and @to == one)
+}
+
+pub fn Bubble.can_share_balloon(self, other: Bubble) -> Bool {
+  @color == other.color and @owner == other.owner
 }
 
 // Matching bubbles belong to one part, and have the same name apart from "left" and "right".
@@ -55,7 +69,7 @@ pub fn Bubble.set_name(self) -> Text {
 // A bundle is two or more bubbles that run between the same two different twists. This is true of a
 // bubble and itself, unless it's a loop.
 pub fn Bubble.lies_beside(self, other: Bubble) -> Bool {
-  not @is_loop() and other.joins(@from, @to) and other.color == @color
+  not @is_loop() and other.joins(@from, @to) and @can_share_balloon(other)
 }
 
 // How long a balloon has to be to make this bubble and all that lie beside it.

@@ -2,9 +2,17 @@
 // so there's no way to make a plan that breaks one.
 import ./color { Color }
 import ./network { Bubble, BubbleLength, Stock, Twist, knot_allowance, tie_off_allowance }
+import ./parts { Part }
 
 // A step makes one bubble, which is given by its index, working from `start` to `end`.
-pub data Step { bubble: Int, start: Twist, end: Twist, length: BubbleLength, color: Color }
+pub data Step {
+  bubble: Int,
+  start: Twist,
+  end: Twist,
+  length: BubbleLength,
+  color: Color,
+  owner: Part?,
+}
 
 pub type Balloon { pub readonly color: Color, pub readonly steps: List<Step> }
   claim not @steps.is_empty()
@@ -12,6 +20,8 @@ pub type Balloon { pub readonly color: Color, pub readonly steps: List<Step> }
   claim every i in 1..@steps.size { @steps[i - 1].end == @steps[i].start }
   // A new color always starts a new balloon.
   claim every step in @steps { step.color == @color }
+  // A part that has its own balloon shares it with no other.
+  claim every step in @steps { step.owner == @steps[0].owner }
 
 pub type Plan {
   pub readonly bubbles: List<Bubble>,
@@ -39,7 +49,10 @@ spec fn is_true_to(step: Step, bubbles: [Bubble]) -> Bool {
   bubble = bubbles.get(step.bubble) else return false
   is_forward = step.start == bubble.from and step.end == bubble.to
   is_backward = step.start == bubble.to and step.end == bubble.from
-  (is_forward or is_backward) and step.length == bubble.length and step.color == bubble.color
+  (is_forward or is_backward)
+    and step.length == bubble.length
+    and step.color == bubble.color
+    and step.owner == bubble.owner
 }
 
 // A balloon needs a knot, its bubbles, a twist after each bubble, and enough to tie off.
@@ -66,7 +79,10 @@ spec fn has_whole_bundles(steps: [Step], bubbles: [Bubble], stock: Stock) -> Boo
 spec fn is_alongside(bubble: Bubble, step: Step) -> Bool {
   is_forward = step.start == bubble.from and step.end == bubble.to
   is_backward = step.start == bubble.to and step.end == bubble.from
-  step.start != step.end and (is_forward or is_backward) and step.color == bubble.color
+  step.start != step.end
+    and (is_forward or is_backward)
+    and step.color == bubble.color
+    and step.owner == bubble.owner
 }
 
 spec fn bundle_fits(step: Step, bubbles: [Bubble], stock: Stock) -> Bool {
@@ -84,9 +100,9 @@ spec fn bundle_fits(step: Step, bubbles: [Bubble], stock: Stock) -> Bool {
 pub data Move { bubble: Int, is_backward: Bool = false }
 
 // Follows the suggested routes, with a balloon for each, as far as the rules allow. A route is cut
-// wherever it jumps, changes color or runs out of balloon, and is passed over if it would split a
-// bundle. A bubble that no route makes gets a new balloon, with the rest of its bundle if that
-// fits.
+// wherever it jumps, changes color or owner, or runs out of balloon, and is passed over if it would
+// split a bundle. A bubble that no route makes gets a new balloon, with the rest of its bundle if
+// that fits.
 pub fn Plan.new(bubbles: [Bubble], stock: Stock, routes: [List<Move>]) -> Plan {
   claim result.bubbles == bubbles and result.stock == stock
 
@@ -140,8 +156,7 @@ fn Draft.add(edit self, move: Move, may_continue: Bool) {
   bubble = @bubbles.get(move.bubble) else return
   if @is_made[move.bubble] { return }
   (start, end) = if move.is_backward { (bubble.to, bubble.from) } else { (bubble.from, bubble.to) }
-  step = Step { bubble: move.bubble, start, end, length: bubble.length, color: bubble.color }
-  append(edit @balloons, step, @stock, may_continue)
+  append(edit @balloons, step_for(move.bubble, bubble, start, end), @stock, may_continue)
   @is_made[move.bubble] = true
 }
 
@@ -155,12 +170,23 @@ fn Draft.add_with_bundle(edit self, index: Int) {
   for i, bubble in @bubbles {
     if not first.lies_beside(bubble) { continue }
     end = if start == first.from { first.to } else { first.from }
-    steps.push(Step { bubble: i, start, end, length: bubble.length, color: bubble.color })
+    steps.push(step_for(i, bubble, start, end))
     @is_made[i] = true
     start = end
   }
 
   @balloons.push(Balloon { color: first.color, steps })
+}
+
+fn step_for(index: Int, bubble: Bubble, start: Twist, end: Twist) -> Step {
+  Step {
+    bubble: index,
+    start,
+    end,
+    length: bubble.length,
+    color: bubble.color,
+    owner: bubble.owner,
+  }
 }
 
 fn append(edit balloons: List<Balloon>, step: Step, stock: Stock, may_continue: Bool) {
@@ -180,7 +206,8 @@ fn append(edit balloons: List<Balloon>, step: Step, stock: Stock, may_continue: 
 
 fn Balloon.can_take(self, step: Step, stock: Stock) -> Bool {
   has_room = @length_used(stock) + step.length + stock.twist_allowance <= stock.length
-  has_room and step.color == @color and step.start == @steps[@steps.size - 1].end
+  last = @steps[@steps.size - 1]
+  has_room and step.color == @color and step.owner == last.owner and step.start == last.end
 }
 
 fn Balloon.splits_no_bundle(self, bubbles: [Bubble], stock: Stock) -> Bool {

@@ -56,3 +56,10 @@ test "a bundle is split only if it's too long for one balloon" {
   expect bubbles_by_balloon(Plan(pair, Stock { length: 102 }, apart)) == [[0, 1]]
   expect bubbles_by_balloon(Plan(pair, Stock { length: 101 }, apart)) == [[0], [1]]
 }
+
+test "a part with its own balloon starts a new one, and so does what follows it" {
+  ears = [1, 2].map(_ => Bubble { ..red(1, 2, 10), owner: :ears })
+  route: List<Move> = in_order(2) + [Move { bubble: 2, is_backward: true }, Move { bubble: 3 }]
+  plan = Plan([red(0, 1, 10)] + ears + [red(1, 3, 10)], Stock {}, [route])
+  expect bubbles_by_balloon(plan) == [[0], [1, 2], [3]]
+}

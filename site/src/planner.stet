@@ -1,9 +1,10 @@
 // Plans a whole creature: which bubbles to double, the routes, and the order of the balloons.
-import ./network { Bubble, Stock, Twist }
+import ./network { Bubble, Stock, Twist, Twins }
 import ./plan { Move, Plan }
 import ./routes { Route, clusters, find_routes, full_patience, length_of, odd_twists }
 
 // With more twins than this in one cluster, the creature stops looking like what was designed.
+// Those that she asks for don't count.
 const most_twins = 2
 
 // A doubling's rivals are the cheaper ones that leave no more odd twists. It may still fit the
@@ -22,7 +23,9 @@ pub fn plan_for(designed: [Bubble], stock: Stock, remedy: Remedy) -> Plan {
   // The plan has the creature's own bubbles, and anything more is a twin of one of them.
   claim result.bubbles.size >= designed.size and result.bubbles[..designed.size] == designed
   claim every extra in result.bubbles[designed.size..] { is_twin(extra, designed) }
-  claim if remedy == :add_a_balloon { result.bubbles.size == designed.size }
+  claim if remedy == :add_a_balloon {
+    every extra in result.bubbles[designed.size..] { extra.twins == :always }
+  }
 
   // A twin never turns a loop into two, or a pair of legs into three.
   claim every extra in result.bubbles[designed.size..] {
@@ -30,17 +33,31 @@ pub fn plan_for(designed: [Bubble], stock: Stock, remedy: Remedy) -> Plan {
   }
 
   // No set of matching bubbles is partly doubled.
+  spec extras = result.bubbles[designed.size..]
   claim every i, one in designed {
     every j, other in designed {
-      if one.matches(other) {
-        twin_count(result.bubbles[designed.size..], i)
-          == twin_count(result.bubbles[designed.size..], j)
-      }
+      if one.matches(other) { twin_count(extras, i) == twin_count(extras, j) }
     }
   }
 
-  proposal = propose(designed, stock, remedy)
-  bubbles = with_twins(designed, if remedy == :add_a_balloon { [] } else { proposal.doubled })
+  // Never gives a bubble no twins, and Always gives it exactly one.
+  claim every i, bubble in designed {
+    if bubble.twins == :never { twin_count(extras, i) == 0 }
+  }
+
+  claim every i in 0..designed.size {
+    if is_set_at(:always, designed, i) { twin_count(extras, i) == 1 }
+  }
+
+  // A twin that she didn't ask for is never too long to come from its original's balloon.
+  claim every extra in extras {
+    extra.twins == :always or 4 + 2 * (extra.length + stock.twist_allowance) + 4 <= stock.length
+  }
+
+  // Her own twins are there from the start, so the search takes them for designed pairs.
+  wanted = with_twins(designed, indexes(designed).filter(i => is_always_doubled(designed, i)))
+  proposal = propose(wanted, stock, remedy)
+  bubbles = with_twins(wanted, if remedy == :add_a_balloon { [] } else { proposal.doubled })
   Plan(bubbles, stock, in_working_order(bubbles, proposal.routes))
 }
 
@@ -57,6 +74,25 @@ spec fn stands_alone(designed: [Bubble], index: Int) -> Bool {
   bubble.from != bubble.to and designed.count(other => other.joins(bubble.from, bubble.to)) == 1
 }
 
+// Whether a bubble's whole set can be doubled, and she has made this choice for it.
+pub spec fn is_set_at(choice: Twins, designed: [Bubble], index: Int) -> Bool {
+  bubble = designed.get(index) else return false
+  every i, other in designed {
+    if other.matches(bubble) { other.twins == choice and stands_alone(designed, i) }
+  }
+}
+
+fn is_always_doubled(designed: [Bubble], index: Int) -> Bool {
+  designed[index].twins == :always
+    and set_of(designed, index).all(i => designed[i].twins == :always and is_single(designed, i))
+}
+
+fn set_of(designed: [Bubble], index: Int) -> List<Int> {
+  indexes(designed).filter(i => designed[i].matches(designed[index]))
+}
+
+fn indexes(bubbles: [Bubble]) -> List<Int> { List.filled_by(bubbles.size, index => index) }
+
 fn with_twins(designed: [Bubble], doubled: [Int]) -> List<Bubble> {
   designed + doubled.map(index => Bubble { ..designed[index], twin_of: index })
 }
@@ -68,7 +104,7 @@ fn propose(designed: [Bubble], stock: Stock, remedy: Remedy) -> Proposal {
   claim every index in result.doubled { stands_alone(designed, index) }
 
   var whole = Proposal {}
-  for cluster in clusters(designed, List.filled_by(designed.size, index => index)) {
+  for cluster in clusters(designed, indexes(designed)) {
     var best = Proposal {}, limit = cluster.size
     most = if remedy == :add_a_balloon { 0 } else { most_twins }
     for doubling in doublings(designed, cluster, stock, most) {
@@ -115,16 +151,18 @@ fn doublings(designed: [Bubble], cluster: [Int], stock: Stock, most: Int) -> Lis
   worthwhile
 }
 
-// The cluster's sets of matching bubbles, leaving out any that has one which can't be doubled.
+// The cluster's sets of matching bubbles, leaving out any that the planner may not double.
 fn doublable_sets(designed: [Bubble], cluster: [Int], stock: Stock) -> List<List<Int>> {
   candidates = cluster.filter(
-    index => is_single(designed, index) and has_room_for_twin(designed[index], stock)
+    index => designed[index].twins == :auto
+      and is_single(designed, index)
+      and has_room_for_twin(designed[index], stock)
   )
 
   var sets = List<List<Int>>()
   for index in candidates {
     if sets.any(set => set.has(index)) { continue }
-    set = List.filled_by(designed.size, i => i).filter(i => designed[i].matches(designed[index]))
+    set = set_of(designed, index)
     if set.all(i => candidates.has(i)) { sets.push(set) }
   }
 

@@ -123,6 +123,28 @@ test "prongs that match are doubled together, so three of them never are" {
   expect twins(plan_for(apart, Stock {}, :double_a_bubble)) == [2]
 }
 
+test "Never leaves the planner the other prongs, and Always needs no saving" {
+  shunned = [red(0, 1, 20), Bubble { ..red(1, 2, 8), twins: :never }, red(1, 3, 12)]
+  expect twins(plan_for(shunned, Stock {}, :double_a_bubble)) == [2]
+
+  line = [red(0, 1, 20), Bubble { ..red(1, 2, 8), twins: :always }]
+  for remedy in Remedy.all { expect twins(plan_for(line, Stock {}, remedy)) == [1] }
+}
+
+test "her twins don't count toward the planner's two" {
+  var star = [1, 2, 3, 4, 5].map(tip => red(0, tip, 4 + tip))
+  star[4].twins = :always
+  plan = plan_for(star, Stock {}, :double_a_bubble)
+  expect twins(plan) == [4, 0, 1] and plan.balloons.size == 1
+}
+
+test "a part with its own balloon has two twins of its own" {
+  star = [1, 2, 3, 4].map(tip => red(0, tip, 4 + tip))
+  horns = [5, 6, 7, 8].map(tip => Bubble { ..red(0, tip, tip), part: :horns, owner: :horns })
+  plan = plan_for(star + horns, Stock {}, :double_a_bubble)
+  expect twins(plan) == [0, 1, 4, 5] and plan.balloons.size == 2
+}
+
 test "each balloon starts where it joins the work so far" {
   far = Bubble { from: 3, to: 2, length: 10, color: :blue }
   near = Bubble { from: 2, to: 1, length: 10, color: :lime }

@@ -1,6 +1,5 @@
 // Finds continuous routes through a network, one for each balloon. What it finds is only a
 // suggestion, which `Plan.new` holds to the rules.
-import ./color { Color }
 import ./network { Bubble, Stock, Twist, TwistSet, only }
 import ./plan { Move }
 
@@ -38,8 +37,8 @@ pub fn find_routes(
   none
 }
 
-// Splits the chosen bubbles into clusters, each of one color and all joined together. No route can
-// leave its cluster.
+// Splits the chosen bubbles into clusters, each of one color and all joined together. A part with
+// its own balloon counts as another color. No route can leave its cluster.
 pub fn clusters(bubbles: [Bubble], chosen: [Int]) -> List<List<Int>> {
   var found = List<List<Int>>(), rest: List<Int> = chosen
   while not rest.is_empty() {
@@ -49,14 +48,14 @@ pub fn clusters(bubbles: [Bubble], chosen: [Int]) -> List<List<Int>> {
       before = reached
       for index in rest {
         bubble = bubbles[index]
-        if is_reached(bubble, seed.color, reached) { reached |= ends_of(bubble) }
+        if is_reached(bubble, seed, reached) { reached |= ends_of(bubble) }
       }
 
       if reached == before { break }
     }
 
-    found.push(rest.filter(index => is_reached(bubbles[index], seed.color, reached)))
-    rest.retain(index => not is_reached(bubbles[index], seed.color, reached))
+    found.push(rest.filter(index => is_reached(bubbles[index], seed, reached)))
+    rest.retain(index => not is_reached(bubbles[index], seed, reached))
   }
 
   found
@@ -64,8 +63,8 @@ pub fn clusters(bubbles: [Bubble], chosen: [Int]) -> List<List<Int>> {
 
 fn ends_of(bubble: Bubble) -> TwistSet { only(bubble.from) | only(bubble.to) }
 
-fn is_reached(bubble: Bubble, color: Color, reached: TwistSet) -> Bool {
-  bubble.color == color and (ends_of(bubble) & reached) != 0
+fn is_reached(bubble: Bubble, seed: Bubble, reached: TwistSet) -> Bool {
+  (ends_of(bubble) & reached) != 0 and bubble.can_share_balloon(seed)
 }
 
 // The twists at which an odd number of the chosen bubbles end. A route that passes through a twist

@@ -28,7 +28,9 @@ pub fn Sculpture.new(
   // The plan is for this design's own bubbles, and has more only if doubling was asked for.
   spec designed = anatomy.build(design).bubbles
   claim designed.is_prefix_of(result.plan.bubbles)
-  claim if remedy == :add_a_balloon { result.plan.bubbles == designed }
+  claim if remedy == :add_a_balloon {
+    every extra in result.plan.bubbles[designed.size..] { extra.twins == :always }
+  }
 
   creature = anatomy.build(design)
   plan = planner.plan_for(creature.bubbles, stock, remedy)
