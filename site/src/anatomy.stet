@@ -1,14 +1,19 @@
 // Builds a design's creature, from nose to tail. The route search tries bubbles in this order,
 // which is also the order that a twister would expect.
-import ./creature { Creature, cut, head }
+import ./creature { Creature, cut, follows_choices, head }
 import ./curves
-import ./design { Design, Piece }
+import ./design { Design, Piece, usual }
 import ./network { Twist }
+import ./parts { Style }
+import ./planner { is_single }
 import ./vector { back, forward, leftward, toward, up }
 
 const sides: List<(Text, F64)> = [("left", 1.0), ("right", -1.0)]
 
 pub fn build(design: Design) -> Creature {
+  // Each bubble has her choices for its own set and part.
+  claim every bubble in result.bubbles { follows_choices(bubble, design) }
+
   var creature = Creature()
   add_face(edit creature, design.piece(:face))
   add_ears(edit creature, design.piece(:ears))
@@ -19,7 +24,20 @@ pub fn build(design: Design) -> Creature {
   hip = add_body(edit creature, design.piece(:body), shoulder)
   add_legs(edit creature, design.piece(:legs), hip, :back)
   add_tail(edit creature, design.piece(:tail), hip)
+  creature.follow_choices(design)
   creature
+}
+
+// The names of a style's sets of matching bubbles, apart from loops and bundles.
+pub fn doublable_sets(style: Style) -> List<Text> {
+  bubbles = build(Design(:red, changes: [usual(style, :red)])).bubbles
+  var names = List<Text>()
+  for index, bubble in bubbles {
+    if bubble.part != style.part or not is_single(bubbles, index) { continue }
+    if not names.has(bubble.set_name()) { names.push(bubble.set_name()) }
+  }
+
+  names
 }
 
 fn add_face(edit creature: Creature, face: Piece) {

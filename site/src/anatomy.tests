@@ -1,6 +1,5 @@
-import ./design { usual }
 import ./network { Stock }
-import ./parts { Part, Style }
+import ./parts { Part }
 import ./planner { plan_for }
 import ./specimens { drawn_design }
 
@@ -126,4 +125,45 @@ test "every stop of every slider gives a creature, with a bubble of that length"
 test "every bubble has the color that was chosen for its part" (seed: u64) {
   design = drawn_design(seed)
   for bubble in build(design).bubbles { expect bubble.color == design.piece(bubble.part).color }
+}
+
+table expected_sets(style: Style) -> Str {
+  :snout                       => "snout"
+  :button_nose                 => "snout, nose"
+  :jaws                        => "head, upper jaw, lower jaw"
+  :bill                        => "head"
+  :trunk                       => "head, trunk"
+  :unicorn_horn                => "horn"
+  :antlers                     => "antler, inner tine, outer tine"
+  :feelers                     => "feeler, knob"
+  :straight_neck or :swan_neck => "neck"
+  :beaded_neck                 => "neck bead"
+  :ruff                        => "throat, neck"
+  :slim_body                   => "body"
+  :beaded_body                 => "body bead"
+  :spiky_body                  => "body, spike"
+  :stilts                      => "front leg, back leg"
+  :bird_legs                   => "leg, foot"
+  :dragon_wings                => "wing arm, wing top, wing edge"
+  :perky_tail or :curly_tail   => "tail"
+  :pompom_tail                 => "tail, pom-pom"
+  else                         => ""
+}
+
+test "a style offers its sets that can be doubled, and no loop or bundle" {
+  style = each(Style.all)
+  expect doublable_sets(style).join(", ") == expected_sets(style)
+}
+
+test "on any creature, just the sets that are offered stand alone, and a bundle is of one part" (
+  seed: u64,
+) {
+  design = drawn_design(seed)
+  bubbles = build(design).bubbles
+  for bubble in bubbles {
+    beside = bubbles.filter(it => not it.is_loop() and it.joins(bubble.from, bubble.to))
+    expect beside.all(it => it.part == bubble.part)
+    expect (beside.size == 1)
+      == doublable_sets(design.piece(bubble.part).style).has(bubble.set_name())
+  }
 }

@@ -2,7 +2,7 @@
 // twists, from which anatomy.stet builds each body part.
 import math { tau }
 import ./curves { Line }
-import ./design { Piece }
+import ./design { Design, Piece }
 import ./network { Bubble, Twist }
 import ./vector { Vector, back, leftward }
 
@@ -99,6 +99,22 @@ pub fn Creature.pinch(edit self, cut: Cut, at: Twist, direction: Vector, across:
     at,
     curves.bean(@twists[at], direction, across.square_to(direction), F64(cut.length)),
   )
+}
+
+// Tells each bubble what she has chosen for its set and its part.
+pub fn Creature.follow_choices(edit self, design: Design) {
+  claim every bubble in @bubbles { follows_choices(bubble, design) }
+
+  for edit bubble in @bubbles {
+    bubble.twins = design.twins(bubble.part, bubble.set_name())
+    bubble.owner = if design.piece(bubble.part).has_own_balloon { bubble.part } else { none }
+  }
+}
+
+pub spec fn follows_choices(bubble: Bubble, design: Design) -> Bool {
+  bubble.twins == design.twins(bubble.part, bubble.set_name())
+    and bubble.owner
+      == if design.piece(bubble.part).has_own_balloon { some(bubble.part) } else { none }
 }
 
 pub fn Creature.distance(self, one: Twist, other: Twist) -> F64 {

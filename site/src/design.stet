@@ -1,12 +1,23 @@
-// What the entertainer has chosen: a style, a length and a color for each body part.
+// What the entertainer has chosen: a style, a length and a color for each body part, and any say
+// that she wants in how it's planned.
+import ./anatomy
 import ./color { Color }
+import ./network { Twins }
 import ./parts { Part, Style }
 
-pub data Piece { style: Style, length: Int, color: Color }
+pub data Piece { style: Style, length: Int, color: Color, has_own_balloon: Bool = false }
   where style.shortest <= length <= style.longest
 
-pub type Design { pieces: List<Piece>, pub readonly given_name: Text = "" }
-  claim @pieces.size == Part.all.size
+// A style's doubling choices, by the name of the set. A set at Auto is left out, so that going back
+// to Auto gives the very same creature.
+pub type Doubling = Map<Text, Twins>
+
+pub type Design {
+  pieces: List<Piece>,
+  doublings: List<Doubling>,
+  pub readonly given_name: Text = "",
+}
+  claim @pieces.size == Part.all.size and @doublings.size == Part.all.size
   claim every i, piece in @pieces { Int(piece.style.part) == i }
 
 // The classic balloon dog, with these pieces in place of its own.
@@ -17,6 +28,7 @@ pub fn Design.new(color: Color, changes: [Piece] = []) -> Design {
       usual(:straight_neck, color), usual(:slim_body, color), usual(:classic_legs, color),
       usual(:no_wings, color), usual(:perky_tail, color),
     ],
+    doublings: List.filled(Part.all.size, Map()),
   }
 
   for piece in changes { design.put(piece) }
@@ -28,12 +40,20 @@ pub fn usual(style: Style, color: Color) -> Piece { Piece { style, length: style
 
 pub fn Design.piece(self, part: Part) -> Piece { @pieces[Int(part)] }
 
+pub fn Design.doubling(self, part: Part) -> Doubling { @doublings[Int(part)] }
+
+pub fn Design.twins(self, part: Part, set: Str) -> Twins {
+  @doublings[Int(part)].get(set) else :auto
+}
+
 fn Design.put(edit self, piece: Piece) { @pieces[Int(piece.style.part)] = piece }
 
 // The new style keeps the part's proportion, so a giraffe's neck stays long.
 pub fn Design.with_style(self, style: Style) -> Design {
   claim result.piece(style.part).style == style
   claim result.piece(style.part).color == @piece(style.part).color
+  claim result.piece(style.part).has_own_balloon == @piece(style.part).has_own_balloon
+  claim result.doubling(style.part).is_empty()
   claim differs_only_in(style.part, result, self)
 
   before = @piece(style.part)
@@ -41,6 +61,7 @@ pub fn Design.with_style(self, style: Style) -> Design {
   length = if is_fresh { style.usual } else { before.length * style.usual / before.style.usual }
   var changed = self
   changed.put(Piece { ..before, style, length: length.clamp(style.shortest, style.longest) })
+  changed.doublings[Int(style.part)] = Map()
   changed
 }
 
@@ -51,7 +72,7 @@ pub fn Design.with_length(self, part: Part, length: Int) -> Design {
     result.piece(part).length == length
   }
 
-  claim differs_only_in(part, result, self)
+  claim differs_only_in(part, result, self) and has_same_choices(result, self)
 
   before = @piece(part)
   var changed = self
@@ -62,10 +83,18 @@ pub fn Design.with_length(self, part: Part, length: Int) -> Design {
 pub spec fn differs_only_in(part: Part, one: Design, other: Design) -> Bool {
   one.given_name == other.given_name
     and every i, piece in one.pieces { i == Int(part) or piece == other.pieces[i] }
+    and every i, doubling in one.doublings { i == Int(part) or doubling == other.doublings[i] }
+}
+
+spec fn has_same_choices(one: Design, other: Design) -> Bool {
+  one.doublings == other.doublings
+    and every i, piece in one.pieces { piece.has_own_balloon == other.pieces[i].has_own_balloon }
 }
 
 // A part that's absent and matched the body goes on matching it, ready for when it's added.
 pub fn Design.with_color(self, part: Part, color: Color) -> Design {
+  claim has_same_choices(result, self)
+
   var changed = self
   for piece in @pieces {
     follows = part == :body and piece.style.is_absent() and piece.color == @piece(:body).color
@@ -76,27 +105,108 @@ pub fn Design.with_color(self, part: Part, color: Color) -> Design {
 }
 
 pub fn Design.all_in(self, color: Color) -> Design {
+  claim has_same_choices(result, self)
+
   Design { ..self, pieces: @pieces.map(piece => Piece { ..piece, color }) }
+}
+
+// The set is one that `anatomy.doublable_sets` lists for the part's style.
+pub fn Design.with_twins(self, part: Part, set: Str, twins: Twins) -> Design {
+  claim result.twins(part, set) == twins
+  claim every other: Text {
+    other == set or result.twins(part, other) == @twins(part, other)
+  }
+
+  claim result.piece(part) == @piece(part) and differs_only_in(part, result, self)
+
+  var doubling = @doubling(part)
+  if twins == :auto { _ = doubling.swap_remove(set) } else { doubling[set] = twins }
+  @with_doubling(part, doubling)
+}
+
+pub fn Design.with_doubling(self, part: Part, doubling: Doubling) -> Design {
+  var changed = self
+  changed.doublings[Int(part)] = doubling
+  changed
+}
+
+pub fn Design.with_own_balloon(self, part: Part, has_own_balloon: Bool) -> Design {
+  var changed = self
+  changed.put(Piece { ..@piece(part), has_own_balloon })
+  changed
+}
+
+pub fn Design.has_choices(self) -> Bool {
+  @pieces.any(piece => piece.has_own_balloon) or @doublings.any(it => not it.is_empty())
+}
+
+pub fn Design.without_choices(self) -> Design {
+  claim not result.has_choices()
+  claim if not @has_choices() { result == self }
+
+  Design {
+    ..self,
+    pieces: @pieces.map(piece => Piece { ..piece, has_own_balloon: false }),
+    doublings: List.filled(Part.all.size, Map()),
+  }
 }
 
 pub fn Design.named(self, name: Str) -> Design { Design { ..self, given_name: name } }
 
-// The pieces as text for a link, such as "snout-10-pink.perky_ears-10-pink.…".
+// The pieces as text for a link, such as "snout-10-pink.perky_ears-10-pink.…". A piece's choices
+// follow its color, as in "spiky_body-9-green-always_body-never_spike-own_balloon". They're sorted,
+// since the repertoire knows a creature by its code.
 pub fn Design.code(self) -> Text {
-  @pieces.map(piece => "{piece.style.name}-{piece.length}-{piece.color.name}").join(".")
+  @pieces
+    .map(piece => {
+      var words = @doubling(piece.style.part).map((set, twins) => word_for(set, twins)).sorted()
+      if piece.has_own_balloon { words.push(own_balloon_word) }
+      "{piece.style.name}-{piece.length}-{piece.color.name}" + words.map(word => "-{word}").join("")
+    })
+    .join(".")
+}
+
+const own_balloon_word = "own_balloon"
+
+fn word_for(set: Str, twins: Twins) -> Text {
+  "{twins.name}_{set.replace(" ", "_").replace("-", "_")}"
 }
 
 pub fn from_code(code: Str) -> Design? {
-  var pieces = List<Piece>()
-  for word in code.split('.') { pieces.push(try read_piece(word)) }
+  var pieces = List<Piece>(), doublings = List<Doubling>()
+  for text in code.split('.') {
+    (piece, doubling) = try read_piece(text)
+    pieces.push(piece)
+    doublings.push(doubling)
+  }
 
   if pieces.map(piece => piece.style.part) != Part.all { return none }
-  Design(:red, changes: pieces)
+  Design { ..Design(:red, changes: pieces), doublings }
 }
 
-fn read_piece(word: Str) -> Piece? {
-  [style_name, digits, color_name] = word.split('-').list() else return none
+fn read_piece(text: Str) -> (Piece, Doubling)? {
+  words = text.split('-').list()
+  [style_name, digits, color_name, ..] = words else return none
   (style, length) = (try Style.from_name(style_name), try digits.to_int())
   if length < style.shortest or length > style.longest { return none }
-  Piece { style, length, color: try Color.from_name(color_name) }
+
+  choices = words[3..]
+  has_own_balloon = choices.has(own_balloon_word)
+  doubling = read_doubling(choices, style)
+
+  // A word that's left over doesn't suit the style, or is a second choice for the same thing.
+  if choices.size != doubling.size + Int(has_own_balloon) { return none }
+  (Piece { style, length, color: try Color.from_name(color_name), has_own_balloon }, doubling)
+}
+
+fn read_doubling(words: [Str], style: Style) -> Doubling {
+  var doubling: Doubling = Map()
+  if words.is_empty() { return doubling }
+  for set in anatomy.doublable_sets(style) {
+    for twins in [Twins.always, Twins.never] {
+      if words.has(word_for(set, twins)) { doubling[set] = twins }
+    }
+  }
+
+  doubling
 }

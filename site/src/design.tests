@@ -1,3 +1,5 @@
+import ./specimens { drawn_design, drawn_with_choices }
+
 const dog_code = "snout-10-red.perky_ears-10-red.no_horns-0-red.straight_neck-9-red."
   + "slim_body-16-red.classic_legs-11-red.no_wings-0-red.perky_tail-10-red"
 
@@ -44,5 +46,36 @@ test "coloring a part changes no other that can be seen, and no style or length"
     } else if chosen != :body or not was.style.is_absent() {
       expect now.color == was.color
     }
+  }
+}
+
+test "a design with choices reads back from its code, and without them has its plain code" (
+  seed: u64,
+) {
+  design = drawn_with_choices(seed)
+  expect from_code(design.code()) == design
+  expect design.without_choices() == drawn_design(seed)
+}
+
+test "a code doesn't depend on the order of her choices, and Auto leaves no trace" {
+  dog = Design(:red).with_style(:pompom_tail)
+  one = dog.with_twins(:tail, "tail", :never).with_twins(:tail, "pom-pom", :always)
+  other = dog.with_twins(:tail, "pom-pom", :always).with_twins(:tail, "tail", :never)
+  expect one == other and one.code() == other.code()
+  expect one.with_own_balloon(:tail, true).code()
+    == "{dog.code()}-always_pom_pom-never_tail-own_balloon"
+  expect one.with_twins(:tail, "tail", :auto).with_twins(:tail, "pom-pom", :auto) == dog
+}
+
+test "a code whose choices don't suit its styles is refused" {
+  doubled = "{dog_code}-always_tail"
+  expect from_code(doubled) == Design(:red).with_twins(:tail, "tail", :always)
+  expect from_code(doubled.replace("perky_tail-10", "fan_tail-28")) is none
+  expect from_code(doubled.replace("perky_tail-10", "no_tail-0")) is none
+  expect from_code(dog_code.replace("legs-11-red", "legs-11-red-never_front_leg")) is none
+  for ending in [
+    "", "always_neck", "auto_tail", "always_tail-never_tail", "own_balloon-own_balloon",
+  ] {
+    expect from_code("{dog_code}-{ending}") is none
   }
 }

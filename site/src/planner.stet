@@ -69,7 +69,7 @@ spec fn is_twin(extra: Bubble, designed: [Bubble]) -> Bool {
 
 spec fn twin_count(extras: [Bubble], index: Int) -> Int { extras.count(it => it.twin_of == index) }
 
-spec fn stands_alone(designed: [Bubble], index: Int) -> Bool {
+pub spec fn stands_alone(designed: [Bubble], index: Int) -> Bool {
   bubble = designed.get(index) else return false
   bubble.from != bubble.to and designed.count(other => other.joins(bubble.from, bubble.to)) == 1
 }
@@ -170,7 +170,7 @@ fn doublable_sets(designed: [Bubble], cluster: [Int], stock: Stock) -> List<List
 }
 
 // Doubling a loop never helps, and doubling one of a pair of legs would make three.
-fn is_single(bubbles: [Bubble], index: Int) -> Bool {
+pub fn is_single(bubbles: [Bubble], index: Int) -> Bool {
   claim result == stands_alone(bubbles, index)
 
   bubble = bubbles[index]

@@ -1,9 +1,10 @@
 // Creatures for tests. A generated list of pieces tends to give a dog in many colors, which is
 // easy to plan, so these change every part and have long stretches of one color.
 import random
+import ./anatomy
 import ./color { Color }
 import ./design { Design, Piece }
-import ./network { Stock }
+import ./network { Stock, Twins }
 import ./parts { Part, Style }
 import ./zoo
 
@@ -19,6 +20,30 @@ pub fn drawn_design(seed: u64) -> Design {
   }
 
   Design(:red, changes: pieces)
+}
+
+// The same creature, with any choice for each set, and some parts on their own balloons.
+pub fn drawn_with_choices(seed: u64) -> Design {
+  var rng = random.new(seed ^ 1), design = drawn_design(seed)
+  for part in Part.all {
+    design = design.with_own_balloon(part, rng.below(5) == 0)
+    for set in anatomy.doublable_sets(design.piece(part).style) {
+      design = design.with_twins(part, set, Twins.all[rng.below(3)])
+    }
+  }
+
+  design
+}
+
+pub fn always_doubled(design: Design) -> Design {
+  var doubled = design
+  for part in Part.all {
+    for set in anatomy.doublable_sets(design.piece(part).style) {
+      doubled = doubled.with_twins(part, set, :always)
+    }
+  }
+
+  doubled
 }
 
 pub fn drawn_stock(seed: u64) -> Stock {
