@@ -351,3 +351,11 @@ pub fn doubling_verdict(doubling: Plan, plain: Plan, is_chosen: Bool) -> Text {
   saving = (plain.balloons.size - doubling.balloons.size).with_noun("balloon", "balloons")
   "Doubling {which} {if is_chosen { "saves" } else { "would save" }} {saving}."
 }
+
+// Says what her choices cost, given how many balloons the creature takes with and without them.
+pub fn choices_verdict(with_choices: Size, without: Size) -> Text {
+  difference = (with_choices - without).abs().with_noun("balloon", "balloons")
+  if with_choices > without { return "Your choices add {difference}." }
+  if with_choices < without { return "Your choices save {difference}." }
+  "Your choices make no difference to the number of balloons."
+}

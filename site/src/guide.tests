@@ -2,7 +2,7 @@ import ./anatomy
 import ./design { Design, Piece, usual }
 import ./network { Stock }
 import ./planner { plan_for }
-import ./specimens { drawn_design }
+import ./specimens { drawn_with_choices, ready_made }
 import ./zoo
 
 fn plan_with(changes: [Piece]) -> Plan {
@@ -77,7 +77,7 @@ test "the verdict counts the doubled bubbles, and the balloons that they save" {
 }
 
 test "there's one notice for each bundle that's split, and no other" (seed: u64, stock: Stock) {
-  plan = plan_for(anatomy.build(drawn_design(seed)).bubbles, stock, :double_a_bubble)
+  plan = plan_for(anatomy.build(drawn_with_choices(seed)).bubbles, stock, :double_a_bubble)
   instructions = instructions_for(plan)
   var split = Set<(Twist, Twist)>()
   for it in instructions {
@@ -87,4 +87,27 @@ test "there's one notice for each bundle that's split, and no other" (seed: u64,
   }
 
   expect split_notices(plan).size == split.size
+}
+
+test "the verdict on doubling leaves out her own twins" {
+  dragon = anatomy.build(ready_made("Dragon").with_twins(:body, "spike", :always)).bubbles
+  doubling = plan_for(dragon, Stock {}, :double_a_bubble)
+  plain = plan_for(dragon, Stock {}, :add_a_balloon)
+  expect doubling_verdict(doubling, plain, false) == "Doubling the head would save 1 balloon."
+}
+
+expect choices_verdict(7, 6) == "Your choices add 1 balloon."
+expect choices_verdict(6, 8) == "Your choices save 2 balloons."
+expect choices_verdict(4, 4) == "Your choices make no difference to the number of balloons."
+
+test "a neck at Always that's too long for one balloon is still doubled, and says what it needs" {
+  dog = Design(:pink).with_length(:neck, 45).with_twins(:neck, "neck", :always)
+  plan = plan_for(anatomy.build(dog).bubbles, Stock { length: 90 }, :double_a_bubble)
+  [one, other] =
+    instructions_for(plan).filter(it => it.step.length == 45) else panic("not two necks")
+  expect one.balloon != other.balloon
+  expect split_notices(plan) == [
+    "The neck and its twin are too long for one balloon, so they're split. "
+      + "Together they need a balloon of 102 cm.",
+  ]
 }

@@ -45,8 +45,9 @@ pub fn plan_for(designed: [Bubble], stock: Stock, remedy: Remedy) -> Plan {
     if bubble.twins == :never { twin_count(extras, i) == 0 }
   }
 
-  claim every i in 0..designed.size {
-    if is_set_at(:always, designed, i) { twin_count(extras, i) == 1 }
+  claim every i, bubble in designed {
+    is_always = every other in designed { not other.matches(bubble) or other.twins == :always }
+    if is_always and can_be_doubled(designed, i) { twin_count(extras, i) == 1 }
   }
 
   // A twin that she didn't ask for is never too long to come from its original's balloon.
@@ -67,19 +68,19 @@ spec fn is_twin(extra: Bubble, designed: [Bubble]) -> Bool {
   extra == Bubble { ..original, twin_of: extra.twin_of }
 }
 
-spec fn twin_count(extras: [Bubble], index: Int) -> Int { extras.count(it => it.twin_of == index) }
+pub spec fn twin_count(extras: [Bubble], index: Int) -> Int {
+  extras.count(it => it.twin_of == index)
+}
 
 pub spec fn stands_alone(designed: [Bubble], index: Int) -> Bool {
   bubble = designed.get(index) else return false
   bubble.from != bubble.to and designed.count(other => other.joins(bubble.from, bubble.to)) == 1
 }
 
-// Whether a bubble's whole set can be doubled, and she has made this choice for it.
-pub spec fn is_set_at(choice: Twins, designed: [Bubble], index: Int) -> Bool {
+// No bubble of its set is a loop, or is designed in a bundle.
+pub spec fn can_be_doubled(designed: [Bubble], index: Int) -> Bool {
   bubble = designed.get(index) else return false
-  every i, other in designed {
-    if other.matches(bubble) { other.twins == choice and stands_alone(designed, i) }
-  }
+  every i, other in designed { not other.matches(bubble) or stands_alone(designed, i) }
 }
 
 fn is_always_doubled(designed: [Bubble], index: Int) -> Bool {

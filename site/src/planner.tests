@@ -3,8 +3,8 @@ import ./color { Color }
 import ./design { Design }
 import ./fewest { are_alike, fewest_balloons, fewest_with_twins }
 import ./network
-import ./parts { Style }
-import ./specimens { drawn_design, drawn_stock, ready_made }
+import ./parts { Part, Style }
+import ./specimens { always_doubled, drawn_design, drawn_stock, drawn_with_choices, ready_made }
 import ./zoo
 
 // Each has its own name, so that no two match.
@@ -145,6 +145,47 @@ test "a part with its own balloon has two twins of its own" {
   expect twins(plan) == [0, 1, 4, 5] and plan.balloons.size == 2
 }
 
+fn lengths_used(plan: Plan) -> List<Int> { plan.balloons.map(it => it.length_used(plan.stock)) }
+
+test "the Dragon and the Reindeer follow her choices" {
+  shunned = plan_of(ready_made("Dragon").with_twins(:body, "spike", :never))
+  expect (shunned.balloons.size, shunned.bubbles.size) == (7, 22)
+
+  wanted = plan_of(ready_made("Dragon").with_twins(:body, "spike", :always), remedy: :add_a_balloon)
+  expect (wanted.balloons.size, wanted.bubbles.size) == (7, 23)
+
+  reindeer = plan_of(ready_made("Reindeer").with_twins(:horns, "inner tine", :never))
+  expect twin_names(reindeer) == ["left outer tine", "right outer tine"]
+  expect reindeer.balloons.size == 4 and plan_of(ready_made("Reindeer")).balloons.size == 4
+}
+
+test "the Dog's two tails come from one balloon, even when it then takes two" {
+  dog = Design(:pink).with_twins(:tail, "tail", :always)
+  for remedy in Remedy.all {
+    expect lengths_used(plan_of(dog, remedy: remedy)) == [149]
+    short = plan_of(dog, stock: Stock { length: 148 }, remedy: remedy)
+    expect (short.balloons.size, short.bubbles.size, balloons_with(short, ["tail"])) == (2, 11, 1)
+  }
+}
+
+test "the Dog's ears take one balloon of their own, and its legs take two" {
+  expect lengths_used(plan_of(Design(:pink).with_own_balloon(:ears, true))) == [113, 32]
+  expect lengths_used(plan_of(Design(:pink).with_own_balloon(:legs, true))) == [85, 34, 34]
+}
+
+test "a part with its own balloon is planned just as if it had a color of its own" (
+  seed: u64,
+  part: Part,
+  stock: Stock,
+  remedy: Remedy,
+) {
+  design = drawn_with_choices(seed).with_own_balloon(part, false)
+  own = plan_of(design.with_own_balloon(part, true), stock: stock, remedy: remedy)
+  black = plan_of(design.with_color(part, :black), stock: stock, remedy: remedy)
+  expect twins(own) == twins(black) and lengths_used(own) == lengths_used(black)
+  expect own.steps().map(step => step.bubble) == black.steps().map(step => step.bubble)
+}
+
 test "each balloon starts where it joins the work so far" {
   far = Bubble { from: 3, to: 2, length: 10, color: :blue }
   near = Bubble { from: 2, to: 1, length: 10, color: :lime }
@@ -234,6 +275,18 @@ test "of a thousand creatures, few get a needless balloon, with doubling or with
   expect with_doubling <= 6532
 }
 
+test "with her choices, even every set at Always, few creatures get a needless balloon" {
+  set_time_limit(120s)
+  var with_choices = 0, all_doubled = 0
+  for seed in u64(0)..300 {
+    (design, stock) = (drawn_with_choices(seed), drawn_stock(seed))
+    with_choices += needless_balloons(plan_of(design, stock: stock))
+    all_doubled += needless_balloons(plan_of(always_doubled(drawn_design(seed)), stock: stock))
+  }
+
+  expect with_choices <= 8 and all_doubled <= 48
+}
+
 // Each bubble hangs from a twist that's already there, so they're all joined, and none is a pair.
 type Branches = List<(SmallTwist, ShortLength)> where 1 <= it.size <= 6
 type ShortLength = Int where 3 <= it <= 24
@@ -259,16 +312,18 @@ test "if doubling one or two bubbles allows a single route, that's what is done"
   }
 }
 
-test "a creature has at most two twins in a stretch of one color, and they save a balloon there" (
+test "the planner adds at most two twins to a stretch, and they save a balloon there" (
   seed: u64,
+  has_choices: Bool,
   stock: Stock,
 ) {
-  bubbles = anatomy.build(drawn_design(seed)).bubbles
+  bubbles =
+    anatomy.build(if has_choices { drawn_with_choices(seed) } else { drawn_design(seed) }).bubbles
   doubling = plan_for(bubbles, stock, :double_a_bubble)
   adding = plan_for(bubbles, stock, :add_a_balloon)
   expect Set.of(twins(doubling)).size == twins(doubling).size
   for cluster in clusters(bubbles, List.filled_by(bubbles.size, i => i)) {
-    count = twins(doubling).count(index => cluster.has(index))
+    count = twins(doubling).count(index => cluster.has(index) and bubbles[index].twins != :always)
     saved = balloons_in(adding, cluster) - balloons_in(doubling, cluster)
     expect count <= 2 and (if count == 0 { saved == 0 } else { saved > 0 })
   }
@@ -285,8 +340,10 @@ test "a later balloon joins on to the work, and from its knot if either end can"
   seed: u64,
   stock: Stock,
   remedy: Remedy,
+  has_choices: Bool,
 ) {
-  plan = plan_for(anatomy.build(drawn_design(seed)).bubbles, stock, remedy)
+  design = if has_choices { drawn_with_choices(seed) } else { drawn_design(seed) }
+  plan = plan_of(design, stock: stock, remedy: remedy)
   var made = Set<Twist>()
   for i, balloon in plan.balloons {
     twists = balloon.steps.flat_map(step => [step.start, step.end])

@@ -7,7 +7,7 @@ import ./design { Design }
 import ./network { Bubble, Stock }
 import ./parts { Part }
 import ./plan { Plan }
-import ./planner { Remedy }
+import ./planner { Remedy, can_be_doubled, twin_count }
 import ./vector { Vector, leftward }
 
 // An inflated bubble is everything within `radius` of its spine. It narrows to a twist at each end.
@@ -30,6 +30,24 @@ pub fn Sculpture.new(
   claim designed.is_prefix_of(result.plan.bubbles)
   claim if remedy == :add_a_balloon {
     every extra in result.plan.bubbles[designed.size..] { extra.twins == :always }
+  }
+
+  // It obeys the choices in the design.
+  spec extras = result.plan.bubbles[designed.size..]
+  claim every i, bubble in designed {
+    match design.twins(bubble.part, bubble.set_name()) {
+      :never => twin_count(extras, i) == 0
+      :always => twin_count(extras, i) == 1 or not can_be_doubled(designed, i)
+      :auto => remedy == :double_a_bubble or twin_count(extras, i) == 0
+    }
+  }
+
+  claim every balloon in result.plan.balloons {
+    every one in balloon.steps {
+      part = result.plan.bubbles[one.bubble].part
+      not design.piece(part).has_own_balloon
+        or every other in balloon.steps { result.plan.bubbles[other.bubble].part == part }
+    }
   }
 
   creature = anatomy.build(design)

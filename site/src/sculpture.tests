@@ -1,6 +1,7 @@
 import math
 import ./design { Piece }
-import ./specimens { busiest, drawn_design, stingiest_stock }
+import ./parts { Style }
+import ./specimens { always_doubled, busiest, drawn_design, drawn_with_choices, stingiest_stock }
 
 // These look only at the shapes that get drawn, and not at the numbers that name the twists.
 fn expect_twistable(model: Sculpture) {
@@ -61,4 +62,21 @@ test "a creature in few colors, with long balloons and twins, can be twisted as 
   remedy: Remedy,
 ) {
   expect_twistable(Sculpture(drawn_design(seed), stock: stock, remedy: remedy))
+}
+
+test "whatever she chooses, the creature can be twisted as its plan says" (
+  seed: u64,
+  stock: Stock,
+  remedy: Remedy,
+) {
+  expect_twistable(Sculpture(drawn_with_choices(seed), stock: stock, remedy: remedy))
+}
+
+test "at either end of its range, every style's twins stand clear of their originals" {
+  style = each(Style.all)
+  for length in [style.shortest, style.longest] {
+    expect_twistable(Sculpture(always_doubled(Design(:red, changes: [
+      Piece { style, length, color: :red },
+    ]))))
+  }
 }

@@ -6,7 +6,7 @@ import ./guide { instructions_for }
 import ./network { Stock, Twist }
 import ./plan { Plan }
 import ./planner { Remedy, plan_for }
-import ./specimens { busiest, drawn_design, stingiest_stock }
+import ./specimens { always_doubled, busiest, drawn_design, drawn_with_choices, stingiest_stock }
 import ./zoo
 
 const alphabet = "A B C D E F G H I J K L M N O P Q R S T U V W X Y Z AA AB AC AD AE AF"
@@ -106,11 +106,12 @@ test "the words alone make the busiest creature, and one whose letters go past Z
     .with_style(:stilts)
     .with_style(:dragon_wings)
   expect anatomy.build(knottiest).twists.size > 26
-  for design in [busiest(), knottiest] {
+  for design in [busiest(), knottiest, always_doubled(busiest()), always_doubled(knottiest)] {
     for remedy in Remedy.all { expect_words_to_make(design, stingiest_stock, remedy) }
   }
 }
 
 test "the words alone make any creature" (seed: u64, stock: Stock, remedy: Remedy) {
   expect_words_to_make(drawn_design(seed), stock, remedy)
+  expect_words_to_make(drawn_with_choices(seed), stock, remedy)
 }
