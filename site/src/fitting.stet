@@ -1,45 +1,74 @@
-// A creature that's trying on styles. The lengths that it remembers are outside its Design, so no
-// link or kept creature can hold them.
-import ./design { Design, differs_only_in }
+// A creature that's trying on styles. The lengths and doubling choices that it remembers are
+// outside its Design, so no link or kept creature can hold them.
+import ./design { Design, Doubling, differs_only_in }
 import ./parts { Part, Style }
 
-// `set_aside` has the length that each style had when it was last swapped for another.
-pub type Fitting { pub readonly design: Design, set_aside: Map<Style, Int> }
-  claim every style, length in @set_aside { style.shortest <= length <= style.longest }
+// What belongs to a style, and not to its part.
+data Fit { length: Int, doubling: Doubling }
 
-// The length that a style last had on this creature, if it has been tried.
-spec fn Fitting.last_length(self, style: Style) -> Int? {
+// `set_aside` has the fit of each style that she has tried, and isn't wearing now.
+pub type Fitting { pub readonly design: Design, set_aside: Map<Style, Fit> }
+  claim every style, fit in @set_aside { style.shortest <= fit.length <= style.longest }
+
+// The fit that a style last had on this creature, if it has been tried.
+spec fn Fitting.last_fit(self, style: Style) -> Fit? {
   worn = @design.piece(style.part)
-  if worn.style == style { worn.length } else { @set_aside.get(style) }
+  if worn.style != style { return @set_aside.get(style) }
+  Fit { length: worn.length, doubling: @design.doubling(style.part) }
 }
 
 pub fn Fitting.new(design: Design) -> Fitting { Fitting { design, set_aside: Map() } }
 
-// The same creature, with other lengths, colors or name.
+// The same creature, with other lengths, colors, choices or name.
 pub fn Fitting.altered_to(self, design: Design) -> Fitting { Fitting { ..self, design } }
 
 pub fn Fitting.with_style(self, style: Style) -> Fitting {
   claim result.design.piece(style.part).style == style
   claim result.design.piece(style.part).color == @design.piece(style.part).color
+  claim result.design.piece(style.part).has_own_balloon == @design.piece(style.part).has_own_balloon
   claim differs_only_in(style.part, result.design, @design)
 
-  // No style that has been tried loses its length, whether it's put on, taken off or neither.
+  // No style that has been tried loses its fit, whether it's put on, taken off or neither.
   claim every tried: Style {
-    if @last_length(tried) is not none { result.last_length(tried) == @last_length(tried) }
+    if @last_fit(tried) is not none { result.last_fit(tried) == @last_fit(tried) }
   }
 
-  // A style that's new takes the part's proportion, and no other comes to count as tried.
-  claim if @last_length(style) is none { result.design == @design.with_style(style) }
+  // A style that's new takes the part's proportion and begins at Auto, and no other comes to count
+  // as tried.
+  claim if @last_fit(style) is none { result.design == @design.with_style(style) }
   claim every other: Style {
-    if other != style and @last_length(other) is none { result.last_length(other) is none }
+    if other != style and @last_fit(other) is none { result.last_fit(other) is none }
   }
 
   worn = @design.piece(style.part)
   var set_aside = @set_aside
-  set_aside[worn.style] = worn.length
+  set_aside[worn.style] = Fit { length: worn.length, doubling: @design.doubling(style.part) }
   swapped = @design.with_style(style)
-  length = set_aside.get(style) else return Fitting { design: swapped, set_aside }
-  Fitting { design: swapped.with_length(style.part, length), set_aside }
+  fit = set_aside.swap_remove(style) else return Fitting { design: swapped, set_aside }
+  design = swapped.with_length(style.part, fit.length).with_doubling(style.part, fit.doubling)
+  Fitting { design, set_aside }
+}
+
+// Whether she has any choice, on the creature or remembered for another style.
+pub fn Fitting.has_choices(self) -> Bool {
+  @design.has_choices() or @set_aside.any((_, fit) => not fit.doubling.is_empty())
+}
+
+pub fn Fitting.without_choices(self) -> Fitting {
+  // No choice is left, and none can come back with a style. Every length is still remembered.
+  claim result.design == @design.without_choices()
+  claim every style: Style {
+    match @last_fit(style) {
+      some(fit) =>
+        result.last_fit(style) is some(now) and now.length == fit.length and now.doubling.is_empty()
+      none => result.last_fit(style) is none
+    }
+  }
+
+  var set_aside = @set_aside
+  for _, edit fit in set_aside { fit.doubling = Map() }
+
+  Fitting { design: @design.without_choices(), set_aside }
 }
 
 // Trying any styles for a part, and coming back, leaves the creature as it was. Each stage comes
@@ -55,7 +84,9 @@ pub proof fn comes_back(stages: [Fitting], part: Part) {
   spec start = stages[0].design
   spec end = stages[stages.size - 1]
   spec own = start.piece(part)
-  claim end.last_length(own.style) == own.length and end.design.piece(part).color == own.color
+  claim end.last_fit(own.style) == stages[0].last_fit(own.style)
+  claim end.design.piece(part).color == own.color
+  claim end.design.piece(part).has_own_balloon == own.has_own_balloon
   claim differs_only_in(part, end.design, start)
   claim if end.design.piece(part).style == own.style { end.design == start }
 
