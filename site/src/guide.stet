@@ -138,7 +138,10 @@ fn reaches(steps: [Step], twist: Twist) -> Bool {
 }
 
 fn title_of(bubble: Bubble) -> Text {
-  name = if bubble.twin_of is none { bubble.name } else { "{bubble.name}, doubled" }
+  capitalized(if bubble.twin_of is none { bubble.name } else { "{bubble.name}, doubled" })
+}
+
+pub fn capitalized(name: Str) -> Text {
   initial = name.first_bytes(1)
   initial.upper_ascii() + name[initial.size..]
 }

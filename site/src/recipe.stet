@@ -1,4 +1,5 @@
 // The instructions: each balloon laid out flat, and then a card for each of its steps.
+import ./choices { ChoicesVerdict }
 import ./guide { Instruction }
 import ./network { Stock }
 import ./options { Options }
@@ -27,6 +28,7 @@ pub view Recipe() {
       <SharingButtons/>
     </header>
     <Options/>
+    <ChoicesVerdict/>
     for i, notice in guide.split_notices(@plan) key i {
       <p class="alert warning split">{notice}</p>
     }

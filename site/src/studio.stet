@@ -4,6 +4,7 @@ import ./design { Design }
 import ./fitting { Fitting }
 import ./guide
 import ./parts { Part, Style }
+import ./planner { Remedy }
 import ./sculpture { Sculpture }
 import ./settings
 import ./zoo
@@ -24,6 +25,17 @@ pub live model = if settings.doubles_bubbles { @with_doubling } else { @without_
 pub live doubling_verdict =
   guide.doubling_verdict(@with_doubling.plan, @without_doubling.plan, settings.doubles_bubbles)
 
+pub live has_choices = @work.has_choices()
+
+// Only a creature that has choices is planned again without them.
+pub live choices_verdict: Text? = if @pieces.has_choices() {
+  remedy: Remedy = if settings.doubles_bubbles { :double_a_bubble } else { :add_a_balloon }
+  without = Sculpture(@pieces.without_choices(), stock: settings.stock, remedy: remedy)
+  guide.choices_verdict(@model.plan.balloons.size, without.plan.balloons.size)
+} else {
+  none
+}
+
 pub live instructions = guide.instructions_for(@model.plan)
 
 var history = undo.History<Fitting>.new()
@@ -39,12 +51,20 @@ pub fn open(part: Part) { @open_part = part }
 // Unlike a change, this leaves nothing to undo.
 pub fn start_from(first: Design) { @work = Fitting(first) }
 
-// Opens another creature, which forgets the lengths of the styles that were tried.
+// Opens another creature, which forgets the lengths and choices of the styles that were tried.
 pub fn switch_to(other: Design) { step_to(Fitting(other)) }
 
 pub fn choose_style(style: Style) { step_to(@work.with_style(style)) }
 
 pub fn change(changed: Design) { step_to(@work.altered_to(changed)) }
+
+// This is a step to undo even if all her choices were remembered ones, and the creature is the
+// same.
+pub fn clear_choices() {
+  @gesture = none
+  @history.record(@work)
+  @work = @work.without_choices()
+}
 
 fn step_to(next: Fitting) {
   @gesture = none

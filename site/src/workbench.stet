@@ -1,6 +1,7 @@
 // The controls that swap, color and stretch the body parts.
 import widgets/tabs
 import ./camera { Frame }
+import ./choices { PartChoices }
 import ./color { Color }
 import ./design { Piece }
 import ./parts { Part, Style }
@@ -30,6 +31,7 @@ pub view Workbench() {
         }
       </div>
       <Swatches piece={@piece}/>
+      <PartChoices style={@piece.style}/>
     </tabs.Panel>
     <h2>"Proportions"</h2>
     <div class="sliders">

@@ -1,0 +1,142 @@
+import test_tabs { BrowserTab, css, open_tab, role }
+
+with test_tabs
+
+fn click_all(tab: BrowserTab, controls: [Text]) {
+  for control in controls { tab.click(control) }
+}
+
+fn open_part(tab: BrowserTab, part: Part) { tab.click(role(:tab, part.label)) }
+
+// Opens an animal, with its choices unfolded.
+fn open_choices(animal: Str, part: Part) -> BrowserTab {
+  tab = open_tab("/")
+  tab.click("Open the {animal}")
+  open_part(tab, part)
+  tab.click(css("summary"))
+  tab
+}
+
+fn tally(tab: BrowserTab) -> Text { tab.texts(css(".tally")).join("") }
+
+fn verdicts(tab: BrowserTab) -> List<Text> { tab.texts(css(".verdict, .choices-verdict p")) }
+
+fn sets(tab: BrowserTab) -> List<Text> {
+  tab.texts(css(".set-name, .set [aria-pressed=true]")).chunks(2).map(it => it.join(" "))
+}
+
+test "each part of the Dragon lists its own sets, all at Auto" {
+  set_time_limit(120s)
+  tab = open_choices("Dragon", :body)
+  expect tally(tab) == "6 balloons · 24 bubbles"
+  expect verdicts(tab) == ["Doubling 3 bubbles saves 2 balloons."]
+  expect sets(tab) == ["Body Auto", "Spike Auto"] and not tab.is_checked("Own balloon")
+  open_part(tab, :wings)
+  expect sets(tab) == ["Wing arm Auto", "Wing top Auto", "Wing edge Auto"]
+  open_part(tab, :legs)
+  expect sets(tab).is_empty() and tab.is_visible("There's nothing to double here.")
+  expect tab.is_enabled("Own balloon") and not tab.is_visible("Clear my choices")
+}
+
+test "the instructions say what her choices add or save, at the same settings" {
+  set_time_limit(120s)
+  tab = open_choices("Dragon", :body)
+  tab.click("Spike: Never")
+  expect tally(tab) == "7 balloons · 22 bubbles"
+  expect verdicts(tab) == ["Doubling the head saves 1 balloon.", "Your choices add 1 balloon."]
+
+  click_all(tab, ["Add a balloon", "Spike: Always"])
+  expect tally(tab) == "7 balloons · 23 bubbles"
+  expect verdicts(tab)
+    == ["Doubling the head would save 1 balloon.", "Your choices save 1 balloon."]
+
+  click_all(tab, ["Double a bubble", "Open the Reindeer", "Horns", "Inner tine: Never"])
+  expect tab.texts(css(".step h4 span")).filter(title => title.ends_with("doubled"))
+    == ["Left outer tine, doubled", "Right outer tine, doubled"]
+  expect tally(tab).starts_with("4 balloons")
+  expect verdicts(tab)[1] == "Your choices make no difference to the number of balloons."
+
+  tab.set_printing(true)
+  expect tab.is_visible(css(".choices-verdict p")) and not tab.is_visible("Clear my choices")
+}
+
+fn lengths_used(tab: BrowserTab) -> List<Text> {
+  tab.texts(css(".sum")).map(sum => Text(sum.words().list()[1]))
+}
+
+test "Own balloon parts the Dog's ears, or its legs, from the rest" {
+  set_time_limit(120s)
+  tab = open_choices("Dog", :ears)
+  tab.click("Own balloon")
+  expect tab.texts(css(".supplies li")) == ["2 pink balloons"]
+    and lengths_used(tab) == ["113", "32"]
+  click_all(tab, ["Own balloon", "Legs", "Own balloon"])
+  expect lengths_used(tab) == ["85", "34", "34"]
+  expect verdicts(tab)[1] == "Your choices add 2 balloons."
+}
+
+fn has_three_choices(tab: BrowserTab) -> Bool {
+  sets(tab) == ["Body Always", "Spike Never"] and tab.is_checked("Own balloon")
+}
+
+test "choices come back with their style, and one Undo takes back clearing them" {
+  set_time_limit(120s)
+  tab = open_choices("Dragon", :body)
+  click_all(tab, ["Body: Always", "Spike: Never", "Own balloon", "Keep it", "Slim"])
+  expect sets(tab) == ["Body Auto"] and tab.is_checked("Own balloon") and tab.is_enabled("Keep it")
+  tab.click("Spiky")
+  expect has_three_choices(tab) and tab.is_disabled("Kept")
+
+  tab.click("Clear my choices")
+  expect tab.address()
+    == "/?animal=jaws-12-lime.no_ears-0-green.unicorn_horn-9-orange."
+      + "straight_neck-19-green.spiky_body-9-green.classic_legs-10-green.dragon_wings-22-orange."
+      + "curly_tail-38-green"
+  expect tab.attribute(css(".shelf .tile", text: "Dragon"), "aria-pressed") == "true"
+  expect verdicts(tab).size == 1
+
+  tab.press("control+z")
+  expect has_three_choices(tab) and tab.is_disabled("Kept")
+}
+
+test "each choice is one step of Undo, and sliders and colors change none" {
+  set_time_limit(120s)
+  tab = open_choices("Dragon", :body)
+  click_all(tab, ["Body: Always", "Spike: Never", "Spike: Never", "Own balloon"])
+  click_all(tab, ["Blue", "Make it blue all over"])
+  tab.type("Body length", "12")
+  expect has_three_choices(tab)
+
+  click_all(tab, ["Undo", "Undo", "Undo", "Undo"])
+  expect sets(tab) == ["Body Always", "Spike Never"] and not tab.is_checked("Own balloon")
+  tab.click("Undo")
+  expect sets(tab) == ["Body Always", "Spike Auto"]
+}
+
+test "a remembered choice can be cleared, which can be undone, and is forgotten as a length is" {
+  set_time_limit(120s)
+  tab = open_choices("Dog", :tail)
+  click_all(tab, ["Tail: Always", "Curly"])
+  expect sets(tab) == ["Tail Auto"]
+  expect verdicts(tab)[1] == "You have choices remembered for other styles."
+
+  (controls, tail) = each(
+    ("Clear my choices", "Tail Auto"),
+    ("Clear my choices, Undo", "Tail Always"),
+    ("Open the Giraffe", "Tail Auto"),
+    ("Open the Giraffe, Undo", "Tail Always"),
+  )
+  for control in controls.split_text(", ") { tab.click(control) }
+  tab.click("Perky")
+  expect sets(tab) == [tail]
+}
+
+test "the choices fit a small phone" {
+  set_time_limit(120s)
+  tab = open_choices("Dragon", :wings)
+  tab.resize(320, 640)
+  click_all(tab, ["Wing edge: Always", "Own balloon"])
+  expect sets(tab) == ["Wing arm Auto", "Wing top Auto", "Wing edge Always"]
+  expect not tab.overflows_horizontally(css("html"))
+  expect tab.bounding_boxes(css(".set button")).all(box => box.height >= 24.0 and box.width >= 44.0)
+}
