@@ -1,4 +1,9 @@
 import test_tabs { BrowserTab, css, open_tab, role }
+import ./camera { Frame, usual_turn }
+import ./design { Design }
+import ./pixels { Canvas }
+import ./scene
+import ./sculpture { Sculpture }
 
 with test_tabs
 
@@ -129,6 +134,66 @@ test "a remembered choice can be cleared, which can be undone, and is forgotten 
   for control in controls.split_text(", ") { tab.click(control) }
   tab.click("Perky")
   expect sets(tab) == [tail]
+}
+
+// Whether the canvas shows both of the pink Dog's tails.
+fn has_two_tails(tab: BrowserTab, canvas: Canvas) -> Bool {
+  model = Sculpture(Design(:pink).with_twins(:tail, "tail", :always))
+  tails = scene.portrait(model, canvas.frame, usual_turn).sausages.filter(it => it.part == :tail)
+  tails.size == 2 and tails.all(tail => {
+    canvas.color_at(tab, tail.spine[tail.spine.size - 1]) == :pink
+  })
+}
+
+fn tile(position: Int) -> Canvas {
+  frame = Frame { width: 260.0, height: 200.0, margin: 18.0 }
+  Canvas { selector: ".repertoire li:nth-child({position}) canvas", frame }
+}
+
+test "the Dog with two tails is a creature of its own, in the portrait and in the repertoire" {
+  set_time_limit(120s)
+  tab = open_choices("Dog", :tail)
+  frame = Frame { width: 1500.0, height: 1000.0, margin: 95.0 }
+  portrait = Canvas { selector: "#portrait", frame }
+  expect not has_two_tails(tab, portrait)
+  click_all(tab, ["Keep it", "Tail: Always", "Keep it"])
+  expect has_two_tails(tab, portrait)
+  expect tally(tab) == "1 balloon · 11 bubbles" and lengths_used(tab) == ["149"]
+
+  tab.reload()
+  expect tab.count(css(".repertoire .tile")) == 2 and tab.is_disabled("Kept")
+  expect has_two_tails(tab, tile(1)) and not has_two_tails(tab, tile(2))
+
+  tab.click(css(".repertoire li:nth-child(1) .remove"))
+  expect tab.count(css(".repertoire .tile")) == 1 and tab.is_enabled("Keep it")
+}
+
+test "a link has her choices, and can't be read with a style that they don't suit" {
+  set_time_limit(120s)
+  tab = open_choices("Dog", :tail)
+  click_all(tab, ["Tail: Always", "Copy link"])
+  link = "/?{(tab.copied() else "").cut('?').1 else ""}"
+
+  friend = open_tab(link, browser: "friend")
+  open_part(friend, :tail)
+  friend.click(css("summary"))
+  expect sets(friend) == ["Tail Always"] and tally(friend) == "1 balloon · 11 bubbles"
+
+  friend.visit(link.replace("perky_tail-10", "fan_tail-28"))
+  expect friend.is_visible("That link's creature couldn't be read, so here's a dog.")
+  expect tally(friend) == "1 balloon · 10 bubbles"
+}
+
+test "a repertoire from before there were choices opens whole, with none" {
+  set_time_limit(120s)
+  code = "snout-10-red.perky_ears-10-red.no_horns-0-red.straight_neck-31-red."
+    + "spiky_body-9-red.stilts-20-red.no_wings-0-red.perky_tail-10-red"
+  tab = open_tab("/")
+  tab.store(:local, "repertoire", `{"entries":[{"name":"Rex","code":"` + code + `"}]}`)
+  tab.reload()
+  tab.click("Open the Rex")
+  expect tab.count(css(".repertoire .alert, .choices-verdict")) == 0 and tab.is_disabled("Kept")
+  expect tab.address() == "/?animal={code}&name=Rex"
 }
 
 test "the choices fit a small phone" {

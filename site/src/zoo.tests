@@ -16,3 +16,7 @@ test "a surprise has one or two colors" (seed: u64) {
   design = surprise(seed)
   expect Set.of(Part.all.map(part => design.piece(part).color)).size <= 2
 }
+
+test "ready-made animals and surprises have no choices" (seed: u64) {
+  expect not surprise(seed).has_choices() and not animals.any(it => it.design.has_choices())
+}
