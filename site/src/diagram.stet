@@ -2,7 +2,7 @@
 import ./camera { Camera, Frame, Point }
 import ./guide { Instruction }
 import ./plan { Step }
-import ./scene { Finish, Label, LabelKind, Sausage, Scene, Trail }
+import ./scene { Finish, Label, LabelKind, Sausage, Scene, Trail, knot_radius }
 import ./sculpture { Sculpture }
 
 // Places that are this many radians apart round a spiral are spread evenly.
@@ -28,10 +28,29 @@ pub fn of_routes(model: Sculpture, take portrait: Scene) -> Scene {
       portrait.labels.push(moved_clear(label, portrait.labels))
     }
 
-    portrait.trails.push(Trail { color: balloon.color, points })
+    portrait.trails.push(Trail { color: balloon.color, knot: points[0], points })
   }
 
+  spread_knots(edit portrait.trails, portrait.labels)
   portrait
+}
+
+// Moves each knot clear of the numbers and the other knots, as if it were a small round label.
+fn spread_knots(edit trails: List<Trail>, labels: [Label]) {
+  var taken: List<Label> = labels
+  for edit trail in trails {
+    disk = Label {
+      kind: :number,
+      text: "o",
+      at: trail.knot,
+      points_to: trail.knot,
+      size: knot_radius,
+    }
+
+    moved = moved_clear(disk, taken)
+    trail.knot = moved.at
+    taken.push(moved)
+  }
 }
 
 // The point that's nearest the middle of a spine, among those that have the most room for a label.

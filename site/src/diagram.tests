@@ -3,7 +3,9 @@ import ./design { Design, Piece, usual }
 import ./guide { instructions_for }
 import ./network { Stock, Twist }
 import ./planner { Remedy }
-import ./specimens { busiest, drawn_design }
+import ./specimens {
+  always_doubled, busiest, drawn_design, drawn_with_choices, ready_made, stingiest_stock,
+}
 import ./zoo
 
 const frame = Frame { width: 440.0, height: 350.0, margin: 20.0 }
@@ -101,6 +103,47 @@ test "from any side, every number on the route map can be read" (seed: u64, degr
 test "the busiest creature's numbers can be read all the way round" {
   model = Sculpture(busiest())
   for degrees in 0..360 by 5 {
+    expect_readable_numbers(model, F64(degrees) * math.pi / 180.0)
+  }
+}
+
+fn expect_every_knot_to_show(model: Sculpture, turn: F64) {
+  map = of_routes(model, scene.portrait(model, stage_frame, turn))
+  expect map.trails.size == model.plan.balloons.size
+  for i, trail in map.trails {
+    knot = trail.knot
+    expect knot_radius < knot.x < stage_frame.width - knot_radius
+    expect knot_radius < knot.y < stage_frame.height - knot_radius
+    expect map.trails[..i].all(other => (other.knot - knot).length() >= 2.0 * knot_radius)
+    for label in map.labels {
+      across = max(0.0, (label.at.x - knot.x).abs() - (label.half_width() - label.size))
+      expect across.hypot(label.at.y - knot.y) >= label.size + knot_radius
+    }
+  }
+}
+
+test "the Dragon's six knots all show, each at its own twist or right beside it" {
+  model = Sculpture(ready_made("Dragon"))
+  expect_every_knot_to_show(model, camera.usual_turn)
+  trails = of_routes(model, scene.portrait(model, stage_frame, camera.usual_turn)).trails
+  gaps = trails.map(trail => (trail.knot - trail.points[0]).length())
+  expect gaps.size == 6 and gaps.count(gap => gap == 0.0) == 4
+  expect gaps.all(gap => gap < 2.5 * knot_radius)
+}
+
+test "from any side, no knot is hidden by another or by a number" (
+  seed: u64,
+  stock: Stock,
+  degrees: Degrees,
+) {
+  model = Sculpture(drawn_with_choices(seed), stock: stock)
+  expect_every_knot_to_show(model, F64(degrees) * math.pi / 180.0)
+}
+
+test "with every set at Always, the busiest creature's knots and numbers show all the way round" {
+  model = Sculpture(always_doubled(busiest()), stock: stingiest_stock)
+  for degrees in 0..360 by 5 {
+    expect_every_knot_to_show(model, F64(degrees) * math.pi / 180.0)
     expect_readable_numbers(model, F64(degrees) * math.pi / 180.0)
   }
 }

@@ -3,16 +3,25 @@ import browser
 import math { pi }
 import ./camera { Point }
 import ./gloss { Pen, fill_disk, ink, stroke_line }
-import ./scene { Label, Trail }
+import ./scene { Label, Trail, knot_radius }
 
 const amber = "#ffc531"
 
-pub fn paint_trail(pen: Pen, trail: Trail) {
-  color = gloss.shade(trail.color, F64(30 - trail.color.lightness))
-  stroke_line(pen, trail.points, 13.0, "white")
-  stroke_line(pen, trail.points, 7.0, color)
-  fill_disk(pen, trail.points[0], 14.0, color)
+pub fn paint_trails(pen: Pen, trails: [Trail]) {
+  for trail in trails {
+    line = [trail.knot] + trail.points
+    stroke_line(pen, line, 13.0, "white")
+    stroke_line(pen, line, 7.0, color_of(trail))
+  }
+
+  // The knots come last, so that no later line covers one.
+  for trail in trails {
+    fill_disk(pen, trail.knot, knot_radius, "white")
+    fill_disk(pen, trail.knot, knot_radius - 3.0, color_of(trail))
+  }
 }
+
+fn color_of(trail: Trail) -> Text { gloss.shade(trail.color, F64(30 - trail.color.lightness)) }
 
 pub fn paint_labels(pen: Pen, labels: [Label]) {
   // Each label is written once, in its own words. No test can read a canvas's text.

@@ -33,8 +33,7 @@ pub fn paint(pen: Pen, scene: Scene) {
 
   for sausage in scene.sausages { paint_sausage(pen, sausage) }
 
-  for trail in scene.trails { lettering.paint_trail(pen, trail) }
-
+  lettering.paint_trails(pen, scene.trails)
   lettering.paint_labels(pen, scene.labels)
 
   // The rest goes behind what has been painted, so it's taken from front to back.

@@ -65,8 +65,11 @@ pub fn Label.kept_within(self, frame: Frame) -> Label {
 // An eye is a disk on the side of the face, so it's seen `squashed` along the angle `facing`.
 pub data Eye { center: Point, radius: F64, facing: F64, squashed: F64 }
 
-// The route of one balloon, from its knot to its end.
-pub data Trail { color: Color, points: List<Point> }
+// The route of one balloon, from its first twist to its end. Its knot is drawn at that twist, or
+// nearby if there's no room there.
+pub data Trail { color: Color, points: List<Point>, knot: Point }
+
+pub const knot_radius = 17.0
 
 pub data Shadow { spots: List<Point>, radius: F64, blur: F64, strength: F64 }
 

@@ -168,3 +168,21 @@ test "the arrow keys turn the creature, each undoing the other" {
   tab.press("right")
   expect not tab.is_visible("Turn it back")
 }
+
+test "Routes paints a dark knot for each of the Dragon's six balloons" {
+  set_time_limit(120s)
+  tab = open_tab("/")
+  for control in ["Open the Dragon", "Routes"] { tab.click(control) }
+  model = Sculpture(zoo.animals[1].design)
+  trails = diagram.of_routes(model, scene.portrait(model, frame, usual_turn)).trails
+  expect trails.size == 6
+
+  // A line is only 7 wide, so it can't cover all of these.
+  around = [Point { x: 9.0 }, Point { x: -9.0 }, Point { y: 9.0 }, Point { y: -9.0 }]
+  for trail in trails {
+    for pixel in easel.pixels(tab, around.map(offset => trail.knot + offset)) {
+      expect pixel.a == 255 and max(pixel.r, pixel.g) < 170
+      expect (pixel.r > pixel.g) == (trail.color == :orange)
+    }
+  }
+}
