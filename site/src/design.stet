@@ -10,11 +10,11 @@ pub data Piece { style: Style, length: Int, color: Color, has_own_balloon: Bool 
 
 // A style's doubling choices, by the name of the set. A set at Auto is left out, so that going back
 // to Auto gives the very same creature.
-pub type Doubling = Map<Text, Twins>
+pub type DoublingChoices = Map<Text, Twins>
 
 pub type Design {
   pieces: List<Piece>,
-  doublings: List<Doubling>,
+  doublings: List<DoublingChoices>,
   pub readonly given_name: Text = "",
 }
   claim @pieces.size == Part.all.size and @doublings.size == Part.all.size
@@ -40,7 +40,7 @@ pub fn usual(style: Style, color: Color) -> Piece { Piece { style, length: style
 
 pub fn Design.piece(self, part: Part) -> Piece { @pieces[Int(part)] }
 
-pub fn Design.doubling(self, part: Part) -> Doubling { @doublings[Int(part)] }
+pub fn Design.doubling(self, part: Part) -> DoublingChoices { @doublings[Int(part)] }
 
 pub fn Design.twins(self, part: Part, set: Str) -> Twins {
   @doublings[Int(part)].get(set) else :auto
@@ -124,7 +124,7 @@ pub fn Design.with_twins(self, part: Part, set: Str, twins: Twins) -> Design {
   @with_doubling(part, doubling)
 }
 
-pub fn Design.with_doubling(self, part: Part, doubling: Doubling) -> Design {
+pub fn Design.with_doubling(self, part: Part, doubling: DoublingChoices) -> Design {
   var changed = self
   changed.doublings[Int(part)] = doubling
   changed
@@ -173,7 +173,7 @@ fn word_for(set: Str, twins: Twins) -> Text {
 }
 
 pub fn from_code(code: Str) -> Design? {
-  var pieces = List<Piece>(), doublings = List<Doubling>()
+  var pieces = List<Piece>(), doublings = List<DoublingChoices>()
   for text in code.split('.') {
     (piece, doubling) = try read_piece(text)
     pieces.push(piece)
@@ -184,7 +184,7 @@ pub fn from_code(code: Str) -> Design? {
   Design { ..Design(:red, changes: pieces), doublings }
 }
 
-fn read_piece(text: Str) -> (Piece, Doubling)? {
+fn read_piece(text: Str) -> (Piece, DoublingChoices)? {
   words = text.split('-').list()
   [style_name, digits, color_name, ..] = words else return none
   (style, length) = (try Style.from_name(style_name), try digits.to_int())
@@ -199,8 +199,8 @@ fn read_piece(text: Str) -> (Piece, Doubling)? {
   (Piece { style, length, color: try Color.from_name(color_name), has_own_balloon }, doubling)
 }
 
-fn read_doubling(words: [Str], style: Style) -> Doubling {
-  var doubling: Doubling = Map()
+fn read_doubling(words: [Str], style: Style) -> DoublingChoices {
+  var doubling: DoublingChoices = Map()
   if words.is_empty() { return doubling }
   for set in anatomy.doublable_sets(style) {
     for twins in [Twins.always, Twins.never] {

@@ -1,10 +1,10 @@
 // A creature that's trying on styles. The lengths and doubling choices that it remembers are
 // outside its Design, so no link or kept creature can hold them.
-import ./design { Design, Doubling, differs_only_in }
+import ./design { Design, DoublingChoices, differs_only_in }
 import ./parts { Part, Style }
 
 // What belongs to a style, and not to its part.
-data Fit { length: Int, doubling: Doubling }
+data Fit { length: Int, doubling: DoublingChoices }
 
 // `set_aside` has the fit of each style that she has tried, and isn't wearing now.
 pub type Fitting { pub readonly design: Design, set_aside: Map<Style, Fit> }

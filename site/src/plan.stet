@@ -86,14 +86,11 @@ spec fn is_alongside(bubble: Bubble, step: Step) -> Bool {
 }
 
 spec fn bundle_fits(step: Step, bubbles: [Bubble], stock: Stock) -> Bool {
-  4
-      + bubbles.sum(it => if is_alongside(it, step) {
-        it.length + stock.twist_allowance
-      } else {
-        0
-      })
-      + 4
-    <= stock.length
+  4 + length_alongside(step, bubbles, stock) + 4 <= stock.length
+}
+
+spec fn length_alongside(step: Step, bubbles: [Bubble], stock: Stock) -> Int {
+  bubbles.sum(it => if is_alongside(it, step) { it.length + stock.twist_allowance } else { 0 })
 }
 
 // A suggestion for the next step. It can be wrong in any way without harming the plan.
@@ -108,6 +105,8 @@ pub fn Plan.new(bubbles: [Bubble], stock: Stock, routes: [List<Move>]) -> Plan {
 
   var draft = Draft(bubbles, stock)
   for route in routes {
+    invariant every it in draft.balloons { has_whole_bundles(it.steps, bubbles, stock) }
+
     var trial = copy draft, may_continue = false
     for move in route {
       trial.add(move, may_continue)
@@ -117,7 +116,17 @@ pub fn Plan.new(bubbles: [Bubble], stock: Stock, routes: [List<Move>]) -> Plan {
     if trial.balloons.all(balloon => balloon.splits_no_bundle(bubbles, stock)) { draft = trial }
   }
 
-  for index in 0..bubbles.size { draft.add_with_bundle(index) }
+  for index in 0..bubbles.size {
+    invariant every it in draft.balloons { has_whole_bundles(it.steps, bubbles, stock) }
+
+    draft.add_with_bundle(index)
+  }
+
+  prove every it in draft.balloons {
+    every made in 1..=it.steps.size { left_after(it.steps[..made], stock) >= 4 }
+  } by {
+    leaves_enough(it.steps, stock)
+  }
 
   Plan { bubbles: draft.bubbles, stock: draft.stock, balloons: draft.balloons }
 }
@@ -160,22 +169,100 @@ fn Draft.add(edit self, move: Move, may_continue: Bool) {
   @is_made[move.bubble] = true
 }
 
-// The balloon goes to and fro between the bundle's two twists.
+// Makes a bubble that's still missing on a new balloon, with the rest of its bundle if that fits.
 fn Draft.add_with_bundle(edit self, index: Int) {
+  proved require every balloon in @balloons { has_whole_bundles(balloon.steps, @bubbles, @stock) }
+  claim every balloon in @balloons { has_whole_bundles(balloon.steps, @bubbles, @stock) }
+  claim @bubbles == old @bubbles and @stock == old @stock
+  claim every i, was_made in old @is_made {
+    if was_made or i == index { @is_made[i] }
+  }
+
   if @is_made[index] { return }
   first = @bubbles[index]
-  if not first.stays_with(first, @bubbles, @stock) { return @add(Move { bubble: index }, false) }
+  if not first.stays_with(first, @bubbles, @stock) {
+    prove every step: Step {
+      if is_true_to(step, @bubbles) and step.bubble == index {
+        has_whole_bundles([step], @bubbles, @stock)
+      }
+    } by {
+      same_bundle(step, first, @bubbles, @stock)
+    }
+
+    return @add(Move { bubble: index }, false)
+  }
+
+  // A balloon that had made any of the bundle would have made this bubble too.
+  prove every balloon in @balloons {
+    every step in balloon.steps { not is_alongside(first, step) }
+  } by {
+    makes_none_beside(self, balloon, index)
+  }
+
+  prove every i, other in @bubbles { not (@is_made[i] and first.lies_beside(other)) }
+
+  @balloons.push(bundle_balloon(first, @bubbles, @stock))
+  @is_made = List.filled_by(@bubbles.size, i => @is_made[i] or first.lies_beside(@bubbles[i]))
+}
+
+// A balloon that goes to and fro between the two twists of a bubble's bundle.
+fn bundle_balloon(first: Bubble, bubbles: [Bubble], stock: Stock) -> Balloon {
+  proved require bubbles.has(first) and not first.is_loop()
+  claim every i, bubble in bubbles {
+    result.steps.count(step => step.bubble == i) == Int(first.lies_beside(bubble))
+  }
+
+  claim every step in result.steps {
+    is_true_to(step, bubbles) and first.lies_beside(bubbles[step.bubble])
+  }
+
+  claim length_needed(result.steps, stock) == first.bundle_needs(bubbles, stock)
 
   var steps = List<Step>(), start = first.from
-  for i, bubble in @bubbles {
+  for i, bubble in bubbles {
+    invariant every j, other in bubbles {
+      steps.count(step => step.bubble == j) == Int(j < i and first.lies_beside(other))
+    }
+
+    invariant steps.sum(step => step.length) + steps.size * stock.twist_allowance + 8
+      == first.bundle_needs(bubbles[..i], stock)
+    invariant first.touches(start) and (steps.is_empty() or steps[steps.size - 1].end == start)
+
     if not first.lies_beside(bubble) { continue }
     end = if start == first.from { first.to } else { first.from }
     steps.push(step_for(i, bubble, start, end))
-    @is_made[i] = true
     start = end
   }
 
-  @balloons.push(Balloon { color: first.color, steps })
+  Balloon { color: first.color, steps }
+}
+
+// If a whole balloon fits, so does every beginning of it.
+proof fn leaves_enough(steps: [Step], stock: Stock) {
+  require length_needed(steps, stock) <= stock.length
+  claim every made in 1..=steps.size { left_after(steps[..made], stock) >= 4 }
+
+  if steps.size > 0 { leaves_enough(steps[..steps.size - 1], stock) }
+}
+
+// Bubbles of one bundle agree on what it needs.
+proof fn same_bundle(step: Step, first: Bubble, bubbles: [Bubble], stock: Stock) {
+  claim if is_alongside(first, step) {
+    bundle_fits(step, bubbles, stock) == (first.bundle_needs(bubbles, stock) <= stock.length)
+  }
+}
+
+proof fn makes_none_beside(draft: Draft, balloon: Balloon, index: Int) {
+  require 0 <= index < draft.bubbles.size and not draft.is_made[index]
+  require draft.balloons.has(balloon)
+    and has_whole_bundles(balloon.steps, draft.bubbles, draft.stock)
+  require draft.bubbles[index].bundle_needs(draft.bubbles, draft.stock) <= draft.stock.length
+  claim every step in balloon.steps { not is_alongside(draft.bubbles[index], step) }
+
+  prove every step in balloon.steps { step.bubble != index }
+  prove every step in balloon.steps { not is_alongside(draft.bubbles[index], step) } by {
+    same_bundle(step, draft.bubbles[index], draft.bubbles, draft.stock)
+  }
 }
 
 fn step_for(index: Int, bubble: Bubble, start: Twist, end: Twist) -> Step {
@@ -211,6 +298,10 @@ fn Balloon.can_take(self, step: Step, stock: Stock) -> Bool {
 }
 
 fn Balloon.splits_no_bundle(self, bubbles: [Bubble], stock: Stock) -> Bool {
+  claim if result and @steps.all(step => is_true_to(step, bubbles)) {
+    has_whole_bundles(@steps, bubbles, stock)
+  }
+
   for step in @steps {
     for index, other in bubbles {
       is_needed = bubbles[step.bubble].stays_with(other, bubbles, stock)

@@ -46,8 +46,9 @@ pub fn plan_for(designed: [Bubble], stock: Stock, remedy: Remedy) -> Plan {
   }
 
   claim every i, bubble in designed {
-    is_always = every other in designed { not other.matches(bubble) or other.twins == :always }
-    if is_always and can_be_doubled(designed, i) { twin_count(extras, i) == 1 }
+    if is_set_at_always(bubble, designed) and can_be_doubled(designed, i) {
+      twin_count(extras, i) == 1
+    }
   }
 
   // A twin that she didn't ask for is never too long to come from its original's balloon.
@@ -56,9 +57,13 @@ pub fn plan_for(designed: [Bubble], stock: Stock, remedy: Remedy) -> Plan {
   }
 
   // Her own twins are there from the start, so the search takes them for designed pairs.
-  wanted = with_twins(designed, indexes(designed).filter(i => is_always_doubled(designed, i)))
+  hers = her_doubling(designed)
+  wanted = with_twins(designed, hers)
   proposal = propose(wanted, stock, remedy)
-  bubbles = with_twins(wanted, if remedy == :add_a_balloon { [] } else { proposal.doubled })
+  proof allowed_without_hers(proposal.doubled, designed, wanted, stock)
+
+  bubbles =
+    with_twins(designed, if remedy == :add_a_balloon { hers } else { hers + proposal.doubled })
   Plan(bubbles, stock, in_working_order(bubbles, proposal.routes))
 }
 
@@ -83,18 +88,76 @@ pub spec fn can_be_doubled(designed: [Bubble], index: Int) -> Bool {
   every i, other in designed { not other.matches(bubble) or stands_alone(designed, i) }
 }
 
+// Whether the planner may add a twin for each of these.
+spec fn is_allowed(doubled: [Int], designed: [Bubble], stock: Stock) -> Bool {
+  has_whole_sets(doubled, designed) and every index in doubled {
+    stands_alone(designed, index)
+      and designed[index].twins == :auto
+      and has_room_for_twin(designed[index], stock)
+  }
+}
+
+spec fn has_whole_sets(doubled: [Int], designed: [Bubble]) -> Bool {
+  every i, one in designed {
+    every j, other in designed {
+      if one.matches(other) { doubled.count(it => it == i) == doubled.count(it => it == j) }
+    }
+  }
+}
+
+// What the planner may double once her twins are there, it may double without them.
+proof fn allowed_without_hers(doubled: [Int], designed: [Bubble], wanted: [Bubble], stock: Stock) {
+  require designed.is_prefix_of(wanted) and is_allowed(doubled, wanted, stock)
+  require every extra in wanted[designed.size..] { extra.twins == :always }
+  claim is_allowed(doubled, designed, stock)
+
+  prove wanted == designed + wanted[designed.size..]
+  prove every index in doubled { 0 <= index < designed.size }
+  prove every index in doubled { stands_alone(designed, index) }
+}
+
+// The bubbles of each set that she has put at Always.
+fn her_doubling(designed: [Bubble]) -> List<Int> {
+  claim every i in result { stands_alone(designed, i) and designed[i].twins == :always }
+  claim every i, bubble in designed {
+    result.count(it => it == i)
+      == Int(is_set_at_always(bubble, designed) and can_be_doubled(designed, i))
+  }
+
+  claim has_whole_sets(result, designed)
+
+  indexes(designed).filter(index => is_always_doubled(designed, index))
+}
+
+spec fn is_set_at_always(bubble: Bubble, designed: [Bubble]) -> Bool {
+  bubble.twins == :always
+    and every other in designed { not other.matches(bubble) or other.twins == :always }
+}
+
 fn is_always_doubled(designed: [Bubble], index: Int) -> Bool {
+  claim result == (is_set_at_always(designed[index], designed) and can_be_doubled(designed, index))
+
   designed[index].twins == :always
     and set_of(designed, index).all(i => designed[i].twins == :always and is_single(designed, i))
 }
 
 fn set_of(designed: [Bubble], index: Int) -> List<Int> {
+  claim every i, bubble in designed {
+    result.count(it => it == i) == Int(bubble.matches(designed[index]))
+  }
+
+  claim every i in result { 0 <= i < designed.size }
+
   indexes(designed).filter(i => designed[i].matches(designed[index]))
 }
 
 fn indexes(bubbles: [Bubble]) -> List<Int> { List.filled_by(bubbles.size, index => index) }
 
 fn with_twins(designed: [Bubble], doubled: [Int]) -> List<Bubble> {
+  claim every i in 0..designed.size {
+    twin_count(result[designed.size..], i) == doubled.count(it => it == i)
+  }
+
   designed + doubled.map(index => Bubble { ..designed[index], twin_of: index })
 }
 
@@ -102,7 +165,7 @@ fn with_twins(designed: [Bubble], doubled: [Int]) -> List<Bubble> {
 type Proposal { doubled: List<Int> = [], routes: List<Route> = [] }
 
 fn propose(designed: [Bubble], stock: Stock, remedy: Remedy) -> Proposal {
-  claim every index in result.doubled { stands_alone(designed, index) }
+  claim is_allowed(result.doubled, designed, stock)
 
   var whole = Proposal {}
   for cluster in clusters(designed, indexes(designed)) {
@@ -132,11 +195,9 @@ type Doubling { bubbles: List<Int>, patience: Int }
 
 // The doublings that are worth trying, from the empty one up, by how much balloon they take.
 fn doublings(designed: [Bubble], cluster: [Int], stock: Stock, most: Int) -> List<Doubling> {
-  claim every doubling in result {
-    every index in doubling.bubbles { stands_alone(designed, index) }
-  }
+  claim every doubling in result { is_allowed(doubling.bubbles, designed, stock) }
 
-  var options = unions(doublable_sets(designed, cluster, stock), most)
+  var options = unions(designed, cluster, stock, most)
   options.sort_by(option => length_of(designed, option, stock))
 
   var worthwhile = List<Doubling>(), odd_counts = List<Int>()
@@ -153,7 +214,9 @@ fn doublings(designed: [Bubble], cluster: [Int], stock: Stock, most: Int) -> Lis
 }
 
 // The cluster's sets of matching bubbles, leaving out any that the planner may not double.
-fn doublable_sets(designed: [Bubble], cluster: [Int], stock: Stock) -> List<List<Int>> {
+fn auto_sets(designed: [Bubble], cluster: [Int], stock: Stock) -> List<List<Int>> {
+  claim every set in result { is_allowed(set, designed, stock) }
+
   candidates = cluster.filter(
     index => designed[index].twins == :auto
       and is_single(designed, index)
@@ -183,9 +246,11 @@ fn has_room_for_twin(bubble: Bubble, stock: Stock) -> Bool {
 }
 
 // The ways to take whole sets, with no more than `most` bubbles in all.
-fn unions(sets: [List<Int>], most: Int) -> List<List<Int>> {
+fn unions(designed: [Bubble], cluster: [Int], stock: Stock, most: Int) -> List<List<Int>> {
+  claim every union in result { is_allowed(union, designed, stock) }
+
   var found: List<List<Int>> = [[]]
-  for set in sets {
+  for set in auto_sets(designed, cluster, stock) {
     larger = found.filter(union => union.size + set.size <= most).map(union => union + set)
     found.append(larger)
   }

@@ -1,7 +1,7 @@
 // The finished animal in space, as its plan would make it. Every picture is drawn from this.
 import ./anatomy
 import ./color { Color }
-import ./creature { Creature, radius }
+import ./creature { Creature, follows_choices, radius }
 import ./curves { Line }
 import ./design { Design }
 import ./network { Bubble, Stock }
@@ -52,6 +52,11 @@ pub fn Sculpture.new(
 
   creature = anatomy.build(design)
   plan = planner.plan_for(creature.bubbles, stock, remedy)
+  prove every bubble in plan.bubbles { follows_choices(bubble, design) }
+  prove every balloon in plan.balloons {
+    every step in balloon.steps { step.owner == plan.bubbles[step.bubble].owner }
+  }
+
   var tubes = List<Tube>()
   for index in 0..plan.bubbles.size { tubes.push(tube_for(creature, plan.bubbles, index)) }
 
