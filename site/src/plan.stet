@@ -260,9 +260,6 @@ proof fn makes_none_beside(draft: Draft, balloon: Balloon, index: Int) {
   claim every step in balloon.steps { not is_alongside(draft.bubbles[index], step) }
 
   prove every step in balloon.steps { step.bubble != index }
-  prove every step in balloon.steps { not is_alongside(draft.bubbles[index], step) } by {
-    same_bundle(step, draft.bubbles[index], draft.bubbles, draft.stock)
-  }
 }
 
 fn step_for(index: Int, bubble: Bubble, start: Twist, end: Twist) -> Step {

@@ -112,8 +112,6 @@ proof fn allowed_without_hers(doubled: [Int], designed: [Bubble], wanted: [Bubbl
   claim is_allowed(doubled, designed, stock)
 
   prove wanted == designed + wanted[designed.size..]
-  prove every index in doubled { 0 <= index < designed.size }
-  prove every index in doubled { stands_alone(designed, index) }
 }
 
 // The bubbles of each set that she has put at Always.
