@@ -28,7 +28,8 @@ only in Chromium.
   the balloon length and the twist allowance to match your own balloons and hands.
 - A plan needn't use the very fewest balloons. To keep the sliders quick, the search gives up after
   at most 300 dead ends, and tries again with one more balloon. About 1 to 3 in 100 busy creatures
-  get a balloon too many, rarely two, or a twin that they could do without.
+  get a balloon too many, or a twin that they could do without. With every set at Always, about 1 in
+  6 gets a balloon too many, and a few get two.
 - **Keep it** adds a creature to your repertoire, which stays in this browser and has no export. A
   browser that's killed can lose the last minute's saves.
 - If the repertoire can't be read, or some of its creatures can't, a notice there says so, and isn't
@@ -55,17 +56,21 @@ only in Chromium.
 - *Matching bubbles* belong to one part, and have the same name apart from "left" and "right". The
   planner doubles a whole set or none of it, and adds at most two twins to a stretch. So it never
   doubles a set of three or more, such as a spiky body's.
-- In Routes, every balloon's knot shows, even where several are tied at one twist.
+- In Routes, every balloon's knot shows. One that another knot or a number would hide sits nearby.
 
 ## Your choices
 
-- Each part lists its sets that can be doubled. **Auto** leaves a set to the planner, and **Never**
-  gives it no twins. **Always** gives each of its bubbles one twin, even with "Add a balloon", and
-  those don't count toward the planner's two. Loops and designed bundles offer no choice.
-- **Own balloon** plans a part as if no other had its color. It may take several balloons.
+Each part has these under its colors, folded away in **Doubling and balloons**.
+
+- It lists its sets that can be doubled. **Auto** leaves a set to the planner, and **Never** gives
+  it no twins. **Always** gives each of its bubbles one twin, even with "Add a balloon", and those
+  don't count toward the planner's two. Loops and designed bundles offer no choice.
+- **Own balloon** plans a part as if no other had its color. It may take several balloons. Like its
+  color, it's kept but can't be changed while the part is None.
 - The sentence about what doubling saves counts only the planner's twins, with your choices in force
-  either way. Another says what your choices add or save, against the same creature and settings
-  with none. **Clear my choices** removes them all, remembered ones too.
+  either way. Another, which is printed, says what your choices add or save, against the same
+  creature and settings with none. **Clear my choices**, beside it, removes them all, remembered
+  ones too. It's there even if those are the only ones.
 - Choices are part of the creature, so links, the address, the repertoire, "Kept" and tiles follow
   them. Each choice, and clearing, is one step of Undo. Ready-made animals and surprises have none,
   and a creature with none has the link that it always had. A link whose choices don't suit its
@@ -73,6 +78,9 @@ only in Chromium.
 - Sliders and colors change no choice. Own balloon stays with its part through a change of style, as
   its color does. Doubling choices belong to the style. They begin at Auto, and are remembered and
   forgotten just as its length is.
+- In a link, a part's choices follow its color, as in `spiky_body-9-green-never_spike-own_balloon`.
+- A creature with choices is planned once more, without them. In Chromium, a slider's move on the
+  busiest creature took about 100 ms with every set at Always (55 bubbles), and 75 ms with none.
 
 ## The rules
 
@@ -90,7 +98,12 @@ The plan:
 - A balloon's bubbles are all its own color, so a new color always starts a new balloon.
 - A plan has the creature's bubbles, unchanged, and any more are exact twins of them. A loop is
   never doubled, and nor is a bubble that shares both its twists with another. With "Add a balloon"
-  there are no twins.
+  the only twins are those at Always.
+- A bundle that fits on one balloon is never split, and the planner adds no twin that's too long to
+  fit beside its original. That a creature's bundles are each of one part and color is only tested.
+- No set of matching bubbles is partly doubled. A set at Never has no twins, and each bubble of one
+  at Always has exactly one. A part with Own balloon shares no balloon with another part. Which
+  bubbles make up a set, and which sets a style offers, is only tested.
 
 The words:
 
@@ -102,6 +115,8 @@ The words:
 - "Fold it beside bubble N" names an earlier bubble that runs between the same two twists.
 - The balloons to take list each of the plan's colors once, with how many balloons it has of that
   color. The lengths in a balloon's heading are its own, and add up.
+- A bundle that's too long gets a notice with the length that it needs, and a plan with no such
+  bundle has no notice. How the notice names the bundle is only tested.
 
 The pictures and the design:
 
@@ -112,9 +127,11 @@ The pictures and the design:
   grows in Twist along, too.
 - Each label's own text is passed, once, to the few lines that write on the canvas.
 - Choosing a style or moving a slider changes no other part, and no color.
-- Choosing a style loses no length of a style that has been tried. Trying any styles for a part and
-  coming back, with no other change, leaves the creature as it was. Which controls keep those
-  lengths, and which forget them, is only tested.
+- Sliders and colors change no choice. A change of style keeps Own balloon, and a style that hasn't
+  been tried begins at Auto. Clearing leaves no choice, on the creature or remembered.
+- Choosing a style loses no length or doubling choice of a style that has been tried. Trying any
+  styles for a part and coming back, with no other change, leaves the creature as it was. Which
+  controls keep those, and which forget them, is only tested.
 
 The proofs stop at those lists and sentences. They don't cover where anything is drawn, the rest of
 the painting, or which plan a view shows. They also say nothing of a call that panics.
@@ -125,25 +142,28 @@ slider, and the creature with the most twists.
 
 **These are only tested:**
 
-- That plans use few balloons. A balloon for every bubble would keep all of the rules above. A slow,
-  exact solver in [fewest.tests](site/src/fewest.tests) is the judge. Each ready-made animal gets
-  the fewest balloons for its bubbles at every setting. The search stops after a fixed effort, so
-  with "Add a balloon", 12 of 1,000 drawn creatures get one more than they need, and one gets two
-  more. A test fails if that rises.
+- That plans use few balloons. A balloon for every bundle and every other bubble would keep all of
+  the rules above. A slow, exact solver in [fewest.tests](site/src/fewest.tests) is the judge. Each
+  ready-made animal gets the fewest balloons for its bubbles at every setting. The search stops
+  after a fixed effort, so with "Add a balloon", 19 of 1,000 drawn creatures get one more than they
+  need. Of 300, those with drawn choices get 8 needless balloons in all, and those with every set at
+  Always get 48. A test fails if any of that rises.
 - That a stretch of one color is made as a single route whenever it can be, by doubling if that's
-  allowed. A stretch has at most two twins, of different bubbles, and only if it then takes fewer
-  balloons than with "Add a balloon".
+  allowed. The planner adds at most two twins to a stretch, of different bubbles, and only if it
+  then takes fewer balloons than with "Add a balloon".
+- That a part with Own balloon is planned just as if it had a color of its own, and the sentences
+  about what doubling and your choices save.
 - That the right bubbles are doubled. At the usual settings, the solver finds no better choice and
   no spare twin for any dog with two parts swapped, or for 1,000 surprises. Busier creatures and
-  other settings can miss: the 1,000 drawn ones get 24 needless balloons and 14 needless twins in
+  other settings can miss: the 1,000 drawn ones get 21 needless balloons and 13 needless twins in
   all. A test fails if their balloons rise.
 - That each balloon joins on to the work so far.
 - That the words make the creature. In [twister.tests](site/src/twister.tests) a model of the
   entertainer follows the sentences alone. That also covers the order of the letters, the steps'
   titles, and whether a loop is pinched or folded.
 - That each part becomes the right bubbles in its chosen color, which are drawn at their lengths and
-  meet at their twists, that labels and routes are in the right places, and that no label covers
-  another.
+  meet at their twists, that labels and routes are in the right places, and that no label or knot
+  covers another.
 - What reaches the screen. Page tests read back the Dog's and the Dragon's instructions, and sample
   the pixels of portraits, step pictures and labels. They see that a label has text, but can't read
   it.
@@ -157,8 +177,8 @@ portrait can pass through each other where real ones would be pushed aside.
 ## Choices that the brief left open
 
 - A step makes one bubble. A loop, such as a wing, is one bubble that's locked at its own start.
-- A doubled bubble shows in the portrait, and has a step of its own. At most two are doubled in
-  each stretch of one color, and never a loop or one of a pair that lies side by side.
+- A doubled bubble shows in the portrait, and has a step of its own. The planner doubles at most two
+  in each stretch of one color, and never a loop or one of a pair that lies side by side.
 - A slider sets a part's main bubble, such as each bead of a beaded neck. Small trimmings, such as
   a nose or a paw, keep their size.
 - The eyes are drawn on with a pen, so they aren't bubbles.
@@ -173,7 +193,7 @@ All of it is in site/src.
 | Creatures | color, parts, design, fitting, zoo, anatomy, creature, curves, vector, sculpture |
 | Pictures | camera, scene and diagram say what to paint. picture, gloss and lettering paint it |
 | State | studio, settings, repertoire, sketches |
-| Views | app, stage, workbench, shelf, recipe, options, strip, walkthrough, sharing |
+| Views | app, stage, workbench, choices, shelf, recipe, options, strip, walkthrough, sharing |
 | Only for tests | specimens draws creatures, fewest and twister judge their plans, and pixels reads a canvas |
 
 It uses Stet's look, icons, tabs, dialog, toasts, tooltips, shortcuts and undo. It leaves
