@@ -82,6 +82,31 @@ Each part has these under its colors, folded away in **Doubling and balloons**.
 - A creature with choices is planned once more, without them. In Chromium, a slider's move on the
   busiest creature took about 100 ms with every set at Always (55 bubbles), and 75 ms with none.
 
+## Offcuts
+
+**Use offcuts** is beside the balloon length. It's off by default, and is saved with your other
+settings, so it's no part of a link or of "Kept". While it's off, every balloon is a new one.
+
+- A balloon's *offcut* is the spare length that's trimmed after it's tied off. In order, each balloon
+  is made from the shortest earlier offcut of its color that's at least as long as it uses, with its
+  own knot and tie-off. On a tie, it's that of the lowest-numbered balloon. What's left is then this
+  balloon's offcut. A balloon with no offcut that it can use is a new one.
+- You're never sent for an offcut that isn't there yet, is too short, or has been used.
+- A part with **Own balloon** takes no other part's offcut, and gives no other part its own. Its
+  balloons can use each other's.
+- A balloon's preparation says which offcut to take. Its heading gives that length, and its strip
+  ends there, at the usual scale. The balloon that gives it ends by saying to keep what's left.
+  Twist along and printouts say the same.
+- The balloons to take count only new ones, and a last item counts any offcuts. The count over the
+  portrait, and the sentences about what's saved or added, count every numbered balloon.
+- Routes, twins, steps and balloon numbers don't change, and no plan is rearranged to leave better
+  offcuts.
+
+**A question for the owner:** may a part with Own balloon share offcuts with other parts? The ticket
+goes by color alone, and doesn't name Own balloon. That promises a part that shares no balloon with
+another, as if no other had its color, so for now the promise wins. The Dog with Own balloon for its
+ears takes 2 pink balloons, though its 32 cm of ears would fit the 37 cm that the first one leaves.
+
 ## The rules
 
 A creature is a network of bubbles that are joined at twists. A search suggests routes through it,
