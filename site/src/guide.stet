@@ -1,6 +1,7 @@
 // Puts a plan into words: a numbered instruction for each step, with letters for the twists.
 import ./color { Color }
 import ./network { Bubble, Stock, Twist, knot_allowance, tie_off_allowance }
+import ./offcuts { Source }
 import ./plan { Balloon, Plan, Step }
 
 // A loop this short is a pinch twist.
@@ -193,13 +194,20 @@ fn letter(index: Size) -> Text {
   if index < 26 { last } else { letter(index / 26 - 1) + last }
 }
 
-pub fn Instruction.wording(self) -> Text {
-  // It says where a balloon's knot goes, and when the balloon is finished.
+// The source is that of the step's balloon.
+pub fn Instruction.wording(self, source: Source) -> Text {
+  // It says where a balloon's knot goes, and when the balloon is finished. She's told to keep
+  // what's left just when another balloon is made from it.
   spec knot = if @is_attached { "Tie the knot into {@start}. " } else { "The knot is {@start}. " }
+  spec tie_off = match source.kept_for {
+    some(taker) => " Tie off, and keep what's left for balloon {taker}."
+    none => " Tie off, and trim what's left."
+  }
+
   claim result
     == (if @starts_balloon { knot } else { "" })
       + @twisting()
-      + (if @ends_balloon { " Tie off, and trim what's left." } else { "" })
+      + (if @ends_balloon { tie_off } else { "" })
 
   opening = match (@starts_balloon, @is_attached) {
     (false, _) => ""
@@ -207,7 +215,12 @@ pub fn Instruction.wording(self) -> Text {
     (true, true) => "Tie the knot into {@start}. "
   }
 
-  closing = if @ends_balloon { " Tie off, and trim what's left." } else { "" }
+  closing = match (@ends_balloon, source.kept_for) {
+    (false, _) => ""
+    (true, none) => " Tie off, and trim what's left."
+    (true, some(taker)) => " Tie off, and keep what's left for balloon {taker}."
+  }
+
   "{opening}{@twisting()}{closing}"
 }
 
@@ -250,54 +263,70 @@ fn Instruction.twisting(self) -> Text {
 }
 
 // Twisting pushes air along the balloon, so only the bubbles' own length is blown up.
-pub fn preparation(balloon: Balloon) -> Text {
+pub fn preparation(balloon: Balloon, source: Source) -> Text {
   spec air = balloon.steps.sum(step => step.length)
-  claim result == "Inflate about {air} cm, leave the rest flat, and knot it."
+  spec fetching = match source.offcut_of {
+    some(giver) => "Take the {source.length} cm offcut of balloon {giver}. "
+    none => ""
+  }
 
-  "Inflate about {balloon.steps.sum(step => step.length)} cm, leave the rest flat, and knot it."
+  claim result == fetching + "Inflate about {air} cm, leave the rest flat, and knot it."
+
+  bubbles = balloon.steps.sum(step => step.length)
+  inflating = "Inflate about {bubbles} cm, leave the rest flat, and knot it."
+  giver = source.offcut_of else return inflating
+  "Take the {source.length} cm offcut of balloon {giver}. {inflating}"
 }
 
 // Shows where a balloon's length goes.
-pub fn arithmetic(balloon: Balloon, stock: Stock) -> Text {
+pub fn arithmetic(balloon: Balloon, source: Source, stock: Stock) -> Text {
   // The four amounts add up to the total that's shown.
   spec air = balloon.steps.sum(step => step.length)
   spec slack = balloon.steps.size * stock.twist_allowance
   claim result
-    == "Uses {air + slack + 4 + 4} of {stock.length} cm: "
+    == "Uses {air + slack + 4 + 4} of {source.length} cm: "
       + "{air} for bubbles, {slack} for twists, 4 for the knot and 4 to tie off."
 
   bubbles = balloon.steps.sum(step => step.length)
   twists = balloon.steps.size * stock.twist_allowance
-  "Uses {balloon.length_used(stock)} of {stock.length} cm: "
+  "Uses {balloon.length_used(stock)} of {source.length} cm: "
     + "{bubbles} for bubbles, {twists} for twists, "
     + "{knot_allowance} for the knot and {tie_off_allowance} to tie off."
 }
 
 // How many balloons of each color to take from the bag, in the order they're first needed.
-pub fn supplies(plan: Plan) -> List<(Color, Int)> {
-  // A color is listed once, with the number of balloons that the plan has of it.
+pub fn supplies(sources: [Source]) -> List<(Color, Int)> {
+  // A color is listed once, with the number of new balloons that the plan has of it.
   claim every (color, count) in result {
-    count > 0 and count == plan.balloons.count(balloon => balloon.color == color)
+    count > 0 and count == sources.count(it => it.is_new() and it.color == color)
   }
 
-  claim every balloon in plan.balloons { result.count(((color, _)) => color == balloon.color) == 1 }
+  claim every source in sources {
+    if source.is_new() { result.count(((color, _)) => color == source.color) == 1 }
+  }
 
   // She never runs out, and takes none that she doesn't need.
-  claim result.sum(((_, count)) => count) == plan.balloons.size
+  claim result.sum(((_, count)) => count) == sources.count(it => it.is_new())
 
   var counts = Map<Color, Int>()
-  for i, balloon in plan.balloons {
+  for i, source in sources {
     invariant every color: Color {
-      (counts.get(color) else 0) == plan.balloons[..i].count(it => it.color == color)
+      (counts.get(color) else 0) == sources[..i].count(it => it.is_new() and it.color == color)
     }
 
     invariant every _, count in counts { count > 0 }
-    invariant counts.values().sum() == i
+    invariant counts.values().sum() == sources[..i].count(it => it.is_new())
 
-    counts.get_or_insert(balloon.color, 0) += 1
+    if source.is_new() { counts.get_or_insert(source.color, 0) += 1 }
   }
 
   counts.map((color, count) => (color, count))
+}
+
+// The last of the things to take, if any offcut is used.
+pub fn offcut_tally(sources: [Source]) -> Text? {
+  count = sources.count(it => not it.is_new())
+  if count == 0 { none } else { count.with_noun("offcut", "offcuts") }
 }
 
 // A sentence for each bundle that's too long for one balloon.

@@ -1,6 +1,7 @@
 import ./anatomy
 import ./design { Design, Piece, usual }
 import ./network { Stock }
+import ./offcuts { sources_for }
 import ./planner { plan_for }
 import ./specimens { drawn_with_choices, ready_made }
 import ./zoo
@@ -9,8 +10,11 @@ fn plan_with(changes: [Piece]) -> Plan {
   plan_for(anatomy.build(Design(:red, changes: changes)).bubbles, Stock {}, :double_a_bubble)
 }
 
-fn lines(plan: Plan) -> List<Text> {
-  instructions_for(plan).map(it => "{it.title} {it.step.length}: {it.wording()}")
+fn lines(plan: Plan, uses_offcuts: Bool = false) -> List<Text> {
+  sources = sources_for(plan, uses_offcuts)
+  instructions_for(plan).map(it => {
+    "{it.title} {it.step.length}: {it.wording(sources[it.balloon - 1])}"
+  })
 }
 
 expect [0, 25, 26, 27, 52].map(index => letter(index)).join(" ") == "A Z AA AB BA"
@@ -36,7 +40,7 @@ test "wings of another color are tied in at the shoulders" {
     "Left wing 48: Tie the knot into D. Fold it into a loop, and lock it at D.",
     "Right wing 48: Fold it into a loop, and lock it at D. Tie off, and trim what's left.",
   ]
-  expect supplies(plan) == [(Color.red, 1), (Color.blue, 1)]
+  expect supplies(sources_for(plan, false)) == [(Color.red, 1), (Color.blue, 1)]
 }
 
 test "a horn of another color is tied in at the head, and its tip is a new twist" {
@@ -110,4 +114,25 @@ test "a neck at Always that's too long for one balloon is still doubled, and say
     "The neck and its twin are too long for one balloon, so they're split. "
       + "Together they need a balloon of 102 cm.",
   ]
+}
+
+test "the Reindeer's third balloon is made from an offcut, and leaves one for the fourth" {
+  plan = plan_for(anatomy.build(ready_made("Reindeer")).bubbles, Stock {}, :add_a_balloon)
+  sources = sources_for(plan, true)
+  expect supplies(sources) == [(Color.brown, 1), (Color.yellow, 1), (Color.red, 1)]
+  expect offcut_tally(sources) == "3 offcuts" and offcut_tally(sources_for(plan, false)) is none
+  expect preparation(plan.balloons[2], sources[2])
+    == "Take the 103 cm offcut of balloon 2. Inflate about 11 cm, leave the rest flat, and knot it."
+  expect arithmetic(plan.balloons[2], sources[2], plan.stock)
+    == "Uses 21 of 103 cm: 11 for bubbles, 2 for twists, 4 for the knot and 4 to tie off."
+  expect lines(plan, uses_offcuts: true)
+      .filter_map(it => it.cut_text("Tie off, and ").1.map(end => Text(end)))
+    == [
+      "keep what's left for balloon 6.",
+      "keep what's left for balloon 3.",
+      "keep what's left for balloon 4.",
+      "trim what's left.",
+      "trim what's left.",
+      "trim what's left.",
+    ]
 }

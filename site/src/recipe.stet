@@ -1,7 +1,9 @@
 // The instructions: each balloon laid out flat, and then a card for each of its steps.
+import icons { Icon }
 import ./choices { ChoicesVerdict }
 import ./guide { Instruction }
 import ./network { Stock }
+import ./offcuts { Source }
 import ./options { Options }
 import ./picture { Picture }
 import ./plan { Balloon }
@@ -18,11 +20,14 @@ pub view Recipe() {
     <header>
       <h2>"How to twist the {studio.name}"</h2>
       <ul class="supplies" aria-label="Balloons to take">
-        for (color, count) in guide.supplies(@plan) key color {
+        for (color, count) in guide.supplies(studio.sources) key color {
           <li>
             <i style.background-color="hsl({color.hue} {color.saturation}% {color.lightness}%)"></i>
             {count.with_noun("{color.name} balloon", "{color.name} balloons")}
           </li>
+        }
+        if guide.offcut_tally(studio.sources) is some(tally) {
+          <li><Icon name={icons.scissors}/>{tally}</li>
         }
       </ul>
       <SharingButtons/>
@@ -34,30 +39,35 @@ pub view Recipe() {
     }
     <div class="balloons">
       for i, balloon in @plan.balloons key i {
-        <BalloonSteps number={i + 1} balloon={balloon} stock={@plan.stock}/>
+        <BalloonSteps
+          number={i + 1}
+          balloon={balloon}
+          source={studio.sources[i]}
+          stock={@plan.stock}
+        />
       }
     </div>
   </section>
 }
 
-view BalloonSteps(number: Int, balloon: Balloon, stock: Stock) {
+view BalloonSteps(number: Int, balloon: Balloon, source: Source, stock: Stock) {
   // Balloons with few steps share a row.
   <article class="balloon panel" style.flex-basis="{max(2, balloon.steps.size) * 224 + 30}px">
     <header>
       <h3>"Balloon {number}: {balloon.color.name}"</h3>
-      <p class="sum">{guide.arithmetic(balloon, stock)}</p>
+      <p class="sum">{guide.arithmetic(balloon, source, stock)}</p>
     </header>
-    <p class="preparation">{guide.preparation(balloon)}</p>
-    <Strip balloon={balloon} stock={stock}/>
+    <p class="preparation">{guide.preparation(balloon, source)}</p>
+    <Strip balloon={balloon} source={source} stock={stock}/>
     <ol>
       for instruction in studio.instructions if instruction.balloon == number {
-        <Card instruction={instruction}/>
+        <Card instruction={instruction} source={source}/>
       }
     </ol>
   </article>
 }
 
-view Card(instruction: Instruction) {
+view Card(instruction: Instruction, source: Source) {
   <li class="step">
     <button
       class="plain"
@@ -70,6 +80,6 @@ view Card(instruction: Instruction) {
       <span class="step-number">{instruction.number}</span>
       <h4><span>{instruction.title}</span>" "<b>"{instruction.step.length} cm"</b></h4>
     </div>
-    <p>{instruction.wording()}</p>
+    <p>{instruction.wording(source)}</p>
   </li>
 }

@@ -1,10 +1,12 @@
 import ./network { Stock, knot_allowance, tie_off_allowance }
+import ./offcuts { Source }
 import ./plan { Balloon }
 
-// The balloon laid out straight and to scale, with a gap for each twist's allowance.
-pub view Strip(balloon: Balloon, stock: Stock, featured: Int? = none) {
+// The balloon laid out straight and to scale, with a gap for each twist's allowance. The whole
+// width stands for a new balloon, so an offcut ends short of it.
+pub view Strip(balloon: Balloon, source: Source, stock: Stock, featured: Int? = none) {
   live color = balloon.color
-  live spare = stock.length - balloon.length_used(stock)
+  live spare = source.length - balloon.length_used(stock)
   live percent = 100.0 / F64(stock.length)
 
   <div

@@ -3,6 +3,7 @@ import extra/undo
 import ./design { Design }
 import ./fitting { Fitting }
 import ./guide
+import ./offcuts
 import ./parts { Part, Style }
 import ./planner { Remedy }
 import ./sculpture { Sculpture }
@@ -37,6 +38,7 @@ pub live choices_verdict: Text? = if @pieces.has_choices() {
 }
 
 pub live instructions = guide.instructions_for(@model.plan)
+pub live sources = offcuts.sources_for(@model.plan, false)
 
 var history = undo.History<Fitting>.new()
 

@@ -78,6 +78,7 @@ view LargeStep(instruction: Instruction) {
   task finish_for_paper { window.on_beforeprint(_ => @growth = 1.0) }
 
   balloon = @plan.balloons.get(instruction.balloon - 1) else return
+  source = studio.sources[instruction.balloon - 1]
 
   <p class="whereabouts">
     "Step {instruction.number} of {studio.instructions.size} · "
@@ -85,10 +86,10 @@ view LargeStep(instruction: Instruction) {
   </p>
   <h2>"{instruction.title}: {instruction.step.length} cm"</h2>
   <Picture scene={diagram.partly_grown(@picture, @growth)} aria-hidden="true"/>
-  <Strip balloon={balloon} stock={@plan.stock} featured={instruction.step.bubble}/>
+  <Strip balloon={balloon} source={source} stock={@plan.stock} featured={instruction.step.bubble}/>
   <p class="wording">
-    if instruction.starts_balloon { "{guide.preparation(balloon)} " }
-    {instruction.wording()}
+    if instruction.starts_balloon { "{guide.preparation(balloon, source)} " }
+    {instruction.wording(source)}
   </p>
 }
 
