@@ -16,18 +16,28 @@ pub view Options() {
       </div>
     </div>
     <p class="verdict">{studio.doubling_verdict}</p>
-    <label class="slider">
-      <span>"Balloon length"</span>
-      <output>"{settings.stock.length} cm"</output>
-      <input
-        type="range"
-        aria-label="Balloon length"
-        min="90"
-        max="160"
-        value={settings.stock.length}
-        on.input={settings.set_balloon_length(value)}
-      />
-    </label>
+    <div class="length">
+      <label class="slider">
+        <span>"Balloon length"</span>
+        <output>"{settings.stock.length} cm"</output>
+        <input
+          type="range"
+          aria-label="Balloon length"
+          min="90"
+          max="160"
+          value={settings.stock.length}
+          on.input={settings.set_balloon_length(value)}
+        />
+      </label>
+      <label class="offcuts">
+        <input
+          type="checkbox"
+          checked={settings.uses_offcuts}
+          on.change={settings.set_offcuts(checked)}
+        />
+        "Use offcuts"
+      </label>
+    </div>
     <label class="slider">
       <span>"Each twist takes"</span>
       <output>"{settings.stock.twist_allowance} cm"</output>

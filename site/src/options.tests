@@ -1,4 +1,4 @@
-import test_tabs { BrowserTab, css, open_tab }
+import test_tabs { BrowserTab, css, open_tab, wait }
 
 with test_tabs
 
@@ -83,4 +83,38 @@ test "a strip stays to scale when the balloon's length and the twist allowance c
   expect (tab.bounding_boxes(css(".strip .twist"))[6].width / pixels_per_cm).is_near(4.0, 0.1)
   expect (tab.bounding_box(css(".strip .tie-off")).width / pixels_per_cm).is_near(4.0, 0.1)
   expect (tab.bounding_box(css(".strip .spare")).width / pixels_per_cm).is_near(3.0, 0.1)
+}
+
+test "Use offcuts is remembered, and changes neither the link nor Kept" {
+  set_time_limit(120s)
+  tab = open_tab("/")
+  for control in ["Open the Dragon", "Keep it"] { tab.click(control) }
+  link = tab.address()
+  expect not tab.is_checked("Use offcuts")
+  tab.click("Use offcuts")
+  wait(1s)
+  expect tab.address() == link and tab.is_disabled("Kept")
+
+  tab.reload()
+  expect tab.is_checked("Use offcuts") and tab.is_visible("1 offcut")
+  expect tab.address() == link and tab.is_disabled("Kept")
+}
+
+test "settings from before there were offcuts open as they were, with the box unchecked" {
+  tab = open_tab("/")
+  tab.store(:local, "settings", `{"balloon_length":140,"twist_allowance":3,"doubles_bubbles":true}`)
+  tab.reload()
+  expect tab.value("Balloon length") == "140" and tab.value("Each twist takes") == "3"
+  expect not tab.is_checked("Use offcuts")
+}
+
+test "Use offcuts stays beside the balloon length, in a window of any width" {
+  set_time_limit(120s)
+  tab = open_tab("/")
+  for width in [320, 600, 800, 1280] {
+    tab.resize(width, 800)
+    (slider, box) = (tab.bounding_box("Balloon length"), tab.bounding_box("Use offcuts"))
+    expect 0.0 < box.x - (slider.x + slider.width) < 30.0 and box.y.is_near(slider.y, 15.0)
+    expect not tab.overflows_horizontally(css("html"))
+  }
 }

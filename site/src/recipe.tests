@@ -111,3 +111,84 @@ test "a plump body that's too long for one balloon says what it needs, on paper 
   tab.set_printing(true)
   expect tab.is_visible(notice)
 }
+
+fn headings(tab: BrowserTab) -> List<Text> { tab.texts(css(".sum")).map(it => Text(it.cut(':').0)) }
+
+test "with offcuts, the Dragon's horn leaves enough for a wing, on paper too" {
+  set_time_limit(120s)
+  tab = open_dragon()
+  tab.click("Use offcuts")
+  expect tab.texts(css(".tally, .verdict"))
+    == ["6 balloons · 24 bubbles", "Doubling 3 bubbles saves 2 balloons."]
+  for is_printing in [false, true] {
+    tab.set_printing(is_printing)
+    expect tab.texts(css(".supplies li"))
+      == ["1 lime balloon", "2 orange balloons", "2 green balloons", "1 offcut"]
+    expect cards_of(tab, 2) == [
+      "5 | Horn 9 cm | Tie the knot into C. Measure from C, and twist to make E. "
+        + "Tie off, and keep what's left for balloon 5.",
+    ]
+    expect tab.texts(css(".preparation"))[4..] == [
+      "Take the 131 cm offcut of balloon 2. Inflate about 79 cm, leave the rest flat, and knot it.",
+      "Inflate about 79 cm, leave the rest flat, and knot it.",
+    ]
+    expect headings(tab)[4..] == ["Uses 93 of 131 cm", "Uses 93 of 150 cm"]
+    expect cards_of(tab, 5)[2].ends_with("Tie off, and trim what's left.")
+    expect tab.is_visible("1 offcut") and tab.is_visible(tab.texts(css(".preparation"))[4])
+  }
+}
+
+test "an offcut can fit exactly, and one that's a centimeter short isn't used or listed" {
+  set_time_limit(120s)
+  tab = open_dragon()
+  tab.click("Use offcuts")
+  tab.type("Balloon length", "112")
+  expect headings(tab)[4] == "Uses 93 of 93 cm"
+  expect tab.texts(css(".preparation"))[4].starts_with("Take the 93 cm offcut of balloon 2. ")
+  tab.type("Balloon length", "111")
+  expect tab.texts(css(".supplies li"))
+    == ["1 lime balloon", "3 orange balloons", "2 green balloons"]
+  expect not tab.has_text(css(".balloons"), "offcut") and not tab.has_text(css(".balloons"), "keep")
+}
+
+test "the Dragon that's green all over takes three balloons and two offcuts" {
+  set_time_limit(120s)
+  tab = open_dragon()
+  for control in ["Use offcuts", "Body", "Make it green all over"] { tab.click(control) }
+  expect tab.texts(css(".supplies li")) == ["3 green balloons", "2 offcuts"]
+  expect headings(tab)[3..5] == ["Uses 28 of 37 cm", "Uses 83 of 96 cm"]
+}
+
+test "an offcut's strip is at a new balloon's scale, and ends at its own length" {
+  set_time_limit(120s)
+  tab = open_dragon()
+  tab.click("Use offcuts")
+  tab.click("Enlarge step 19")
+  wait(1s)
+  for place in [".balloon:nth-of-type(5)", "dialog"] {
+    (strip, spare) =
+      (tab.bounding_box(css("{place} .strip")), tab.bounding_box(css("{place} .spare")))
+    pixels_per_cm = strip.width / 150.0
+    expect ((spare.x - strip.x) / pixels_per_cm).is_near(93.0, 0.1)
+    expect ((spare.x + spare.width - strip.x) / pixels_per_cm).is_near(131.0, 0.1)
+  }
+}
+
+test "an animal that uses no offcut has the same instructions either way" {
+  set_time_limit(120s)
+  tab = open_tab("/")
+  tab.click("Open the {each("Dog", "Giraffe", "Bunny")}")
+  before = tab.texts(css(".supplies, .balloon"))
+  tab.click("Use offcuts")
+  expect tab.is_checked("Use offcuts") and tab.texts(css(".supplies, .balloon")) == before
+}
+
+test "unchecking Use offcuts brings back the instructions as they were" {
+  set_time_limit(120s)
+  tab = open_dragon()
+  before = tab.texts(css(".supplies, .balloon"))
+  tab.click("Use offcuts")
+  expect tab.texts(css(".supplies, .balloon")) != before
+  tab.click("Use offcuts")
+  expect tab.texts(css(".supplies, .balloon")) == before
+}

@@ -7,6 +7,7 @@ data Settings is Json {
   balloon_length: BalloonLength = 150,
   twist_allowance: TwistAllowance = 2,
   doubles_bubbles: Bool = true,
+  uses_offcuts: Bool = false,
 }
 
 live saved = storage.slot("settings", Settings {})
@@ -17,6 +18,7 @@ pub live stock = Stock {
 }
 
 pub live doubles_bubbles = @saved.value.doubles_bubbles
+pub live uses_offcuts = @saved.value.uses_offcuts
 
 pub fn set_balloon_length(length: BalloonLength) { @saved.change(it => it.balloon_length = length) }
 
@@ -25,3 +27,5 @@ pub fn set_twist_allowance(allowance: TwistAllowance) {
 }
 
 pub fn set_doubling(is_on: Bool) { @saved.change(it => it.doubles_bubbles = is_on) }
+
+pub fn set_offcuts(is_on: Bool) { @saved.change(it => it.uses_offcuts = is_on) }

@@ -38,7 +38,7 @@ pub live choices_verdict: Text? = if @pieces.has_choices() {
 }
 
 pub live instructions = guide.instructions_for(@model.plan)
-pub live sources = offcuts.sources_for(@model.plan, false)
+pub live sources = offcuts.sources_for(@model.plan, settings.uses_offcuts)
 
 var history = undo.History<Fitting>.new()
 

@@ -27,6 +27,7 @@ pub view Walkthrough() {
 
   <dialog.Dialog
     class="walkthrough"
+    class.with-offcuts={studio.sources.any(it => not it.is_new())}
     aria-label="Twist along"
     on.close={@number = none}
     on.keydown.left.prevent={advance(-1)}

@@ -78,6 +78,39 @@ test "twisting along with the Dragon gives every card's words, and says when to 
   expect page_of(tab)[..2] == ["All 24 bubbles are made", "Ta-da! One Dragon."]
 }
 
+test "twisting along says to keep the horn's offcut, and to take it for the wing" {
+  set_time_limit(120s)
+  tab = open_tab("/")
+  for control in ["Open the Dragon", "Use offcuts", "Enlarge step 5"] { tab.click(control) }
+  expect page_of(tab)[2]
+    == "Inflate about 9 cm, leave the rest flat, and knot it. Tie the knot into C. "
+      + "Measure from C, and twist to make E. Tie off, and keep what's left for balloon 5."
+  tab.press("escape")
+  tab.click("Enlarge step 19")
+  expect page_of(tab) == [
+    "Step 19 of 24 · Balloon 5 of 6, orange",
+    "Left wing arm: 22 cm",
+    "Take the 131 cm offcut of balloon 2. Inflate about 79 cm, leave the rest flat, and knot it. "
+      + "Tie the knot into F. Measure from F, and twist to make O.",
+  ]
+}
+
+test "Next stays where it is for a step that both takes an offcut and keeps one" {
+  set_time_limit(120s)
+  (width, height) = each((1280, 720), (320, 640))
+  tab = open_tab("/")
+  tab.resize(width, height)
+  for control in ["Open the Reindeer", "Add a balloon", "Use offcuts", "Enlarge step 5"] {
+    tab.click(control)
+  }
+
+  wait(1s)
+  before = tab.bounding_box("Next")
+  tab.press("right")
+  expect page_of(tab)[2].starts_with("Take the") and page_of(tab)[2].ends_with("for balloon 4.")
+  expect tab.bounding_box("Next").y.is_near(before.y, 1.0)
+}
+
 const screen = Canvas { selector: "dialog canvas", frame }
 
 fn is_ink(pixel: TestColor) -> Bool { pixel.a == 255 and pixel.r < 90 and pixel.b < 110 }
