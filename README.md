@@ -87,10 +87,10 @@ Each part has these under its colors, folded away in **Doubling and balloons**.
 **Use offcuts** is beside the balloon length. It's off by default, and is saved with your other
 settings, so it's no part of a link or of "Kept". While it's off, every balloon is a new one.
 
-- A balloon's *offcut* is the spare length that's trimmed after it's tied off. In order, each balloon
-  is made from the shortest earlier offcut of its color that's at least as long as it uses, with its
-  own knot and tie-off. On a tie, it's that of the lowest-numbered balloon. What's left is then this
-  balloon's offcut. A balloon with no offcut that it can use is a new one.
+- A balloon's *offcut* is the spare length that's trimmed after it's tied off. In order, each
+  balloon is made from the shortest earlier offcut of its color that's at least as long as it uses,
+  with its own knot and tie-off. On a tie, it's that of the lowest-numbered balloon. What's left is
+  then this balloon's offcut. A balloon with no offcut that it can use is a new one.
 - You're never sent for an offcut that isn't there yet, is too short, or has been used.
 - A part with **Own balloon** takes no other part's offcut, and gives no other part its own. Its
   balloons can use each other's.
@@ -130,16 +130,29 @@ The plan:
   at Always has exactly one. A part with Own balloon shares no balloon with another part. Which
   bubbles make up a set, and which sets a style offers, is only tested.
 
+The offcuts:
+
+- An offcut that you're sent for was left by an earlier balloon of the same color, has just the
+  length that that one left, and is at least as long as this one uses. No two balloons take the same
+  one, and a part with Own balloon shares none with another part.
+- With Use offcuts, a balloon is new only if no such offcut is left. Otherwise it takes the
+  shortest, and the earliest on a tie. Without it, every balloon is new and nothing is kept.
+- An offcut is kept just when a later balloon is made from it, and for that balloon.
+
 The words:
 
 - The instructions are the plan's steps in order, numbered from 1, each under its own balloon. A
-  balloon's first step says where the knot goes, and its last says to tie off.
+  balloon's first step says where the knot goes, and its last says to tie off, and whether
+  to trim what's left or which balloon to keep it for.
+- A balloon's preparation names an offcut just when it's made from one, with that offcut's length
+  and the balloon that left it.
 - A twist has the same letter in every step, and no two twists share one.
 - "From" names the twist where the bubble starts, and "lock it at" or "twist to make" the one where
   it ends. A step says to lock just when that twist is already there.
 - "Fold it beside bubble N" names an earlier bubble that runs between the same two twists.
-- The balloons to take list each of the plan's colors once, with how many balloons it has of that
-  color. The lengths in a balloon's heading are its own, and add up.
+- The balloons to take list each of the plan's colors once, with how many new balloons it has of
+  that color, and then the number of offcuts, if any. The lengths in a balloon's heading are its
+  own, add up, and are out of the new balloon or offcut that it's made from.
 - A bundle that's too long gets a notice with the length that it needs, and a plan with no such
   bundle has no notice. How the notice names the bundle is only tested.
 
@@ -159,7 +172,8 @@ The pictures and the design:
   controls keep those, and which forget them, is only tested.
 
 The proofs stop at those lists and sentences. They don't cover where anything is drawn, the rest of
-the painting, or which plan a view shows. They also say nothing of a call that panics.
+the painting, which plan a view shows, or that a view gives each balloon's words its own offcut.
+They also say nothing of a call that panics.
 
 **These are checked as it runs,** and a failure is a panic: that a creature has at most 32 twists,
 that its bubbles are 3 to 70 cm long, and that indexes are in range. Tests try every stop of every
@@ -184,14 +198,15 @@ slider, and the creature with the most twists.
   all. A test fails if their balloons rise.
 - That each balloon joins on to the work so far.
 - That the words make the creature. In [twister.tests](site/src/twister.tests) a model of the
-  entertainer follows the sentences alone. That also covers the order of the letters, the steps'
-  titles, and whether a loop is pinched or folded.
+  entertainer follows the sentences alone, with and without offcuts. She has only the listed
+  balloons and what she's told to keep, and must use them all and never run short. That also covers
+  the order of the letters, the steps' titles, and whether a loop is pinched or folded.
 - That each part becomes the right bubbles in its chosen color, which are drawn at their lengths and
   meet at their twists, that labels and routes are in the right places, and that no label or knot
   covers another.
 - What reaches the screen. Page tests read back the Dog's and the Dragon's instructions, and sample
   the pixels of portraits, step pictures and labels. They see that a label has text, but can't read
-  it.
+  it. They measure strips, and see that an offcut's ends at its own length.
 - That the pictures are current when printing begins. It's proved that Print asks for them and then
   waits for the page to be drawn, but no test makes a real printout.
 - The controls, links and saving, and that the portrait doesn't hide the focus in a narrow window.
@@ -214,7 +229,7 @@ All of it is in site/src.
 
 | Job | Files |
 |-|-|
-| Planning | network, plan, routes, planner, guide |
+| Planning | network, plan, routes, planner, offcuts, guide |
 | Creatures | color, parts, design, fitting, zoo, anatomy, creature, curves, vector, sculpture |
 | Pictures | camera, scene and diagram say what to paint. picture, gloss and lettering paint it |
 | State | studio, settings, repertoire, sketches |

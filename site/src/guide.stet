@@ -325,6 +325,10 @@ pub fn supplies(sources: [Source]) -> List<(Color, Int)> {
 
 // The last of the things to take, if any offcut is used.
 pub fn offcut_tally(sources: [Source]) -> Text? {
+  spec used = sources.count(it => it.offcut_of is not none)
+  claim (result is none) == (used == 0)
+  claim if result is some(tally) { tally == used.with_noun("offcut", "offcuts") }
+
   count = sources.count(it => not it.is_new())
   if count == 0 { none } else { count.with_noun("offcut", "offcuts") }
 }
