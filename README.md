@@ -112,7 +112,10 @@ ears takes 2 pink balloons, though its 32 cm of ears would fit the 37 cm that th
 A creature is a network of bubbles that are joined at twists. A search suggests routes through it,
 and `Plan.new` in [plan.stet](site/src/plan.stet) follows them only as far as the rules allow.
 
-**These are proved,** for every network and whatever the search suggests.
+**These are proved,** for every network and whatever the search suggests. The proofs cover the plan,
+its sentences, and the list of what each picture holds. The rest is only tested: that your controls
+and settings reach the plan, that each balloon and step on the page shows its own offcut, words and
+picture, and how and where anything is painted. The proofs say nothing of a call that panics.
 
 The plan:
 
@@ -132,9 +135,9 @@ The plan:
 
 The offcuts:
 
-- An offcut that you're sent for was left by an earlier balloon of the same color, has just the
-  length that that one left, and is at least as long as this one uses. No two balloons take the same
-  one, and a part with Own balloon shares none with another part.
+- An offcut that you're sent for is just what an earlier balloon of the same color left, and is long
+  enough. No two balloons take the same one, and a part with Own balloon shares none with another
+  part.
 - With Use offcuts, a balloon is new only if no such offcut is left. Otherwise it takes the
   shortest, and the earliest on a tie. Without it, every balloon is new and nothing is kept.
 - An offcut is kept just when a later balloon is made from it, and for that balloon.
@@ -153,27 +156,23 @@ The words:
 - The balloons to take list each of the plan's colors once, with how many new balloons it has of
   that color, and then the number of offcuts, if any. The lengths in a balloon's heading are its
   own, add up, and are out of the new balloon or offcut that it's made from.
-- A bundle that's too long gets a notice with the length that it needs, and a plan with no such
-  bundle has no notice. How the notice names the bundle is only tested.
+- If a bundle is too long, a notice gives the length that it needs, and a plan with no such bundle
+  has no notice. That each such bundle has its own notice, which names it, is only tested.
 
 The pictures and the design:
 
-- The portrait is painted from a list that has each of the plan's bubbles once, twins included, in
-  the color of the one step that makes it. Routes keeps those bubbles and colors.
-- A step's picture is painted from a list that features just that step's bubble. Its labels have
-  that step's length and letters, and a padlock just when the step is locked. That holds while it
-  grows in Twist along, too.
-- Each label's own text is passed, once, to the few lines that write on the canvas.
+- The portrait has each of the plan's bubbles once, twins included, in the color of the one step
+  that makes it. Routes keeps those bubbles and colors. Its lines and step numbers are only tested.
+- A step's picture highlights just that step's bubble. Its labels have that step's length and
+  letters, and a padlock just when the step is locked. That holds while it grows in Twist along,
+  too.
+- Each label is sent to be painted once, with its own text.
 - Choosing a style or moving a slider changes no other part, and no color.
 - Sliders and colors change no choice. A change of style keeps Own balloon, and a style that hasn't
   been tried begins at Auto. Clearing leaves no choice, on the creature or remembered.
 - Choosing a style loses no length or doubling choice of a style that has been tried. Trying any
   styles for a part and coming back, with no other change, leaves the creature as it was. Which
   controls keep those, and which forget them, is only tested.
-
-The proofs stop at those lists and sentences. They don't cover where anything is drawn, the rest of
-the painting, which plan a view shows, or that a view gives each balloon's words its own offcut.
-They also say nothing of a call that panics.
 
 **These are checked as it runs,** and a failure is a panic: that a creature has at most 32 twists,
 that its bubbles are 3 to 70 cm long, and that indexes are in range. Tests try every stop of every
