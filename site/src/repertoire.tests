@@ -1,4 +1,4 @@
-import test_tabs { BrowserTab, css, open_tab }
+import test_tabs { BrowserTab, css, open_blank_tab, open_tab }
 
 with test_tabs
 
@@ -137,4 +137,36 @@ test "a save that fails leaves the damaged text, and the notice about it" {
   tab.set_storage_full(true)
   keep_as(tab, "Ann")
   expect tab.stored(:local, "repertoire") == `{"entries":[{"na` and notices(tab) == [all_unread]
+}
+
+const dog = "snout-10-pink.perky_ears-10-pink.no_horns-0-pink.straight_neck-9-pink."
+  + "slim_body-16-pink.classic_legs-11-pink.no_wings-0-pink.perky_tail-10-pink"
+
+fn open_with(saved: Str) -> BrowserTab {
+  tab = open_blank_tab()
+  tab.store(:local, "repertoire", saved.replace("DOG", dog))
+  tab.visit("/")
+  tab
+}
+
+test "an entry with no name hides no other, and stays saved while others come and go" {
+  set_time_limit(120s)
+  tab = open_with(`{"entries":[{"code":"x"},{"name":"Rex","code":"DOG"}]}`)
+  expect names(tab) == ["Rex"] and notices(tab) == [one_unread]
+
+  for control in ["Open the Dragon", "Keep it", "Remove the Rex"] { tab.click(control) }
+  tab.reload()
+  expect names(tab) == ["Dragon"] and notices(tab) == [one_unread]
+  expect (tab.stored(:local, "repertoire") else "").ends_with(`,{"code":"x"}]}`)
+  expect tab.stored_keys(:local) == ["repertoire"]
+}
+
+test "a null and a name that isn't text are counted, but a list that isn't one can't be read" {
+  set_time_limit(120s)
+  tab = open_with(`{"entries":[null,{"name":7,"code":"DOG"},{"name":"Rex","code":"DOG"}]}`)
+  expect names(tab) == ["Rex"]
+  expect notices(tab) == ["2 creatures in your repertoire couldn't be read."]
+
+  tab.store(:local, "repertoire", `{"entries":7}`)
+  expect names(tab).is_empty() and notices(tab) == [all_unread]
 }
