@@ -170,3 +170,71 @@ test "a null and a name that isn't text are counted, but a list that isn't one c
   tab.store(:local, "repertoire", `{"entries":7}`)
   expect names(tab).is_empty() and notices(tab) == [all_unread]
 }
+
+// What a saved list might hold. `stray` is any JSON at all.
+type Drawn =
+  | creature
+  | stray(json.Sample)
+  | with_name(json.Sample)
+  | with_code(json.Sample)
+  | cut_code(size: u8)
+  | only_name
+  | only_code
+
+fn Drawn.text(self, name: Str) -> Text {
+  match self {
+    :creature => json.fill(`{"name":?,"code":?}`, name, dog)
+    :stray(value) => value.tree().json()
+    :with_name(value) => json.fill(`{"name":?,"code":?}`, non_text(value), dog)
+    :with_code(value) => json.fill(`{"name":?,"code":?}`, name, non_text(value))
+    :cut_code(size) =>
+      json.fill(`{"code":?,"name":?,"stars":4.50}`, dog[..Int(size) % dog.size], name)
+    :only_name => json.fill(`{"name":?}`, name)
+    :only_code => json.fill(`{"code":?}`, dog)
+  }
+}
+
+fn non_text(value: json.Sample) -> json.Tree {
+  tree = value.tree()
+  if tree is :text(_) { :list([tree]) } else { tree }
+}
+
+fn expect_repertoire(tab: BrowserTab, entries: [Text], shown: [Text]) {
+  expect names(tab) == shown
+  expect notices(tab) == match entries.size - shown.size {
+    0 => []
+    1 => [one_unread]
+    count => ["{count} creatures in your repertoire couldn't be read."]
+  }
+
+  expect tab.stored(:local, "repertoire") == text_of(entries)
+  expect tab.stored_keys(:local) == ["repertoire"]
+}
+
+type ShortList = List<Drawn> where it.size <= 5
+
+test "whatever the list holds, each entry is shown or counted, and none is lost" (
+  drawn: ShortList,
+) {
+  set_time_limit(5m)
+  var entries = List<Text>(), shown = List<Text>()
+  for i, it in drawn {
+    entries.push(it.text("Rex {i}"))
+    if it is :creature { shown.push("Rex {i}") }
+  }
+
+  tab = open_tab("/")
+  tab.store(:local, "repertoire", text_of(entries))
+  expect_repertoire(tab, entries, shown)
+
+  tab.click("Keep it")
+  entries.insert(0, Drawn.creature.text(""))
+  shown.insert(0, "Dog")
+  expect_repertoire(tab, entries, shown)
+
+  last = drawn.find_last_where(it => it is :creature) else return
+  tab.click("Remove the Rex {last}")
+  expect_repertoire(tab, entries[..last + 1] + entries[last + 2..], shown[..shown.size - 1])
+  tab.click("Put it back")
+  expect_repertoire(tab, entries, shown)
+}
