@@ -33,9 +33,10 @@ only in Chromium.
 - **Keep it** adds a creature to your repertoire, which stays in this browser and has no export. A
   browser that's killed can lose the last minute's saves.
 - If the repertoire can't be read, or some of its creatures can't, a notice there says so, and isn't
-  printed. A creature whose code can't be read stays saved, and is counted. If the whole text can't
-  be read, the next Keep it moves that to the key "repertoire.unread" and begins a new repertoire,
-  which ends the notice.
+  printed. An entry that lacks a name in text or a readable code, whatever else it is, counts as one
+  unreadable creature and stays saved. It never hides or loses another. Only a text with no readable
+  list of entries is unreadable as a whole. The next Keep it moves that to the key
+  "repertoire.unread" and begins a new repertoire, which ends the notice.
 - You can also copy a link, save the portrait, or print. Links and kept creatures don't hold your
   balloon settings, so the same link can give a friend other twins and other steps.
 - **Save picture** shows the creature from the side that you've turned it to. Tiles are always from

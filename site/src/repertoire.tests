@@ -81,7 +81,7 @@ test "a repertoire that's cut short says so until a new one is begun, and its te
   expect tab.stored(:local, "repertoire.unread") == damaged
 }
 
-const good_entry = json.encode(Entry { name: "Rex", code: Design(:red).code() })
+const good_entry = json.encode(Record { name: "Rex", code: Design(:red).code() })
 const bad_entry = `{"name":"Hydra","code":"three_heads"}`
 
 fn text_of(entries: [Text]) -> Text { `{"entries":[` + entries.join(",") + `]}` }
@@ -168,6 +168,7 @@ test "a null and a name that isn't text are counted, but a list that isn't one c
   expect notices(tab) == ["2 creatures in your repertoire couldn't be read."]
 
   tab.store(:local, "repertoire", `{"entries":7}`)
+  tab.reload()
   expect names(tab).is_empty() and notices(tab) == [all_unread]
 }
 
@@ -237,4 +238,20 @@ test "whatever the list holds, each entry is shown or counted, and none is lost"
   expect_repertoire(tab, entries[..last + 1] + entries[last + 2..], shown[..shown.size - 1])
   tab.click("Put it back")
   expect_repertoire(tab, entries, shown)
+}
+
+test "an entry that's very deep, repeats a member or has an odd value hides no other" {
+  set_time_limit(120s)
+  entries: List<Text> = [
+    "[".repeat(20_000) + "]".repeat(20_000),
+    `{"name":"Bo","name":7,"code":"DOG"}`.replace("DOG", dog),
+    `{"name":null,"code":"DOG"}`.replace("DOG", dog),
+    good_entry,
+    `"\ud83c"`,
+    "1e999",
+  ]
+  tab = open_with(text_of(entries))
+  expect_repertoire(tab, entries, ["Rex"])
+  tab.click("Remove the Rex")
+  expect_repertoire(tab, entries.filter(it => it != good_entry), [])
 }
