@@ -177,3 +177,28 @@ test "Surprise me gives a new creature each time, and Undo brings back the last"
   tab.click("Undo")
   expect tab.texts(css(".step h4")) == first
 }
+
+fn open_animal(tab: BrowserTab) -> Text { tab.texts(css(".recipe h2")).join("") }
+
+test "in the name field, the keys for Undo and Redo go to the Dragon and back to Rex" {
+  set_time_limit(120s)
+  tab = open_tab("/")
+  tab.type("Name", "Rex")
+  for control in ["Keep it", "Open the Dragon", "Open the Rex", "Name"] { tab.click(control) }
+  tab.press("control+z")
+  expect open_animal(tab) == "How to twist the Dragon" and tab.value("Name") == ""
+  tab.press("control+shift+z")
+  expect open_animal(tab) == "How to twist the Rex" and tab.value("Name") == "Rex"
+  expect tab.is_disabled("Kept")
+}
+
+test "the key for Undo doesn't give the Dragon a name that was deleted from the Dog" {
+  set_time_limit(120s)
+  tab = open_tab("/")
+  tab.type("Name", "Rex")
+  for key in ["control+a", "backspace"] { tab.press(key) }
+  for control in ["Open the Dragon", "Name"] { tab.click(control) }
+  expect open_animal(tab) == "How to twist the Dragon"
+  tab.press("control+z")
+  expect open_animal(tab) == "How to twist the Dog" and tab.value("Name") == ""
+}
