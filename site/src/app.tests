@@ -1,3 +1,4 @@
+import random
 import test_tabs { BrowserTab, css, open_tab, wait }
 
 with test_tabs
@@ -201,4 +202,51 @@ test "the key for Undo doesn't give the Dragon a name that was deleted from the 
   expect open_animal(tab) == "How to twist the Dragon"
   tab.press("control+z")
   expect open_animal(tab) == "How to twist the Dog" and tab.value("Name") == ""
+}
+
+// The address has the whole creature.
+fn state_of(tab: BrowserTab) -> (Text, Text, Bool, Bool) {
+  (tab.address(), tab.value("Name"), tab.is_enabled("Undo"), tab.is_enabled("Redo"))
+}
+
+test "whatever she has done, the keys in the name field do just what Undo and Redo do" {
+  set_time_limit(5m)
+  var rng = random.new(u64(each(0..4)))
+  (by_keys, by_buttons) = (open_tab("/"), open_tab("/", browser: "other"))
+  for _ in 0..25 {
+    match rng.below(4) {
+      0 => {
+        key = ["a", "b", "backspace"][rng.below(3)]
+        for tab in [by_keys, by_buttons] {
+          for each_key in ["end", key, "enter"] { tab.press_in("Name", each_key) }
+        }
+      }
+      1 => {
+        control = ["Open the Dog", "Open the Bunny", "Floppy", "Blue"][rng.below(4)]
+        for tab in [by_keys, by_buttons] { tab.click(control) }
+      }
+      else => {
+        (button, key) =
+          [("Undo", "control+z"), ("Redo", "control+shift+z"), ("Redo", "control+y")][rng.below(3)]
+        by_keys.press_in("Name", key)
+        if by_buttons.is_enabled(button) { by_buttons.click(button) }
+      }
+    }
+
+    before = state_of(by_buttons)
+    expect state_of(by_keys) == before
+    if by_keys.is_disabled("Undo") { continue }
+    for key in ["control+z", "control+shift+z"] { by_keys.press_in("Name", key) }
+    expect state_of(by_keys) == before
+  }
+}
+
+test "in Twist along, the key for Undo changes neither the creature nor its name" {
+  set_time_limit(120s)
+  tab = open_tab("/")
+  tab.type("Name", "Rex")
+  for control in ["Open the Dragon", "Twist along"] { tab.click(control) }
+  before = (tab.address(), tab.value("Name"))
+  for key in ["control+z", "escape"] { tab.press(key) }
+  expect (tab.address(), tab.value("Name")) == before
 }
