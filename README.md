@@ -17,6 +17,9 @@ only in Chromium.
   that you haven't tried keeps the part's proportion. Opening a creature, Surprise me and a reload
   forget those lengths, and Undo and Redo put them back as they were at that step. They're no part
   of the creature, so they aren't in a link or the repertoire, and don't affect "Kept".
+- Ctrl+Z and Ctrl+Shift+Z do just what **Undo** and **Redo** do, in the name field too. So do Ctrl+Y
+  in that field, and Undo in the browser's own menus. Undo and then Redo leaves the creature and its
+  name as they were.
 - The instructions are below. Each balloon is laid out to scale, and each bubble has a picture with
   its length, its lettered twists, and a padlock where it's locked.
 - Every balloon keeps 4 cm to tie off, which is laid out as a second knot, before the pale length

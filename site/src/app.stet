@@ -18,17 +18,40 @@ const commands: List<Command<Shortcut>> = [
   Command { id: Shortcut.redo, label: "Redo", keys: "mod+shift+z" },
 ]
 
+// In a text field, browsers take this for Redo as well.
+const field_commands = commands + [Command { id: Shortcut.redo, label: "Redo", keys: "mod+y" }]
+
 var listener = shortcuts.Listener()
 
+// The name field has a history of its own, which doesn't know whose name it held. So these keys
+// aren't left to it, as they usually are to a text field.
 fn hear(key: KeyEvent) {
-  match @listener.press(key, commands) else return {
+  offered = if key.in_text_field { field_commands } else { commands }
+  run(@listener.press(KeyEvent { ..key, in_text_field: false }, offered) else return)
+}
+
+// The browser's menus can ask for the field's history too. So can the keys in Twist along, where
+// they do nothing, since the buttons are out of reach.
+fn hear_edit(change: TextEvent) {
+  shortcut: Shortcut = match change.input_type {
+    "historyUndo" => :undo
+    "historyRedo" => :redo
+    else => return
+  }
+
+  change.prevent_default()
+  if not walkthrough.is_open { run(shortcut) }
+}
+
+fn run(shortcut: Shortcut) {
+  match shortcut {
     :undo => studio.step_back()
     :redo => studio.step_forward()
   }
 }
 
 view Page() {
-  <main on.keydown={hear(event)}>
+  <main on.keydown={hear(event)} on.beforeinput={hear_edit(event)}>
     <Masthead/>
     <div class="studio">
       <div class="showcase"><Stage/><Starters/></div>

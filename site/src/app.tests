@@ -204,8 +204,9 @@ test "the key for Undo doesn't give the Dragon a name that was deleted from the 
   expect open_animal(tab) == "How to twist the Dog" and tab.value("Name") == ""
 }
 
-// The address has the whole creature.
+// The address has the whole creature, though after many changes it waits for a pause.
 fn state_of(tab: BrowserTab) -> (Text, Text, Bool, Bool) {
+  wait(250ms)
   (tab.address(), tab.value("Name"), tab.is_enabled("Undo"), tab.is_enabled("Redo"))
 }
 
@@ -249,4 +250,16 @@ test "in Twist along, the key for Undo changes neither the creature nor its name
   before = (tab.address(), tab.value("Name"))
   for key in ["control+z", "escape"] { tab.press(key) }
   expect (tab.address(), tab.value("Name")) == before
+}
+
+test "in the middle of a name, the key for Undo takes back the typing, and she can type on" {
+  set_time_limit(120s)
+  tab = open_tab("/")
+  tab.type("Name", "Rex")
+  tab.press("meta+z")
+  expect tab.value("Name") == "" and tab.is_focused("Name")
+  for key in ["meta+shift+z", "y"] { tab.press(key) }
+  expect tab.value("Name") == "Rexy"
+  tab.click("Undo")
+  expect tab.value("Name") == "Rex"
 }

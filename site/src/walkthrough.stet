@@ -16,6 +16,7 @@ const growth_ms = 450.0
 // The step that's showing, if any is. The one after the last shows the finished creature.
 var number: Int? = none
 
+pub live is_open = @number is not none
 live finale = studio.instructions.size + 1
 
 pub fn open_at(step: Int) { @number = step }
