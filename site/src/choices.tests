@@ -65,6 +65,23 @@ test "the instructions say what her choices add or save, at the same settings" {
   expect tab.is_visible(css(".choices-verdict p")) and not tab.is_visible("Clear my choices")
 }
 
+test "with offcuts, her choices are judged by the new balloons that she takes" {
+  set_time_limit(120s)
+  tab = open_choices("Reindeer", :horns)
+  tab.click("Use offcuts")
+  new_balloons: List<Text> = ["1 brown balloon", "1 yellow balloon", "1 red balloon"]
+  expect tally(tab).starts_with("4 balloons")
+  expect tab.texts(css(".supplies li")) == new_balloons + ["1 offcut"]
+  click_all(tab, ["Inner tine: Never", "Outer tine: Never"])
+  expect tally(tab).starts_with("5 balloons")
+  expect tab.texts(css(".supplies li")) == new_balloons + ["2 offcuts"]
+  expect verdicts(tab)[1] == "Your choices make no difference to the number of new balloons."
+
+  click_all(tab, ["Open the Dog", "Ears", "Own balloon"])
+  expect tab.texts(css(".supplies li")) == ["2 pink balloons"]
+  expect verdicts(tab)[1] == "Your choices add 1 new balloon."
+}
+
 fn lengths_used(tab: BrowserTab) -> List<Text> {
   tab.texts(css(".sum")).map(sum => Text(sum.words().list()[1]))
 }

@@ -1,4 +1,5 @@
 import test_tabs { BrowserTab, css, open_tab, wait }
+import ./specimens { ready_made }
 
 with test_tabs
 
@@ -117,4 +118,36 @@ test "Use offcuts stays beside the balloon length, in a window of any width" {
     expect 0.0 < box.x - (slider.x + slider.width) < 30.0 and box.y.is_near(slider.y, 15.0)
     expect not tab.overflows_horizontally(css("html"))
   }
+}
+
+const costly = "jaws-12-orange.floppy_ears-30-orange.no_horns-0-red.sturdy_neck-22-orange."
+  + "slim_body-13-orange.stilts-19-orange.dragon_wings-26-red.pompom_tail-13-red"
+
+const thrifty = "button_nose-13-lime.bunny_ears-39-blue.crest-24-blue.beaded_neck-6-lime."
+  + "spiky_body-8-lime.flippers-21-lime.no_wings-0-blue.fin_tail-24-lime"
+
+// Adds up the list of balloons to take, such as "2 red balloons", and leaves out its offcuts.
+fn to_take(tab: BrowserTab) -> Int {
+  items = tab.texts(css(".supplies li")).filter(item => item.contains(" balloon"))
+  items.sum(item => item.cut(' ').0.to_int() else panic("no number in {item}"))
+}
+
+test "with offcuts, doubling is judged by the new balloons that she takes" {
+  set_time_limit(120s)
+  (code, with_twins, without, chosen, unchosen) = each(
+    (
+      ready_made("Dragon").code(),
+      5,
+      5,
+      "3 bubbles saves no new balloons",
+      "3 bubbles would save no new balloons",
+    ),
+    (Text(costly), 5, 4, "2 bubbles adds 1 new balloon", "2 bubbles would add 1 new balloon"),
+    (Text(thrifty), 3, 4, "2 bubbles saves 1 new balloon", "2 bubbles would save 1 new balloon"),
+  )
+  tab = open_tab("/?animal={code}")
+  tab.click("Use offcuts")
+  expect to_take(tab) == with_twins and verdict(tab) == "Doubling {chosen}."
+  tab.click("Add a balloon")
+  expect to_take(tab) == without and verdict(tab) == "Doubling {unchosen}."
 }

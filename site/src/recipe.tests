@@ -119,7 +119,7 @@ test "with offcuts, the Dragon's horn leaves enough for a wing, on paper too" {
   tab = open_dragon()
   tab.click("Use offcuts")
   expect tab.texts(css(".tally, .verdict"))
-    == ["6 balloons · 24 bubbles", "Doubling 3 bubbles saves 2 balloons."]
+    == ["6 balloons · 24 bubbles", "Doubling 3 bubbles saves no new balloons."]
   for is_printing in [false, true] {
     tab.set_printing(is_printing)
     expect tab.texts(css(".supplies li"))
