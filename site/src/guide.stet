@@ -369,7 +369,15 @@ fn bundle_title(bundle: [Bubble]) -> Text {
 }
 
 // Says what the planner's twins do for a creature, given its plans with and without them.
-pub fn doubling_verdict(doubling: Plan, plain: Plan, is_chosen: Bool) -> Text {
+pub fn doubling_verdict(doubling: Plan, plain: Plan, is_chosen: Bool, uses_offcuts: Bool) -> Text {
+  // What it says is saved or added is the change in the balloons to take.
+  spec saved = to_take(plain, uses_offcuts) - to_take(doubling, uses_offcuts)
+  spec saves = if is_chosen { "saves" } else { "would save" }
+  spec adds = if is_chosen { "adds" } else { "would add" }
+  claim if doubling.bubbles.any(it => it.twin_of is not none and it.twins == :auto) {
+    result.ends_with(" {if saved < 0 { adds } else { saves }} {amount(saved.abs(), uses_offcuts)}.")
+  }
+
   twins = doubling.bubbles.filter(bubble => bubble.twin_of is not none and bubble.twins == :auto)
   if twins.is_empty() {
     return if plain.balloons.size == 1 {
@@ -388,10 +396,27 @@ pub fn doubling_verdict(doubling: Plan, plain: Plan, is_chosen: Bool) -> Text {
   "Doubling {which} {if is_chosen { "saves" } else { "would save" }} {saving}."
 }
 
-// Says what her choices cost, given how many balloons the creature takes with and without them.
-pub fn choices_verdict(with_choices: Size, without: Size) -> Text {
-  difference = (with_choices - without).abs().with_noun("balloon", "balloons")
-  if with_choices > without { return "Your choices add {difference}." }
-  if with_choices < without { return "Your choices save {difference}." }
+// Says what her choices cost, given the creature's plans with and without them.
+pub fn choices_verdict(with_choices: Plan, without: Plan, uses_offcuts: Bool) -> Text {
+  // What it says is saved or added is the change in the balloons to take.
+  spec saved = to_take(without, uses_offcuts) - to_take(with_choices, uses_offcuts)
+  claim if saved > 0 { result == "Your choices save {amount(saved, uses_offcuts)}." }
+  claim if saved < 0 { result == "Your choices add {amount(-saved, uses_offcuts)}." }
+  claim if saved == 0 { result.starts_with("Your choices make no difference ") }
+
+  added = with_choices.balloons.size - without.balloons.size
+  difference = added.abs().with_noun("balloon", "balloons")
+  if added > 0 { return "Your choices add {difference}." }
+  if added < 0 { return "Your choices save {difference}." }
   "Your choices make no difference to the number of balloons."
+}
+
+// What the list of balloons to take adds up to.
+spec fn to_take(plan: Plan, uses_offcuts: Bool) -> Int {
+  supplies(offcuts.sources_for(plan, uses_offcuts)).sum(((_, count)) => count)
+}
+
+spec fn amount(count: Int, uses_offcuts: Bool) -> Text {
+  (one, many) = if uses_offcuts { ("new balloon", "new balloons") } else { ("balloon", "balloons") }
+  if count == 0 { "no {many}" } else { count.with_noun(one, many) }
 }

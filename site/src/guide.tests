@@ -76,8 +76,9 @@ test "the verdict counts the doubled bubbles, and the balloons that they save" {
   doubling = plan_for(dragon, Stock {}, :double_a_bubble)
   plain = plan_for(dragon, Stock {}, :add_a_balloon)
   expect (doubling.balloons.size, plain.balloons.size) == (6, 8)
-  expect doubling_verdict(doubling, plain, true) == "Doubling 3 bubbles saves 2 balloons."
-  expect doubling_verdict(doubling, plain, false) == "Doubling 3 bubbles would save 2 balloons."
+  expect doubling_verdict(doubling, plain, true, false) == "Doubling 3 bubbles saves 2 balloons."
+  expect doubling_verdict(doubling, plain, false, false)
+    == "Doubling 3 bubbles would save 2 balloons."
 }
 
 test "there's one notice for each bundle that's split, and no other" (seed: u64, stock: Stock) {
@@ -97,12 +98,19 @@ test "the verdict on doubling leaves out her own twins" {
   dragon = anatomy.build(ready_made("Dragon").with_twins(:body, "spike", :always)).bubbles
   doubling = plan_for(dragon, Stock {}, :double_a_bubble)
   plain = plan_for(dragon, Stock {}, :add_a_balloon)
-  expect doubling_verdict(doubling, plain, false) == "Doubling the head would save 1 balloon."
+  expect doubling_verdict(doubling, plain, false, false)
+    == "Doubling the head would save 1 balloon."
 }
 
-expect choices_verdict(7, 6) == "Your choices add 1 balloon."
-expect choices_verdict(6, 8) == "Your choices save 2 balloons."
-expect choices_verdict(4, 4) == "Your choices make no difference to the number of balloons."
+test "the verdict on her choices says what they add or save" {
+  dog = plan_with([])
+  horned = plan_with([usual(:unicorn_horn, :blue)])
+  winged = plan_with([usual(:unicorn_horn, :blue), usual(:loop_wings, :lime)])
+  expect choices_verdict(horned, dog, false) == "Your choices add 1 balloon."
+  expect choices_verdict(dog, winged, false) == "Your choices save 2 balloons."
+  expect choices_verdict(dog, dog, false)
+    == "Your choices make no difference to the number of balloons."
+}
 
 test "a neck at Always that's too long for one balloon is still doubled, and says what it needs" {
   dog = Design(:pink).with_length(:neck, 45).with_twins(:neck, "neck", :always)

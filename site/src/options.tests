@@ -1,5 +1,5 @@
 import test_tabs { BrowserTab, css, open_tab, wait }
-import ./specimens { ready_made }
+import ./specimens { drawn_with_choices, ready_made }
 
 with test_tabs
 
@@ -150,4 +150,32 @@ test "with offcuts, doubling is judged by the new balloons that she takes" {
   expect to_take(tab) == with_twins and verdict(tab) == "Doubling {chosen}."
   tab.click("Add a balloon")
   expect to_take(tab) == without and verdict(tab) == "Doubling {unchosen}."
+}
+
+// How many balloons a sentence says are saved, which is negative if they're added.
+fn saving_in(sentence: Str) -> Int {
+  effect = sentence.cut_text(" save").1 else sentence.cut_text(" add").1 else return 0
+  count = effect.words().list().filter_map(word => word.to_int()).first() else 0
+  if sentence.contains(" add") { -count } else { count }
+}
+
+test "whatever the creature, what's said to be saved or added is the change in what she takes" {
+  set_time_limit(120s)
+  design = drawn_with_choices(u64(each(0..8)))
+  tab = open_tab("/?animal={design.code()}")
+  for _ in ["with offcuts", "without"] {
+    tab.click("Use offcuts")
+    var taken = List<Int>(), said = List<Int>()
+    for remedy in ["Add a balloon", "Double a bubble"] {
+      tab.click(remedy)
+      taken.push(to_take(tab))
+      said.push(saving_in(verdict(tab)))
+      about_choices = tab.texts(css(".choices-verdict p"))[0]
+      tab.click("Clear my choices")
+      expect saving_in(about_choices) == to_take(tab) - taken[taken.size - 1]
+      tab.click("Undo")
+    }
+
+    expect said == [taken[0] - taken[1], taken[0] - taken[1]]
+  }
 }

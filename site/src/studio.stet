@@ -23,8 +23,9 @@ live without_doubling = Sculpture(@pieces, stock: settings.stock, remedy: :add_a
 
 pub live model = if settings.doubles_bubbles { @with_doubling } else { @without_doubling }
 
-pub live doubling_verdict =
-  guide.doubling_verdict(@with_doubling.plan, @without_doubling.plan, settings.doubles_bubbles)
+pub live doubling_verdict = guide.doubling_verdict(
+  @with_doubling.plan, @without_doubling.plan, settings.doubles_bubbles, settings.uses_offcuts,
+)
 
 pub live has_choices = @work.has_choices()
 
@@ -32,7 +33,7 @@ pub live has_choices = @work.has_choices()
 pub live choices_verdict: Text? = if @pieces.has_choices() {
   remedy: Remedy = if settings.doubles_bubbles { :double_a_bubble } else { :add_a_balloon }
   without = Sculpture(@pieces.without_choices(), stock: settings.stock, remedy: remedy)
-  guide.choices_verdict(@model.plan.balloons.size, without.plan.balloons.size)
+  guide.choices_verdict(@model.plan, without.plan, settings.uses_offcuts)
 } else {
   none
 }
