@@ -102,7 +102,10 @@ settings, so it's no part of a link or of "Kept". While it's off, every balloon 
   ends there, at the usual scale. The balloon that gives it ends by saying to keep what's left.
   Twist along and printouts say the same.
 - The balloons to take count only new ones, and a last item counts any offcuts. The count over the
-  portrait, and the sentences about what's saved or added, count every numbered balloon.
+  portrait is of every numbered balloon.
+- The sentences about doubling and your choices compare the new balloons to take. The planner still
+  goes by numbered ones, so doubling can save no new balloons, or add some. A creature with none of
+  the planner's twins has the same sentence about doubling as without offcuts.
 - Routes, twins, steps and balloon numbers don't change, and no plan is rearranged to leave better
   offcuts.
 
@@ -160,6 +163,9 @@ The words:
 - The balloons to take list each of the plan's colors once, with how many new balloons it has of
   that color, and then the number of offcuts, if any. The lengths in a balloon's heading are its
   own, add up, and are out of the new balloon or offcut that it's made from.
+- What a sentence says that doubling or your choices save or add is the change in the balloons to
+  take, between the two plans that it's given, with offcuts or without. That those are the right two
+  plans, and which bubbles it says are doubled, is only tested.
 - If a bundle is too long, a notice gives the length that it needs, and a plan with no such bundle
   has no notice. That each such bundle has its own notice, which names it, is only tested.
 
@@ -194,7 +200,7 @@ slider, and the creature with the most twists.
   allowed. The planner adds at most two twins to a stretch, of different bubbles, and only if it
   then takes fewer balloons than with "Add a balloon".
 - That a part with Own balloon is planned just as if it had a color of its own, and the sentences
-  about what doubling and your choices save.
+  about doubling for a creature with none of the planner's twins.
 - That the right bubbles are doubled. At the usual settings, the solver finds no better choice and
   no spare twin for any dog with two parts swapped, or for 1,000 surprises. Busier creatures and
   other settings can miss: the 1,000 drawn ones get 21 needless balloons and 13 needless twins in

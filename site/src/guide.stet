@@ -392,8 +392,10 @@ pub fn doubling_verdict(doubling: Plan, plain: Plan, is_chosen: Bool, uses_offcu
     else => "{twins.size} bubbles"
   }
 
-  saving = (plain.balloons.size - doubling.balloons.size).with_noun("balloon", "balloons")
-  "Doubling {which} {if is_chosen { "saves" } else { "would save" }} {saving}."
+  saving = new_count(plain, uses_offcuts) - new_count(doubling, uses_offcuts)
+  verb = if saving < 0 { "add" } else { "save" }
+  effect = if is_chosen { "{verb}s" } else { "would {verb}" }
+  "Doubling {which} {effect} {counted(saving.abs(), uses_offcuts)}."
 }
 
 // Says what her choices cost, given the creature's plans with and without them.
@@ -404,11 +406,24 @@ pub fn choices_verdict(with_choices: Plan, without: Plan, uses_offcuts: Bool) ->
   claim if saved < 0 { result == "Your choices add {amount(-saved, uses_offcuts)}." }
   claim if saved == 0 { result.starts_with("Your choices make no difference ") }
 
-  added = with_choices.balloons.size - without.balloons.size
-  difference = added.abs().with_noun("balloon", "balloons")
-  if added > 0 { return "Your choices add {difference}." }
-  if added < 0 { return "Your choices save {difference}." }
-  "Your choices make no difference to the number of balloons."
+  saving = new_count(without, uses_offcuts) - new_count(with_choices, uses_offcuts)
+  if saving > 0 { return "Your choices save {counted(saving, uses_offcuts)}." }
+  if saving < 0 { return "Your choices add {counted(-saving, uses_offcuts)}." }
+  "Your choices make no difference to the number of {noun(uses_offcuts)}s."
+}
+
+fn new_count(plan: Plan, uses_offcuts: Bool) -> Size {
+  offcuts.sources_for(plan, uses_offcuts).count(it => it.is_new())
+}
+
+fn counted(count: Int, uses_offcuts: Bool) -> Text {
+  one = noun(uses_offcuts)
+  if count == 0 { "no {one}s" } else { count.with_noun(one, "{one}s") }
+}
+
+// Without offcuts every balloon is new, so that goes without saying.
+fn noun(uses_offcuts: Bool) -> Str {
+  if uses_offcuts { "new balloon" } else { "balloon" }
 }
 
 // What the list of balloons to take adds up to.

@@ -108,6 +108,7 @@ test "the verdict on her choices says what they add or save" {
   winged = plan_with([usual(:unicorn_horn, :blue), usual(:loop_wings, :lime)])
   expect choices_verdict(horned, dog, false) == "Your choices add 1 balloon."
   expect choices_verdict(dog, winged, false) == "Your choices save 2 balloons."
+  expect choices_verdict(dog, winged, true) == "Your choices save 2 new balloons."
   expect choices_verdict(dog, dog, false)
     == "Your choices make no difference to the number of balloons."
 }
