@@ -1,4 +1,4 @@
-import test_tabs { BrowserTab, TestColor, css, open_tab, wait }
+import test_tabs { BoundingBox, BrowserTab, TestColor, css, open_tab, wait }
 import ./camera { Point }
 import ./guide
 import ./pixels { Canvas }
@@ -109,6 +109,53 @@ test "Next stays where it is for a step that both takes an offcut and keeps one"
   tab.press("right")
   expect page_of(tab)[2].starts_with("Take the") and page_of(tab)[2].ends_with("for balloon 4.")
   expect tab.bounding_box("Next").y.is_near(before.y, 1.0)
+}
+
+fn is_inside(inner: BoundingBox, outer: BoundingBox) -> Bool {
+  outer.x <= inner.x
+    and inner.x + inner.width <= outer.x + outer.width
+    and outer.y <= inner.y
+    and inner.y + inner.height <= outer.y + outer.height
+}
+
+// Goes from the first step to the last page, and expects each to show whole, with Next in one
+// place.
+fn expect_pages_to_fit(tab: BrowserTab, width: Int, height: Int) {
+  steps = tab.count(css(".step"))
+  tab.resize(width, height)
+  tab.set_reduced_motion(true)
+  tab.click("Twist along")
+  wait(1s)
+  next = tab.bounding_box("Next")
+  for page in 0..=steps {
+    sheet = tab.bounding_box(css("dialog"))
+    expect is_inside(sheet, BoundingBox { x: 0.0, y: 0.0, width: F64(width), height: F64(height) })
+    expect not tab.overflows_horizontally(css("dialog, dialog h2, dialog p"))
+
+    // The last page has no strip.
+    pieces = tab.bounding_boxes(css("dialog :is(p, h2, canvas, .strip, button, progress)"))
+    expect pieces.size == if page < steps { 9 } else { 8 }
+    for i, piece in pieces {
+      expect is_inside(piece, sheet) and not pieces[..i].any(other => other.overlaps(piece))
+    }
+
+    picture = tab.bounding_box(css("dialog canvas"))
+    expect picture.width >= 270.0
+    expect picture.height.is_near(picture.width * frame.height / frame.width, 1.0)
+    expect tab.bounding_box(css("dialog .primary")) == next
+    tab.click(css("dialog .primary"))
+  }
+
+  expect tab.count(css("dialog")) == 0
+}
+
+test "on a phone on its side, each of the Dragon's steps shows whole, and Next stays put" {
+  set_time_limit(120s)
+  (width, height) = each((844, 390), (844, 340), (667, 375))
+  tab = open_tab("/")
+  tab.click("Open the Dragon")
+  if each(false, true) { tab.click("Use offcuts") }
+  expect_pages_to_fit(tab, width, height)
 }
 
 const screen = Canvas { selector: "dialog canvas", frame }
