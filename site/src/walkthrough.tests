@@ -1,8 +1,10 @@
+import random
 import test_tabs { BoundingBox, BrowserTab, TestColor, css, open_tab, wait }
 import ./camera { Point }
 import ./guide
 import ./pixels { Canvas }
 import ./sculpture { Sculpture }
+import ./specimens { drawn_with_choices }
 import ./zoo
 
 with test_tabs
@@ -156,6 +158,18 @@ test "on a phone on its side, each of the Dragon's steps shows whole, and Next s
   tab.click("Open the Dragon")
   if each(false, true) { tab.click("Use offcuts") }
   expect_pages_to_fit(tab, width, height)
+}
+
+test "so does any creature, by any name, on any phone that's on its side" {
+  set_time_limit(120s)
+  seed = u64(each(0..6))
+  var rng = random.new(seed)
+  tab = open_tab("/?animal={drawn_with_choices(seed).code()}&name={"W".repeat(40)}")
+  tab.click("Use offcuts")
+
+  // The first has the least room.
+  if seed == 0 { return expect_pages_to_fit(tab, 667, 340) }
+  expect_pages_to_fit(tab, 667 + rng.below(300), 340 + rng.below(101))
 }
 
 const screen = Canvas { selector: "dialog canvas", frame }
