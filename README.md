@@ -26,7 +26,8 @@ only in Chromium.
   that's spare. It isn't inflated, and an exact fit is allowed.
 - **Routes** draws each balloon's way through the portrait, and numbers its steps. A number with no
   room on its bubble sits nearby, on a line. **Twist along** shows one large step at a time, and
-  takes the arrow keys.
+  takes the arrow keys. On a phone on its side, from 667 by 340 up, the words go beside the picture.
+  All of a step shows at once, the picture is at least 270 pixels wide, and Next stays in one place.
 - Where a single route can't work, choose whether to **double a bubble** or **add a balloon**. Set
   the balloon length and the twist allowance to match your own balloons and hands.
 - A plan needn't use the very fewest balloons. To keep the sliders quick, the search gives up after

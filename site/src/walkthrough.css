@@ -19,3 +19,19 @@ progress { flex: 1; min-width: 0; }
   h2 { font-size: 1.25rem; }
   .wording { min-height: calc(5lh + var(--extra-line)); font-size: 1.05rem; }
 }
+
+/* On a phone on its side, the words go beside the picture. The dialog fills the window whatever it
+   holds, so that Next stays under the finger. */
+@media (min-width: 561px) and (max-height: 500px) {
+  .walkthrough { --strip-height: 24px; display: grid; grid-template-rows: 1fr auto; gap: 6px; width: min(100vw - 16px, 960px); height: calc(100dvh - 16px); max-height: none; padding: 10px 12px; }
+  .close { top: 6px; right: 6px; margin: 0; }
+
+  /* The picture is as large as it can be above the strip and the buttons, up to half the width. */
+  .page { display: grid; grid-template: auto auto 1fr auto / min(48%, (100dvh - 126px) * 1.62) minmax(0, 1fr); column-gap: 14px; margin: 0; }
+  .page > :global(canvas) { grid-area: 1 / 1 / 4; }
+  .page > :global(.strip) { grid-area: 4 / 1 / auto / -1; margin: 10px 0 4px; }
+  .whereabouts { margin-right: 28px; padding: 0; font-size: 0.88rem; }
+  h2 { margin: 0 28px 4px 0; font-size: 1.25rem; line-height: 1.2; }
+  .wording, .wording.last { min-height: 0; margin: 0; font-size: 1.05rem; }
+  footer { margin: 0; }
+}

@@ -37,7 +37,7 @@ pub view Walkthrough() {
     <button class="ghost icon close" aria-label="Close" on.click={@number = none}>
       <Icon name={icons.x}/>
     </button>
-    <div aria-live="polite">
+    <div class="page" aria-live="polite">
       if studio.instructions.get(shown - 1) is some(instruction) {
         <LargeStep instruction={instruction}/>
       } else {
