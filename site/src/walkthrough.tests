@@ -218,3 +218,17 @@ test "a large step that's printed while it grows has its whole bubble" {
   wait(1s)
   expect at_once == screen.cross_section(tab, 30)
 }
+
+test "printing from the Dragon's fifth step gives the whole plan, and leaves her at that step" {
+  set_time_limit(120s)
+  tab = open_tab("/")
+  for control in ["Open the Dragon", "Enlarge step 5"] { tab.click(control) }
+  tab.set_printing(true)
+  expect tab.is_visible(css("#portrait")) and tab.texts(css(".step h4")).size == 24
+  expect not tab.is_visible(css("dialog")) and page_of(tab).is_empty()
+
+  tab.set_printing(false)
+  expect page_of(tab)[0] == "Step 5 of 24 · Balloon 2 of 6, orange"
+  tab.press("right")
+  expect page_of(tab)[0] == "Step 6 of 24 · Balloon 3 of 6, green"
+}
