@@ -1,4 +1,4 @@
-import test_tabs { BrowserTab, TestColor, css, open_tab, wait }
+import test_tabs { BoundingBox, BrowserTab, TestColor, css, open_tab, wait }
 import ./guide
 import ./pixels { Canvas }
 import ./sculpture { Sculpture }
@@ -68,5 +68,30 @@ test "whatever changes the plan, a printout at once is the same as one that's ma
     wait(1s)
     expect at_once == printed_pixels(tab) and at_once != earlier
     earlier = at_once
+  }
+}
+
+// The words on the paper, and the place and size of each picture.
+fn printout(tab: BrowserTab) -> (List<Text>, List<BoundingBox>) {
+  tab.set_printing(true)
+  paper = tab.bounding_box(css("html"))
+  pictures = tab.bounding_boxes(css("canvas")).map(it => BoundingBox { ..it, y: it.y - paper.y })
+  words = tab.texts(css("body"))
+  expect tab.texts(css("dialog, [popover]")).is_empty()
+  tab.set_printing(false)
+  (words, pictures)
+}
+
+test "whatever is open over the page, in any window, the printout is the same and it stays open" {
+  set_time_limit(120s)
+  (width, height) = each((1280, 720), (390, 844), (844, 390))
+  tab = open_tab("/")
+  tab.resize(width, height)
+  plain = printout(tab)
+  for control in ["Keep it", "Enlarge step 9", "Next", "Next", "Done", "Twist along"] {
+    tab.click(control)
+    on_screen = tab.texts(css("dialog"))
+    expect printout(tab) == plain
+    expect tab.texts(css("dialog")) == on_screen
   }
 }
