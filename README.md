@@ -46,7 +46,7 @@ only in Chromium.
 - **Save picture** shows the creature from the side that you've turned it to. Tiles are always from
   the usual side and at the usual settings, so their twins can differ from yours.
 - A printout has the current plan's pictures, however soon it follows a change, by **Print** or by
-  the browser's own command.
+  the browser's own command. It's the same with Twist along open, which stays at its step.
 - The address follows each change, so a reload keeps the creature. After 60 changes in 30 seconds,
   it waits for a pause of 200 ms. A link that can't be read stays as it is until you change
   something.

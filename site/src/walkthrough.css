@@ -35,3 +35,8 @@ progress { flex: 1; min-width: 0; }
   .wording, .wording.last { min-height: 0; margin: 0; font-size: 1.05rem; }
   footer { margin: 0; }
 }
+
+/* Stet's look would print an open dialog in place of the page. */
+@media print {
+  .walkthrough { display: none; }
+}

@@ -23,6 +23,13 @@ pub fn open_at(step: Int) { @number = step }
 
 fn advance(by: Int) { @number = @number.map(step => (step + by).clamp(1, @finale)) }
 
+// A printout hides the dialog, which can take the focus from it, and so the arrow keys.
+task resume_after_printing {
+  run while @is_open
+
+  window.on_afterprint(_ => Window.focus("next-step"))
+}
+
 pub view Walkthrough() {
   shown = @number else return
 
@@ -50,6 +57,7 @@ pub view Walkthrough() {
       </button>
       <progress aria-label="Progress" max={@finale} value={shown}></progress>
       <button
+        id="next-step"
         class="primary"
         autofocus
         on.click={if shown < @finale { advance(1) } else { @number = none }}
@@ -76,8 +84,6 @@ view LargeStep(instruction: Instruction) {
       @growth = ((now - start) / growth_ms).clamp(@growth, 1.0)
     }
   }
-
-  task finish_for_paper { window.on_beforeprint(_ => @growth = 1.0) }
 
   balloon = @plan.balloons.get(instruction.balloon - 1) else return
   source = studio.sources[instruction.balloon - 1]

@@ -209,16 +209,6 @@ test "a large step grows to its full length, and shows its length, its letters a
   expect screen.expect_bubbles(tab, scene.portrait(model, frame, camera.usual_turn)) >= 14
 }
 
-test "a large step that's printed while it grows has its whole bubble" {
-  set_time_limit(120s)
-  tab = open_tab("/")
-  tab.click("Enlarge step 7")
-  tab.set_printing(true)
-  at_once = screen.cross_section(tab, 30)
-  wait(1s)
-  expect at_once == screen.cross_section(tab, 30)
-}
-
 test "printing from the Dragon's fifth step gives the whole plan, and leaves her at that step" {
   set_time_limit(120s)
   tab = open_tab("/")
