@@ -34,6 +34,9 @@ progress { flex: 1; min-width: 0; }
   h2 { margin: 0 28px 4px 0; font-size: 1.25rem; line-height: 1.2; }
   .wording, .wording.last { min-height: 0; margin: 0; font-size: 1.05rem; }
   footer { margin: 0; }
+
+  /* A toast goes over the progress bar, since its usual corner is where Next is. */
+  .walkthrough :global(.toasts) { --toasts-inset: auto 0 18px; margin-inline: auto; }
 }
 
 /* Stet's look would print an open dialog in place of the page. */

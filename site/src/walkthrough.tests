@@ -172,6 +172,17 @@ test "so does any creature, by any name, on any phone that's on its side" {
   expect_pages_to_fit(tab, 667 + rng.below(300), 340 + rng.below(101))
 }
 
+test "on a phone on its side, a toast covers only the progress bar" {
+  set_time_limit(120s)
+  tab = open_tab("/")
+  tab.resize(667, 340)
+  for control in ["Keep it", "Twist along"] { tab.click(control) }
+  wait(1s)
+  toast = tab.bounding_box(css(".toast"))
+  pieces = tab.bounding_boxes(css("dialog .page > *, dialog footer button"))
+  expect pieces.size == 7 and not pieces.any(piece => piece.overlaps(toast))
+}
+
 const screen = Canvas { selector: "dialog canvas", frame }
 
 fn is_ink(pixel: TestColor) -> Bool { pixel.a == 255 and pixel.r < 90 and pixel.b < 110 }
