@@ -33,9 +33,14 @@ only in Chromium.
 - A plan needn't use the very fewest balloons. To keep the sliders quick, the search gives up after
   at most 300 dead ends, and tries again with one more balloon. About 1 to 3 in 100 busy creatures
   get a balloon too many, or a twin that they could do without. With every set at Always, about 1 in
-  6 gets a balloon too many, and a few get two.
+  6 gets a balloon too many.
+- With "Add a balloon" and drawn settings, the worst misses that were measured are two balloons with
+  no choices (15 of 10,000 one-color creatures), three with mixed choices (8 of 10,000), and four
+  with every set at Always (1 of 10,000). Surprises hardly ever miss. A longer balloon can take
+  more: one creature takes 7 balloons of 150 or 160 cm, and 5 of 135 cm.
 - **Keep it** adds a creature to your repertoire, which stays in this browser and has no export. A
-  browser that's killed can lose the last minute's saves.
+  browser that's killed can lose the last minute's saves. Only **Put it back**, which shows for 10
+  seconds, restores a creature that you've removed. Undo doesn't.
 - If the repertoire can't be read, or some of its creatures can't, a notice there says so, and isn't
   printed. An entry that lacks a name in text or a readable code, whatever else it is, counts as one
   unreadable creature and stays saved. It never hides or loses another. Only a text with no readable
@@ -49,7 +54,7 @@ only in Chromium.
   the browser's own command. It's the same with Twist along open, which stays at its step.
 - The address follows each change, so a reload keeps the creature. After 60 changes in 30 seconds,
   it waits for a pause of 200 ms. A link that can't be read stays as it is until you change
-  something.
+  something or press **Copy link**, which replaces it with the open creature's.
 
 ## Bundles and matching bubbles
 
@@ -110,10 +115,12 @@ settings, so it's no part of a link or of "Kept". While it's off, every balloon 
 - Routes, twins, steps and balloon numbers don't change, and no plan is rearranged to leave better
   offcuts.
 
-**A question for the owner:** may a part with Own balloon share offcuts with other parts? The ticket
-goes by color alone, and doesn't name Own balloon. That promises a part that shares no balloon with
-another, as if no other had its color, so for now the promise wins. The Dog with Own balloon for its
-ears takes 2 pink balloons, though its 32 cm of ears would fit the 37 cm that the first one leaves.
+## Limits
+
+- In high contrast mode, the color swatches and the strips can't be seen.
+- If the browser's graphics restart, the pictures go blank.
+- "Turn it back" is cut off on narrow phones, such as those that are 320 or 360 pixels wide.
+- A slider that's dragged away and back leaves an empty step of Undo, and clears Redo.
 
 ## The rules
 
@@ -219,6 +226,11 @@ slider, and the creature with the most twists.
   it. They measure strips, and see that an offcut's ends at its own length.
 - That the pictures are current when printing begins. It's proved that Print asks for them and then
   waits for the page to be drawn, but no test makes a real printout.
+- That what's open over the page doesn't change a printout's words or where its pictures go.
+- That a damaged entry hides and loses no other creature, for drawn lists that hold any JSON.
+- That the keys in the name field match Undo and Redo, and that Undo and then Redo changes nothing,
+  in drawn sessions. No test opens the browser's own menus.
+- That Twist along fits a phone on its side, for the Dragon and six drawn creatures.
 - The controls, links and saving, and that the portrait doesn't hide the focus in a narrow window.
 
 No plan has been tried with a real balloon. The allowances are estimates, and bubbles in the
