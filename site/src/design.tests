@@ -1,9 +1,6 @@
-import ./specimens { drawn_design, drawn_with_choices }
+import ./specimens { dog_code, drawn_design, drawn_with_choices }
 
-const dog_code = "snout-10-red.perky_ears-10-red.no_horns-0-red.straight_neck-9-red."
-  + "slim_body-16-red.classic_legs-11-red.no_wings-0-red.perky_tail-10-red"
-
-expect Design(:red).code() == dog_code
+expect Design(:pink).code() == dog_code
 
 test "a design reads back from its code" (changes: List<Piece>, color: Color) {
   design = Design(color, changes: changes)
@@ -14,8 +11,8 @@ test "a damaged code is refused" {
   expect from_code("") is none
   expect from_code(dog_code.replace("snout-10", "snout-23")) is none
   expect from_code(dog_code.replace("snout-10", "slim_body-10")) is none
-  expect from_code(dog_code.replace("-red.perky_tail-10-red", "-red")) is none
-  expect from_code(dog_code.replace("16-red", "16-mauve")) is none
+  expect from_code(dog_code.replace("-pink.perky_tail-10-pink", "-pink")) is none
+  expect from_code(dog_code.replace("16-pink", "16-mauve")) is none
 }
 
 test "a swapped part keeps its proportion, within its own range" {
@@ -69,10 +66,10 @@ test "a code doesn't depend on the order of her choices, and Auto leaves no trac
 
 test "a code whose choices don't suit its styles is refused" {
   doubled = "{dog_code}-always_tail"
-  expect from_code(doubled) == Design(:red).with_twins(:tail, "tail", :always)
+  expect from_code(doubled) == Design(:pink).with_twins(:tail, "tail", :always)
   expect from_code(doubled.replace("perky_tail-10", "fan_tail-28")) is none
   expect from_code(doubled.replace("perky_tail-10", "no_tail-0")) is none
-  expect from_code(dog_code.replace("legs-11-red", "legs-11-red-never_front_leg")) is none
+  expect from_code(dog_code.replace("legs-11-pink", "legs-11-pink-never_front_leg")) is none
   for ending in [
     "", "always_neck", "auto_tail", "always_tail-never_tail", "own_balloon-own_balloon",
   ] {

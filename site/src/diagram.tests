@@ -4,9 +4,8 @@ import ./guide { instructions_for }
 import ./network { Stock, Twist }
 import ./planner { Remedy }
 import ./specimens {
-  always_doubled, busiest, drawn_design, drawn_with_choices, ready_made, stingiest_stock,
+  Degrees, always_doubled, busiest, drawn_design, drawn_with_choices, ready_made, stingiest_stock,
 }
-import ./zoo
 
 const frame = Frame { width: 440.0, height: 350.0, margin: 20.0 }
 
@@ -90,11 +89,8 @@ fn expect_readable_numbers(model: Sculpture, turn: F64) {
 }
 
 test "the numbers on the Reindeer's ruff don't cover each other" {
-  reindeer = zoo.animals.first_where(it => it.name == "Reindeer") else panic("no reindeer")
-  expect_readable_numbers(Sculpture(reindeer.design), camera.usual_turn)
+  expect_readable_numbers(Sculpture(ready_made("Reindeer")), camera.usual_turn)
 }
-
-type Degrees = Int where 0 <= it < 360
 
 test "from any side, every number on the route map can be read" (seed: u64, degrees: Degrees) {
   expect_readable_numbers(Sculpture(drawn_design(seed)), F64(degrees) * math.pi / 180.0)

@@ -1,14 +1,9 @@
-import ./anatomy
 import ./design { Design, Piece, usual }
 import ./network { Stock }
 import ./offcuts { sources_for }
-import ./planner { plan_for }
-import ./specimens { drawn_with_choices, ready_made }
-import ./zoo
+import ./specimens { drawn_with_choices, plan_of, ready_made }
 
-fn plan_with(changes: [Piece]) -> Plan {
-  plan_for(anatomy.build(Design(:red, changes: changes)).bubbles, Stock {}, :double_a_bubble)
-}
+fn plan_with(changes: [Piece]) -> Plan { plan_of(Design(:red, changes: changes)) }
 
 fn lines(plan: Plan, uses_offcuts: Bool = false) -> List<Text> {
   sources = sources_for(plan, uses_offcuts)
@@ -72,9 +67,9 @@ test "the instructions are split into balloons just as the plan is" (changes: Li
 
 test "the verdict counts the doubled bubbles, and the balloons that they save" {
   // The Dragon's doubled head saves a lime balloon, and its doubled spikes a green one.
-  dragon = anatomy.build(zoo.animals[1].design).bubbles
-  doubling = plan_for(dragon, Stock {}, :double_a_bubble)
-  plain = plan_for(dragon, Stock {}, :add_a_balloon)
+  dragon = ready_made("Dragon")
+  doubling = plan_of(dragon)
+  plain = plan_of(dragon, remedy: :add_a_balloon)
   expect (doubling.balloons.size, plain.balloons.size) == (6, 8)
   expect doubling_verdict(doubling, plain, true, false) == "Doubling 3 bubbles saves 2 balloons."
   expect doubling_verdict(doubling, plain, false, false)
@@ -82,7 +77,7 @@ test "the verdict counts the doubled bubbles, and the balloons that they save" {
 }
 
 test "there's one notice for each bundle that's split, and no other" (seed: u64, stock: Stock) {
-  plan = plan_for(anatomy.build(drawn_with_choices(seed)).bubbles, stock, :double_a_bubble)
+  plan = plan_of(drawn_with_choices(seed), stock: stock)
   instructions = instructions_for(plan)
   var split = Set<(Twist, Twist)>()
   for it in instructions {
@@ -95,9 +90,9 @@ test "there's one notice for each bundle that's split, and no other" (seed: u64,
 }
 
 test "the verdict on doubling leaves out her own twins" {
-  dragon = anatomy.build(ready_made("Dragon").with_twins(:body, "spike", :always)).bubbles
-  doubling = plan_for(dragon, Stock {}, :double_a_bubble)
-  plain = plan_for(dragon, Stock {}, :add_a_balloon)
+  dragon = ready_made("Dragon").with_twins(:body, "spike", :always)
+  doubling = plan_of(dragon)
+  plain = plan_of(dragon, remedy: :add_a_balloon)
   expect doubling_verdict(doubling, plain, false, false)
     == "Doubling the head would save 1 balloon."
 }
@@ -115,7 +110,7 @@ test "the verdict on her choices says what they add or save" {
 
 test "a neck at Always that's too long for one balloon is still doubled, and says what it needs" {
   dog = Design(:pink).with_length(:neck, 45).with_twins(:neck, "neck", :always)
-  plan = plan_for(anatomy.build(dog).bubbles, Stock { length: 90 }, :double_a_bubble)
+  plan = plan_of(dog, stock: Stock { length: 90 })
   [one, other] =
     instructions_for(plan).filter(it => it.step.length == 45) else panic("not two necks")
   expect one.balloon != other.balloon
@@ -126,7 +121,7 @@ test "a neck at Always that's too long for one balloon is still doubled, and say
 }
 
 test "the Reindeer's third balloon is made from an offcut, and leaves one for the fourth" {
-  plan = plan_for(anatomy.build(ready_made("Reindeer")).bubbles, Stock {}, :add_a_balloon)
+  plan = plan_of(ready_made("Reindeer"), remedy: :add_a_balloon)
   sources = sources_for(plan, true)
   expect supplies(sources) == [(Color.brown, 1), (Color.yellow, 1), (Color.red, 1)]
   expect offcut_tally(sources) == "3 offcuts" and offcut_tally(sources_for(plan, false)) is none

@@ -1,13 +1,8 @@
-import ./anatomy
 import ./design { Design }
 import ./network { Bubble, Stock }
 import ./parts { Part }
 import ./planner { Remedy, plan_for }
-import ./specimens { drawn_design, drawn_with_choices, ready_made }
-
-fn plan_of(design: Design, stock: Stock = Stock {}, remedy: Remedy = :double_a_bubble) -> Plan {
-  plan_for(anatomy.build(design).bubbles, stock, remedy)
-}
+import ./specimens { drawn_design, drawn_with_choices, plan_of, ready_made }
 
 fn reuses(plan: Plan) -> List<Text> {
   var lines = List<Text>()
@@ -72,7 +67,8 @@ test "a part with its own balloon gets the offcuts that it would in a color of i
 
 expect sources_for(Plan([], Stock {}, []), true).is_empty()
 
-// The ticket's rule, as she would follow it with a pile of scraps on her table.
+// She keeps a pile of scraps on her table. For each balloon she takes the shortest of its color
+// that's long enough, and the earliest on a tie. This shares no code with what it checks.
 fn reuses_by_hand(plan: Plan) -> List<Text> {
   var pile = List<(Int, Int, Color)>(), lines = List<Text>()
   for i, balloon in plan.balloons {

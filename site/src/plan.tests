@@ -1,6 +1,4 @@
-fn red(from: Twist, to: Twist, length: BubbleLength) -> Bubble {
-  Bubble { from, to, length, color: :red }
-}
+import ./specimens { red }
 
 fn in_order(count: Int) -> List<Move> { List.filled_by(count, bubble => Move { bubble }) }
 

@@ -4,13 +4,10 @@ import ./design { Design }
 import ./fewest { are_alike, fewest_balloons, fewest_with_twins }
 import ./network
 import ./parts { Part, Style }
-import ./specimens { always_doubled, drawn_design, drawn_stock, drawn_with_choices, ready_made }
-import ./zoo
-
-// Each has its own name, so that no two match.
-fn red(from: Twist, to: Twist, length: Int) -> Bubble {
-  Bubble { from, to, length, color: :red, name: "{from} to {to}" }
+import ./specimens {
+  always_doubled, drawn_design, drawn_stock, drawn_with_choices, plan_of, ready_made, red,
 }
+import ./zoo
 
 fn twins(plan: Plan) -> List<Int> { plan.bubbles.filter_map(bubble => bubble.twin_of) }
 
@@ -59,7 +56,7 @@ test "one of a pair is never doubled" {
 }
 
 test "no twin is added that would have to be split off" (seed: u64, stock: Stock) {
-  plan = plan_for(anatomy.build(drawn_design(seed)).bubbles, stock, :double_a_bubble)
+  plan = plan_of(drawn_design(seed), stock: stock)
   for i, bubble in plan.bubbles {
     original = bubble.twin_of else continue
     expect balloon_of(plan, i) == balloon_of(plan, original)
@@ -72,10 +69,6 @@ fn balloon_of(plan: Plan, index: Int) -> Int {
 
 fn balloons_with(plan: Plan, names: [Text]) -> Int {
   plan.balloons.count(it => it.steps.any(step => names.has(plan.bubbles[step.bubble].name)))
-}
-
-fn plan_of(design: Design, stock: Stock = Stock {}, remedy: Remedy = :double_a_bubble) -> Plan {
-  plan_for(anatomy.build(design).bubbles, stock, remedy)
 }
 
 test "the Bunny's front legs come from one balloon, and so does the Flamingo's body" {

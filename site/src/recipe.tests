@@ -3,7 +3,7 @@ import ./camera { Frame }
 import ./diagram
 import ./pixels { Canvas }
 import ./sculpture { Sculpture }
-import ./zoo
+import ./specimens { ready_made }
 
 with test_tabs
 
@@ -89,9 +89,9 @@ fn expect_own_pictures(tab: BrowserTab, model: Sculpture) {
 test "each of the Dragon's cards has the picture of its own step, and follows a change of plan" {
   set_time_limit(120s)
   tab = open_dragon()
-  expect_own_pictures(tab, Sculpture(zoo.animals[1].design))
+  expect_own_pictures(tab, Sculpture(ready_made("Dragon")))
   tab.click("Add a balloon")
-  expect_own_pictures(tab, Sculpture(zoo.animals[1].design, remedy: :add_a_balloon))
+  expect_own_pictures(tab, Sculpture(ready_made("Dragon"), remedy: :add_a_balloon))
 }
 
 test "a plump body that's too long for one balloon says what it needs, on paper too" {

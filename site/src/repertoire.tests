@@ -1,4 +1,5 @@
 import test_tabs { BrowserTab, css, open_blank_tab, open_tab }
+import ./specimens { dog_code }
 
 with test_tabs
 
@@ -139,12 +140,9 @@ test "a save that fails leaves the damaged text, and the notice about it" {
   expect tab.stored(:local, "repertoire") == `{"entries":[{"na` and notices(tab) == [all_unread]
 }
 
-const dog = "snout-10-pink.perky_ears-10-pink.no_horns-0-pink.straight_neck-9-pink."
-  + "slim_body-16-pink.classic_legs-11-pink.no_wings-0-pink.perky_tail-10-pink"
-
 fn open_with(saved: Str) -> BrowserTab {
   tab = open_blank_tab()
-  tab.store(:local, "repertoire", saved.replace("DOG", dog))
+  tab.store(:local, "repertoire", saved.replace("DOG", dog_code))
   tab.visit("/")
   tab
 }
@@ -184,14 +182,14 @@ type Drawn =
 
 fn Drawn.text(self, name: Str) -> Text {
   match self {
-    :creature => json.fill(`{"name":?,"code":?}`, name, dog)
+    :creature => json.fill(`{"name":?,"code":?}`, name, dog_code)
     :stray(value) => value.tree().json()
-    :with_name(value) => json.fill(`{"name":?,"code":?}`, non_text(value), dog)
+    :with_name(value) => json.fill(`{"name":?,"code":?}`, non_text(value), dog_code)
     :with_code(value) => json.fill(`{"name":?,"code":?}`, name, non_text(value))
     :cut_code(size) =>
-      json.fill(`{"code":?,"name":?,"stars":4.50}`, dog[..Int(size) % dog.size], name)
+      json.fill(`{"code":?,"name":?,"stars":4.50}`, dog_code[..Int(size) % dog_code.size], name)
     :only_name => json.fill(`{"name":?}`, name)
-    :only_code => json.fill(`{"code":?}`, dog)
+    :only_code => json.fill(`{"code":?}`, dog_code)
   }
 }
 
@@ -244,8 +242,8 @@ test "an entry that's very deep, repeats a member or has an odd value hides no o
   set_time_limit(120s)
   entries: List<Text> = [
     "[".repeat(20_000) + "]".repeat(20_000),
-    `{"name":"Bo","name":7,"code":"DOG"}`.replace("DOG", dog),
-    `{"name":null,"code":"DOG"}`.replace("DOG", dog),
+    `{"name":"Bo","name":7,"code":"DOG"}`.replace("DOG", dog_code),
+    `{"name":null,"code":"DOG"}`.replace("DOG", dog_code),
     good_entry,
     `"\ud83c"`,
     "1e999",

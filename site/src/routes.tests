@@ -1,10 +1,7 @@
 import random
 import ./fewest { fewest_balloons }
 import ./plan { Plan }
-
-fn red(from: Twist, to: Twist, length: Int = 10) -> Bubble {
-  Bubble { from, to, length, color: :red }
-}
+import ./specimens { red }
 
 fn all_of(bubbles: [Bubble]) -> List<Int> { List.filled_by(bubbles.size, index => index) }
 

@@ -1,10 +1,9 @@
 import ./design { Piece }
 import ./network { Stock, Twist }
 import ./planner { Remedy }
+import ./specimens { Degrees }
 
 const frame = Frame { width: 1500.0, height: 1000.0, margin: 95.0 }
-
-type Degrees = Int where 0 <= it < 360
 
 test "from any side, the portrait's bubbles are whole, and meet where the plan joins them" (
   changes: List<Piece>,

@@ -1,5 +1,5 @@
 import test_tabs { BrowserTab, css, open_tab, wait }
-import ./zoo
+import ./specimens { ready_made }
 
 with test_tabs
 
@@ -72,7 +72,7 @@ test "a damaged link says so, and opens the dog" {
   expect tab.texts(css(".recipe h2")) == ["How to twist the Dog"]
 }
 
-const dragon_link = "/?animal={zoo.animals[1].design.code()}"
+const dragon_link = "/?animal={ready_made("Dragon").code()}"
 
 test "a link that has picked up a full stop stays in the address bar, where it can be mended" {
   tab = open_tab("{dragon_link}.")
@@ -97,7 +97,7 @@ test "whatever address is opened, it's left alone until she changes the creature
 
   tab.click("Open the Giraffe")
   wait(1s)
-  expect tab.address() == "/?animal={zoo.animals[2].design.code()}"
+  expect tab.address() == "/?animal={ready_made("Giraffe").code()}"
 }
 
 // Chromium encodes a picture in real time, which the test's clock can outrun. So this is bounded by

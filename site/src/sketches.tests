@@ -2,7 +2,7 @@ import test_tabs { BoundingBox, BrowserTab, TestColor, css, open_tab, wait }
 import ./guide
 import ./pixels { Canvas }
 import ./sculpture { Sculpture }
-import ./zoo
+import ./specimens { ready_made }
 
 with test_tabs
 
@@ -36,9 +36,9 @@ test "a printout straight after opening the Dragon has its pictures, and after U
   tab = open_with_steps_out_of_sight()
   way = each(Way.by_the_browser, Way.by_the_button)
   tab.click("Open the Dragon")
-  expect_printout_of(tab, Sculpture(zoo.animals[1].design), way)
+  expect_printout_of(tab, Sculpture(ready_made("Dragon")), way)
   tab.click("Undo")
-  expect_printout_of(tab, Sculpture(zoo.animals[0].design), way)
+  expect_printout_of(tab, Sculpture(ready_made("Dog")), way)
 }
 
 fn printed_pixels(tab: BrowserTab) -> List<TestColor> {

@@ -1,14 +1,25 @@
-// Creatures for tests. A generated list of pieces tends to give a dog in many colors, which is
-// easy to plan, so these change every part and have long stretches of one color.
+// The bubbles, creatures and plans that the tests share.
 import random
 import ./anatomy
 import ./color { Color }
 import ./design { Design, Piece }
-import ./network { Stock, Twins }
+import ./network { Bubble, Stock, Twins, Twist }
 import ./parts { Part, Style }
+import ./plan { Plan }
+import ./planner { Remedy, plan_for }
 import ./zoo
 
-// Any style and length for each part, in up to three colors.
+// Each has its own name, so that no two match.
+pub fn red(from: Twist, to: Twist, length: Int = 10) -> Bubble {
+  Bubble { from, to, length, color: :red, name: "{from} to {to}" }
+}
+
+pub fn plan_of(design: Design, stock: Stock = Stock {}, remedy: Remedy = :double_a_bubble) -> Plan {
+  plan_for(anatomy.build(design).bubbles, stock, remedy)
+}
+
+// Any style and length for each part, in up to three colors. A generated list of pieces tends to
+// give a dog in many colors, which is easy to plan, but this has long stretches of one color.
 pub fn drawn_design(seed: u64) -> Design {
   var rng = random.new(seed), pieces = List<Piece>()
   colors = 1 + rng.below(3)
@@ -55,6 +66,9 @@ pub fn ready_made(name: Str) -> Design {
   (zoo.animals.first_where(it => it.name == name) else panic("no such animal")).design
 }
 
+pub const dog_code = "snout-10-pink.perky_ears-10-pink.no_horns-0-pink.straight_neck-9-pink."
+  + "slim_body-16-pink.classic_legs-11-pink.no_wings-0-pink.perky_tail-10-pink"
+
 pub fn busiest() -> Design {
   styles: List<Style> = [
     :jaws, :jumbo_ears, :antlers, :ruff, :spiky_body, :paws, :feathered_wings, :fan_tail,
@@ -63,3 +77,5 @@ pub fn busiest() -> Design {
 }
 
 pub const stingiest_stock = Stock { length: 90, twist_allowance: 5 }
+
+pub type Degrees = Int where 0 <= it < 360

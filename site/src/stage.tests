@@ -4,7 +4,7 @@ import ./design { Design, usual }
 import ./parts { Style }
 import ./pixels { Canvas, clear_spots }
 import ./sculpture { Sculpture }
-import ./specimens { busiest }
+import ./specimens { busiest, ready_made }
 
 with test_tabs
 
@@ -139,7 +139,7 @@ test "the portrait has the Dragon's twins only while its steps do" {
   set_time_limit(120s)
   tab = open_tab("/")
   tab.click("Open the Dragon")
-  dragon = zoo.animals[1].design
+  dragon = ready_made("Dragon")
   doubled = scene.portrait(Sculpture(dragon), frame, usual_turn)
   plain = scene.portrait(Sculpture(dragon, remedy: :add_a_balloon), frame, usual_turn)
   twins = doubled.sausages.filter(it => it.bubble >= plain.sausages.size)
@@ -173,7 +173,7 @@ test "Routes paints a dark knot for each of the Dragon's six balloons" {
   set_time_limit(120s)
   tab = open_tab("/")
   for control in ["Open the Dragon", "Routes"] { tab.click(control) }
-  model = Sculpture(zoo.animals[1].design)
+  model = Sculpture(ready_made("Dragon"))
   trails = diagram.of_routes(model, scene.portrait(model, frame, usual_turn)).trails
   expect trails.size == 6
 

@@ -8,7 +8,9 @@ import ./network { Stock, Twist }
 import ./offcuts { sources_for }
 import ./plan { Plan }
 import ./planner { Remedy, plan_for }
-import ./specimens { always_doubled, busiest, drawn_design, drawn_with_choices, stingiest_stock }
+import ./specimens {
+  always_doubled, busiest, drawn_design, drawn_with_choices, plan_of, stingiest_stock,
+}
 import ./zoo
 
 const alphabet = "A B C D E F G H I J K L M N O P Q R S T U V W X Y Z AA AB AC AD AE AF"
@@ -119,7 +121,7 @@ fn Twister.make_bubble(edit self, to: Str, length: Int) {
 }
 
 fn expect_words_to_make(design: Design, stock: Stock, remedy: Remedy) {
-  plan = plan_for(anatomy.build(design).bubbles, stock, remedy)
+  plan = plan_of(design, stock: stock, remedy: remedy)
   for uses_offcuts in [false, true] {
     expect follow_words(plan, uses_offcuts).twists.size == anatomy.build(design).twists.size
   }

@@ -4,8 +4,7 @@ import ./camera { Point }
 import ./guide
 import ./pixels { Canvas }
 import ./sculpture { Sculpture }
-import ./specimens { drawn_with_choices }
-import ./zoo
+import ./specimens { drawn_with_choices, ready_made }
 
 with test_tabs
 
@@ -197,7 +196,7 @@ test "a large step grows to its full length, and shows its length, its letters a
   tab.click("Open the Dragon")
   tab.click("Enlarge step 24")
   wait(1s)
-  model = Sculpture(zoo.animals[1].design)
+  model = Sculpture(ready_made("Dragon"))
   picture = diagram.of_step(model, guide.instructions_for(model.plan)[23], frame)
   spine = picture.sausages[picture.sausages.size - 1].spine
   for point in [spine[1], spine[spine.size - 2]] { expect screen.color_at(tab, point) == :orange }
