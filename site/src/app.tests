@@ -1,5 +1,6 @@
 import random
 import test_tabs { BrowserTab, css, open_tab, wait }
+import ./visitor { click_all, heading }
 
 with test_tabs
 
@@ -179,17 +180,15 @@ test "Surprise me gives a new creature each time, and Undo brings back the last"
   expect tab.texts(css(".step h4")) == first
 }
 
-fn open_animal(tab: BrowserTab) -> Text { tab.texts(css(".recipe h2")).join("") }
-
 test "in the name field, the keys for Undo and Redo go to the Dragon and back to Rex" {
   set_time_limit(120s)
   tab = open_tab("/")
   tab.type("Name", "Rex")
-  for control in ["Keep it", "Open the Dragon", "Open the Rex", "Name"] { tab.click(control) }
+  click_all(tab, ["Keep it", "Open the Dragon", "Open the Rex", "Name"])
   tab.press("control+z")
-  expect open_animal(tab) == "How to twist the Dragon" and tab.value("Name") == ""
+  expect heading(tab) == "How to twist the Dragon" and tab.value("Name") == ""
   tab.press("control+shift+z")
-  expect open_animal(tab) == "How to twist the Rex" and tab.value("Name") == "Rex"
+  expect heading(tab) == "How to twist the Rex" and tab.value("Name") == "Rex"
   expect tab.is_disabled("Kept")
 }
 
@@ -198,10 +197,10 @@ test "the key for Undo doesn't give the Dragon a name that was deleted from the 
   tab = open_tab("/")
   tab.type("Name", "Rex")
   for key in ["control+a", "backspace"] { tab.press(key) }
-  for control in ["Open the Dragon", "Name"] { tab.click(control) }
-  expect open_animal(tab) == "How to twist the Dragon"
+  click_all(tab, ["Open the Dragon", "Name"])
+  expect heading(tab) == "How to twist the Dragon"
   tab.press("control+z")
-  expect open_animal(tab) == "How to twist the Dog" and tab.value("Name") == ""
+  expect heading(tab) == "How to twist the Dog" and tab.value("Name") == ""
 }
 
 // The address has the whole creature, though after many changes it waits for a pause.
@@ -246,7 +245,7 @@ test "in Twist along, the key for Undo changes neither the creature nor its name
   set_time_limit(120s)
   tab = open_tab("/")
   tab.type("Name", "Rex")
-  for control in ["Open the Dragon", "Twist along"] { tab.click(control) }
+  click_all(tab, ["Open the Dragon", "Twist along"])
   before = (tab.address(), tab.value("Name"))
   for key in ["control+z", "escape"] { tab.press(key) }
   expect (tab.address(), tab.value("Name")) == before

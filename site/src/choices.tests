@@ -4,27 +4,17 @@ import ./design { Design }
 import ./pixels { Canvas }
 import ./scene
 import ./sculpture { Sculpture }
+import ./visitor { click_all, open_animal, open_part, tally, verdicts }
 
 with test_tabs
 
-fn click_all(tab: BrowserTab, controls: [Text]) {
-  for control in controls { tab.click(control) }
-}
-
-fn open_part(tab: BrowserTab, part: Part) { tab.click(role(:tab, part.label)) }
-
 // Opens an animal, with its choices unfolded.
 fn open_choices(animal: Str, part: Part) -> BrowserTab {
-  tab = open_tab("/")
-  tab.click("Open the {animal}")
+  tab = open_animal(animal)
   open_part(tab, part)
   tab.click(css("summary"))
   tab
 }
-
-fn tally(tab: BrowserTab) -> Text { tab.texts(css(".tally")).join("") }
-
-fn verdicts(tab: BrowserTab) -> List<Text> { tab.texts(css(".verdict, .choices-verdict p")) }
 
 fn sets(tab: BrowserTab) -> List<Text> {
   tab.texts(css(".set-name, .set [aria-pressed=true]")).chunks(2).map(it => it.join(" "))
@@ -148,7 +138,7 @@ test "a remembered choice can be cleared, which can be undone, and is forgotten 
     ("Open the Giraffe", "Tail Auto"),
     ("Open the Giraffe, Undo", "Tail Always"),
   )
-  for control in controls.split_text(", ") { tab.click(control) }
+  click_all(tab, controls.split_text(", ").list().map(control => Text(control)))
   tab.click("Perky")
   expect sets(tab) == [tail]
 }

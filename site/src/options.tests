@@ -1,9 +1,8 @@
 import test_tabs { BrowserTab, css, open_tab, wait }
 import ./specimens { drawn_with_choices, ready_made }
+import ./visitor { click_all, tally }
 
 with test_tabs
-
-fn tally(tab: BrowserTab) -> Text { tab.texts(css(".tally")).join("") }
 
 fn verdict(tab: BrowserTab) -> Text { tab.texts(css(".verdict")).join("") }
 
@@ -56,7 +55,7 @@ test "the dog fits a balloon of 137 cm exactly, and the tie-off isn't inflated" 
 test "the longest bubble can be tied off on the shortest balloon" {
   set_time_limit(120s)
   tab = open_tab("/")
-  for control in ["Wings", "Loops", "Blue"] { tab.click(control) }
+  click_all(tab, ["Wings", "Loops", "Blue"])
   tab.type("Wings length", "70")
   tab.type("Balloon length", "90")
   tab.type("Each twist takes", "5")
@@ -89,7 +88,7 @@ test "a strip stays to scale when the balloon's length and the twist allowance c
 test "Use offcuts is remembered, and changes neither the link nor Kept" {
   set_time_limit(120s)
   tab = open_tab("/")
-  for control in ["Open the Dragon", "Keep it"] { tab.click(control) }
+  click_all(tab, ["Open the Dragon", "Keep it"])
   link = tab.address()
   expect not tab.is_checked("Use offcuts")
   tab.click("Use offcuts")

@@ -4,21 +4,15 @@ import ./diagram
 import ./pixels { Canvas }
 import ./sculpture { Sculpture }
 import ./specimens { ready_made }
+import ./visitor { click_all, open_animal }
 
 with test_tabs
 
 const card_frame = Frame { width: 440.0, height: 350.0, margin: 20.0 }
 
-// The Dragon has twins, and several balloons of a color.
-fn open_dragon() -> BrowserTab {
-  tab = open_tab("/")
-  tab.click("Open the Dragon")
-  tab
-}
-
 test "the Dragon takes three orange balloons, and each balloon's length is accounted for" {
   set_time_limit(120s)
-  tab = open_dragon()
+  tab = open_animal("Dragon")
   expect tab.texts(css(".supplies li"))
     == ["1 lime balloon", "3 orange balloons", "2 green balloons"]
   expect tab.texts(css(".balloon h3")) == [
@@ -42,8 +36,7 @@ test "the Dragon takes three orange balloons, and each balloon's length is accou
 
 test "each of the Elephant's two balloons has enough left to tie off" {
   set_time_limit(120s)
-  tab = open_tab("/")
-  tab.click("Open the Elephant")
+  tab = open_animal("Elephant")
   expect tab.texts(css(".supplies li")) == ["2 blue balloons"]
   expect tab.texts(css(".sum")).map(sum => Text(sum.cut(':').0))
     == ["Uses 139 of 150 cm", "Uses 142 of 150 cm"]
@@ -58,7 +51,7 @@ fn cards_of(tab: BrowserTab, balloon: Int) -> List<Text> {
 
 test "each of the Dragon's steps is listed under its own balloon, in its own words" {
   set_time_limit(120s)
-  tab = open_dragon()
+  tab = open_animal("Dragon")
   expect [1, 2, 3, 4, 5, 6].map(balloon => cards_of(tab, balloon).size) == [4, 1, 9, 4, 3, 3]
   expect cards_of(tab, 4) == [
     "15 | Body 9 cm | Tie the knot into J. Measure from J, and twist to make L.",
@@ -88,7 +81,7 @@ fn expect_own_pictures(tab: BrowserTab, model: Sculpture) {
 
 test "each of the Dragon's cards has the picture of its own step, and follows a change of plan" {
   set_time_limit(120s)
-  tab = open_dragon()
+  tab = open_animal("Dragon")
   expect_own_pictures(tab, Sculpture(ready_made("Dragon")))
   tab.click("Add a balloon")
   expect_own_pictures(tab, Sculpture(ready_made("Dragon"), remedy: :add_a_balloon))
@@ -97,7 +90,7 @@ test "each of the Dragon's cards has the picture of its own step, and follows a 
 test "a plump body that's too long for one balloon says what it needs, on paper too" {
   set_time_limit(120s)
   tab = open_tab("/")
-  for control in ["Body", "Plump"] { tab.click(control) }
+  click_all(tab, ["Body", "Plump"])
   tab.type("Body length", "32")
   tab.type("Balloon length", "110")
   expect tab.texts(css(".supplies li")) == ["3 pink balloons"] and tab.count(css(".split")) == 0
@@ -116,7 +109,7 @@ fn headings(tab: BrowserTab) -> List<Text> { tab.texts(css(".sum")).map(it => Te
 
 test "with offcuts, the Dragon's horn leaves enough for a wing, on paper too" {
   set_time_limit(120s)
-  tab = open_dragon()
+  tab = open_animal("Dragon")
   tab.click("Use offcuts")
   expect tab.texts(css(".tally, .verdict"))
     == ["6 balloons · 24 bubbles", "Doubling 3 bubbles saves no new balloons."]
@@ -140,7 +133,7 @@ test "with offcuts, the Dragon's horn leaves enough for a wing, on paper too" {
 
 test "an offcut can fit exactly, and one that's a centimeter short isn't used or listed" {
   set_time_limit(120s)
-  tab = open_dragon()
+  tab = open_animal("Dragon")
   tab.click("Use offcuts")
   tab.type("Balloon length", "112")
   expect headings(tab)[4] == "Uses 93 of 93 cm"
@@ -153,15 +146,15 @@ test "an offcut can fit exactly, and one that's a centimeter short isn't used or
 
 test "the Dragon that's green all over takes three balloons and two offcuts" {
   set_time_limit(120s)
-  tab = open_dragon()
-  for control in ["Use offcuts", "Body", "Make it green all over"] { tab.click(control) }
+  tab = open_animal("Dragon")
+  click_all(tab, ["Use offcuts", "Body", "Make it green all over"])
   expect tab.texts(css(".supplies li")) == ["3 green balloons", "2 offcuts"]
   expect headings(tab)[3..5] == ["Uses 28 of 37 cm", "Uses 83 of 96 cm"]
 }
 
 test "an offcut's strip is at a new balloon's scale, and ends at its own length" {
   set_time_limit(120s)
-  tab = open_dragon()
+  tab = open_animal("Dragon")
   tab.click("Use offcuts")
   tab.click("Enlarge step 19")
   wait(1s)
@@ -176,8 +169,7 @@ test "an offcut's strip is at a new balloon's scale, and ends at its own length"
 
 test "an animal that uses no offcut has the same instructions either way" {
   set_time_limit(120s)
-  tab = open_tab("/")
-  tab.click("Open the {each("Dog", "Giraffe", "Bunny")}")
+  tab = open_animal(each("Dog", "Giraffe", "Bunny"))
   before = tab.texts(css(".supplies, .balloon"))
   tab.click("Use offcuts")
   expect tab.is_checked("Use offcuts") and tab.texts(css(".supplies, .balloon")) == before
@@ -185,7 +177,7 @@ test "an animal that uses no offcut has the same instructions either way" {
 
 test "unchecking Use offcuts brings back the instructions as they were" {
   set_time_limit(120s)
-  tab = open_dragon()
+  tab = open_animal("Dragon")
   before = tab.texts(css(".supplies, .balloon"))
   tab.click("Use offcuts")
   expect tab.texts(css(".supplies, .balloon")) != before

@@ -1,5 +1,6 @@
 import test_tabs { BrowserTab, css, open_blank_tab, open_tab }
 import ./specimens { dog_code }
+import ./visitor { click_all }
 
 with test_tabs
 
@@ -152,7 +153,7 @@ test "an entry with no name hides no other, and stays saved while others come an
   tab = open_with(`{"entries":[{"code":"x"},{"name":"Rex","code":"DOG"}]}`)
   expect names(tab) == ["Rex"] and notices(tab) == [one_unread]
 
-  for control in ["Open the Dragon", "Keep it", "Remove the Rex"] { tab.click(control) }
+  click_all(tab, ["Open the Dragon", "Keep it", "Remove the Rex"])
   tab.reload()
   expect names(tab) == ["Dragon"] and notices(tab) == [one_unread]
   expect (tab.stored(:local, "repertoire") else "").ends_with(`,{"code":"x"}]}`)

@@ -1,19 +1,19 @@
 import test_tabs { BrowserTab, css, open_tab, wait }
 import ./specimens { ready_made }
+import ./visitor { heading, open_animal }
 
 with test_tabs
 
 test "a copied link opens the same creature in someone else's browser" {
   set_time_limit(120s)
-  tab = open_tab("/")
-  tab.click("Open the Elephant")
+  tab = open_animal("Elephant")
   tab.type("Name", "Salt & Pepper #2")
   tab.type("Face length", "40")
   tab.click("Copy link")
   (_, query) = (tab.copied() else "").cut('?')
 
   friend = open_tab("/?{query else ""}", browser: "friend")
-  expect friend.texts(css(".recipe h2")) == ["How to twist the Salt & Pepper #2"]
+  expect heading(friend) == "How to twist the Salt & Pepper #2"
   expect friend.texts(css(".step h4")) == tab.texts(css(".step h4"))
   expect friend.value("Face length") == "40" and friend.is_disabled("Undo")
 }
@@ -69,7 +69,7 @@ test "a long run of changes waits for a pause, since browsers limit how often th
 test "a damaged link says so, and opens the dog" {
   tab = open_tab("/?animal=snout-999-pink")
   expect tab.is_visible("That link's creature couldn't be read, so here's a dog.")
-  expect tab.texts(css(".recipe h2")) == ["How to twist the Dog"]
+  expect heading(tab) == "How to twist the Dog"
 }
 
 const dragon_link = "/?animal={ready_made("Dragon").code()}"

@@ -5,6 +5,7 @@ import ./parts { Style }
 import ./pixels { Canvas, clear_spots }
 import ./sculpture { Sculpture }
 import ./specimens { busiest, ready_made }
+import ./visitor { click_all, heading, open_animal, tally }
 
 with test_tabs
 
@@ -69,23 +70,22 @@ test "a touch that the browser takes over to scroll picks nothing" {
 }
 
 test "a typed name replaces the suggested one, until it's cleared" {
-  tab = open_tab("/")
-  tab.click("Open the Giraffe")
-  expect tab.texts(css(".recipe h2")) == ["How to twist the Giraffe"]
+  tab = open_animal("Giraffe")
+  expect heading(tab) == "How to twist the Giraffe"
   tab.type("Name", "Tall Order")
-  expect tab.texts(css(".recipe h2")) == ["How to twist the Tall Order"]
+  expect heading(tab) == "How to twist the Tall Order"
   tab.type("Name", "")
-  expect tab.texts(css(".recipe h2")) == ["How to twist the Giraffe"]
+  expect heading(tab) == "How to twist the Giraffe"
 }
 
 test "the portrait's tally matches the steps, for every ready-made animal" {
   set_time_limit(120s)
   tab = open_tab("/")
-  expect tab.texts(css(".tally")) == ["1 balloon · 10 bubbles"]
+  expect tally(tab) == "1 balloon · 10 bubbles"
   for animal in zoo.animals[1..] {
     tab.click("Open the {animal.name}")
     balloons = tab.count(css(".balloon")).with_noun("balloon", "balloons")
-    expect tab.texts(css(".tally")) == ["{balloons} · {tab.count(css(".step"))} bubbles"]
+    expect tally(tab) == "{balloons} · {tab.count(css(".step"))} bubbles"
   }
 }
 
@@ -137,8 +137,7 @@ test "a creature with many bubbles is painted right through to the nearest" {
 
 test "the portrait has the Dragon's twins only while its steps do" {
   set_time_limit(120s)
-  tab = open_tab("/")
-  tab.click("Open the Dragon")
+  tab = open_animal("Dragon")
   dragon = ready_made("Dragon")
   doubled = scene.portrait(Sculpture(dragon), frame, usual_turn)
   plain = scene.portrait(Sculpture(dragon, remedy: :add_a_balloon), frame, usual_turn)
@@ -172,7 +171,7 @@ test "the arrow keys turn the creature, each undoing the other" {
 test "Routes paints a dark knot for each of the Dragon's six balloons" {
   set_time_limit(120s)
   tab = open_tab("/")
-  for control in ["Open the Dragon", "Routes"] { tab.click(control) }
+  click_all(tab, ["Open the Dragon", "Routes"])
   model = Sculpture(ready_made("Dragon"))
   trails = diagram.of_routes(model, scene.portrait(model, frame, usual_turn)).trails
   expect trails.size == 6

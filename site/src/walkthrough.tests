@@ -5,6 +5,7 @@ import ./guide
 import ./pixels { Canvas }
 import ./sculpture { Sculpture }
 import ./specimens { drawn_with_choices, ready_made }
+import ./visitor { click_all, open_animal }
 
 with test_tabs
 
@@ -48,8 +49,7 @@ test "a card opens its own step, which survives a change of plan in another tab"
 
 test "twisting along with the Dragon gives every card's words, and says when to take a balloon" {
   set_time_limit(120s)
-  tab = open_tab("/")
-  tab.click("Open the Dragon")
+  tab = open_animal("Dragon")
   (titles, words) = (tab.texts(css(".step h4")), tab.texts(css(".step p")))
   tab.click("Twist along")
 
@@ -82,7 +82,7 @@ test "twisting along with the Dragon gives every card's words, and says when to 
 test "twisting along says to keep the horn's offcut, and to take it for the wing" {
   set_time_limit(120s)
   tab = open_tab("/")
-  for control in ["Open the Dragon", "Use offcuts", "Enlarge step 5"] { tab.click(control) }
+  click_all(tab, ["Open the Dragon", "Use offcuts", "Enlarge step 5"])
   expect page_of(tab)[2]
     == "Inflate about 9 cm, leave the rest flat, and knot it. Tie the knot into C. "
       + "Measure from C, and twist to make E. Tie off, and keep what's left for balloon 5."
@@ -101,9 +101,7 @@ test "Next stays where it is for a step that both takes an offcut and keeps one"
   (width, height) = each((1280, 720), (320, 640))
   tab = open_tab("/")
   tab.resize(width, height)
-  for control in ["Open the Reindeer", "Add a balloon", "Use offcuts", "Enlarge step 5"] {
-    tab.click(control)
-  }
+  click_all(tab, ["Open the Reindeer", "Add a balloon", "Use offcuts", "Enlarge step 5"])
 
   wait(1s)
   before = tab.bounding_box("Next")
@@ -153,8 +151,7 @@ fn expect_pages_to_fit(tab: BrowserTab, width: Int, height: Int) {
 test "on a phone on its side, each of the Dragon's steps shows whole, and Next stays put" {
   set_time_limit(120s)
   (width, height) = each((844, 390), (844, 340), (667, 375))
-  tab = open_tab("/")
-  tab.click("Open the Dragon")
+  tab = open_animal("Dragon")
   if each(false, true) { tab.click("Use offcuts") }
   expect_pages_to_fit(tab, width, height)
 }
@@ -175,7 +172,7 @@ test "on a phone on its side, a toast covers only the progress bar" {
   set_time_limit(120s)
   tab = open_tab("/")
   tab.resize(667, 340)
-  for control in ["Keep it", "Twist along"] { tab.click(control) }
+  click_all(tab, ["Keep it", "Twist along"])
   wait(1s)
   toast = tab.bounding_box(css(".toast"))
   pieces = tab.bounding_boxes(css("dialog .page > *, dialog footer button"))
@@ -192,8 +189,7 @@ fn is_white(pixel: TestColor) -> Bool { pixel.r > 230 and pixel.g > 230 and pixe
 
 test "a large step grows to its full length, and shows its length, its letters and its padlock" {
   set_time_limit(120s)
-  tab = open_tab("/")
-  tab.click("Open the Dragon")
+  tab = open_animal("Dragon")
   tab.click("Enlarge step 24")
   wait(1s)
   model = Sculpture(ready_made("Dragon"))
@@ -222,7 +218,7 @@ test "a large step grows to its full length, and shows its length, its letters a
 test "printing from the Dragon's fifth step gives the whole plan, and leaves her at that step" {
   set_time_limit(120s)
   tab = open_tab("/")
-  for control in ["Open the Dragon", "Enlarge step 5"] { tab.click(control) }
+  click_all(tab, ["Open the Dragon", "Enlarge step 5"])
   tab.set_printing(true)
   expect tab.is_visible(css("#portrait")) and tab.texts(css(".step h4")).size == 24
   expect not tab.is_visible(css("dialog")) and page_of(tab).is_empty()

@@ -2,28 +2,29 @@ import random
 import test_tabs { BrowserTab, css, open_tab, wait }
 import ./design
 import ./specimens { drawn_design }
+import ./visitor { click_all }
 
 with test_tabs
 
 test "the Giraffe's neck and legs come back as they were, and the Dog doesn't inherit them" {
   set_time_limit(120s)
   tab = open_tab("/")
-  for control in ["Open the Giraffe", "Keep it", "Neck", "Beaded"] { tab.click(control) }
+  click_all(tab, ["Open the Giraffe", "Keep it", "Neck", "Beaded"])
   expect tab.value("Neck length") == "9"
   tab.click("Straight")
   expect tab.value("Neck length") == "34" and tab.is_disabled("Kept")
 
-  for control in ["Legs", "None", "Classic"] { tab.click(control) }
+  click_all(tab, ["Legs", "None", "Classic"])
   expect tab.value("Legs length") == "22"
 
-  for control in ["Neck", "Beaded"] { tab.click(control) }
+  click_all(tab, ["Neck", "Beaded"])
   tab.type("Neck length", "6")
   tab.click("Straight")
   expect tab.value("Neck length") == "34" and tab.is_disabled("Kept")
   tab.click("Beaded")
   expect tab.value("Neck length") == "6"
 
-  for control in ["Open the Dog", "Beaded"] { tab.click(control) }
+  click_all(tab, ["Open the Dog", "Beaded"])
   expect tab.value("Neck length") == "5"
 }
 
@@ -55,7 +56,7 @@ test "in whatever order she tries a creature's styles, each comes back as she le
 
 fn open_beaded_giraffe() -> BrowserTab {
   tab = open_tab("/")
-  for control in ["Open the Giraffe", "Neck", "Beaded"] { tab.click(control) }
+  click_all(tab, ["Open the Giraffe", "Neck", "Beaded"])
   tab
 }
 
@@ -64,9 +65,7 @@ test "a length is remembered through other changes to the same creature" {
   tab = open_beaded_giraffe()
   tab.type("Name", "Gertie")
   tab.type("Legs length", "30")
-  for control in ["Blue", "Make it blue all over", "Keep it", "Add a balloon", "Straight"] {
-    tab.click(control)
-  }
+  click_all(tab, ["Blue", "Make it blue all over", "Keep it", "Add a balloon", "Straight"])
 
   expect tab.value("Neck length") == "34"
 }
@@ -76,7 +75,7 @@ test "a reload forgets the lengths, and so does opening even the creature that's
   tab = open_beaded_giraffe()
   tab.click("Keep it")
   if each(true, false) { tab.reload() } else { tab.click(css(".repertoire .tile")) }
-  for control in ["Neck", "Straight"] { tab.click(control) }
+  click_all(tab, ["Neck", "Straight"])
   expect tab.value("Neck length") == "16"
 }
 
@@ -84,9 +83,9 @@ test "a surprise doesn't inherit the last creature's lengths" {
   set_time_limit(120s)
   tab = open_tab("/")
   tab.type("Neck length", "45")
-  for control in ["Neck", "Ruff"] { tab.click(control) }
+  click_all(tab, ["Neck", "Ruff"])
   tab.type("Neck length", "36")
-  for control in ["Beaded", "Surprise me"] { tab.click(control) }
+  click_all(tab, ["Beaded", "Surprise me"])
 
   surprise = design.from_code(tab.address().cut('=').1 else "") else panic("no creature")
   style = if surprise.piece(:neck).style == :ruff { Style.straight_neck } else { Style.ruff }
@@ -98,7 +97,7 @@ test "a surprise doesn't inherit the last creature's lengths" {
 test "Undo and Redo bring back each creature with its own remembered lengths" {
   set_time_limit(120s)
   tab = open_beaded_giraffe()
-  for control in ["Open the Dog", "Swan", "Undo", "Undo"] { tab.click(control) }
+  click_all(tab, ["Open the Dog", "Swan", "Undo", "Undo"])
   (redos, neck) = each((0, "34"), (2, "9"))
   for _ in 0..redos { tab.click("Redo") }
   tab.click("Straight")
