@@ -1,9 +1,10 @@
 import test_tabs { BrowserTab, css, open_tab, role }
-import ./camera { Frame, usual_turn }
+import ./camera { usual_turn }
 import ./design { Design }
-import ./pixels { Canvas }
+import ./pixels { Canvas, portrait_canvas }
 import ./scene
 import ./sculpture { Sculpture }
+import ./shelf
 import ./visitor { click_all, open_animal, open_part, tally, verdicts }
 
 with test_tabs
@@ -153,18 +154,15 @@ fn has_two_tails(tab: BrowserTab, canvas: Canvas) -> Bool {
 }
 
 fn tile(position: Int) -> Canvas {
-  frame = Frame { width: 260.0, height: 200.0, margin: 18.0 }
-  Canvas { selector: ".repertoire li:nth-child({position}) canvas", frame }
+  Canvas { selector: ".repertoire li:nth-child({position}) canvas", frame: shelf.frame }
 }
 
 test "the Dog with two tails is a creature of its own, in the portrait and in the repertoire" {
   set_time_limit(120s)
   tab = open_choices("Dog", :tail)
-  frame = Frame { width: 1500.0, height: 1000.0, margin: 95.0 }
-  portrait = Canvas { selector: "#portrait", frame }
-  expect not has_two_tails(tab, portrait)
+  expect not has_two_tails(tab, portrait_canvas)
   click_all(tab, ["Keep it", "Tail: Always", "Keep it"])
-  expect has_two_tails(tab, portrait)
+  expect has_two_tails(tab, portrait_canvas)
   expect tally(tab) == "1 balloon · 11 bubbles" and lengths_used(tab) == ["149"]
 
   tab.reload()

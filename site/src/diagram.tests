@@ -3,11 +3,11 @@ import ./design { Design, Piece, usual }
 import ./guide { instructions_for }
 import ./network { Stock, Twist }
 import ./planner { Remedy }
+import ./sketches
 import ./specimens {
   Degrees, always_doubled, busiest, drawn_design, drawn_with_choices, ready_made, stingiest_stock,
 }
-
-const frame = Frame { width: 440.0, height: 350.0, margin: 20.0 }
+import ./stage
 
 fn bubbles_in(picture: Scene, finish: Finish) -> List<Int> {
   picture.sausages.filter(it => it.finish == finish).map(it => it.bubble).sorted()
@@ -15,7 +15,7 @@ fn bubbles_in(picture: Scene, finish: Finish) -> List<Int> {
 
 test "the dog's third picture has the snout and one ear made, and locks the other ear at B" {
   model = Sculpture(Design(:red))
-  picture = of_step(model, instructions_for(model.plan)[2], frame)
+  picture = of_step(model, instructions_for(model.plan)[2], sketches.frame)
   expect bubbles_in(picture, :faded) == [0, 1]
   expect bubbles_in(picture, :featured) == [2]
   expect bubbles_in(picture, :ghost) == [3, 4, 5, 6, 7, 8, 9]
@@ -40,11 +40,11 @@ test "the letters fit round a tiny nose on a large creature" {
 fn expect_clear_pictures(changes: [Piece]) {
   model = Sculpture(Design(:red, changes: changes))
   for instruction in instructions_for(model.plan) {
-    picture = of_step(model, instruction, frame)
+    picture = of_step(model, instruction, sketches.frame)
     expect bubbles_in(picture, :featured) == [instruction.step.bubble]
     expect bubbles_in(picture, :faded).size == instruction.number - 1
     for point in picture.sausages[picture.sausages.size - 1].spine {
-      expect 0.0 < point.x < frame.width and 0.0 < point.y < frame.height
+      expect 0.0 < point.x < sketches.frame.width and 0.0 < point.y < sketches.frame.height
     }
 
     for i, label in picture.labels {
@@ -61,7 +61,7 @@ fn gap_between(one: Label, other: Label) -> F64 {
 
 test "the route map numbers each bubble once, with its step" (changes: List<Piece>) {
   model = Sculpture(Design(:red, changes: changes))
-  map = of_routes(model, scene.portrait(model, frame, camera.usual_turn))
+  map = of_routes(model, scene.portrait(model, sketches.frame, camera.usual_turn))
   expect map.labels.size == map.sausages.size
   expect map.trails.map(trail => trail.color) == model.plan.balloons.map(balloon => balloon.color)
   for instruction in instructions_for(model.plan) {
@@ -77,13 +77,11 @@ test "the route map numbers each bubble once, with its step" (changes: List<Piec
   }
 }
 
-const stage_frame = Frame { width: 1500.0, height: 1000.0, margin: 95.0 }
-
 fn expect_readable_numbers(model: Sculpture, turn: F64) {
-  labels = of_routes(model, scene.portrait(model, stage_frame, turn)).labels
+  labels = of_routes(model, scene.portrait(model, stage.frame, turn)).labels
   for i, label in labels {
-    expect label.half_width() < label.at.x < stage_frame.width - label.half_width()
-    expect label.size < label.at.y < stage_frame.height - label.size
+    expect label.half_width() < label.at.x < stage.frame.width - label.half_width()
+    expect label.size < label.at.y < stage.frame.height - label.size
     for other in labels[..i] { expect gap_between(label, other) >= 0.0 }
   }
 }
@@ -104,12 +102,12 @@ test "the busiest creature's numbers can be read all the way round" {
 }
 
 fn expect_every_knot_to_show(model: Sculpture, turn: F64) {
-  map = of_routes(model, scene.portrait(model, stage_frame, turn))
+  map = of_routes(model, scene.portrait(model, stage.frame, turn))
   expect map.trails.size == model.plan.balloons.size
   for i, trail in map.trails {
     knot = trail.knot
-    expect knot_radius < knot.x < stage_frame.width - knot_radius
-    expect knot_radius < knot.y < stage_frame.height - knot_radius
+    expect knot_radius < knot.x < stage.frame.width - knot_radius
+    expect knot_radius < knot.y < stage.frame.height - knot_radius
     expect map.trails[..i].all(other => (other.knot - knot).length() >= 2.0 * knot_radius)
     for label in map.labels {
       across = max(0.0, (label.at.x - knot.x).abs() - (label.half_width() - label.size))
@@ -121,7 +119,7 @@ fn expect_every_knot_to_show(model: Sculpture, turn: F64) {
 test "the Dragon's six knots all show, each at its own twist or right beside it" {
   model = Sculpture(ready_made("Dragon"))
   expect_every_knot_to_show(model, camera.usual_turn)
-  trails = of_routes(model, scene.portrait(model, stage_frame, camera.usual_turn)).trails
+  trails = of_routes(model, scene.portrait(model, stage.frame, camera.usual_turn)).trails
   gaps = trails.map(trail => (trail.knot - trail.points[0]).length())
   expect gaps.size == 6 and gaps.count(gap => gap == 0.0) == 4
   expect gaps.all(gap => gap < 2.5 * knot_radius)
@@ -161,7 +159,7 @@ test "a step's letters point at their own twists, and just the earlier bubbles a
   model = Sculpture(drawn_design(seed), remedy: remedy)
   var made = List<Int>()
   for instruction in instructions_for(model.plan) {
-    picture = of_step(model, instruction, frame)
+    picture = of_step(model, instruction, sketches.frame)
     expect bubbles_in(picture, :faded) == made.sorted()
     made.push(instruction.step.bubble)
 
@@ -184,7 +182,7 @@ test "a balloon's route runs from its knot through each of its bubbles, and neve
   remedy: Remedy,
 ) {
   model = Sculpture(drawn_design(seed), stock: stock, remedy: remedy)
-  portrait = scene.portrait(model, frame, camera.usual_turn)
+  portrait = scene.portrait(model, sketches.frame, camera.usual_turn)
   map = of_routes(model, portrait)
   for i, balloon in model.plan.balloons {
     var points = List<Point>()

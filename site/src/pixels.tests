@@ -3,6 +3,8 @@ import test_tabs { BrowserTab, TestColor, css }
 import ./camera { Frame, Point }
 import ./color { Color }
 import ./scene { Scene }
+import ./sketches
+import ./stage
 
 // How each color looks along the middle of a glossy bubble.
 table look_of(color: Color) -> (Int, Int, Int) {
@@ -22,6 +24,13 @@ table look_of(color: Color) -> (Int, Int, Int) {
 
 // A canvas on the page, by its selector, and the width of its border.
 pub data Canvas { selector: Text, frame: Frame, border: F64 = 0.0 }
+
+pub const portrait_canvas = Canvas { selector: "#portrait", frame: stage.frame }
+
+pub fn card_canvas(step: Int) -> Canvas {
+  selector = "[aria-label='Enlarge step {step}'] canvas"
+  Canvas { selector, frame: sketches.frame, border: 1.0 }
+}
 
 pub fn Canvas.pixels(self, tab: BrowserTab, points: [Point]) -> List<TestColor> {
   scale = (tab.bounding_box(css(@selector)).width - 2.0 * @border) / @frame.width

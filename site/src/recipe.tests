@@ -1,14 +1,11 @@
 import test_tabs { BrowserTab, css, open_tab, wait }
-import ./camera { Frame }
 import ./diagram
-import ./pixels { Canvas }
+import ./pixels { card_canvas }
 import ./sculpture { Sculpture }
 import ./specimens { ready_made }
 import ./visitor { click_all, open_animal }
 
 with test_tabs
-
-const card_frame = Frame { width: 440.0, height: 350.0, margin: 20.0 }
 
 test "the Dragon takes three orange balloons, and each balloon's length is accounted for" {
   set_time_limit(120s)
@@ -73,9 +70,8 @@ test "each of the Dragon's steps is listed under its own balloon, in its own wor
 fn expect_own_pictures(tab: BrowserTab, model: Sculpture) {
   wait(1s)
   for instruction in guide.instructions_for(model.plan) {
-    selector = "[aria-label='Enlarge step {instruction.number}'] canvas"
-    card = Canvas { selector, frame: card_frame, border: 1.0 }
-    expect card.expect_bubbles(tab, diagram.of_step(model, instruction, card_frame)) == 1
+    card = card_canvas(instruction.number)
+    expect card.expect_bubbles(tab, diagram.of_step(model, instruction, card.frame)) == 1
   }
 }
 

@@ -2,8 +2,7 @@ import ./design { Piece }
 import ./network { Stock, Twist }
 import ./planner { Remedy }
 import ./specimens { Degrees }
-
-const frame = Frame { width: 1500.0, height: 1000.0, margin: 95.0 }
+import ./stage
 
 test "from any side, the portrait's bubbles are whole, and meet where the plan joins them" (
   changes: List<Piece>,
@@ -13,7 +12,7 @@ test "from any side, the portrait's bubbles are whole, and meet where the plan j
 ) {
   model = Sculpture(Design(:red, changes: changes), stock: stock, remedy: remedy)
   var places = Map<Twist, Point>()
-  for sausage in portrait(model, frame, F64(degrees) * math.pi / 180.0).sausages {
+  for sausage in portrait(model, stage.frame, F64(degrees) * math.pi / 180.0).sausages {
     bubble = model.plan.bubbles[sausage.bubble]
     expect places.get_or_insert(bubble.from, sausage.from) == sausage.from
     expect places.get_or_insert(bubble.to, sausage.to) == sausage.to
@@ -22,8 +21,8 @@ test "from any side, the portrait's bubbles are whole, and meet where the plan j
     expect (sausage.spine[0] - sausage.from).length() < reach
     expect (sausage.spine[sausage.spine.size - 1] - sausage.to).length() < reach
     for center in sausage.spine {
-      expect sausage.radius < center.x < frame.width - sausage.radius
-      expect sausage.radius < center.y < frame.height - sausage.radius
+      expect sausage.radius < center.x < stage.frame.width - sausage.radius
+      expect sausage.radius < center.y < stage.frame.height - sausage.radius
     }
   }
 }

@@ -9,7 +9,7 @@ import ./sculpture { Sculpture }
 import ./studio
 import ./zoo
 
-const frame = Frame { width: 260.0, height: 200.0, margin: 18.0 }
+pub const frame = Frame { width: 260.0, height: 200.0, margin: 18.0 }
 
 pub view Starters() {
   <div class="shelf" role="group" aria-label="Animals to start from">

@@ -6,7 +6,7 @@ import ./diagram
 import ./scene { Scene }
 import ./studio
 
-const frame = Frame { width: 440.0, height: 350.0, margin: 20.0 }
+pub const frame = Frame { width: 440.0, height: 350.0, margin: 20.0 }
 
 var scenes = List<Scene>()
 

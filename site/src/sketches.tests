@@ -1,6 +1,6 @@
 import test_tabs { BoundingBox, BrowserTab, TestColor, css, open_tab, wait }
 import ./guide
-import ./pixels { Canvas }
+import ./pixels { card_canvas }
 import ./sculpture { Sculpture }
 import ./specimens { ready_made }
 
@@ -14,10 +14,6 @@ fn open_with_steps_out_of_sight() -> BrowserTab {
   tab
 }
 
-fn card(number: Int) -> Canvas {
-  Canvas { selector: "[aria-label='Enlarge step {number}'] canvas", frame, border: 1.0 }
-}
-
 type Way = by_the_browser | by_the_button
 
 // No time passes before the pictures are read.
@@ -25,7 +21,7 @@ fn expect_printout_of(tab: BrowserTab, model: Sculpture, way: Way) {
   if way == :by_the_button { tab.click("Print") } else { tab.set_printing(true) }
   for instruction in guide.instructions_for(model.plan) {
     picture = diagram.of_step(model, instruction, frame)
-    expect card(instruction.number).expect_bubbles(tab, picture) == 1
+    expect card_canvas(instruction.number).expect_bubbles(tab, picture) == 1
   }
 
   tab.set_printing(false)
@@ -43,7 +39,7 @@ test "a printout straight after opening the Dragon has its pictures, and after U
 
 fn printed_pixels(tab: BrowserTab) -> List<TestColor> {
   tab.set_printing(true)
-  cards = List.filled_by(tab.count(css(".step")), i => card(i + 1))
+  cards = List.filled_by(tab.count(css(".step")), i => card_canvas(i + 1))
   pixels = cards.flat_map(it => it.cross_section(tab, 6))
   tab.set_printing(false)
   pixels

@@ -8,7 +8,7 @@ import ./studio
 import ./walkthrough
 import ./zoo
 
-const frame = Frame { width: 1500.0, height: 1000.0, margin: 95.0 }
+pub const frame = Frame { width: 1500.0, height: 1000.0, margin: 95.0 }
 
 // A press that moves less than this many pixels is a click.
 const click_slop = 5.0

@@ -2,7 +2,7 @@ import test_tabs { BoundingBox, BrowserTab, TestColor, css, open_blank_tab, open
 import ./color { Color }
 import ./design { Design, usual }
 import ./parts { Style }
-import ./pixels { Canvas, clear_spots }
+import ./pixels { clear_spots, portrait_canvas }
 import ./sculpture { Sculpture }
 import ./specimens { busiest, ready_made }
 import ./visitor { click_all, heading, open_animal, tally }
@@ -13,8 +13,6 @@ with test_tabs
 const body = (0.53, 0.58)
 const snout = (0.31, 0.36)
 const sky = (0.9, 0.2)
-
-const easel = Canvas { selector: "#portrait", frame }
 
 fn point_at(tab: BrowserTab, place: (F64, F64)) {
   box = tab.bounding_box(css("#portrait"))
@@ -123,7 +121,7 @@ test "each of a creature's parts reaches the canvas in the color that was chosen
     for i, style in styles {
       nearest = shown.sausages.find_last_where(it => it.part == style.part) else panic("not shown")
       spots = clear_spots(shown, nearest)
-      expect easel.color_at(tab, spots[spots.size / 2]) == colors[i]
+      expect portrait_canvas.color_at(tab, spots[spots.size / 2]) == colors[i]
     }
   }
 }
@@ -132,7 +130,7 @@ test "a creature with many bubbles is painted right through to the nearest" {
   set_time_limit(120s)
   tab = open_tab("/?animal={busiest().code()}")
   shown = scene.portrait(Sculpture(busiest()), frame, usual_turn)
-  expect easel.expect_bubbles(tab, shown) >= 20
+  expect portrait_canvas.expect_bubbles(tab, shown) >= 20
 }
 
 test "the portrait has the Dragon's twins only while its steps do" {
@@ -152,17 +150,18 @@ test "the portrait has the Dragon's twins only while its steps do" {
   })
 
   expect not spots.is_empty()
-  expect easel.pixels(tab, spots).all(pixel => pixel.a == 255)
+  expect portrait_canvas.pixels(tab, spots).all(pixel => pixel.a == 255)
   tab.click("Add a balloon")
-  expect easel.pixels(tab, spots).all(pixel => pixel.a < 255)
+  expect portrait_canvas.pixels(tab, spots).all(pixel => pixel.a < 255)
   tab.click("Double a bubble")
-  expect easel.pixels(tab, spots).all(pixel => pixel.a == 255)
+  expect portrait_canvas.pixels(tab, spots).all(pixel => pixel.a == 255)
 }
 
 test "the arrow keys turn the creature, each undoing the other" {
   tab = open_tab("/")
   tab.press_in(css(".turntable"), "left")
-  expect easel.expect_bubbles(tab, scene.portrait(Sculpture(Design(:pink)), frame, 0.26)) >= 6
+  expect portrait_canvas.expect_bubbles(tab, scene.portrait(Sculpture(Design(:pink)), frame, 0.26))
+    >= 6
   expect tab.is_visible("Turn it back")
   tab.press("right")
   expect not tab.is_visible("Turn it back")
@@ -179,7 +178,7 @@ test "Routes paints a dark knot for each of the Dragon's six balloons" {
   // A line is only 7 wide, so it can't cover all of these.
   around = [Point { x: 9.0 }, Point { x: -9.0 }, Point { y: 9.0 }, Point { y: -9.0 }]
   for trail in trails {
-    for pixel in easel.pixels(tab, around.map(offset => trail.knot + offset)) {
+    for pixel in portrait_canvas.pixels(tab, around.map(offset => trail.knot + offset)) {
       expect pixel.a == 255 and max(pixel.r, pixel.g) < 170
       expect (pixel.r > pixel.g) == (trail.color == :orange)
     }
