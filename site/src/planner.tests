@@ -1,6 +1,6 @@
 import ./anatomy
 import ./color { Color }
-import ./design { Design }
+import ./design { Design, Piece, usual }
 import ./fewest { are_alike, fewest_balloons, fewest_with_twins }
 import ./network
 import ./parts { Part, Style }
@@ -10,6 +10,25 @@ import ./specimens {
 import ./zoo
 
 fn twins(plan: Plan) -> List<Int> { plan.bubbles.filter_map(bubble => bubble.twin_of) }
+
+test "the classic dog is one balloon, twisted from nose to tail" {
+  plan = plan_of(Design(:red))
+  expect plan.balloons.size == 1
+  expect plan.steps().map(step => plan.bubbles[step.bubble].name).join(", ")
+    == "snout, left ear, right ear, neck, front left leg, front right leg, body, "
+      + "back left leg, back right leg, tail"
+}
+
+test "a balloon starts at the nose, even when a horn makes the head an odd twist" {
+  unicorn = Design(:red, changes: [usual(:unicorn_horn, :red)])
+  plan = plan_of(unicorn, remedy: :add_a_balloon)
+  expect plan.balloons.map(balloon => balloon.steps.size) == [4, 7]
+}
+
+test "wings that need two balloons get one each" {
+  plan = plan_of(Design(:red, changes: [usual(:dragon_wings, :blue)]))
+  expect plan.balloons.map(balloon => balloon.steps.size) == [10, 3, 3]
+}
 
 test "a fork is made from one balloon by doubling its shortest prong" {
   fork = [red(0, 1, 20), red(1, 2, 8), red(1, 3, 12)]
@@ -329,14 +348,7 @@ fn balloons_in(plan: Plan, cluster: [Int]) -> Int {
   })
 }
 
-test "a later balloon joins on to the work, and from its knot if either end can" (
-  seed: u64,
-  stock: Stock,
-  remedy: Remedy,
-  has_choices: Bool,
-) {
-  design = if has_choices { drawn_with_choices(seed) } else { drawn_design(seed) }
-  plan = plan_of(design, stock: stock, remedy: remedy)
+fn expect_balloons_to_join(plan: Plan) {
   var made = Set<Twist>()
   for i, balloon in plan.balloons {
     twists = balloon.steps.flat_map(step => [step.start, step.end])
@@ -344,4 +356,18 @@ test "a later balloon joins on to the work, and from its knot if either end can"
     expect made.has(twists[0]) or not made.has(twists[twists.size - 1])
     for twist in twists { made.add(twist) }
   }
+}
+
+test "a later balloon joins on to the work, and from its knot if either end can" (
+  seed: u64,
+  changes: List<Piece>,
+  stock: Stock,
+  remedy: Remedy,
+  has_choices: Bool,
+) {
+  few_colors = if has_choices { drawn_with_choices(seed) } else { drawn_design(seed) }
+  expect_balloons_to_join(plan_of(few_colors, stock: stock, remedy: remedy))
+
+  many_colors = Design(:red, changes: changes)
+  expect_balloons_to_join(plan_of(many_colors, stock: stock))
 }
