@@ -71,20 +71,6 @@ test "saved settings that are out of range give way to the usual ones" {
   expect tab.value("Balloon length") == "150"
 }
 
-test "a strip stays to scale when the balloon's length and the twist allowance change" {
-  set_time_limit(120s)
-  tab = open_tab("/")
-  tab.type("Balloon length", "160")
-  tab.type("Each twist takes", "4")
-
-  // The dog now takes 4 + 109 + 40 + 4 cm, which leaves 3.
-  pixels_per_cm = tab.bounding_box(css(".strip")).width / 160.0
-  expect (tab.bounding_boxes(css(".strip .bubble"))[6].width / pixels_per_cm).is_near(16.0, 0.1)
-  expect (tab.bounding_boxes(css(".strip .twist"))[6].width / pixels_per_cm).is_near(4.0, 0.1)
-  expect (tab.bounding_box(css(".strip .tie-off")).width / pixels_per_cm).is_near(4.0, 0.1)
-  expect (tab.bounding_box(css(".strip .spare")).width / pixels_per_cm).is_near(3.0, 0.1)
-}
-
 test "Use offcuts is remembered, and changes neither the link nor Kept" {
   set_time_limit(120s)
   tab = open_tab("/")

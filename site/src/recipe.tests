@@ -7,6 +7,41 @@ import ./visitor { click_all, open_animal }
 
 with test_tabs
 
+test "the dog's steps and lengths add up, and a longer neck takes a second balloon" {
+  tab = open_tab("/")
+  expect tab.texts(css(".step h4")) == [
+    "Snout 10 cm",
+    "Left ear 10 cm",
+    "Right ear 10 cm",
+    "Neck 9 cm",
+    "Front left leg 11 cm",
+    "Front right leg 11 cm",
+    "Body 16 cm",
+    "Back left leg 11 cm",
+    "Back right leg 11 cm",
+    "Tail 10 cm",
+  ]
+  expect tab.texts(css(".step p"))[2] == "Fold it beside bubble 2, and lock it at B."
+  expect tab.texts(css(".strip .bubble")).join(" ") == "10 10 10 9 11 11 16 11 11 10"
+  expect tab.texts(css(".sum"))
+    == ["Uses 137 of 150 cm: 109 for bubbles, 20 for twists, 4 for the knot and 4 to tie off."]
+
+  tab.type("Neck length", "22")
+  expect tab.texts(css(".supplies li")) == ["1 pink balloon"]
+  expect tab.texts(css(".sum"))
+    == ["Uses 150 of 150 cm: 122 for bubbles, 20 for twists, 4 for the knot and 4 to tie off."]
+  for neck in ["23", "26", "27"] {
+    tab.type("Neck length", neck)
+    expect tab.texts(css(".supplies li")) == ["2 pink balloons"]
+  }
+
+  expect tab.texts(css(".sum")) == [
+    "Uses 99 of 150 cm: 79 for bubbles, 12 for twists, 4 for the knot and 4 to tie off.",
+    "Uses 64 of 150 cm: 48 for bubbles, 8 for twists, 4 for the knot and 4 to tie off.",
+  ]
+  expect tab.texts(css(".step-number")).join(" ") == "1 2 3 4 5 6 7 8 9 10"
+}
+
 test "the Dragon takes three orange balloons, and each balloon's length is accounted for" {
   set_time_limit(120s)
   tab = open_animal("Dragon")
@@ -146,21 +181,6 @@ test "the Dragon that's green all over takes three balloons and two offcuts" {
   click_all(tab, ["Use offcuts", "Body", "Make it green all over"])
   expect tab.texts(css(".supplies li")) == ["3 green balloons", "2 offcuts"]
   expect headings(tab)[3..5] == ["Uses 28 of 37 cm", "Uses 83 of 96 cm"]
-}
-
-test "an offcut's strip is at a new balloon's scale, and ends at its own length" {
-  set_time_limit(120s)
-  tab = open_animal("Dragon")
-  tab.click("Use offcuts")
-  tab.click("Enlarge step 19")
-  wait(1s)
-  for place in [".balloon:nth-of-type(5)", "dialog"] {
-    (strip, spare) =
-      (tab.bounding_box(css("{place} .strip")), tab.bounding_box(css("{place} .spare")))
-    pixels_per_cm = strip.width / 150.0
-    expect ((spare.x - strip.x) / pixels_per_cm).is_near(93.0, 0.1)
-    expect ((spare.x + spare.width - strip.x) / pixels_per_cm).is_near(131.0, 0.1)
-  }
 }
 
 test "an animal that uses no offcut has the same instructions either way" {

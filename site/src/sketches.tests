@@ -27,6 +27,19 @@ fn expect_printout_of(tab: BrowserTab, model: Sculpture, way: Way) {
   tab.set_printing(false)
 }
 
+test "a step's picture that's out of sight catches up with a change" {
+  tab = open_tab("/")
+  tab.click("Blue")
+  tab.click("Make it blue all over")
+  wait(1s)
+
+  // The seventh step makes the body, which is a little below and to the right of the middle.
+  picture = css(".step:nth-of-type(7) canvas")
+  box = tab.bounding_box(picture)
+  body = tab.color_at(picture, box.width * 0.55, box.height * 0.59)
+  expect body.b > 180 and body.r < 100
+}
+
 test "a printout straight after opening the Dragon has its pictures, and after Undo the Dog's" {
   set_time_limit(120s)
   tab = open_with_steps_out_of_sight()

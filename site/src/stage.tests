@@ -32,6 +32,19 @@ fn is_painted(tab: BrowserTab, place: (F64, F64)) -> Bool {
 
 fn open_tabs(tab: BrowserTab) -> List<Text> { tab.texts(css("[role=tab][aria-selected=true]")) }
 
+test "the page paints a pink dog, and repaints it in a new color" {
+  tab = open_tab("/")
+  box = tab.bounding_box(css("#portrait"))
+  pink = tab.color_at(css("#portrait"), box.width * 0.55, box.height * 0.57)
+  expect pink.a == 255 and pink.r > pink.b > pink.g
+  expect tab.color_at(css("#portrait"), 5.0, 5.0).a == 0
+
+  tab.click("Blue")
+  tab.click("Make it blue all over")
+  blue = tab.color_at(css("#portrait"), box.width * 0.55, box.height * 0.57)
+  expect blue.b > blue.g > blue.r
+}
+
 test "clicking a bubble opens its part, and clicking the sky does nothing" {
   tab = open_tab("/")
   click_at(tab, body)

@@ -6,6 +6,18 @@ import ./visitor { click_all }
 
 with test_tabs
 
+test "swapping a part changes its slider, and a part that's absent has none to move" {
+  tab = open_tab("/")
+  expect tab.is_disabled("Wings length")
+  tab.click("Wings")
+  expect tab.is_disabled("Blue")
+  tab.click("Butterfly")
+  expect tab.value("Wings length") == "54"
+  tab.type("Neck length", "30")
+  expect tab.texts(css(".sliders output"))
+    == ["10 cm", "10 cm", "none", "30 cm", "16 cm", "11 cm", "54 cm", "10 cm"]
+}
+
 test "the Giraffe's neck and legs come back as they were, and the Dog doesn't inherit them" {
   set_time_limit(120s)
   tab = open_tab("/")
