@@ -1,10 +1,9 @@
 import test_tabs { BrowserTab, css, open_tab, role }
 import ./camera { usual_turn }
 import ./design { Design }
-import ./pixels { Canvas, portrait_canvas }
+import ./pixels { Canvas, portrait_canvas, tile_canvas }
 import ./scene
 import ./sculpture { Sculpture }
-import ./shelf
 import ./visitor { click_all, open_animal, open_part, tally, verdicts }
 
 with test_tabs
@@ -88,6 +87,24 @@ test "Own balloon parts the Dog's ears, or its legs, from the rest" {
   expect verdicts(tab)[1] == "Your choices add 2 balloons."
 }
 
+test "Own balloon is counted on a badge, and is kept but can't be changed while the part is None" {
+  set_time_limit(120s)
+  tab = open_choices("Dog", :ears)
+  badge = css("summary .badge")
+  expect tab.count(badge) == 0
+  tab.click("Own balloon")
+  expect tab.texts(badge) == ["1 choice"]
+
+  tab.click("None")
+  expect tab.is_checked("Own balloon") and tab.is_disabled("Own balloon")
+  expect tab.address().contains(".no_ears-0-pink-own_balloon.")
+  expect verdicts(tab)[1] == "Your choices make no difference to the number of balloons."
+
+  tab.click("Perky")
+  expect tab.is_checked("Own balloon") and tab.is_enabled("Own balloon")
+  expect verdicts(tab)[1] == "Your choices add 1 balloon."
+}
+
 fn has_three_choices(tab: BrowserTab) -> Bool {
   sets(tab) == ["Body Always", "Spike Never"] and tab.is_checked("Own balloon")
 }
@@ -153,9 +170,7 @@ fn has_two_tails(tab: BrowserTab, canvas: Canvas) -> Bool {
   })
 }
 
-fn tile(position: Int) -> Canvas {
-  Canvas { selector: ".repertoire li:nth-child({position}) canvas", frame: shelf.frame }
-}
+fn tile(position: Int) -> Canvas { tile_canvas(".repertoire li:nth-child({position})") }
 
 test "the Dog with two tails is a creature of its own, in the portrait and in the repertoire" {
   set_time_limit(120s)

@@ -1,6 +1,11 @@
-import test_tabs { BrowserTab, css, open_tab, wait }
+import test_tabs { BrowserTab, TestColor, css, open_tab, wait }
+import ./camera { usual_turn }
+import ./pixels { tile_canvas }
+import ./scene
+import ./sculpture { Sculpture }
+import ./shelf
 import ./specimens { drawn_with_choices, ready_made }
-import ./visitor { click_all, tally }
+import ./visitor { click_all, open_animal, tally }
 
 with test_tabs
 
@@ -69,6 +74,32 @@ test "saved settings that are out of range give way to the usual ones" {
   tab.store(:local, "settings", `{"balloon_length":5}`)
   tab.reload()
   expect tab.value("Balloon length") == "150"
+}
+
+// The pixels along each of the Dragon's twins, on its ready-made tile and on its kept one.
+fn dragon_tiles(tab: BrowserTab) -> List<TestColor> {
+  model = Sculpture(ready_made("Dragon"))
+  sausages = scene.portrait(model, shelf.frame, usual_turn).sausages
+  twins = sausages.filter(it => model.plan.bubbles[it.bubble].twin_of is not none)
+  [".shelf", ".repertoire"].flat_map(row => {
+    tile_canvas("{row} [aria-label='Open the Dragon']").pixels(tab, twins.flat_map(it => it.spine))
+  })
+}
+
+test "Add a balloon is remembered, and changes no tile, no link and not Kept" {
+  set_time_limit(120s)
+  tab = open_animal("Dragon")
+  tab.click("Keep it")
+  before = dragon_tiles(tab)
+  expect before.any(pixel => pixel.a == 255)
+  tab.click("Add a balloon")
+  wait(1s)
+  expect dragon_tiles(tab) == before
+
+  tab.reload()
+  expect tab.attribute("Add a balloon", "aria-pressed") == "true" and tab.is_disabled("Kept")
+  expect tally(tab) == "8 balloons · 21 bubbles"
+  expect tally(open_tab(tab.address(), browser: "friend")) == "6 balloons · 24 bubbles"
 }
 
 test "Use offcuts is remembered, and changes neither the link nor Kept" {

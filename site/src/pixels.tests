@@ -3,6 +3,7 @@ import test_tabs { BrowserTab, TestColor, css }
 import ./camera { Frame, Point }
 import ./color { Color }
 import ./scene { Scene }
+import ./shelf
 import ./sketches
 import ./stage
 
@@ -31,6 +32,8 @@ pub fn card_canvas(step: Int) -> Canvas {
   selector = "[aria-label='Enlarge step {step}'] canvas"
   Canvas { selector, frame: sketches.frame, border: 1.0 }
 }
+
+pub fn tile_canvas(tile: Str) -> Canvas { Canvas { selector: "{tile} canvas", frame: shelf.frame } }
 
 pub fn Canvas.pixels(self, tab: BrowserTab, points: [Point]) -> List<TestColor> {
   scale = (tab.bounding_box(css(@selector)).width - 2.0 * @border) / @frame.width

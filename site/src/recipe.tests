@@ -136,6 +136,25 @@ test "a plump body that's too long for one balloon says what it needs, on paper 
   expect tab.is_visible(notice)
 }
 
+test "two bundles that are too long have a notice each, from nose to tail" {
+  set_time_limit(120s)
+  tab = open_tab("/")
+  click_all(tab, ["Body", "Plump", "Neck"])
+  tab.click(css("summary"))
+  tab.click("Neck: Always")
+  tab.type("Neck length", "45")
+  tab.type("Body length", "32")
+  neck = "The neck and its twin are too long for one balloon, so they're split. "
+    + "Together they need a balloon of 102 cm."
+  body = "The 3 bubbles of the body (back, flank, flank) are too long for one balloon, "
+    + "so they're split. Together they need a balloon of 110 cm."
+
+  tab.type("Balloon length", "101")
+  expect tab.texts(css(".split")) == [neck, body]
+  tab.type("Balloon length", "102")
+  expect tab.texts(css(".split")) == [body]
+}
+
 fn headings(tab: BrowserTab) -> List<Text> { tab.texts(css(".sum")).map(it => Text(it.cut(':').0)) }
 
 test "with offcuts, the Dragon's horn leaves enough for a wing, on paper too" {

@@ -1,6 +1,6 @@
-import test_tabs { BrowserTab, css, open_blank_tab, open_tab }
+import test_tabs { BrowserTab, css, open_blank_tab, open_tab, wait }
 import ./specimens { dog_code }
-import ./visitor { click_all }
+import ./visitor { click_all, heading }
 
 with test_tabs
 
@@ -31,6 +31,17 @@ test "a removed creature can be put back where it was" {
   expect names(tab) == ["Cy", "Ann"]
   tab.click("Put it back")
   expect names(tab) == ["Cy", "Bo", "Ann"]
+}
+
+test "Undo doesn't put back a removed creature, and Put it back goes after 10 seconds" {
+  set_time_limit(120s)
+  tab = open_tab("/")
+  click_all(tab, ["Keep it", "Open the Dragon", "Remove the Dog", "Undo"])
+  expect heading(tab) == "How to twist the Dog" and names(tab).is_empty()
+  wait(9s)
+  expect tab.is_visible("Put it back")
+  wait(2s)
+  expect not tab.is_visible("Put it back") and names(tab).is_empty()
 }
 
 test "putting back a creature that has been kept again doesn't repeat it" {

@@ -1,5 +1,5 @@
 import test_tabs { BrowserTab, css, open_tab, wait }
-import ./specimens { ready_made }
+import ./specimens { dog_code, ready_made }
 import ./visitor { heading, open_animal }
 
 with test_tabs
@@ -152,4 +152,11 @@ test "the saved picture turns with the portrait, until that's turned back" {
 
   [first, turned, turned_back] = tab.downloads() else panic("a picture is missing")
   expect turned.body != first.body and turned_back.body == first.body
+}
+
+test "Copy link replaces a link that can't be read with the Dog's" {
+  set_time_limit(120s)
+  tab = open_tab("/?animal=three_heads-9-red")
+  tab.click("Copy link")
+  expect tab.address() == "/?animal={dog_code}" and tab.is_visible("The link is copied.")
 }

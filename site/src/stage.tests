@@ -109,6 +109,17 @@ test "Routes draws a dark line through the faded body, until it's pressed again"
   expect across_the_body(tab, box).all(color => color.r > 200)
 }
 
+test "Routes changes the caption, and a click on a bubble still opens its part" {
+  set_time_limit(120s)
+  tab = open_tab("/")
+  caption = css(".stage footer small")
+  expect tab.texts(caption) == ["Drag to turn it. Click a bubble to change that part."]
+  tab.click("Routes")
+  expect tab.texts(caption) == ["Each line is one balloon, and each number is a step."]
+  click_at(tab, body)
+  expect open_tabs(tab) == ["Body"]
+}
+
 fn across_the_body(tab: BrowserTab, box: BoundingBox) -> List<TestColor> {
   List.filled_by(
     12,

@@ -1,6 +1,6 @@
 import random
 import test_tabs { BrowserTab, open_tab, wait }
-import ./visitor { click_all, heading }
+import ./visitor { click_all, heading, open_animal }
 
 with test_tabs
 
@@ -85,4 +85,15 @@ test "in the middle of a name, the key for Undo takes back the typing, and she c
   expect tab.value("Name") == "Rexy"
   tab.click("Undo")
   expect tab.value("Name") == "Rex"
+}
+
+test "Ctrl+Y is Redo in the name field, and nowhere else" {
+  set_time_limit(120s)
+  tab = open_animal("Dragon")
+  tab.press("control+z")
+  expect heading(tab) == "How to twist the Dog" and not tab.is_focused("Name")
+  tab.press("control+y")
+  expect heading(tab) == "How to twist the Dog"
+  tab.press_in("Name", "control+y")
+  expect heading(tab) == "How to twist the Dragon"
 }

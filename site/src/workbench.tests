@@ -2,7 +2,7 @@ import random
 import test_tabs { BrowserTab, css, open_tab, wait }
 import ./design
 import ./specimens { drawn_design }
-import ./visitor { click_all }
+import ./visitor { click_all, heading, tally }
 
 with test_tabs
 
@@ -16,6 +16,14 @@ test "swapping a part changes its slider, and a part that's absent has none to m
   tab.type("Neck length", "30")
   expect tab.texts(css(".sliders output"))
     == ["10 cm", "10 cm", "none", "30 cm", "16 cm", "11 cm", "54 cm", "10 cm"]
+}
+
+test "the Dog with no legs is a Floating Perkipup, of six bubbles" {
+  set_time_limit(120s)
+  tab = open_tab("/")
+  click_all(tab, ["Legs", "None"])
+  expect heading(tab) == "How to twist the Floating Perkipup"
+  expect tally(tab) == "1 balloon · 6 bubbles"
 }
 
 test "the Giraffe's neck and legs come back as they were, and the Dog doesn't inherit them" {
