@@ -1,5 +1,4 @@
 // Puts a plan into words: a numbered instruction for each step, with letters for the twists.
-import ./color { Color }
 import ./network { Bubble, Stock, Twist, knot_allowance, tie_off_allowance }
 import ./offcuts { Source }
 import ./plan { Balloon, Plan, Step }
@@ -69,14 +68,14 @@ pub fn instructions_for(plan: Plan) -> List<Instruction> {
   }
 
   steps = plan.steps()
-  owners = balloon_numbers(plan)
+  balloon_of = balloon_numbers(plan)
   letters = twist_letters(steps)
   var instructions = List<Instruction>()
   for i, step in steps {
     invariant every j, it in instructions {
-      it.balloon == owners[j]
-        and it.starts_balloon == (j == 0 or owners[j - 1] != owners[j])
-        and it.ends_balloon == (j == steps.size - 1 or owners[j + 1] != owners[j])
+      it.balloon == balloon_of[j]
+        and it.starts_balloon == (j == 0 or balloon_of[j - 1] != balloon_of[j])
+        and it.ends_balloon == (j == steps.size - 1 or balloon_of[j + 1] != balloon_of[j])
     }
 
     invariant every it in instructions {
@@ -95,9 +94,9 @@ pub fn instructions_for(plan: Plan) -> List<Instruction> {
       is_attached: reaches(earlier, step.start),
       is_locked: bubble.is_loop() or reaches(earlier, step.end),
       beside: if bubble.is_loop() { none } else { beside.map(index => index + 1) },
-      balloon: owners[i],
-      starts_balloon: i == 0 or owners[i - 1] != owners[i],
-      ends_balloon: owners.get(i + 1) != owners[i],
+      balloon: balloon_of[i],
+      starts_balloon: i == 0 or balloon_of[i - 1] != balloon_of[i],
+      ends_balloon: balloon_of.get(i + 1) != balloon_of[i],
     })
   }
 
@@ -292,146 +291,4 @@ pub fn arithmetic(balloon: Balloon, source: Source, stock: Stock) -> Text {
   "Uses {balloon.length_used(stock)} of {source.length} cm: "
     + "{bubbles} for bubbles, {twists} for twists, "
     + "{knot_allowance} for the knot and {tie_off_allowance} to tie off."
-}
-
-// How many balloons of each color to take from the bag, in the order they're first needed.
-pub fn supplies(sources: [Source]) -> List<(Color, Int)> {
-  // A color is listed once, with the number of new balloons that the plan has of it.
-  claim every (color, count) in result {
-    count > 0 and count == sources.count(it => it.is_new() and it.color == color)
-  }
-
-  claim every source in sources {
-    if source.is_new() { result.count(((color, _)) => color == source.color) == 1 }
-  }
-
-  // She never runs out, and takes none that she doesn't need.
-  claim result.sum(((_, count)) => count) == sources.count(it => it.is_new())
-
-  var counts = Map<Color, Int>()
-  for i, source in sources {
-    invariant every color: Color {
-      (counts.get(color) else 0) == sources[..i].count(it => it.is_new() and it.color == color)
-    }
-
-    invariant every _, count in counts { count > 0 }
-    invariant counts.values().sum() == sources[..i].count(it => it.is_new())
-
-    if source.is_new() { counts.get_or_insert(source.color, 0) += 1 }
-  }
-
-  counts.map((color, count) => (color, count))
-}
-
-// The last of the things to take, if any offcut is used.
-pub fn offcut_tally(sources: [Source]) -> Text? {
-  spec used = sources.count(it => it.offcut_of is not none)
-  claim (result is none) == (used == 0)
-  claim if result is some(tally) { tally == used.with_noun("offcut", "offcuts") }
-
-  count = sources.count(it => not it.is_new())
-  if count == 0 { none } else { count.with_noun("offcut", "offcuts") }
-}
-
-// A sentence for each bundle that's too long for one balloon.
-pub fn split_notices(plan: Plan) -> List<Text> {
-  // Each such bundle has one, which gives the length that it needs. With no such bundle there's
-  // none.
-  claim every bubble in plan.bubbles {
-    needed = bubble.bundle_needs(plan.bubbles, plan.stock)
-    needed <= plan.stock.length or result.any(it => it.ends_with(" a balloon of {needed} cm."))
-  }
-
-  claim result.is_empty()
-    == plan.bubbles.all(it => it.bundle_needs(plan.bubbles, plan.stock) <= plan.stock.length)
-
-  var notices = List<Text>()
-  for i, bubble in plan.bubbles {
-    needed = bubble.bundle_needs(plan.bubbles, plan.stock)
-    if needed <= plan.stock.length or plan.bubbles[..i].any(it => it.lies_beside(bubble)) {
-      continue
-    }
-
-    which = bundle_title(plan.bubbles.filter(it => bubble.lies_beside(it)))
-    notices.push(
-      "{which} are too long for one balloon, so they're split. Together they need"
-        + " a balloon of {needed} cm."
-    )
-  }
-
-  notices
-}
-
-fn bundle_title(bundle: [Bubble]) -> Text {
-  first = bundle[0]
-  if bundle.any(it => it.twin_of is not none) { return "The {first.name} and its twin" }
-  "The {bundle.size} bubbles of the {first.part.name} ({bundle.map(it => it.name).join(", ")})"
-}
-
-// Says what the planner's twins do for a creature, given its plans with and without them.
-pub fn doubling_verdict(doubling: Plan, plain: Plan, is_chosen: Bool, uses_offcuts: Bool) -> Text {
-  // What it says is saved or added is the change in the balloons to take.
-  spec saved = to_take(plain, uses_offcuts) - to_take(doubling, uses_offcuts)
-  spec saves = if is_chosen { "saves" } else { "would save" }
-  spec adds = if is_chosen { "adds" } else { "would add" }
-  claim if doubling.bubbles.any(it => it.twin_of is not none and it.twins == :auto) {
-    result.ends_with(" {if saved < 0 { adds } else { saves }} {amount(saved.abs(), uses_offcuts)}.")
-  }
-
-  twins = doubling.bubbles.filter(bubble => bubble.twin_of is not none and bubble.twins == :auto)
-  if twins.is_empty() {
-    return if plain.balloons.size == 1 {
-      "This creature is a single route, so it needs neither."
-    } else {
-      "No doubling was found that saves this creature a balloon."
-    }
-  }
-
-  which = match twins {
-    [only] => "the {only.name}"
-    else => "{twins.size} bubbles"
-  }
-
-  saving = new_count(plain, uses_offcuts) - new_count(doubling, uses_offcuts)
-  verb = if saving < 0 { "add" } else { "save" }
-  effect = if is_chosen { "{verb}s" } else { "would {verb}" }
-  "Doubling {which} {effect} {counted(saving.abs(), uses_offcuts)}."
-}
-
-// Says what her choices cost, given the creature's plans with and without them.
-pub fn choices_verdict(with_choices: Plan, without: Plan, uses_offcuts: Bool) -> Text {
-  // What it says is saved or added is the change in the balloons to take.
-  spec saved = to_take(without, uses_offcuts) - to_take(with_choices, uses_offcuts)
-  claim if saved > 0 { result == "Your choices save {amount(saved, uses_offcuts)}." }
-  claim if saved < 0 { result == "Your choices add {amount(-saved, uses_offcuts)}." }
-  claim if saved == 0 { result.starts_with("Your choices make no difference ") }
-
-  saving = new_count(without, uses_offcuts) - new_count(with_choices, uses_offcuts)
-  if saving > 0 { return "Your choices save {counted(saving, uses_offcuts)}." }
-  if saving < 0 { return "Your choices add {counted(-saving, uses_offcuts)}." }
-  "Your choices make no difference to the number of {noun(uses_offcuts)}s."
-}
-
-fn new_count(plan: Plan, uses_offcuts: Bool) -> Size {
-  offcuts.sources_for(plan, uses_offcuts).count(it => it.is_new())
-}
-
-fn counted(count: Int, uses_offcuts: Bool) -> Text {
-  one = noun(uses_offcuts)
-  if count == 0 { "no {one}s" } else { count.with_noun(one, "{one}s") }
-}
-
-// Without offcuts every balloon is new, so that goes without saying.
-fn noun(uses_offcuts: Bool) -> Str {
-  if uses_offcuts { "new balloon" } else { "balloon" }
-}
-
-// What the list of balloons to take adds up to.
-spec fn to_take(plan: Plan, uses_offcuts: Bool) -> Int {
-  supplies(offcuts.sources_for(plan, uses_offcuts)).sum(((_, count)) => count)
-}
-
-spec fn amount(count: Int, uses_offcuts: Bool) -> Text {
-  (one, many) = if uses_offcuts { ("new balloon", "new balloons") } else { ("balloon", "balloons") }
-  if count == 0 { "no {many}" } else { count.with_noun(one, many) }
 }

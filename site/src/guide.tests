@@ -1,9 +1,8 @@
-import ./design { Design, Piece, usual }
-import ./network { Stock }
+import ./color { Color }
+import ./design { Piece, usual }
 import ./offcuts { sources_for }
-import ./specimens { drawn_with_choices, plan_of, ready_made }
-
-fn plan_with(changes: [Piece]) -> Plan { plan_of(Design(:red, changes: changes)) }
+import ./specimens { plan_of, plan_with, ready_made }
+import ./supplies { balloons_to_take, offcut_tally }
 
 fn lines(plan: Plan, uses_offcuts: Bool = false) -> List<Text> {
   sources = sources_for(plan, uses_offcuts)
@@ -35,7 +34,7 @@ test "wings of another color are tied in at the shoulders" {
     "Left wing 48: Tie the knot into D. Fold it into a loop, and lock it at D.",
     "Right wing 48: Fold it into a loop, and lock it at D. Tie off, and trim what's left.",
   ]
-  expect supplies(sources_for(plan, false)) == [(Color.red, 1), (Color.blue, 1)]
+  expect balloons_to_take(sources_for(plan, false)) == [(Color.red, 1), (Color.blue, 1)]
 }
 
 test "a horn of another color is tied in at the head, and its tip is a new twist" {
@@ -65,65 +64,10 @@ test "the instructions are split into balloons just as the plan is" (changes: Li
   }
 }
 
-test "the verdict counts the doubled bubbles, and the balloons that they save" {
-  // The Dragon's doubled head saves a lime balloon, and its doubled spikes a green one.
-  dragon = ready_made("Dragon")
-  doubling = plan_of(dragon)
-  plain = plan_of(dragon, remedy: :add_a_balloon)
-  expect (doubling.balloons.size, plain.balloons.size) == (6, 8)
-  expect doubling_verdict(doubling, plain, true, false) == "Doubling 3 bubbles saves 2 balloons."
-  expect doubling_verdict(doubling, plain, false, false)
-    == "Doubling 3 bubbles would save 2 balloons."
-}
-
-test "there's one notice for each bundle that's split, and no other" (seed: u64, stock: Stock) {
-  plan = plan_of(drawn_with_choices(seed), stock: stock)
-  instructions = instructions_for(plan)
-  var split = Set<(Twist, Twist)>()
-  for it in instructions {
-    if it.beside is some(number) and instructions[number - 1].balloon != it.balloon {
-      split.add((min(it.step.start, it.step.end), max(it.step.start, it.step.end)))
-    }
-  }
-
-  expect split_notices(plan).size == split.size
-}
-
-test "the verdict on doubling leaves out her own twins" {
-  dragon = ready_made("Dragon").with_twins(:body, "spike", :always)
-  doubling = plan_of(dragon)
-  plain = plan_of(dragon, remedy: :add_a_balloon)
-  expect doubling_verdict(doubling, plain, false, false)
-    == "Doubling the head would save 1 balloon."
-}
-
-test "the verdict on her choices says what they add or save" {
-  dog = plan_with([])
-  horned = plan_with([usual(:unicorn_horn, :blue)])
-  winged = plan_with([usual(:unicorn_horn, :blue), usual(:loop_wings, :lime)])
-  expect choices_verdict(horned, dog, false) == "Your choices add 1 balloon."
-  expect choices_verdict(dog, winged, false) == "Your choices save 2 balloons."
-  expect choices_verdict(dog, winged, true) == "Your choices save 2 new balloons."
-  expect choices_verdict(dog, dog, false)
-    == "Your choices make no difference to the number of balloons."
-}
-
-test "a neck at Always that's too long for one balloon is still doubled, and says what it needs" {
-  dog = Design(:pink).with_length(:neck, 45).with_twins(:neck, "neck", :always)
-  plan = plan_of(dog, stock: Stock { length: 90 })
-  [one, other] =
-    instructions_for(plan).filter(it => it.step.length == 45) else panic("not two necks")
-  expect one.balloon != other.balloon
-  expect split_notices(plan) == [
-    "The neck and its twin are too long for one balloon, so they're split. "
-      + "Together they need a balloon of 102 cm.",
-  ]
-}
-
 test "the Reindeer's third balloon is made from an offcut, and leaves one for the fourth" {
   plan = plan_of(ready_made("Reindeer"), remedy: :add_a_balloon)
   sources = sources_for(plan, true)
-  expect supplies(sources) == [(Color.brown, 1), (Color.yellow, 1), (Color.red, 1)]
+  expect balloons_to_take(sources) == [(Color.brown, 1), (Color.yellow, 1), (Color.red, 1)]
   expect offcut_tally(sources) == "3 offcuts" and offcut_tally(sources_for(plan, false)) is none
   expect preparation(plan.balloons[2], sources[2])
     == "Take the 103 cm offcut of balloon 2. Inflate about 11 cm, leave the rest flat, and knot it."

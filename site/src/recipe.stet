@@ -3,6 +3,7 @@ import icons { Icon }
 import ./choices { ChoicesVerdict }
 import ./guide { Instruction }
 import ./network { Stock }
+import ./notices
 import ./offcuts { Source }
 import ./options { Options }
 import ./picture { Picture }
@@ -11,6 +12,7 @@ import ./sharing { SharingButtons }
 import ./sketches
 import ./strip { Strip }
 import ./studio
+import ./supplies
 import ./walkthrough
 
 pub view Recipe() {
@@ -20,13 +22,13 @@ pub view Recipe() {
     <header>
       <h2>"How to twist the {studio.name}"</h2>
       <ul class="supplies" aria-label="Balloons to take">
-        for (color, count) in guide.supplies(studio.sources) key color {
+        for (color, count) in supplies.balloons_to_take(studio.sources) key color {
           <li>
             <i style.background-color="hsl({color.hue} {color.saturation}% {color.lightness}%)"></i>
             {count.with_noun("{color.name} balloon", "{color.name} balloons")}
           </li>
         }
-        if guide.offcut_tally(studio.sources) is some(tally) {
+        if supplies.offcut_tally(studio.sources) is some(tally) {
           <li><Icon name={icons.scissors}/>{tally}</li>
         }
       </ul>
@@ -34,7 +36,7 @@ pub view Recipe() {
     </header>
     <Options/>
     <ChoicesVerdict/>
-    for i, notice in guide.split_notices(@plan) key i {
+    for i, notice in notices.split_notices(@plan) key i {
       <p class="alert warning split">{notice}</p>
     }
     <div class="balloons">

@@ -18,6 +18,9 @@ pub fn plan_of(design: Design, stock: Stock = Stock {}, remedy: Remedy = :double
   plan_for(anatomy.build(design).bubbles, stock, remedy)
 }
 
+// The plan for a red dog that has these pieces.
+pub fn plan_with(changes: [Piece]) -> Plan { plan_of(Design(:red, changes: changes)) }
+
 // Any style and length for each part, in up to three colors. A generated list of pieces tends to
 // give a dog in many colors, which is easy to plan, but this has long stretches of one color.
 pub fn drawn_design(seed: u64) -> Design {

@@ -8,6 +8,7 @@ import ./parts { Part, Style }
 import ./planner { Remedy }
 import ./sculpture { Sculpture }
 import ./settings
+import ./verdicts
 import ./zoo
 
 var work = Fitting(zoo.animals[0].design)
@@ -23,7 +24,7 @@ live without_doubling = Sculpture(@pieces, stock: settings.stock, remedy: :add_a
 
 pub live model = if settings.doubles_bubbles { @with_doubling } else { @without_doubling }
 
-pub live doubling_verdict = guide.doubling_verdict(
+pub live doubling_verdict = verdicts.doubling_verdict(
   @with_doubling.plan, @without_doubling.plan, settings.doubles_bubbles, settings.uses_offcuts,
 )
 
@@ -33,7 +34,7 @@ pub live has_choices = @work.has_choices()
 pub live choices_verdict: Text? = if @pieces.has_choices() {
   remedy: Remedy = if settings.doubles_bubbles { :double_a_bubble } else { :add_a_balloon }
   without = Sculpture(@pieces.without_choices(), stock: settings.stock, remedy: remedy)
-  guide.choices_verdict(@model.plan, without.plan, settings.uses_offcuts)
+  verdicts.choices_verdict(@model.plan, without.plan, settings.uses_offcuts)
 } else {
   none
 }

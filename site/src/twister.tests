@@ -3,7 +3,7 @@
 import ./anatomy
 import ./color { Color }
 import ./design { Design }
-import ./guide { instructions_for, preparation, supplies }
+import ./guide { instructions_for, preparation }
 import ./network { Stock, Twist }
 import ./offcuts { sources_for }
 import ./plan { Plan }
@@ -11,6 +11,7 @@ import ./planner { Remedy, plan_for }
 import ./specimens {
   always_doubled, busiest, drawn_design, drawn_with_choices, plan_of, stingiest_stock,
 }
+import ./supplies { balloons_to_take }
 import ./zoo
 
 const alphabet = "A B C D E F G H I J K L M N O P Q R S T U V W X Y Z AA AB AC AD AE AF"
@@ -129,7 +130,7 @@ fn expect_words_to_make(design: Design, stock: Stock, remedy: Remedy) {
 
 fn follow_words(plan: Plan, uses_offcuts: Bool) -> Twister {
   sources = sources_for(plan, uses_offcuts)
-  bag = supplies(sources).flat_map(((color, count)) => List.filled(count, color))
+  bag = balloons_to_take(sources).flat_map(((color, count)) => List.filled(count, color))
   var twister = Twister { stock: plan.stock, bag }, twist_named = Map<Text, Twist>()
   for instruction in instructions_for(plan) {
     (balloon, source) = (plan.balloons[instruction.balloon - 1], sources[instruction.balloon - 1])
