@@ -1,4 +1,5 @@
 // The controls for the entertainer's balloons, and for what to do where one route can't work.
+import ./planner { Remedy }
 import ./settings
 import ./studio
 
@@ -7,12 +8,11 @@ pub view Options() {
     <div role="group" aria-labelledby="remedy">
       <p id="remedy">"Where a single route can't work"</p>
       <div class="segmented">
-        <button aria-pressed={settings.doubles_bubbles} on.click={settings.set_doubling(true)}>
-          "Double a bubble"
-        </button>
-        <button aria-pressed={not settings.doubles_bubbles} on.click={settings.set_doubling(false)}>
-          "Add a balloon"
-        </button>
+        for remedy in Remedy.all {
+          <button aria-pressed={remedy == settings.remedy} on.click={settings.set_remedy(remedy)}>
+            {remedy.label}
+          </button>
+        }
       </div>
     </div>
     <p class="verdict">{studio.doubling_verdict}</p>

@@ -15,7 +15,10 @@ const large_cluster = 21
 const most_rivals = 5
 
 // What to do where a single route can't work. Doubling still adds balloons if it isn't enough.
-pub type Remedy = double_a_bubble | add_a_balloon
+pub table Remedy | label: Str {
+  double_a_bubble | "Double a bubble"
+  add_a_balloon | "Add a balloon"
+}
 
 pub fn plan_for(designed: [Bubble], stock: Stock, remedy: Remedy) -> Plan {
   claim result.stock == stock

@@ -2,10 +2,12 @@
 import json { Json }
 import storage
 import ./network { BalloonLength, Stock, TwistAllowance }
+import ./planner { Remedy }
 
 data Settings is Json {
   balloon_length: BalloonLength = 150,
   twist_allowance: TwistAllowance = 2,
+  // This is how the remedy is saved. The rest of the page knows it only as a Remedy.
   doubles_bubbles: Bool = true,
   uses_offcuts: Bool = false,
 }
@@ -17,7 +19,7 @@ pub live stock = Stock {
   twist_allowance: @saved.value.twist_allowance,
 }
 
-pub live doubles_bubbles = @saved.value.doubles_bubbles
+pub live remedy: Remedy = if @saved.value.doubles_bubbles { :double_a_bubble } else { :add_a_balloon }
 pub live uses_offcuts = @saved.value.uses_offcuts
 
 pub fn set_balloon_length(length: BalloonLength) { @saved.change(it => it.balloon_length = length) }
@@ -26,6 +28,6 @@ pub fn set_twist_allowance(allowance: TwistAllowance) {
   @saved.change(it => it.twist_allowance = allowance)
 }
 
-pub fn set_doubling(is_on: Bool) { @saved.change(it => it.doubles_bubbles = is_on) }
+pub fn set_remedy(chosen: Remedy) { @saved.change(it => it.doubles_bubbles = chosen == :double_a_bubble) }
 
 pub fn set_offcuts(is_on: Bool) { @saved.change(it => it.uses_offcuts = is_on) }

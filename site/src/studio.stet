@@ -5,7 +5,6 @@ import ./fitting { Fitting }
 import ./guide
 import ./offcuts
 import ./parts { Part, Style }
-import ./planner { Remedy }
 import ./sculpture { Sculpture }
 import ./settings
 import ./verdicts
@@ -19,21 +18,25 @@ pub live name = zoo.name_of(@current)
 
 // Typing a name changes nothing that has to be planned or painted again.
 live pieces = @current.named("")
-live with_doubling = Sculpture(@pieces, stock: settings.stock, remedy: :double_a_bubble)
-live without_doubling = Sculpture(@pieces, stock: settings.stock, remedy: :add_a_balloon)
 
-pub live model = if settings.doubles_bubbles { @with_doubling } else { @without_doubling }
+// The verdict on doubling needs the creature with the planner's twins and without them.
+live with_twins = Sculpture(@pieces, stock: settings.stock, remedy: :double_a_bubble)
+live without_twins = Sculpture(@pieces, stock: settings.stock, remedy: :add_a_balloon)
+
+pub live model = match settings.remedy {
+  :double_a_bubble => @with_twins
+  :add_a_balloon => @without_twins
+}
 
 pub live doubling_verdict = verdicts.doubling_verdict(
-  @with_doubling.plan, @without_doubling.plan, settings.doubles_bubbles, settings.uses_offcuts,
+  @with_twins.plan, @without_twins.plan, settings.remedy, settings.uses_offcuts,
 )
 
 pub live has_choices = @work.has_choices()
 
 // Only a creature that has choices is planned again without them.
 pub live choices_verdict: Text? = if @pieces.has_choices() {
-  remedy: Remedy = if settings.doubles_bubbles { :double_a_bubble } else { :add_a_balloon }
-  without = Sculpture(@pieces.without_choices(), stock: settings.stock, remedy: remedy)
+  without = Sculpture(@pieces.without_choices(), stock: settings.stock, remedy: settings.remedy)
   verdicts.choices_verdict(@model.plan, without.plan, settings.uses_offcuts)
 } else {
   none

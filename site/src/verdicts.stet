@@ -1,14 +1,15 @@
 // The two sentences that compare plans: what doubling does for a creature, and what her choices do.
 import ./offcuts
 import ./plan { Plan }
+import ./planner { Remedy }
 import ./supplies { balloons_to_take }
 
 // Says what the planner's twins do for a creature, given its plans with and without them.
-pub fn doubling_verdict(doubling: Plan, plain: Plan, is_chosen: Bool, uses_offcuts: Bool) -> Text {
+pub fn doubling_verdict(doubling: Plan, plain: Plan, remedy: Remedy, uses_offcuts: Bool) -> Text {
   // What it says is saved or added is the change in the balloons to take.
   spec saved = to_take(plain, uses_offcuts) - to_take(doubling, uses_offcuts)
-  spec saves = if is_chosen { "saves" } else { "would save" }
-  spec adds = if is_chosen { "adds" } else { "would add" }
+  spec saves = if remedy == :double_a_bubble { "saves" } else { "would save" }
+  spec adds = if remedy == :double_a_bubble { "adds" } else { "would add" }
   claim if doubling.bubbles.any(it => it.twin_of is not none and it.twins == :auto) {
     result.ends_with(" {if saved < 0 { adds } else { saves }} {amount(saved.abs(), uses_offcuts)}.")
   }
@@ -29,7 +30,7 @@ pub fn doubling_verdict(doubling: Plan, plain: Plan, is_chosen: Bool, uses_offcu
 
   saving = new_count(plain, uses_offcuts) - new_count(doubling, uses_offcuts)
   verb = if saving < 0 { "add" } else { "save" }
-  effect = if is_chosen { "{verb}s" } else { "would {verb}" }
+  effect = if remedy == :double_a_bubble { "{verb}s" } else { "would {verb}" }
   "Doubling {which} {effect} {counted(saving.abs(), uses_offcuts)}."
 }
 

@@ -7,8 +7,9 @@ test "the verdict counts the doubled bubbles, and the balloons that they save" {
   doubling = plan_of(dragon)
   plain = plan_of(dragon, remedy: :add_a_balloon)
   expect (doubling.balloons.size, plain.balloons.size) == (6, 8)
-  expect doubling_verdict(doubling, plain, true, false) == "Doubling 3 bubbles saves 2 balloons."
-  expect doubling_verdict(doubling, plain, false, false)
+  expect doubling_verdict(doubling, plain, :double_a_bubble, false)
+    == "Doubling 3 bubbles saves 2 balloons."
+  expect doubling_verdict(doubling, plain, :add_a_balloon, false)
     == "Doubling 3 bubbles would save 2 balloons."
 }
 
@@ -16,7 +17,7 @@ test "the verdict on doubling leaves out her own twins" {
   dragon = ready_made("Dragon").with_twins(:body, "spike", :always)
   doubling = plan_of(dragon)
   plain = plan_of(dragon, remedy: :add_a_balloon)
-  expect doubling_verdict(doubling, plain, false, false)
+  expect doubling_verdict(doubling, plain, :add_a_balloon, false)
     == "Doubling the head would save 1 balloon."
 }
 
