@@ -47,6 +47,9 @@ pub data Bubble {
 
 pub fn Bubble.is_loop(self) -> Bool { @from == @to }
 
+// A twin that she asked for is at Always, as its original is.
+pub fn Bubble.is_planners_twin(self) -> Bool { @twin_of is not none and @twins == :auto }
+
 pub fn Bubble.touches(self, twist: Twist) -> Bool { @from == twist or @to == twist }
 
 pub fn Bubble.joins(self, one: Twist, other: Twist) -> Bool {
