@@ -1,7 +1,7 @@
 // The controls for her say in the plan, and the sentence about what it costs.
 import ./anatomy
 import ./guide
-import ./network { Twins }
+import ./network { TwinChoice }
 import ./parts { Part, Style }
 import ./studio
 
@@ -9,7 +9,7 @@ pub view PartChoices(style: Style) {
   live part = style.part
   live sets = anatomy.doublable_sets(style)
   live has_own_balloon = studio.current.piece(@part).has_own_balloon
-  live chosen = studio.current.doubling(@part).size + Int(@has_own_balloon)
+  live chosen = studio.current.twin_choices(@part).size + Int(@has_own_balloon)
 
   <details class="choices">
     <summary>
@@ -38,14 +38,14 @@ view SetChoice(part: Part, set: Str) {
   <div class="set">
     <span class="set-name">{@title}</span>
     <div class="segmented" role="group" aria-label="Double the {set}">
-      for twins in Twins.all {
+      for choice in TwinChoice.all {
         <button
           class="small"
-          aria-label="{@title}: {twins.label}"
-          aria-pressed={twins == studio.current.twins(part, set)}
-          on.click={studio.change(studio.current.with_twins(part, set, twins))}
+          aria-label="{@title}: {choice.label}"
+          aria-pressed={choice == studio.current.twin_choice(part, set)}
+          on.click={studio.change(studio.current.with_twin_choice(part, set, choice))}
         >
-          {twins.label}
+          {choice.label}
         </button>
       }
     </div>

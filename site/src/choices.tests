@@ -163,7 +163,7 @@ test "a remembered choice can be cleared, which can be undone, and is forgotten 
 
 // Whether the canvas shows both of the pink Dog's tails.
 fn has_two_tails(tab: BrowserTab, canvas: Canvas) -> Bool {
-  model = Sculpture(Design(:pink).with_twins(:tail, "tail", :always))
+  model = Sculpture(Design(:pink).with_twin_choice(:tail, "tail", :always))
   tails = scene.portrait(model, canvas.frame, usual_turn).sausages.filter(it => it.part == :tail)
   tails.size == 2 and tails.all(tail => {
     canvas.color_at(tab, tail.spine[tail.spine.size - 1]) == :pink

@@ -106,13 +106,13 @@ pub fn Creature.follow_choices(edit self, design: Design) {
   claim every bubble in @bubbles { follows_choices(bubble, design) }
 
   for edit bubble in @bubbles {
-    bubble.twins = design.twins(bubble.part, bubble.set_name())
+    bubble.twin_choice = design.twin_choice(bubble.part, bubble.set_name())
     bubble.owner = if design.piece(bubble.part).has_own_balloon { bubble.part } else { none }
   }
 }
 
 pub spec fn follows_choices(bubble: Bubble, design: Design) -> Bool {
-  bubble.twins == design.twins(bubble.part, bubble.set_name())
+  bubble.twin_choice == design.twin_choice(bubble.part, bubble.set_name())
     and bubble.owner
       == if design.piece(bubble.part).has_own_balloon { some(bubble.part) } else { none }
 }

@@ -2,22 +2,22 @@
 // that she wants in how it's planned.
 import ./anatomy
 import ./color { Color }
-import ./network { Twins }
+import ./network { TwinChoice }
 import ./parts { Part, Style }
 
 pub data Piece { style: Style, length: Int, color: Color, has_own_balloon: Bool = false }
   where style.shortest <= length <= style.longest
 
-// A style's doubling choices, by the name of the set. A set at Auto is left out, so that going back
+// Her choices for a style, by the name of the set. A set at Auto is left out, so that going back
 // to Auto gives the very same creature.
-pub type DoublingChoices = Map<Text, Twins>
+pub type TwinChoices = Map<Text, TwinChoice>
 
 pub type Design {
   pieces: List<Piece>,
-  doublings: List<DoublingChoices>,
+  choices_by_part: List<TwinChoices>,
   pub readonly given_name: Text = "",
 }
-  claim @pieces.size == Part.all.size and @doublings.size == Part.all.size
+  claim @pieces.size == Part.all.size and @choices_by_part.size == Part.all.size
   claim every i, piece in @pieces { Int(piece.style.part) == i }
 
 // The classic balloon dog, with these pieces in place of its own.
@@ -28,7 +28,7 @@ pub fn Design.new(color: Color, changes: [Piece] = []) -> Design {
       usual(:straight_neck, color), usual(:slim_body, color), usual(:classic_legs, color),
       usual(:no_wings, color), usual(:perky_tail, color),
     ],
-    doublings: List.filled(Part.all.size, Map()),
+    choices_by_part: List.filled(Part.all.size, Map()),
   }
 
   for piece in changes { design.put(piece) }
@@ -40,10 +40,10 @@ pub fn usual(style: Style, color: Color) -> Piece { Piece { style, length: style
 
 pub fn Design.piece(self, part: Part) -> Piece { @pieces[Int(part)] }
 
-pub fn Design.doubling(self, part: Part) -> DoublingChoices { @doublings[Int(part)] }
+pub fn Design.twin_choices(self, part: Part) -> TwinChoices { @choices_by_part[Int(part)] }
 
-pub fn Design.twins(self, part: Part, set: Str) -> Twins {
-  @doublings[Int(part)].get(set) else :auto
+pub fn Design.twin_choice(self, part: Part, set: Str) -> TwinChoice {
+  @choices_by_part[Int(part)].get(set) else :auto
 }
 
 fn Design.put(edit self, piece: Piece) { @pieces[Int(piece.style.part)] = piece }
@@ -53,7 +53,7 @@ pub fn Design.with_style(self, style: Style) -> Design {
   claim result.piece(style.part).style == style
   claim result.piece(style.part).color == @piece(style.part).color
   claim result.piece(style.part).has_own_balloon == @piece(style.part).has_own_balloon
-  claim result.doubling(style.part).is_empty()
+  claim result.twin_choices(style.part).is_empty()
   claim differs_only_in(style.part, result, self)
 
   before = @piece(style.part)
@@ -61,7 +61,7 @@ pub fn Design.with_style(self, style: Style) -> Design {
   length = if is_fresh { style.usual } else { before.length * style.usual / before.style.usual }
   var changed = self
   changed.put(Piece { ..before, style, length: length.clamp(style.shortest, style.longest) })
-  changed.doublings[Int(style.part)] = Map()
+  changed.choices_by_part[Int(style.part)] = Map()
   changed
 }
 
@@ -83,11 +83,13 @@ pub fn Design.with_length(self, part: Part, length: Int) -> Design {
 pub spec fn differs_only_in(part: Part, one: Design, other: Design) -> Bool {
   one.given_name == other.given_name
     and every i, piece in one.pieces { i == Int(part) or piece == other.pieces[i] }
-    and every i, doubling in one.doublings { i == Int(part) or doubling == other.doublings[i] }
+    and every i, twin_choices in one.choices_by_part {
+      i == Int(part) or twin_choices == other.choices_by_part[i]
+    }
 }
 
 spec fn has_same_choices(one: Design, other: Design) -> Bool {
-  one.doublings == other.doublings
+  one.choices_by_part == other.choices_by_part
     and every i, piece in one.pieces { piece.has_own_balloon == other.pieces[i].has_own_balloon }
 }
 
@@ -111,22 +113,22 @@ pub fn Design.all_in(self, color: Color) -> Design {
 }
 
 // The set is one that `anatomy.doublable_sets` lists for the part's style.
-pub fn Design.with_twins(self, part: Part, set: Str, twins: Twins) -> Design {
-  claim result.twins(part, set) == twins
+pub fn Design.with_twin_choice(self, part: Part, set: Str, choice: TwinChoice) -> Design {
+  claim result.twin_choice(part, set) == choice
   claim every other: Text {
-    other == set or result.twins(part, other) == @twins(part, other)
+    other == set or result.twin_choice(part, other) == @twin_choice(part, other)
   }
 
   claim result.piece(part) == @piece(part) and differs_only_in(part, result, self)
 
-  var doubling = @doubling(part)
-  if twins == :auto { _ = doubling.swap_remove(set) } else { doubling[set] = twins }
-  @with_doubling(part, doubling)
+  var twin_choices = @twin_choices(part)
+  if choice == :auto { _ = twin_choices.swap_remove(set) } else { twin_choices[set] = choice }
+  @with_twin_choices(part, twin_choices)
 }
 
-pub fn Design.with_doubling(self, part: Part, doubling: DoublingChoices) -> Design {
+pub fn Design.with_twin_choices(self, part: Part, twin_choices: TwinChoices) -> Design {
   var changed = self
-  changed.doublings[Int(part)] = doubling
+  changed.choices_by_part[Int(part)] = twin_choices
   changed
 }
 
@@ -137,7 +139,7 @@ pub fn Design.with_own_balloon(self, part: Part, has_own_balloon: Bool) -> Desig
 }
 
 pub fn Design.has_choices(self) -> Bool {
-  @pieces.any(piece => piece.has_own_balloon) or @doublings.any(it => not it.is_empty())
+  @pieces.any(piece => piece.has_own_balloon) or @choices_by_part.any(it => not it.is_empty())
 }
 
 pub fn Design.without_choices(self) -> Design {
@@ -147,7 +149,7 @@ pub fn Design.without_choices(self) -> Design {
   Design {
     ..self,
     pieces: @pieces.map(piece => Piece { ..piece, has_own_balloon: false }),
-    doublings: List.filled(Part.all.size, Map()),
+    choices_by_part: List.filled(Part.all.size, Map()),
   }
 }
 
@@ -159,7 +161,8 @@ pub fn Design.named(self, name: Str) -> Design { Design { ..self, given_name: na
 pub fn Design.code(self) -> Text {
   @pieces
     .map(piece => {
-      var words = @doubling(piece.style.part).map((set, twins) => word_for(set, twins)).sorted()
+      var words =
+        @twin_choices(piece.style.part).map((set, choice) => word_for(set, choice)).sorted()
       if piece.has_own_balloon { words.push(own_balloon_word) }
       "{piece.style.name}-{piece.length}-{piece.color.name}" + words.map(word => "-{word}").join("")
     })
@@ -168,23 +171,23 @@ pub fn Design.code(self) -> Text {
 
 const own_balloon_word = "own_balloon"
 
-fn word_for(set: Str, twins: Twins) -> Text {
-  "{twins.name}_{set.replace(" ", "_").replace("-", "_")}"
+fn word_for(set: Str, choice: TwinChoice) -> Text {
+  "{choice.name}_{set.replace(" ", "_").replace("-", "_")}"
 }
 
 pub fn from_code(code: Str) -> Design? {
-  var pieces = List<Piece>(), doublings = List<DoublingChoices>()
+  var pieces = List<Piece>(), choices_by_part = List<TwinChoices>()
   for text in code.split('.') {
-    (piece, doubling) = try read_piece(text)
+    (piece, twin_choices) = try read_piece(text)
     pieces.push(piece)
-    doublings.push(doubling)
+    choices_by_part.push(twin_choices)
   }
 
   if pieces.map(piece => piece.style.part) != Part.all { return none }
-  Design { ..Design(:red, changes: pieces), doublings }
+  Design { ..Design(:red, changes: pieces), choices_by_part }
 }
 
-fn read_piece(text: Str) -> (Piece, DoublingChoices)? {
+fn read_piece(text: Str) -> (Piece, TwinChoices)? {
   words = text.split('-').list()
   [style_name, digits, color_name, ..] = words else return none
   (style, length) = (try Style.from_name(style_name), try digits.to_int())
@@ -192,21 +195,21 @@ fn read_piece(text: Str) -> (Piece, DoublingChoices)? {
 
   choices = words[3..]
   has_own_balloon = choices.has(own_balloon_word)
-  doubling = read_doubling(choices, style)
+  twin_choices = read_twin_choices(choices, style)
 
   // A word that's left over doesn't suit the style, or is a second choice for the same thing.
-  if choices.size != doubling.size + Int(has_own_balloon) { return none }
-  (Piece { style, length, color: try Color.from_name(color_name), has_own_balloon }, doubling)
+  if choices.size != twin_choices.size + Int(has_own_balloon) { return none }
+  (Piece { style, length, color: try Color.from_name(color_name), has_own_balloon }, twin_choices)
 }
 
-fn read_doubling(words: [Str], style: Style) -> DoublingChoices {
-  var doubling: DoublingChoices = Map()
-  if words.is_empty() { return doubling }
+fn read_twin_choices(words: [Str], style: Style) -> TwinChoices {
+  var twin_choices: TwinChoices = Map()
+  if words.is_empty() { return twin_choices }
   for set in anatomy.doublable_sets(style) {
-    for twins in [Twins.always, Twins.never] {
-      if words.has(word_for(set, twins)) { doubling[set] = twins }
+    for choice in [TwinChoice.always, TwinChoice.never] {
+      if words.has(word_for(set, choice)) { twin_choices[set] = choice }
     }
   }
 
-  doubling
+  twin_choices
 }

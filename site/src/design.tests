@@ -56,17 +56,17 @@ test "a design with choices reads back from its code, and without them has its p
 
 test "a code doesn't depend on the order of her choices, and Auto leaves no trace" {
   dog = Design(:red).with_style(:pompom_tail)
-  one = dog.with_twins(:tail, "tail", :never).with_twins(:tail, "pom-pom", :always)
-  other = dog.with_twins(:tail, "pom-pom", :always).with_twins(:tail, "tail", :never)
+  one = dog.with_twin_choice(:tail, "tail", :never).with_twin_choice(:tail, "pom-pom", :always)
+  other = dog.with_twin_choice(:tail, "pom-pom", :always).with_twin_choice(:tail, "tail", :never)
   expect one == other and one.code() == other.code()
   expect one.with_own_balloon(:tail, true).code()
     == "{dog.code()}-always_pom_pom-never_tail-own_balloon"
-  expect one.with_twins(:tail, "tail", :auto).with_twins(:tail, "pom-pom", :auto) == dog
+  expect one.with_twin_choice(:tail, "tail", :auto).with_twin_choice(:tail, "pom-pom", :auto) == dog
 }
 
 test "a code whose choices don't suit its styles is refused" {
   doubled = "{dog_code}-always_tail"
-  expect from_code(doubled) == Design(:pink).with_twins(:tail, "tail", :always)
+  expect from_code(doubled) == Design(:pink).with_twin_choice(:tail, "tail", :always)
   expect from_code(doubled.replace("perky_tail-10", "fan_tail-28")) is none
   expect from_code(doubled.replace("perky_tail-10", "no_tail-0")) is none
   expect from_code(dog_code.replace("legs-11-pink", "legs-11-pink-never_front_leg")) is none

@@ -21,7 +21,7 @@ pub fn fewest_with_twins(bubbles: [Bubble], stock: Stock) -> Int {
     own = whole.members(piece).map(i => bubbles[i])
     single = own.filter(it => {
       is_alone = it.from != it.to and own.count(o => o.joins(it.from, it.to)) == 1
-      it.twins == :auto and is_alone and 2 * (it.length + stock.twist_allowance) <= whole.room
+      it.twin_choice == :auto and is_alone and 2 * (it.length + stock.twist_allowance) <= whole.room
     })
 
     var best = fewest_balloons(own, stock)

@@ -1,10 +1,10 @@
-// A creature that's trying on styles. The lengths and doubling choices that it remembers are
+// A creature that's trying on styles. The lengths and twin choices that it remembers are
 // outside its Design, so no link or kept creature can hold them.
-import ./design { Design, DoublingChoices, differs_only_in }
+import ./design { Design, TwinChoices, differs_only_in }
 import ./parts { Part, Style }
 
 // What belongs to a style, and not to its part.
-data Fit { length: Int, doubling: DoublingChoices }
+data Fit { length: Int, twin_choices: TwinChoices }
 
 // `set_aside` has the fit of each style that she has tried, and isn't wearing now.
 pub type Fitting { pub readonly design: Design, set_aside: Map<Style, Fit> }
@@ -14,7 +14,7 @@ pub type Fitting { pub readonly design: Design, set_aside: Map<Style, Fit> }
 spec fn Fitting.last_fit(self, style: Style) -> Fit? {
   worn = @design.piece(style.part)
   if worn.style != style { return @set_aside.get(style) }
-  Fit { length: worn.length, doubling: @design.doubling(style.part) }
+  Fit { length: worn.length, twin_choices: @design.twin_choices(style.part) }
 }
 
 pub fn Fitting.new(design: Design) -> Fitting { Fitting { design, set_aside: Map() } }
@@ -42,16 +42,21 @@ pub fn Fitting.with_style(self, style: Style) -> Fitting {
 
   worn = @design.piece(style.part)
   var set_aside = @set_aside
-  set_aside[worn.style] = Fit { length: worn.length, doubling: @design.doubling(style.part) }
+  set_aside[worn.style] = Fit {
+    length: worn.length,
+    twin_choices: @design.twin_choices(style.part),
+  }
+
   swapped = @design.with_style(style)
   fit = set_aside.swap_remove(style) else return Fitting { design: swapped, set_aside }
-  design = swapped.with_length(style.part, fit.length).with_doubling(style.part, fit.doubling)
+  design =
+    swapped.with_length(style.part, fit.length).with_twin_choices(style.part, fit.twin_choices)
   Fitting { design, set_aside }
 }
 
 // Whether she has any choice, on the creature or remembered for another style.
 pub fn Fitting.has_choices(self) -> Bool {
-  @design.has_choices() or @set_aside.any((_, fit) => not fit.doubling.is_empty())
+  @design.has_choices() or @set_aside.any((_, fit) => not fit.twin_choices.is_empty())
 }
 
 pub fn Fitting.without_choices(self) -> Fitting {
@@ -59,14 +64,15 @@ pub fn Fitting.without_choices(self) -> Fitting {
   claim result.design == @design.without_choices()
   claim every style: Style {
     match @last_fit(style) {
-      some(fit) =>
-        result.last_fit(style) is some(now) and now.length == fit.length and now.doubling.is_empty()
+      some(fit) => result.last_fit(style) is some(now)
+        and now.length == fit.length
+        and now.twin_choices.is_empty()
       none => result.last_fit(style) is none
     }
   }
 
   var set_aside = @set_aside
-  for _, edit fit in set_aside { fit.doubling = Map() }
+  for _, edit fit in set_aside { fit.twin_choices = Map() }
 
   Fitting { design: @design.without_choices(), set_aside }
 }

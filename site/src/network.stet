@@ -23,8 +23,8 @@ pub type TwistSet = u32
 
 pub fn only(twist: Twist) -> TwistSet { u32(1) << twist }
 
-// What she has chosen for a set of matching bubbles. Auto leaves it to the planner.
-pub table Twins | label: Str {
+// Whether she wants a set of matching bubbles to have twins. Auto leaves it to the planner.
+pub table TwinChoice | label: Str {
   auto          | "Auto"
   always        | "Always"
   never         | "Never"
@@ -38,7 +38,7 @@ pub data Bubble {
   color: Color,
   part: Part = :body,
   name: Text = "bubble",
-  twins: Twins = :auto,
+  twin_choice: TwinChoice = :auto,
   // The part that keeps this bubble's balloon to itself, if she has asked for that.
   owner: Part? = none,
   // If this bubble was added by doubling another, this is the other's index.
@@ -48,7 +48,7 @@ pub data Bubble {
 pub fn Bubble.is_loop(self) -> Bool { @from == @to }
 
 // A twin that she asked for is at Always, as its original is.
-pub fn Bubble.is_planners_twin(self) -> Bool { @twin_of is not none and @twins == :auto }
+pub fn Bubble.is_planners_twin(self) -> Bool { @twin_of is not none and @twin_choice == :auto }
 
 pub fn Bubble.touches(self, twist: Twist) -> Bool { @from == twist or @to == twist }
 

@@ -17,7 +17,7 @@ test "there's one notice for each bundle that's split, and no other" (seed: u64,
 }
 
 test "a neck at Always that's too long for one balloon is still doubled, and says what it needs" {
-  dog = Design(:pink).with_length(:neck, 45).with_twins(:neck, "neck", :always)
+  dog = Design(:pink).with_length(:neck, 45).with_twin_choice(:neck, "neck", :always)
   plan = plan_of(dog, stock: Stock { length: 90 })
   [one, other] =
     instructions_for(plan).filter(it => it.step.length == 45) else panic("not two necks")

@@ -1,5 +1,5 @@
 // Plans a whole creature: which bubbles to double, the routes, and the order of the balloons.
-import ./network { Bubble, Stock, Twist, Twins }
+import ./network { Bubble, Stock, Twist, TwinChoice }
 import ./plan { Move, Plan }
 import ./routes { Route, clusters, find_routes, full_patience, length_of, odd_twists }
 
@@ -15,9 +15,9 @@ const large_cluster = 21
 const most_rivals = 5
 
 // What to do where a single route can't work. Doubling still adds balloons if it isn't enough.
-pub table Remedy | label: Str {
+pub table Remedy  | label: Str {
   double_a_bubble | "Double a bubble"
-  add_a_balloon | "Add a balloon"
+  add_a_balloon   | "Add a balloon"
 }
 
 pub fn plan_for(designed: [Bubble], stock: Stock, remedy: Remedy) -> Plan {
@@ -27,7 +27,7 @@ pub fn plan_for(designed: [Bubble], stock: Stock, remedy: Remedy) -> Plan {
   claim result.bubbles.size >= designed.size and result.bubbles[..designed.size] == designed
   claim every extra in result.bubbles[designed.size..] { is_twin(extra, designed) }
   claim if remedy == :add_a_balloon {
-    every extra in result.bubbles[designed.size..] { extra.twins == :always }
+    every extra in result.bubbles[designed.size..] { extra.twin_choice == :always }
   }
 
   // A twin never turns a loop into two, or a pair of legs into three.
@@ -45,7 +45,7 @@ pub fn plan_for(designed: [Bubble], stock: Stock, remedy: Remedy) -> Plan {
 
   // Never gives a bubble no twins, and Always gives it exactly one.
   claim every i, bubble in designed {
-    if bubble.twins == :never { twin_count(extras, i) == 0 }
+    if bubble.twin_choice == :never { twin_count(extras, i) == 0 }
   }
 
   claim every i, bubble in designed {
@@ -56,7 +56,8 @@ pub fn plan_for(designed: [Bubble], stock: Stock, remedy: Remedy) -> Plan {
 
   // A twin that she didn't ask for is never too long to come from its original's balloon.
   claim every extra in extras {
-    extra.twins == :always or 4 + 2 * (extra.length + stock.twist_allowance) + 4 <= stock.length
+    extra.twin_choice == :always
+      or 4 + 2 * (extra.length + stock.twist_allowance) + 4 <= stock.length
   }
 
   // Her own twins are there from the start, so the search takes them for designed pairs.
@@ -95,7 +96,7 @@ pub spec fn can_be_doubled(designed: [Bubble], index: Int) -> Bool {
 spec fn is_allowed(doubled: [Int], designed: [Bubble], stock: Stock) -> Bool {
   has_whole_sets(doubled, designed) and every index in doubled {
     stands_alone(designed, index)
-      and designed[index].twins == :auto
+      and designed[index].twin_choice == :auto
       and has_room_for_twin(designed[index], stock)
   }
 }
@@ -111,7 +112,7 @@ spec fn has_whole_sets(doubled: [Int], designed: [Bubble]) -> Bool {
 // What the planner may double once her twins are there, it may double without them.
 proof fn allowed_without_hers(doubled: [Int], designed: [Bubble], wanted: [Bubble], stock: Stock) {
   require designed.is_prefix_of(wanted) and is_allowed(doubled, wanted, stock)
-  require every extra in wanted[designed.size..] { extra.twins == :always }
+  require every extra in wanted[designed.size..] { extra.twin_choice == :always }
   claim is_allowed(doubled, designed, stock)
 
   prove wanted == designed + wanted[designed.size..]
@@ -119,7 +120,10 @@ proof fn allowed_without_hers(doubled: [Int], designed: [Bubble], wanted: [Bubbl
 
 // The bubbles of each set that she has put at Always.
 fn her_doubling(designed: [Bubble]) -> List<Int> {
-  claim every i in result { stands_alone(designed, i) and designed[i].twins == :always }
+  claim every i in result {
+    stands_alone(designed, i) and designed[i].twin_choice == :always
+  }
+
   claim every i, bubble in designed {
     result.count(it => it == i)
       == Int(is_set_at_always(bubble, designed) and can_be_doubled(designed, i))
@@ -131,15 +135,16 @@ fn her_doubling(designed: [Bubble]) -> List<Int> {
 }
 
 spec fn is_set_at_always(bubble: Bubble, designed: [Bubble]) -> Bool {
-  bubble.twins == :always
-    and every other in designed { not other.matches(bubble) or other.twins == :always }
+  bubble.twin_choice == :always
+    and every other in designed { not other.matches(bubble) or other.twin_choice == :always }
 }
 
 fn is_always_doubled(designed: [Bubble], index: Int) -> Bool {
   claim result == (is_set_at_always(designed[index], designed) and can_be_doubled(designed, index))
 
-  designed[index].twins == :always
-    and set_of(designed, index).all(i => designed[i].twins == :always and is_single(designed, i))
+  designed[index].twin_choice == :always
+    and set_of(designed, index)
+      .all(i => designed[i].twin_choice == :always and is_single(designed, i))
 }
 
 fn set_of(designed: [Bubble], index: Int) -> List<Int> {
@@ -219,7 +224,7 @@ fn auto_sets(designed: [Bubble], cluster: [Int], stock: Stock) -> List<List<Int>
   claim every set in result { is_allowed(set, designed, stock) }
 
   candidates = cluster.filter(
-    index => designed[index].twins == :auto
+    index => designed[index].twin_choice == :auto
       and is_single(designed, index)
       and has_room_for_twin(designed[index], stock)
   )

@@ -136,16 +136,16 @@ test "prongs that match are doubled together, so three of them never are" {
 }
 
 test "Never leaves the planner the other prongs, and Always needs no saving" {
-  shunned = [red(0, 1, 20), Bubble { ..red(1, 2, 8), twins: :never }, red(1, 3, 12)]
+  shunned = [red(0, 1, 20), Bubble { ..red(1, 2, 8), twin_choice: :never }, red(1, 3, 12)]
   expect twins(plan_for(shunned, Stock {}, :double_a_bubble)) == [2]
 
-  line = [red(0, 1, 20), Bubble { ..red(1, 2, 8), twins: :always }]
+  line = [red(0, 1, 20), Bubble { ..red(1, 2, 8), twin_choice: :always }]
   for remedy in Remedy.all { expect twins(plan_for(line, Stock {}, remedy)) == [1] }
 }
 
 test "her twins don't count toward the planner's two" {
   var star = [1, 2, 3, 4, 5].map(tip => red(0, tip, 4 + tip))
-  star[4].twins = :always
+  star[4].twin_choice = :always
   plan = plan_for(star, Stock {}, :double_a_bubble)
   expect twins(plan) == [4, 0, 1] and plan.balloons.size == 1
 }
@@ -160,19 +160,20 @@ test "a part with its own balloon has two twins of its own" {
 fn lengths_used(plan: Plan) -> List<Int> { plan.balloons.map(it => it.length_used(plan.stock)) }
 
 test "the Dragon and the Reindeer follow her choices" {
-  shunned = plan_of(ready_made("Dragon").with_twins(:body, "spike", :never))
+  shunned = plan_of(ready_made("Dragon").with_twin_choice(:body, "spike", :never))
   expect (shunned.balloons.size, shunned.bubbles.size) == (7, 22)
 
-  wanted = plan_of(ready_made("Dragon").with_twins(:body, "spike", :always), remedy: :add_a_balloon)
+  wanted =
+    plan_of(ready_made("Dragon").with_twin_choice(:body, "spike", :always), remedy: :add_a_balloon)
   expect (wanted.balloons.size, wanted.bubbles.size) == (7, 23)
 
-  reindeer = plan_of(ready_made("Reindeer").with_twins(:horns, "inner tine", :never))
+  reindeer = plan_of(ready_made("Reindeer").with_twin_choice(:horns, "inner tine", :never))
   expect twin_names(reindeer) == ["left outer tine", "right outer tine"]
   expect reindeer.balloons.size == 4 and plan_of(ready_made("Reindeer")).balloons.size == 4
 }
 
 test "the Dog's two tails come from one balloon, even when it then takes two" {
-  dog = Design(:pink).with_twins(:tail, "tail", :always)
+  dog = Design(:pink).with_twin_choice(:tail, "tail", :always)
   for remedy in Remedy.all {
     expect lengths_used(plan_of(dog, remedy: remedy)) == [149]
     short = plan_of(dog, stock: Stock { length: 148 }, remedy: remedy)
@@ -335,7 +336,8 @@ test "the planner adds at most two twins to a stretch, and they save a balloon t
   adding = plan_for(bubbles, stock, :add_a_balloon)
   expect Set.of(twins(doubling)).size == twins(doubling).size
   for cluster in clusters(bubbles, List.filled_by(bubbles.size, i => i)) {
-    count = twins(doubling).count(index => cluster.has(index) and bubbles[index].twins != :always)
+    count =
+      twins(doubling).count(index => cluster.has(index) and bubbles[index].twin_choice != :always)
     saved = balloons_in(adding, cluster) - balloons_in(doubling, cluster)
     expect count <= 2 and (if count == 0 { saved == 0 } else { saved > 0 })
   }

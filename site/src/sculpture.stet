@@ -29,13 +29,13 @@ pub fn Sculpture.new(
   spec designed = anatomy.build(design).bubbles
   claim designed.is_prefix_of(result.plan.bubbles)
   claim if remedy == :add_a_balloon {
-    every extra in result.plan.bubbles[designed.size..] { extra.twins == :always }
+    every extra in result.plan.bubbles[designed.size..] { extra.twin_choice == :always }
   }
 
   // It obeys the choices in the design.
   spec extras = result.plan.bubbles[designed.size..]
   claim every i, bubble in designed {
-    match design.twins(bubble.part, bubble.set_name()) {
+    match design.twin_choice(bubble.part, bubble.set_name()) {
       :never => twin_count(extras, i) == 0
       :always => twin_count(extras, i) == 1 or not can_be_doubled(designed, i)
       :auto => remedy == :double_a_bubble or twin_count(extras, i) == 0

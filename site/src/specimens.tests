@@ -3,7 +3,7 @@ import random
 import ./anatomy
 import ./color { Color }
 import ./design { Design, Piece }
-import ./network { Bubble, Stock, Twins, Twist }
+import ./network { Bubble, Stock, TwinChoice, Twist }
 import ./parts { Part, Style }
 import ./plan { Plan }
 import ./planner { Remedy, plan_for }
@@ -42,7 +42,7 @@ pub fn drawn_with_choices(seed: u64) -> Design {
   for part in Part.all {
     design = design.with_own_balloon(part, rng.below(5) == 0)
     for set in anatomy.doublable_sets(design.piece(part).style) {
-      design = design.with_twins(part, set, Twins.all[rng.below(3)])
+      design = design.with_twin_choice(part, set, TwinChoice.all[rng.below(3)])
     }
   }
 
@@ -53,7 +53,7 @@ pub fn always_doubled(design: Design) -> Design {
   var doubled = design
   for part in Part.all {
     for set in anatomy.doublable_sets(design.piece(part).style) {
-      doubled = doubled.with_twins(part, set, :always)
+      doubled = doubled.with_twin_choice(part, set, :always)
     }
   }
 

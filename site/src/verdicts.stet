@@ -16,7 +16,7 @@ pub fn doubling_verdict(
   spec saved = to_take(without, uses_offcuts) - to_take(with_twins, uses_offcuts)
   spec saves = if remedy == :double_a_bubble { "saves" } else { "would save" }
   spec adds = if remedy == :double_a_bubble { "adds" } else { "would add" }
-  claim if with_twins.bubbles.any(it => it.twin_of is not none and it.twins == :auto) {
+  claim if with_twins.bubbles.any(it => it.twin_of is not none and it.twin_choice == :auto) {
     result.ends_with(" {if saved < 0 { adds } else { saves }} {amount(saved.abs(), uses_offcuts)}.")
   }
 

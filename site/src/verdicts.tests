@@ -14,7 +14,7 @@ test "the verdict counts the doubled bubbles, and the balloons that they save" {
 }
 
 test "the verdict on doubling leaves out her own twins" {
-  dragon = ready_made("Dragon").with_twins(:body, "spike", :always)
+  dragon = ready_made("Dragon").with_twin_choice(:body, "spike", :always)
   with_twins = plan_of(dragon)
   without = plan_of(dragon, remedy: :add_a_balloon)
   expect doubling_verdict(with_twins, without, :add_a_balloon, uses_offcuts: false)
