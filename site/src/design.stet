@@ -1,6 +1,5 @@
 // What the entertainer has chosen: a style, a length and a color for each body part, and any say
 // that she wants in how it's planned.
-import ./anatomy
 import ./color { Color }
 import ./network { TwinChoice }
 import ./parts { Part, Style }
@@ -154,62 +153,3 @@ pub fn Design.without_choices(self) -> Design {
 }
 
 pub fn Design.named(self, name: Str) -> Design { Design { ..self, given_name: name } }
-
-// The pieces as text for a link, such as "snout-10-pink.perky_ears-10-pink.…". A piece's choices
-// follow its color, as in "spiky_body-9-green-always_body-never_spike-own_balloon". They're sorted,
-// since the repertoire knows a creature by its code.
-pub fn Design.code(self) -> Text {
-  @pieces
-    .map(piece => {
-      var words =
-        @twin_choices(piece.style.part).map((set, choice) => word_for(set, choice)).sorted()
-      if piece.has_own_balloon { words.push(own_balloon_word) }
-      "{piece.style.name}-{piece.length}-{piece.color.name}" + words.map(word => "-{word}").join("")
-    })
-    .join(".")
-}
-
-const own_balloon_word = "own_balloon"
-
-fn word_for(set: Str, choice: TwinChoice) -> Text {
-  "{choice.name}_{set.replace(" ", "_").replace("-", "_")}"
-}
-
-pub fn from_code(code: Str) -> Design? {
-  var pieces = List<Piece>(), choices_by_part = List<TwinChoices>()
-  for text in code.split('.') {
-    (piece, twin_choices) = try read_piece(text)
-    pieces.push(piece)
-    choices_by_part.push(twin_choices)
-  }
-
-  if pieces.map(piece => piece.style.part) != Part.all { return none }
-  Design { ..Design(:red, changes: pieces), choices_by_part }
-}
-
-fn read_piece(text: Str) -> (Piece, TwinChoices)? {
-  words = text.split('-').list()
-  [style_name, digits, color_name, ..] = words else return none
-  (style, length) = (try Style.from_name(style_name), try digits.to_int())
-  if length < style.shortest or length > style.longest { return none }
-
-  choices = words[3..]
-  has_own_balloon = choices.has(own_balloon_word)
-  twin_choices = read_twin_choices(choices, style)
-
-  // A word that's left over doesn't suit the style, or is a second choice for the same thing.
-  if choices.size != twin_choices.size + Int(has_own_balloon) { return none }
-  (Piece { style, length, color: try Color.from_name(color_name), has_own_balloon }, twin_choices)
-}
-
-fn read_twin_choices(words: [Str], style: Style) -> TwinChoices {
-  var twin_choices: TwinChoices = Map()
-  if words.is_empty() { return twin_choices }
-  for set in anatomy.doublable_sets(style) {
-    for choice in [TwinChoice.always, TwinChoice.never] {
-      if words.has(word_for(set, choice)) { twin_choices[set] = choice }
-    }
-  }
-
-  twin_choices
-}

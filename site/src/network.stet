@@ -25,9 +25,9 @@ pub fn only(twist: Twist) -> TwistSet { u32(1) << twist }
 
 // Whether she wants a set of matching bubbles to have twins. Auto leaves it to the planner.
 pub table TwinChoice | label: Str {
-  auto          | "Auto"
-  always        | "Always"
-  never         | "Never"
+  auto               | "Auto"
+  always             | "Always"
+  never              | "Never"
 }
 
 // A bubble that starts and ends at the same twist is a loop.

@@ -1,5 +1,6 @@
 import test_tabs { BrowserTab, TestColor, css, open_tab, wait }
 import ./camera { usual_turn }
+import ./links { code_for }
 import ./pixels { tile_canvas }
 import ./scene
 import ./sculpture { Sculpture }
@@ -152,7 +153,7 @@ test "with offcuts, doubling is judged by the new balloons that she takes" {
   set_time_limit(120s)
   (code, with_twins, without, chosen, unchosen) = each(
     (
-      ready_made("Dragon").code(),
+      code_for(ready_made("Dragon")),
       5,
       5,
       "3 bubbles saves no new balloons",
@@ -178,7 +179,7 @@ fn saving_in(sentence: Str) -> Int {
 test "whatever the creature, what's said to be saved or added is the change in what she takes" {
   set_time_limit(120s)
   design = drawn_with_choices(u64(each(0..8)))
-  tab = open_tab("/?animal={design.code()}")
+  tab = open_tab("/?animal={code_for(design)}")
   for _ in ["with offcuts", "without"] {
     tab.click("Use offcuts")
     var taken = List<Int>(), said = List<Int>()

@@ -4,6 +4,7 @@ import json { Json, RawJson }
 import storage
 import widgets/toasts
 import ./design { Design }
+import ./links
 import ./zoo
 
 data Record { name: Text, code: Text }
@@ -29,7 +30,7 @@ live saved = storage.slot("repertoire", Kept {})
 
 pub live designs = @saved.value.entries.filter_map(entry => {
   record = try entry.record
-  design.from_code(record.code)?.named(record.name)
+  links.from_code(record.code)?.named(record.name)
 })
 
 pub live damage_notice = notice_for(@saved.is_unreadable, @saved.value.entries.size - @designs.size)
@@ -40,7 +41,9 @@ fn notice_for(is_all_unreadable: Bool, unreadable: Int) -> Text? {
   "{unreadable.with_noun("creature", "creatures")} in your repertoire couldn't be read."
 }
 
-fn record_for(kept: Design) -> Record { Record { name: kept.given_name.trim(), code: kept.code() } }
+fn record_for(kept: Design) -> Record {
+  Record { name: kept.given_name.trim(), code: links.code_for(kept) }
+}
 
 // After a failed save, the list has entries that won't outlast this visit.
 pub fn has(kept: Design) -> Bool {

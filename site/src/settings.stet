@@ -19,7 +19,12 @@ pub live stock = Stock {
   twist_allowance: @saved.value.twist_allowance,
 }
 
-pub live remedy: Remedy = if @saved.value.doubles_bubbles { :double_a_bubble } else { :add_a_balloon }
+pub live remedy: Remedy = if @saved.value.doubles_bubbles {
+  :double_a_bubble
+} else {
+  :add_a_balloon
+}
+
 pub live uses_offcuts = @saved.value.uses_offcuts
 
 pub fn set_balloon_length(length: BalloonLength) { @saved.change(it => it.balloon_length = length) }
@@ -28,6 +33,8 @@ pub fn set_twist_allowance(allowance: TwistAllowance) {
   @saved.change(it => it.twist_allowance = allowance)
 }
 
-pub fn set_remedy(chosen: Remedy) { @saved.change(it => it.doubles_bubbles = chosen == :double_a_bubble) }
+pub fn set_remedy(chosen: Remedy) {
+  @saved.change(it => it.doubles_bubbles = chosen == :double_a_bubble)
+}
 
 pub fn set_offcuts(is_on: Bool) { @saved.change(it => it.uses_offcuts = is_on) }

@@ -5,6 +5,7 @@ import router
 import widgets/toasts
 import ./camera { Frame }
 import ./design { Design }
+import ./links
 import ./picture
 import ./scene
 import ./sketches
@@ -19,7 +20,7 @@ var addressed: Design? = none
 
 task read_address {
   if router.query("animal") is some(code) {
-    if design.from_code(code) is some(linked) {
+    if links.from_code(code) is some(linked) {
       studio.start_from(linked.named(router.query("name") else ""))
     } else {
       toasts.show("That link's creature couldn't be read, so here's a dog.", kind: :warning)
@@ -49,7 +50,7 @@ task follow_design {
 
 fn write_address() {
   @addressed = studio.current
-  (code, name) = (studio.current.code(), studio.current.given_name.trim())
+  (code, name) = (links.code_for(studio.current), studio.current.given_name.trim())
   if name.is_empty() {
     router.replace("?animal={code}")
   } else {

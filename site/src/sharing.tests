@@ -1,4 +1,5 @@
 import test_tabs { BrowserTab, css, open_tab, wait }
+import ./links { code_for }
 import ./specimens { dog_code, ready_made }
 import ./visitor { heading, open_animal }
 
@@ -72,7 +73,7 @@ test "a damaged link says so, and opens the dog" {
   expect heading(tab) == "How to twist the Dog"
 }
 
-const dragon_link = "/?animal={ready_made("Dragon").code()}"
+const dragon_link = "/?animal={code_for(ready_made("Dragon"))}"
 
 test "a link that has picked up a full stop stays in the address bar, where it can be mended" {
   tab = open_tab("{dragon_link}.")
@@ -97,7 +98,7 @@ test "whatever address is opened, it's left alone until she changes the creature
 
   tab.click("Open the Giraffe")
   wait(1s)
-  expect tab.address() == "/?animal={ready_made("Giraffe").code()}"
+  expect tab.address() == "/?animal={code_for(ready_made("Giraffe"))}"
 }
 
 // Chromium encodes a picture in real time, which the test's clock can outrun. So this is bounded by

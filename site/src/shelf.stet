@@ -2,6 +2,7 @@
 import icons { Icon }
 import ./camera { Frame }
 import ./design { Design }
+import ./links
 import ./picture { Picture }
 import ./repertoire
 import ./scene
@@ -25,7 +26,7 @@ pub view Repertoire() {
         <p class="alert warning" role="status">{notice}</p>
       }
       <ul>
-        for kept in repertoire.designs key "{kept.code()} {kept.given_name}" {
+        for kept in repertoire.designs key "{links.code_for(kept)} {kept.given_name}" {
           <li>
             <AnimalTile design={kept}/>
             <button

@@ -1,6 +1,7 @@
 import test_tabs { BoundingBox, BrowserTab, TestColor, css, open_blank_tab, open_tab }
 import ./color { Color }
 import ./design { Design, usual }
+import ./links { code_for }
 import ./parts { Style }
 import ./pixels { clear_spots, portrait_canvas }
 import ./sculpture { Sculpture }
@@ -140,7 +141,7 @@ test "each of a creature's parts reaches the canvas in the color that was chosen
 
     // The wings would hide all of a shorter body.
     patchwork = Design(:red, changes: pieces).with_length(:body, 40)
-    tab = open_tab("/?animal={patchwork.code()}")
+    tab = open_tab("/?animal={code_for(patchwork)}")
     shown = scene.portrait(Sculpture(patchwork), frame, usual_turn)
     for i, style in styles {
       nearest = shown.sausages.find_last_where(it => it.part == style.part) else panic("not shown")
@@ -152,7 +153,7 @@ test "each of a creature's parts reaches the canvas in the color that was chosen
 
 test "a creature with many bubbles is painted right through to the nearest" {
   set_time_limit(120s)
-  tab = open_tab("/?animal={busiest().code()}")
+  tab = open_tab("/?animal={code_for(busiest())}")
   shown = scene.portrait(Sculpture(busiest()), frame, usual_turn)
   expect portrait_canvas.expect_bubbles(tab, shown) >= 20
 }

@@ -2,6 +2,7 @@ import random
 import test_tabs { BoundingBox, BrowserTab, TestColor, css, open_tab, wait }
 import ./camera { Point }
 import ./guide
+import ./links { code_for }
 import ./pixels { Canvas }
 import ./sculpture { Sculpture }
 import ./specimens { drawn_with_choices, ready_made }
@@ -160,7 +161,7 @@ test "so does any creature, by any name, on any phone that's on its side" {
   set_time_limit(120s)
   seed = u64(each(0..6))
   var rng = random.new(seed)
-  tab = open_tab("/?animal={drawn_with_choices(seed).code()}&name={"W".repeat(40)}")
+  tab = open_tab("/?animal={code_for(drawn_with_choices(seed))}&name={"W".repeat(40)}")
   tab.click("Use offcuts")
 
   // The first has the least room.

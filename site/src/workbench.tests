@@ -1,6 +1,7 @@
 import random
 import test_tabs { BrowserTab, css, open_tab, wait }
 import ./design
+import ./links { code_for, from_code }
 import ./specimens { drawn_design }
 import ./visitor { click_all, heading, tally }
 
@@ -56,7 +57,7 @@ test "in whatever order she tries a creature's styles, each comes back as she le
   set_time_limit(5m)
   seed = u64(each(0..2))
   original = drawn_design(seed)
-  tab = open_tab("/?animal={original.code()}")
+  tab = open_tab("/?animal={code_for(original)}")
   var rng = random.new(seed)
   for part in Part.all {
     tab.click(part.label)
@@ -71,7 +72,7 @@ test "in whatever order she tries a creature's styles, each comes back as she le
   }
 
   wait(1s)
-  expect tab.address() == "/?animal={original.code()}"
+  expect tab.address() == "/?animal={code_for(original)}"
 }
 
 fn open_beaded_giraffe() -> BrowserTab {
@@ -107,7 +108,7 @@ test "a surprise doesn't inherit the last creature's lengths" {
   tab.type("Neck length", "36")
   click_all(tab, ["Beaded", "Surprise me"])
 
-  surprise = design.from_code(tab.address().cut('=').1 else "") else panic("no creature")
+  surprise = from_code(tab.address().cut('=').1 else "") else panic("no creature")
   style = if surprise.piece(:neck).style == :ruff { Style.straight_neck } else { Style.ruff }
   tab.click(style.label)
   length = surprise.with_style(style).piece(:neck).length
