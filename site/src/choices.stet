@@ -9,7 +9,7 @@ pub view PartChoices(style: Style) {
   live part = style.part
   live sets = anatomy.doublable_sets(style)
   live has_own_balloon = studio.current.piece(@part).has_own_balloon
-  live chosen = studio.current.twin_choices(@part).size + Int(@has_own_balloon)
+  live chosen = studio.current.piece(@part).twin_choices.size + Int(@has_own_balloon)
 
   <details class="choices">
     <summary>

@@ -1,9 +1,11 @@
 // A creature is a network whose twists and bubbles have places in space. Its methods are the basic
 // twists, from which anatomy.stet builds each body part.
 import math { tau }
+import ./color { Color }
 import ./curves { Line }
 import ./design { Design, Piece }
 import ./network { Bubble, Twist }
+import ./parts { Part }
 import ./vector { Vector, back, leftward }
 
 // Half the thickness of an inflated balloon, in centimeters.
@@ -24,15 +26,24 @@ pub const face_bubble = 0
 pub fn Creature.new() -> Creature { Creature { twists: [Vector {}] } }
 
 // What the next bubble is to be. It's as long as the piece's main bubble, unless it's `sized`.
-pub data Cut { piece: Piece, name: Text, length: Int }
+pub data Cut { part: Part, color: Color, name: Text, length: Int }
 
-pub fn cut(piece: Piece, name: Str) -> Cut { Cut { piece, name, length: piece.length } }
+pub fn cut(piece: Piece, name: Str) -> Cut {
+  Cut { part: piece.style.part, color: piece.color, name, length: piece.length }
+}
 
 pub fn Cut.sized(self, length: Int) -> Cut { Cut { ..self, length } }
 
 fn Creature.add(edit self, cut: Cut, from: Twist, to: Twist, take line: Line) {
-  (part, color) = (cut.piece.style.part, cut.piece.color)
-  @bubbles.push(Bubble { from, to, length: cut.length, color, part, name: cut.name })
+  @bubbles.push(Bubble {
+    from,
+    to,
+    length: cut.length,
+    color: cut.color,
+    part: cut.part,
+    name: cut.name,
+  })
+
   @lines.push(line)
 }
 

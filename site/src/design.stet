@@ -4,19 +4,22 @@ import ./color { Color }
 import ./network { TwinChoice }
 import ./parts { Part, Style }
 
-pub data Piece { style: Style, length: Int, color: Color, has_own_balloon: Bool = false }
-  where style.shortest <= length <= style.longest
+// All that she has chosen for one part. Own balloon stays through a change of style, as the color
+// does. The twin choices belong to the style, as the length does.
+pub data Piece {
+  style: Style,
+  length: Int,
+  color: Color,
+  has_own_balloon: Bool = false,
+  twin_choices: TwinChoices = Map(),
+} where style.shortest <= length <= style.longest
 
-// Her choices for a style, by the name of the set. A set at Auto is left out, so that going back
-// to Auto gives the very same creature.
+// Her choices for a style, by the name of the set. A set at Auto is left out, so that going back to
+// Auto gives the very same creature.
 pub type TwinChoices = Map<Text, TwinChoice>
 
-pub type Design {
-  pieces: List<Piece>,
-  choices_by_part: List<TwinChoices>,
-  pub readonly given_name: Text = "",
-}
-  claim @pieces.size == Part.all.size and @choices_by_part.size == Part.all.size
+pub type Design { pieces: List<Piece>, pub readonly given_name: Text = "" }
+  claim @pieces.size == Part.all.size
   claim every i, piece in @pieces { Int(piece.style.part) == i }
 
 // The classic balloon dog, with these pieces in place of its own.
@@ -27,7 +30,6 @@ pub fn Design.new(color: Color, changes: [Piece] = []) -> Design {
       usual(:straight_neck, color), usual(:slim_body, color), usual(:classic_legs, color),
       usual(:no_wings, color), usual(:perky_tail, color),
     ],
-    choices_by_part: List.filled(Part.all.size, Map()),
   }
 
   for piece in changes { design.put(piece) }
@@ -37,12 +39,10 @@ pub fn Design.new(color: Color, changes: [Piece] = []) -> Design {
 
 pub fn usual(style: Style, color: Color) -> Piece { Piece { style, length: style.usual, color } }
 
-pub fn Design.piece(self, part: Part) -> Piece { @pieces[Int(part)] }
-
-pub fn Design.twin_choices(self, part: Part) -> TwinChoices { @choices_by_part[Int(part)] }
+pub fn Design.piece(self, part: Part) -> read Piece { @pieces[Int(part)] }
 
 pub fn Design.twin_choice(self, part: Part, set: Str) -> TwinChoice {
-  @choices_by_part[Int(part)].get(set) else :auto
+  @piece(part).twin_choices.get(set) else :auto
 }
 
 fn Design.put(edit self, piece: Piece) { @pieces[Int(piece.style.part)] = piece }
@@ -52,15 +52,15 @@ pub fn Design.with_style(self, style: Style) -> Design {
   claim result.piece(style.part).style == style
   claim result.piece(style.part).color == @piece(style.part).color
   claim result.piece(style.part).has_own_balloon == @piece(style.part).has_own_balloon
-  claim result.twin_choices(style.part).is_empty()
+  claim result.piece(style.part).twin_choices.is_empty()
   claim differs_only_in(style.part, result, self)
 
   before = @piece(style.part)
   is_fresh = before.style.is_absent()
   length = if is_fresh { style.usual } else { before.length * style.usual / before.style.usual }
+  in_range = length.clamp(style.shortest, style.longest)
   var changed = self
-  changed.put(Piece { ..before, style, length: length.clamp(style.shortest, style.longest) })
-  changed.choices_by_part[Int(style.part)] = Map()
+  changed.put(Piece { ..before, style, length: in_range, twin_choices: Map() })
   changed
 }
 
@@ -82,14 +82,13 @@ pub fn Design.with_length(self, part: Part, length: Int) -> Design {
 pub spec fn differs_only_in(part: Part, one: Design, other: Design) -> Bool {
   one.given_name == other.given_name
     and every i, piece in one.pieces { i == Int(part) or piece == other.pieces[i] }
-    and every i, twin_choices in one.choices_by_part {
-      i == Int(part) or twin_choices == other.choices_by_part[i]
-    }
 }
 
 spec fn has_same_choices(one: Design, other: Design) -> Bool {
-  one.choices_by_part == other.choices_by_part
-    and every i, piece in one.pieces { piece.has_own_balloon == other.pieces[i].has_own_balloon }
+  every i, piece in one.pieces {
+    piece.has_own_balloon == other.pieces[i].has_own_balloon
+      and piece.twin_choices == other.pieces[i].twin_choices
+  }
 }
 
 // A part that's absent and matched the body goes on matching it, ready for when it's added.
@@ -97,9 +96,9 @@ pub fn Design.with_color(self, part: Part, color: Color) -> Design {
   claim has_same_choices(result, self)
 
   var changed = self
-  for piece in @pieces {
+  for edit piece in changed.pieces {
     follows = part == :body and piece.style.is_absent() and piece.color == @piece(:body).color
-    if follows or piece.style.part == part { changed.put(Piece { ..piece, color }) }
+    if follows or piece.style.part == part { piece.color = color }
   }
 
   changed
@@ -118,16 +117,18 @@ pub fn Design.with_twin_choice(self, part: Part, set: Str, choice: TwinChoice) -
     other == set or result.twin_choice(part, other) == @twin_choice(part, other)
   }
 
-  claim result.piece(part) == @piece(part) and differs_only_in(part, result, self)
+  claim result.piece(part)
+    == Piece { ..@piece(part), twin_choices: result.piece(part).twin_choices }
+  claim differs_only_in(part, result, self)
 
-  var twin_choices = @twin_choices(part)
+  var twin_choices = copy @piece(part).twin_choices
   if choice == :auto { _ = twin_choices.swap_remove(set) } else { twin_choices[set] = choice }
   @with_twin_choices(part, twin_choices)
 }
 
 pub fn Design.with_twin_choices(self, part: Part, twin_choices: TwinChoices) -> Design {
   var changed = self
-  changed.choices_by_part[Int(part)] = twin_choices
+  changed.put(Piece { ..@piece(part), twin_choices })
   changed
 }
 
@@ -138,18 +139,15 @@ pub fn Design.with_own_balloon(self, part: Part, has_own_balloon: Bool) -> Desig
 }
 
 pub fn Design.has_choices(self) -> Bool {
-  @pieces.any(piece => piece.has_own_balloon) or @choices_by_part.any(it => not it.is_empty())
+  @pieces.any(piece => piece.has_own_balloon or not piece.twin_choices.is_empty())
 }
 
 pub fn Design.without_choices(self) -> Design {
   claim not result.has_choices()
   claim if not @has_choices() { result == self }
 
-  Design {
-    ..self,
-    pieces: @pieces.map(piece => Piece { ..piece, has_own_balloon: false }),
-    choices_by_part: List.filled(Part.all.size, Map()),
-  }
+  pieces = @pieces.map(piece => Piece { ..piece, has_own_balloon: false, twin_choices: Map() })
+  Design { ..self, pieces }
 }
 
 pub fn Design.named(self, name: Str) -> Design { Design { ..self, given_name: name } }

@@ -14,7 +14,7 @@ pub type Fitting { pub readonly design: Design, set_aside: Map<Style, Fit> }
 spec fn Fitting.last_fit(self, style: Style) -> Fit? {
   worn = @design.piece(style.part)
   if worn.style != style { return @set_aside.get(style) }
-  Fit { length: worn.length, twin_choices: @design.twin_choices(style.part) }
+  Fit { length: worn.length, twin_choices: worn.twin_choices }
 }
 
 pub fn Fitting.new(design: Design) -> Fitting { Fitting { design, set_aside: Map() } }
@@ -42,11 +42,7 @@ pub fn Fitting.with_style(self, style: Style) -> Fitting {
 
   worn = @design.piece(style.part)
   var set_aside = @set_aside
-  set_aside[worn.style] = Fit {
-    length: worn.length,
-    twin_choices: @design.twin_choices(style.part),
-  }
-
+  set_aside[worn.style] = Fit { length: worn.length, twin_choices: worn.twin_choices }
   swapped = @design.with_style(style)
   fit = set_aside.swap_remove(style) else return Fitting { design: swapped, set_aside }
   design =

@@ -14,7 +14,7 @@ pub fn code_for(design: Design) -> Text {
   Part.all
     .map(part => {
       piece = design.piece(part)
-      var words = design.twin_choices(part).map((set, choice) => word_for(set, choice)).sorted()
+      var words = piece.twin_choices.map((set, choice) => word_for(set, choice)).sorted()
       if piece.has_own_balloon { words.push(own_balloon_word) }
       "{piece.style.name}-{piece.length}-{piece.color.name}" + words.map(word => "-{word}").join("")
     })
@@ -26,23 +26,14 @@ fn word_for(set: Str, choice: TwinChoice) -> Text {
 }
 
 pub fn from_code(code: Str) -> Design? {
-  var pieces = List<Piece>(), choices_by_part = List<TwinChoices>()
-  for text in code.split('.') {
-    (piece, twin_choices) = try read_piece(text)
-    pieces.push(piece)
-    choices_by_part.push(twin_choices)
-  }
+  var pieces = List<Piece>()
+  for text in code.split('.') { pieces.push(try read_piece(text)) }
 
   if pieces.map(piece => piece.style.part) != Part.all { return none }
-  var design = Design(:red, changes: pieces)
-  for part in Part.all {
-    design = design.with_twin_choices(part, choices_by_part[Int(part)])
-  }
-
-  design
+  Design(:red, changes: pieces)
 }
 
-fn read_piece(text: Str) -> (Piece, TwinChoices)? {
+fn read_piece(text: Str) -> Piece? {
   words = text.split('-').list()
   [style_name, digits, color_name, ..] = words else return none
   (style, length) = (try Style.from_name(style_name), try digits.to_int())
@@ -54,7 +45,7 @@ fn read_piece(text: Str) -> (Piece, TwinChoices)? {
 
   // A word that's left over doesn't suit the style, or is a second choice for the same thing.
   if choices.size != twin_choices.size + Int(has_own_balloon) { return none }
-  (Piece { style, length, color: try Color.from_name(color_name), has_own_balloon }, twin_choices)
+  Piece { style, length, color: try Color.from_name(color_name), has_own_balloon, twin_choices }
 }
 
 fn read_twin_choices(words: [Str], style: Style) -> TwinChoices {

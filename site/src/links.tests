@@ -3,7 +3,8 @@ import ./specimens { dog_code, drawn_design, drawn_with_choices }
 expect code_for(Design(:pink)) == dog_code
 
 test "a design reads back from its code" (changes: List<Piece>, color: Color) {
-  design = Design(color, changes: changes)
+  // Generated twin choices name sets that no style has. Real ones are tried below.
+  design = Design(color, changes: changes.map(piece => Piece { ..piece, twin_choices: Map() }))
   expect from_code(code_for(design)) == design
 }
 
