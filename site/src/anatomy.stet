@@ -3,9 +3,8 @@
 import ./creature { Creature, cut, follows_choices, head }
 import ./curves
 import ./design { Design, Piece, usual }
-import ./network { Twist }
+import ./network { Twist, is_single }
 import ./parts { Style }
-import ./planner { is_single }
 import ./vector { back, forward, leftward, toward, up }
 
 const sides: List<(Text, F64)> = [("left", 1.0), ("right", -1.0)]

@@ -1,8 +1,7 @@
 import math
 import ./design { Design, Piece, usual }
 import ./guide { instructions_for }
-import ./network { Stock, Twist }
-import ./planner { Remedy }
+import ./network { Remedy, Stock, Twist }
 import ./sketches
 import ./specimens {
   Degrees, always_doubled, busiest, drawn_design, drawn_with_choices, ready_made, stingiest_stock,

@@ -17,6 +17,12 @@ pub data Stock { length: BalloonLength = 150, twist_allowance: TwistAllowance = 
 // What a new balloon has for its bubbles and their twists.
 pub fn Stock.room(self) -> Int { @length - knot_allowance - tie_off_allowance }
 
+// What to do where a single route can't work. Doubling still adds balloons if it isn't enough.
+pub table Remedy  | label: Str {
+  double_a_bubble | "Double a bubble"
+  add_a_balloon   | "Add a balloon"
+}
+
 // Twists are known by number. No creature has more than 30, so a set of them fits in a word.
 pub type Twist = Int where 0 <= it < 32
 pub type TwistSet = u32
@@ -84,4 +90,18 @@ pub fn Bubble.bundle_needs(self, bubbles: [Bubble], stock: Stock) -> Int {
 // Whether a balloon that makes this bubble has to make the other too.
 pub fn Bubble.stays_with(self, other: Bubble, bubbles: [Bubble], stock: Stock) -> Bool {
   @lies_beside(other) and @bundle_needs(bubbles, stock) <= stock.length
+}
+
+// Only a bubble that stands alone can have a twin. Doubling a loop never helps, and doubling one of
+// a pair of legs would make three.
+pub fn is_single(bubbles: [Bubble], index: Int) -> Bool {
+  claim result == stands_alone(bubbles, index)
+
+  bubble = bubbles[index]
+  not bubble.is_loop() and bubbles.count(other => other.joins(bubble.from, bubble.to)) == 1
+}
+
+pub spec fn stands_alone(bubbles: [Bubble], index: Int) -> Bool {
+  bubble = bubbles.get(index) else return false
+  bubble.from != bubble.to and bubbles.count(other => other.joins(bubble.from, bubble.to)) == 1
 }

@@ -1,7 +1,6 @@
 import ./design { Design }
-import ./network { Bubble, Stock }
+import ./network { Bubble, Remedy, Stock }
 import ./parts { Part }
-import ./planner { Remedy, plan_for }
 import ./specimens { drawn_design, drawn_with_choices, plan_of, ready_made }
 
 fn reuses(plan: Plan) -> List<Text> {

@@ -1,5 +1,5 @@
 // The controls for the entertainer's balloons, and for what to do where one route can't work.
-import ./planner { Remedy }
+import ./network { Remedy }
 import ./settings
 import ./studio
 

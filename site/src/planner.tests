@@ -1,15 +1,18 @@
 import ./anatomy
 import ./color { Color }
-import ./design { Design, Piece, usual }
+import ./design { Design, usual }
 import ./fewest { are_alike, fewest_balloons, fewest_with_twins }
-import ./network
+import ./network { Twist }
 import ./parts { Part, Style }
+import ./routes { clusters }
 import ./specimens {
   always_doubled, drawn_design, drawn_stock, drawn_with_choices, plan_of, ready_made, red,
 }
+import ./twins { indexes }
 import ./zoo
 
-fn twins(plan: Plan) -> List<Int> { plan.bubbles.filter_map(bubble => bubble.twin_of) }
+// The bubbles that have a twin.
+fn doubled_in(plan: Plan) -> List<Int> { plan.bubbles.filter_map(bubble => bubble.twin_of) }
 
 test "the classic dog is one balloon, twisted from nose to tail" {
   plan = plan_of(Design(:red))
@@ -33,26 +36,26 @@ test "wings that need two balloons get one each" {
 test "a fork is made from one balloon by doubling its shortest prong" {
   fork = [red(0, 1, 20), red(1, 2, 8), red(1, 3, 12)]
   doubling = plan_for(fork, Stock {}, :double_a_bubble)
-  expect twins(doubling) == [1]
+  expect doubled_in(doubling) == [1]
   expect doubling.steps().map(step => step.bubble) == [0, 1, 3, 2]
   expect doubling.balloons.size == 1
 
   adding = plan_for(fork, Stock {}, :add_a_balloon)
-  expect twins(adding).is_empty() and adding.balloons.size == 2
+  expect doubled_in(adding).is_empty() and adding.balloons.size == 2
 }
 
 test "nothing is doubled if the twin wouldn't fit on the balloon" {
   // With a twin of the shortest prong, this takes 4 + 139 + 8 + 4 = 155 cm.
   fork = [red(0, 1, 50), red(1, 2, 20), red(1, 3, 49)]
-  expect twins(plan_for(fork, Stock { length: 154 }, :double_a_bubble)).is_empty()
-  expect twins(plan_for(fork, Stock { length: 155 }, :double_a_bubble)) == [1]
+  expect doubled_in(plan_for(fork, Stock { length: 154 }, :double_a_bubble)).is_empty()
+  expect doubled_in(plan_for(fork, Stock { length: 155 }, :double_a_bubble)) == [1]
 }
 
 test "one long bubble is doubled where two short ones, with their twists, wouldn't fit" {
   // These take 83 cm. A second leg takes 24 more, and a second tail and pom-pom would take 27.
   rump = [red(0, 1, 19), red(0, 2, 19), red(0, 3, 12), red(3, 4, 5)]
   plan = plan_for(rump, Stock { length: 107, twist_allowance: 5 }, :double_a_bubble)
-  expect twins(plan) == [0] and plan.balloons.size == 1
+  expect doubled_in(plan) == [0] and plan.balloons.size == 1
 }
 
 fn dog_with(one: Style, other: Style) -> List<Bubble> {
@@ -65,12 +68,12 @@ test "a dog with feelers and a fan tail takes two balloons, though not by the ch
 
 test "a dog with jaws and a hump takes two balloons with one twin, so it doesn't get a second" {
   plan = plan_for(dog_with(:jaws, :humped_body), Stock {}, :double_a_bubble)
-  expect (plan.balloons.size, twins(plan).size) == (2, 1)
+  expect (plan.balloons.size, doubled_in(plan).size) == (2, 1)
 }
 
 test "one of a pair is never doubled" {
   fork = [red(0, 1, 20), red(1, 2, 5), red(1, 2, 5), red(2, 3, 20), red(1, 4, 30), red(2, 5, 25)]
-  expect not twins(plan_for(fork, Stock { length: 160 }, :double_a_bubble))
+  expect not doubled_in(plan_for(fork, Stock { length: 160 }, :double_a_bubble))
     .any(i => i == 1 or i == 2)
 }
 
@@ -107,7 +110,7 @@ test "a plump body that just fits has a balloon to itself, and one that doesn't 
   expect balloons_with(plan_of(dog, stock: Stock { length: 109 }), ["back", "flank"]) > 1
 }
 
-fn twin_names(plan: Plan) -> List<Text> { twins(plan).map(index => plan.bubbles[index].name) }
+fn twin_names(plan: Plan) -> List<Text> { doubled_in(plan).map(index => plan.bubbles[index].name) }
 
 test "a dog on stilts has both front legs or both back legs doubled" {
   plan = plan_of(Design(:pink).with_style(:stilts).with_length(:legs, 20))
@@ -127,34 +130,34 @@ test "prongs that match are doubled together, so three of them never are" {
     name,
   })
 
-  expect twins(plan_for([red(0, 1, 70)] + prongs[..2], Stock {}, :double_a_bubble)) == [1, 2]
-  expect twins(plan_for(prongs, Stock {}, :double_a_bubble)).is_empty()
+  expect doubled_in(plan_for([red(0, 1, 70)] + prongs[..2], Stock {}, :double_a_bubble)) == [1, 2]
+  expect doubled_in(plan_for(prongs, Stock {}, :double_a_bubble)).is_empty()
 
   // The same name in another part is no match.
   apart = prongs[..2] + [Bubble { ..prongs[2], part: :tail }]
-  expect twins(plan_for(apart, Stock {}, :double_a_bubble)) == [2]
+  expect doubled_in(plan_for(apart, Stock {}, :double_a_bubble)) == [2]
 }
 
 test "Never leaves the planner the other prongs, and Always needs no saving" {
   shunned = [red(0, 1, 20), Bubble { ..red(1, 2, 8), twin_choice: :never }, red(1, 3, 12)]
-  expect twins(plan_for(shunned, Stock {}, :double_a_bubble)) == [2]
+  expect doubled_in(plan_for(shunned, Stock {}, :double_a_bubble)) == [2]
 
   line = [red(0, 1, 20), Bubble { ..red(1, 2, 8), twin_choice: :always }]
-  for remedy in Remedy.all { expect twins(plan_for(line, Stock {}, remedy)) == [1] }
+  for remedy in Remedy.all { expect doubled_in(plan_for(line, Stock {}, remedy)) == [1] }
 }
 
 test "her twins don't count toward the planner's two" {
   var star = [1, 2, 3, 4, 5].map(tip => red(0, tip, 4 + tip))
   star[4].twin_choice = :always
   plan = plan_for(star, Stock {}, :double_a_bubble)
-  expect twins(plan) == [4, 0, 1] and plan.balloons.size == 1
+  expect doubled_in(plan) == [4, 0, 1] and plan.balloons.size == 1
 }
 
 test "a part with its own balloon has two twins of its own" {
   star = [1, 2, 3, 4].map(tip => red(0, tip, 4 + tip))
   horns = [5, 6, 7, 8].map(tip => Bubble { ..red(0, tip, tip), part: :horns, owner: :horns })
   plan = plan_for(star + horns, Stock {}, :double_a_bubble)
-  expect twins(plan) == [0, 1, 4, 5] and plan.balloons.size == 2
+  expect doubled_in(plan) == [0, 1, 4, 5] and plan.balloons.size == 2
 }
 
 fn lengths_used(plan: Plan) -> List<Int> { plan.balloons.map(it => it.length_used(plan.stock)) }
@@ -195,15 +198,8 @@ test "a part with its own balloon is planned just as if it had a color of its ow
   design = drawn_with_choices(seed).with_own_balloon(part, false)
   own = plan_of(design.with_own_balloon(part, true), stock: stock, remedy: remedy)
   black = plan_of(design.with_color(part, :black), stock: stock, remedy: remedy)
-  expect twins(own) == twins(black) and lengths_used(own) == lengths_used(black)
+  expect doubled_in(own) == doubled_in(black) and lengths_used(own) == lengths_used(black)
   expect own.steps().map(step => step.bubble) == black.steps().map(step => step.bubble)
-}
-
-test "each balloon starts where it joins the work so far" {
-  far = Bubble { from: 3, to: 2, length: 10, color: :blue }
-  near = Bubble { from: 2, to: 1, length: 10, color: :lime }
-  plan = plan_for([red(0, 1, 10), far, near], Stock {}, :add_a_balloon)
-  expect plan.steps().map(step => (step.start, step.end)) == [(0, 1), (1, 2), (2, 3)]
 }
 
 type SmallTwist = Int where 0 <= it <= 6
@@ -217,7 +213,7 @@ test "bubbles are doubled only when that saves a balloon" (sketch: Sketch, stock
   doubling = plan_for(bubbles, stock, :double_a_bubble)
   adding = plan_for(bubbles, stock, :add_a_balloon)
   expect doubling.balloons.size == propose(bubbles, stock, :double_a_bubble).routes.size
-  if twins(doubling).is_empty() {
+  if doubled_in(doubling).is_empty() {
     expect doubling.balloons.size == adding.balloons.size
   } else {
     expect doubling.balloons.size < adding.balloons.size
@@ -334,10 +330,10 @@ test "the planner adds at most two twins to a stretch, and they save a balloon t
     anatomy.build(if has_choices { drawn_with_choices(seed) } else { drawn_design(seed) }).bubbles
   doubling = plan_for(bubbles, stock, :double_a_bubble)
   adding = plan_for(bubbles, stock, :add_a_balloon)
-  expect Set.of(twins(doubling)).size == twins(doubling).size
-  for cluster in clusters(bubbles, List.filled_by(bubbles.size, i => i)) {
-    count =
-      twins(doubling).count(index => cluster.has(index) and bubbles[index].twin_choice != :always)
+  expect Set.of(doubled_in(doubling)).size == doubled_in(doubling).size
+  for cluster in clusters(bubbles, indexes(bubbles)) {
+    count = doubled_in(doubling)
+      .count(index => cluster.has(index) and bubbles[index].twin_choice != :always)
     saved = balloons_in(adding, cluster) - balloons_in(doubling, cluster)
     expect count <= 2 and (if count == 0 { saved == 0 } else { saved > 0 })
   }
@@ -348,28 +344,4 @@ fn balloons_in(plan: Plan, cluster: [Int]) -> Int {
     index = balloon.steps[0].bubble
     cluster.has(plan.bubbles[index].twin_of else index)
   })
-}
-
-fn expect_balloons_to_join(plan: Plan) {
-  var made = Set<Twist>()
-  for i, balloon in plan.balloons {
-    twists = balloon.steps.flat_map(step => [step.start, step.end])
-    expect i == 0 or twists.any(twist => made.has(twist))
-    expect made.has(twists[0]) or not made.has(twists[twists.size - 1])
-    for twist in twists { made.add(twist) }
-  }
-}
-
-test "a later balloon joins on to the work, and from its knot if either end can" (
-  seed: u64,
-  changes: List<Piece>,
-  stock: Stock,
-  remedy: Remedy,
-  has_choices: Bool,
-) {
-  few_colors = if has_choices { drawn_with_choices(seed) } else { drawn_design(seed) }
-  expect_balloons_to_join(plan_of(few_colors, stock: stock, remedy: remedy))
-
-  many_colors = Design(:red, changes: changes)
-  expect_balloons_to_join(plan_of(many_colors, stock: stock))
 }

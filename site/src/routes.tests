@@ -2,11 +2,10 @@ import random
 import ./fewest { fewest_balloons }
 import ./plan { Plan }
 import ./specimens { red }
-
-fn all_of(bubbles: [Bubble]) -> List<Int> { List.filled_by(bubbles.size, index => index) }
+import ./twins { indexes }
 
 fn routes_for(bubbles: [Bubble], stock: Stock = Stock {}) -> List<Route> {
-  find_routes(bubbles, all_of(bubbles), stock, bubbles.size) else panic("there's always a way")
+  find_routes(bubbles, indexes(bubbles), stock, bubbles.size) else panic("there's always a way")
 }
 
 test "a route doubles back for a pair of ears before it goes down the neck" {
@@ -18,7 +17,7 @@ test "a route doubles back for a pair of ears before it goes down the neck" {
 test "a star with four points takes two routes, and can't be done in one" {
   star = [red(0, 1), red(0, 2), red(0, 3), red(0, 4)]
   expect routes_for(star).size == 2
-  expect find_routes(star, all_of(star), Stock {}, 1) is none
+  expect find_routes(star, indexes(star), Stock {}, 1) is none
 }
 
 test "loops are shared out so that they fill the balloons" {
@@ -42,7 +41,7 @@ test "a route may leave a pair half made, and come back to it" {
 test "clusters are split by color and by gaps" {
   blue = Bubble { from: 1, to: 2, length: 10, color: :blue }
   bubbles = [red(0, 1), blue, red(2, 3), red(4, 0)]
-  expect clusters(bubbles, all_of(bubbles)) == [[0, 3], [1], [2]]
+  expect clusters(bubbles, indexes(bubbles)) == [[0, 3], [1], [2]]
 }
 
 type SmallTwist = Int where 0 <= it <= 3

@@ -1,6 +1,5 @@
 import ./design { Piece }
-import ./network { Stock, Twist }
-import ./planner { Remedy }
+import ./network { Remedy, Stock, Twist }
 import ./specimens { Degrees }
 import ./stage
 

@@ -4,10 +4,11 @@ import ./color { Color }
 import ./creature { Creature, follows_choices, radius }
 import ./curves { Line }
 import ./design { Design }
-import ./network { Bubble, Stock }
+import ./network { Bubble, Remedy, Stock }
 import ./parts { Part }
 import ./plan { Plan }
-import ./planner { Remedy, can_be_doubled, twin_count }
+import ./planner
+import ./twins { can_be_doubled, twin_count }
 import ./vector { Vector, leftward }
 
 // An inflated bubble is everything within `radius` of its spine. It narrows to a twist at each end.

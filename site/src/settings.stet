@@ -1,8 +1,7 @@
 // How this entertainer works. It's kept in her browser, and applies to every creature.
 import json { Json }
 import storage
-import ./network { BalloonLength, Stock, TwistAllowance }
-import ./planner { Remedy }
+import ./network { BalloonLength, Remedy, Stock, TwistAllowance }
 
 data Settings is Json {
   balloon_length: BalloonLength = 150,

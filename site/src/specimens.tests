@@ -3,10 +3,10 @@ import random
 import ./anatomy
 import ./color { Color }
 import ./design { Design, Piece }
-import ./network { Bubble, Stock, TwinChoice, Twist }
+import ./network { Bubble, Remedy, Stock, TwinChoice, Twist }
 import ./parts { Part, Style }
 import ./plan { Plan }
-import ./planner { Remedy, plan_for }
+import ./planner { plan_for }
 import ./zoo
 
 // Each has its own name, so that no two match.

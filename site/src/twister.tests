@@ -4,10 +4,10 @@ import ./anatomy
 import ./color { Color }
 import ./design { Design }
 import ./guide { instructions_for, preparation }
-import ./network { Stock, Twist }
+import ./network { Remedy, Stock, Twist }
 import ./offcuts { sources_for }
 import ./plan { Plan }
-import ./planner { Remedy, plan_for }
+import ./planner { plan_for }
 import ./specimens {
   always_doubled, busiest, drawn_design, drawn_with_choices, plan_of, stingiest_stock,
 }

@@ -1,7 +1,7 @@
 // The two sentences that compare plans: what doubling does for a creature, and what her choices do.
+import ./network { Remedy }
 import ./offcuts
 import ./plan { Plan }
-import ./planner { Remedy }
 import ./supplies { balloons_to_take }
 
 // Says what the planner's twins do for a creature, given its plans with and without them. If her

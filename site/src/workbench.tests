@@ -1,6 +1,5 @@
 import random
 import test_tabs { BrowserTab, css, open_tab, wait }
-import ./design
 import ./links { code_for, from_code }
 import ./specimens { drawn_design }
 import ./visitor { click_all, heading, tally }
