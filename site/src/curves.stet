@@ -94,8 +94,8 @@ pub fn point_along(line: [Vector], distance: F64) -> Vector {
   line[line.size - 1]
 }
 
-// The stretch between two distances from the line's start, with a point every centimeter or so.
-pub fn stretch(line: [Vector], from: F64, to: F64) -> Line {
+// The portion between two distances from the line's start, with a point every centimeter or so.
+pub fn portion(line: [Vector], from: F64, to: F64) -> Line {
   count = (to - from).to_int_clamped(2, 70)
   List.filled_by(count + 1, i => point_along(line, from + (to - from) * F64(i) / F64(count)))
 }

@@ -14,8 +14,8 @@ test "half a turn to the left ends a diameter away" {
   expect is_at(line[segments], -10.0, 0.0)
 }
 
-test "a stretch is measured along the line" {
+test "a portion is measured along the line" {
   corner = [Vector {}, back * 3.0, back * 3.0 + up * 4.0]
-  middle = stretch(corner, 1.0, 5.0)
+  middle = portion(corner, 1.0, 5.0)
   expect is_at(middle[0], 1.0, 0.0) and is_at(middle[middle.size - 1], 3.0, 2.0)
 }

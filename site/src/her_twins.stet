@@ -3,7 +3,7 @@ import ./network { Bubble, is_single, stands_alone }
 import ./twins { can_be_doubled, has_whole_sets, indexes, set_of }
 
 // The bubbles of each set that she has put at Always.
-pub fn her_doubling(designed: [Bubble]) -> List<Int> {
+pub fn doubled_by_her(designed: [Bubble]) -> List<Int> {
   claim every i in result {
     stands_alone(designed, i) and designed[i].twin_choice == :always
   }

@@ -1,11 +1,12 @@
 // Plans a whole creature: which bubbles to double, the routes, and the order of the balloons.
-import ./her_twins { her_doubling, is_set_at_always }
+import ./her_twins { doubled_by_her, is_set_at_always }
 import ./network { Bubble, Remedy, Stock, stands_alone }
 import ./ordering { in_working_order }
 import ./plan { Plan }
 import ./proposal { is_allowed, propose }
 import ./twins { can_be_doubled, twin_count, with_twins }
 
+// `designed` has the creature's own bubbles, and no twin.
 pub fn plan_for(designed: [Bubble], stock: Stock, remedy: Remedy) -> Plan {
   claim result.stock == stock
 
@@ -46,14 +47,12 @@ pub fn plan_for(designed: [Bubble], stock: Stock, remedy: Remedy) -> Plan {
       or 4 + 2 * (extra.length + stock.twist_allowance) + 4 <= stock.length
   }
 
-  // Her own twins are there from the start, so the search takes them for designed pairs.
-  hers = her_doubling(designed)
-  wanted = with_twins(designed, hers)
-  proposal = propose(wanted, stock, remedy)
-  proof allowed_without_hers(proposal.doubled, designed, wanted, stock)
+  hers = doubled_by_her(designed)
+  with_hers = with_twins(designed, hers)
+  proposal = propose(with_hers, stock, remedy)
+  proof allowed_without_hers(proposal.doubled, designed, with_hers, stock)
 
-  bubbles =
-    with_twins(designed, if remedy == :add_a_balloon { hers } else { hers + proposal.doubled })
+  bubbles = with_twins(designed, hers + proposal.doubled)
   Plan(bubbles, stock, in_working_order(bubbles, proposal.routes))
 }
 
@@ -64,10 +63,15 @@ spec fn is_twin(extra: Bubble, designed: [Bubble]) -> Bool {
 }
 
 // What the planner may double once her twins are there, it may double without them.
-proof fn allowed_without_hers(doubled: [Int], designed: [Bubble], wanted: [Bubble], stock: Stock) {
-  require designed.is_prefix_of(wanted) and is_allowed(doubled, wanted, stock)
-  require every extra in wanted[designed.size..] { extra.twin_choice == :always }
+proof fn allowed_without_hers(
+  doubled: [Int],
+  designed: [Bubble],
+  with_hers: [Bubble],
+  stock: Stock,
+) {
+  require designed.is_prefix_of(with_hers) and is_allowed(doubled, with_hers, stock)
+  require every extra in with_hers[designed.size..] { extra.twin_choice == :always }
   claim is_allowed(doubled, designed, stock)
 
-  prove wanted == designed + wanted[designed.size..]
+  prove with_hers == designed + with_hers[designed.size..]
 }

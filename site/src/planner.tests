@@ -4,7 +4,7 @@ import ./design { Design, usual }
 import ./fewest { are_alike, fewest_balloons, fewest_with_twins }
 import ./network { Twist }
 import ./parts { Part, Style }
-import ./routes { clusters }
+import ./routes { stretches }
 import ./specimens {
   always_doubled, drawn_design, drawn_stock, drawn_with_choices, plan_of, ready_made, red,
 }
@@ -331,17 +331,17 @@ test "the planner adds at most two twins to a stretch, and they save a balloon t
   doubling = plan_for(bubbles, stock, :double_a_bubble)
   adding = plan_for(bubbles, stock, :add_a_balloon)
   expect Set.of(doubled_in(doubling)).size == doubled_in(doubling).size
-  for cluster in clusters(bubbles, indexes(bubbles)) {
+  for stretch in stretches(bubbles, indexes(bubbles)) {
     count = doubled_in(doubling)
-      .count(index => cluster.has(index) and bubbles[index].twin_choice != :always)
-    saved = balloons_in(adding, cluster) - balloons_in(doubling, cluster)
+      .count(index => stretch.has(index) and bubbles[index].twin_choice != :always)
+    saved = balloons_in(adding, stretch) - balloons_in(doubling, stretch)
     expect count <= 2 and (if count == 0 { saved == 0 } else { saved > 0 })
   }
 }
 
-fn balloons_in(plan: Plan, cluster: [Int]) -> Int {
+fn balloons_in(plan: Plan, stretch: [Int]) -> Int {
   plan.balloons.count(balloon => {
     index = balloon.steps[0].bubble
-    cluster.has(plan.bubbles[index].twin_of else index)
+    stretch.has(plan.bubbles[index].twin_of else index)
   })
 }

@@ -37,9 +37,9 @@ pub fn find_routes(
   none
 }
 
-// Splits the chosen bubbles into clusters, each of one color and all joined together. A part with
-// its own balloon counts as another color. No route can leave its cluster.
-pub fn clusters(bubbles: [Bubble], chosen: [Int]) -> List<List<Int>> {
+// Splits the chosen bubbles into stretches, each of one color and all joined together. A part with
+// its own balloon counts as another color. No route can leave its stretch.
+pub fn stretches(bubbles: [Bubble], chosen: [Int]) -> List<List<Int>> {
   var found = List<List<Int>>(), rest: List<Int> = chosen
   while not rest.is_empty() {
     seed = bubbles[rest[0]]
@@ -76,10 +76,10 @@ pub fn odd_twists(bubbles: [Bubble], chosen: [Int]) -> TwistSet {
   odd
 }
 
-// Each cluster needs a balloon for every two odd twists, and enough balloons for its length.
+// Each stretch needs a balloon for every two odd twists, and enough balloons for its length.
 fn fewest_conceivable(bubbles: [Bubble], chosen: [Int], stock: Stock) -> Int {
-  clusters(bubbles, chosen).sum(cluster => {
-    balloons_for(odd_twists(bubbles, cluster), length_of(bubbles, cluster, stock), stock)
+  stretches(bubbles, chosen).sum(stretch => {
+    balloons_for(odd_twists(bubbles, stretch), length_of(bubbles, stretch, stock), stock)
   })
 }
 
@@ -153,15 +153,15 @@ fn Search.extend(edit self, route: [Move], here: Position) -> List<Route>? {
 }
 
 // Whether what's left needs more balloons than are spare, even if the one in hand does all it can.
-// That one can only help in the cluster that it has reached. With none spare, this refuses every
+// That one can only help in the stretch that it has reached. With none spare, this refuses every
 // wrong turn at once, so a single route is found however little patience there is.
 fn Search.is_hopeless(self, here: Position) -> Bool {
   var needed = 0
-  for cluster in clusters(@bubbles, here.remaining) {
-    (odd, length) = (odd_twists(@bubbles, cluster), length_of(@bubbles, cluster, @stock))
-    if cluster.any(index => @bubbles[index].touches(here.twist)) {
+  for stretch in stretches(@bubbles, here.remaining) {
+    (odd, length) = (odd_twists(@bubbles, stretch), length_of(@bubbles, stretch, @stock))
+    if stretch.any(index => @bubbles[index].touches(here.twist)) {
       needed += balloons_for(odd ^ only(here.twist), length - here.room, @stock)
-    } else if here.owed.any(index => cluster.has(index)) {
+    } else if here.owed.any(index => stretch.has(index)) {
       // It has begun a bundle that it can't get back to.
       return true
     } else {

@@ -38,10 +38,10 @@ test "a route may leave a pair half made, and come back to it" {
     == [[0, 1, 3, 4, 2, 5]]
 }
 
-test "clusters are split by color and by gaps" {
+test "stretches are split by color and by gaps" {
   blue = Bubble { from: 1, to: 2, length: 10, color: :blue }
   bubbles = [red(0, 1), blue, red(2, 3), red(4, 0)]
-  expect clusters(bubbles, indexes(bubbles)) == [[0, 3], [1], [2]]
+  expect stretches(bubbles, indexes(bubbles)) == [[0, 3], [1], [2]]
 }
 
 type SmallTwist = Int where 0 <= it <= 3

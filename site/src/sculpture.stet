@@ -83,7 +83,7 @@ fn tube_for(creature: Creature, bubbles: [Bubble], index: Int) -> Tube {
   Tube {
     part: bubble.part,
     color: bubble.color,
-    spine: curves.stretch(line, thickness, length - thickness),
+    spine: curves.portion(line, thickness, length - thickness),
     radius: thickness,
     from: creature.twists[bubble.from],
     to: creature.twists[bubble.to],
