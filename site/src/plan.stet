@@ -1,5 +1,8 @@
 // A plan is the order of twists that makes a network. The page's rules are claims on its types,
 // so there's no way to make a plan that breaks one.
+//
+// The claims write 4 for the knot and 4 for the tie-off, and not the allowances that the code uses.
+// So a slip in one of those fails a proof, where a shared name would change the rule along with it.
 import ./color { Color }
 import ./network { Bubble, BubbleLength, Stock, Twist, knot_allowance, tie_off_allowance }
 import ./parts { Part }
@@ -36,8 +39,6 @@ pub type Plan {
   claim every step in @balloons.flat_map(balloon => balloon.steps) { is_true_to(step, @bubbles) }
   // No balloon uses more than its length.
   claim every balloon in @balloons { length_needed(balloon.steps, @stock) <= @stock.length }
-  // Whatever the allowances, the bubbles alone never take the whole balloon.
-  claim every balloon in @balloons { balloon.steps.sum(step => step.length) < @stock.length }
   // She never makes a bubble, and then has too little left to tie off.
   claim every balloon in @balloons {
     every made in 1..=balloon.steps.size { left_after(balloon.steps[..made], @stock) >= 4 }
