@@ -92,5 +92,13 @@ pub proof fn comes_back(stages: [Fitting], part: Part) {
   claim differs_only_in(part, end.design, start)
   claim if end.design.piece(part).style == own.style { end.design == start }
 
-  if stages.size > 1 { comes_back(stages[..stages.size - 1], part) }
+  if stages.size > 1 {
+    before = stages[stages.size - 2]
+    comes_back(stages[..stages.size - 1], part)
+    prove before.last_fit(own.style) == stages[0].last_fit(own.style)
+    prove before.last_fit(own.style) is not none
+    prove identical(end, before.with_style(end.design.piece(part).style))
+    prove end.last_fit(own.style) == before.last_fit(own.style)
+    prove differs_only_in(part, end.design, before.design)
+  }
 }
