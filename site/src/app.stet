@@ -2,6 +2,7 @@ import icons { Icon }
 import widgets/shortcuts { Command }
 import widgets/toasts
 import widgets/tooltips
+import ./history
 import ./recipe { Recipe }
 import ./repertoire
 import ./shelf { Repertoire, Starters }
@@ -45,8 +46,8 @@ fn hear_edit(change: TextEvent) {
 
 fn run(shortcut: Shortcut) {
   match shortcut {
-    :undo => studio.step_back()
-    :redo => studio.step_forward()
+    :undo => history.perform(:undo)
+    :redo => history.perform(:redo)
   }
 }
 
@@ -78,8 +79,8 @@ view Masthead() {
         class="ghost icon"
         aria-label="Undo"
         data-tip="Undo"
-        disabled={not studio.can_undo}
-        on.click={studio.step_back()}
+        disabled={not history.can_undo}
+        on.click={history.perform(:undo)}
       >
         <Icon name={icons.undo_2}/>
       </button>
@@ -87,8 +88,8 @@ view Masthead() {
         class="ghost icon"
         aria-label="Redo"
         data-tip="Redo"
-        disabled={not studio.can_redo}
-        on.click={studio.step_forward()}
+        disabled={not history.can_redo}
+        on.click={history.perform(:redo)}
       >
         <Icon name={icons.redo_2}/>
       </button>

@@ -1,4 +1,5 @@
 import test_tabs { css, open_tab }
+import ./visitor { click_all }
 
 with test_tabs
 
@@ -41,4 +42,28 @@ test "Surprise me gives a new creature each time, and Undo brings back the last"
   expect tab.texts(css(".step h4")) != first
   tab.click("Undo")
   expect tab.texts(css(".step h4")) == first
+}
+
+test "a burst of typing is one step, until she leaves the field or makes another change" {
+  set_time_limit(120s)
+  tab = open_tab("/")
+  for key in ["a", "b", "enter", "c", "d"] { tab.press_in("Name", key) }
+  tab.click("Blue")
+  for key in ["end", "e", "f"] { tab.press_in("Name", key) }
+
+  for name in ["abcdef", "abcd", "abcd", "ab"] {
+    expect tab.value("Name") == name
+    tab.click("Undo")
+  }
+
+  expect tab.value("Name") == "" and tab.is_disabled("Undo")
+}
+
+test "opening the creature that's already open is no step, and leaves Redo as it was" {
+  set_time_limit(120s)
+  tab = open_tab("/")
+  click_all(tab, ["Floppy", "Undo", "Open the Dog"])
+  expect tab.is_disabled("Undo")
+  tab.click("Redo")
+  expect tab.value("Ears length") == "24"
 }

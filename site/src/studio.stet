@@ -1,8 +1,8 @@
-// The creature that's being worked on, and its history.
-import extra/undo
+// All that follows from the open creature and her settings, and the ways to change that creature.
 import ./design { Design }
 import ./fitting { Fitting }
 import ./guide
+import ./history
 import ./offcuts
 import ./parts { Part, Style }
 import ./sculpture { Sculpture }
@@ -10,10 +10,9 @@ import ./settings
 import ./verdicts
 import ./zoo
 
-var work = Fitting(zoo.animals[0].design)
 pub var open_part = Part.ears
 
-pub live current = @work.design
+pub live current = history.work.design
 pub live name = zoo.name_of(@current)
 
 // Typing a name changes nothing that has to be planned or painted again.
@@ -32,7 +31,7 @@ pub live doubling_verdict = verdicts.doubling_verdict(
   @with_twins.plan, @without_twins.plan, settings.remedy, settings.uses_offcuts,
 )
 
-pub live has_choices = @work.has_choices()
+pub live has_choices = history.work.has_choices()
 
 // Only a creature that has choices is planned again without them.
 pub live choices_verdict: Text? = if @pieces.has_choices() {
@@ -45,56 +44,19 @@ pub live choices_verdict: Text? = if @pieces.has_choices() {
 pub live instructions = guide.instructions_for(@model.plan)
 pub live sources = offcuts.sources_for(@model.plan, settings.uses_offcuts)
 
-var history = undo.History<Fitting>.new()
-
-// The slider or field that made the last change, until it's let go.
-var gesture: Text? = none
-
-pub live can_undo = @history.can_undo()
-pub live can_redo = @history.can_redo()
-
 pub fn open(part: Part) { @open_part = part }
 
-// Unlike a change, this leaves nothing to undo.
-pub fn start_from(first: Design) { @work = Fitting(first) }
+pub fn start_from(first: Design) { history.perform(:start_from(first)) }
 
 // Opens another creature, which forgets the lengths and choices of the styles that were tried.
-pub fn switch_to(other: Design) { step_to(Fitting(other)) }
+pub fn switch_to(other: Design) { history.perform(:change_to(Fitting(other))) }
 
-pub fn choose_style(style: Style) { step_to(@work.with_style(style)) }
+pub fn choose_style(style: Style) { history.perform(:change_to(history.work.with_style(style))) }
 
-pub fn change(changed: Design) { step_to(@work.altered_to(changed)) }
+pub fn change(changed: Design) { history.perform(:change_to(history.work.altered_to(changed))) }
 
-// This is a step to undo even if all her choices were remembered ones, and the creature is the
-// same.
-pub fn clear_choices() {
-  @gesture = none
-  @history.record(@work)
-  @work = @work.without_choices()
-}
+pub fn clear_choices() { history.perform(:clear_choices) }
 
-fn step_to(next: Fitting) {
-  @gesture = none
-  if next.design != @current { @history.record(@work) }
-  @work = next
-}
+pub fn adjust(control: Str, changed: Design) { history.perform(:adjust(control, changed)) }
 
-// However many changes a drag or a burst of typing makes, Undo takes them back together.
-pub fn adjust(control: Str, changed: Design) {
-  if changed == @current { return }
-  if @gesture != control { @history.record(@work) }
-  @gesture = control
-  @work = @work.altered_to(changed)
-}
-
-pub fn finish_adjusting() { @gesture = none }
-
-pub fn step_back() {
-  @gesture = none
-  @history.undo(edit @work)
-}
-
-pub fn step_forward() {
-  @gesture = none
-  @history.redo(edit @work)
-}
+pub fn finish_adjusting() { history.perform(:let_go) }
