@@ -95,7 +95,7 @@ test "a repertoire that's cut short says so until a new one is begun, and its te
   expect tab.stored(:local, "repertoire.unread") == damaged
 }
 
-const good_entry = json.encode(Record { name: "Rex", code: code_for(Design(:red)) })
+const good_entry = json.encode(SavedCreature { name: "Rex", code: code_for(Design(:red)) })
 const bad_entry = `{"name":"Hydra","code":"three_heads"}`
 
 fn text_of(entries: [Text]) -> Text { `{"entries":[` + entries.join(",") + `]}` }

@@ -26,13 +26,13 @@ pub view Repertoire() {
         <p class="alert warning" role="status">{notice}</p>
       }
       <ul>
-        for kept in repertoire.designs key "{links.code_for(kept)} {kept.given_name}" {
+        for design in repertoire.designs key "{links.code_for(design)} {design.given_name}" {
           <li>
-            <AnimalTile design={kept}/>
+            <AnimalTile design={design}/>
             <button
               class="icon small remove"
-              aria-label="Remove the {zoo.name_of(kept)}"
-              on.click={repertoire.remove(kept)}
+              aria-label="Remove the {zoo.name_of(design)}"
+              on.click={repertoire.remove(design)}
             >
               <Icon name={icons.x}/>
             </button>

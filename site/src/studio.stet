@@ -53,7 +53,9 @@ pub fn switch_to(other: Design) { history.perform(:change_to(Fitting(other))) }
 
 pub fn choose_style(style: Style) { history.perform(:change_to(history.work.with_style(style))) }
 
-pub fn change(changed: Design) { history.perform(:change_to(history.work.altered_to(changed))) }
+pub fn change(changed: Design) {
+  history.perform(:change_to(history.work.altered_to(changed)))
+}
 
 pub fn clear_choices() { history.perform(:clear_choices) }
 
