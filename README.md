@@ -120,6 +120,8 @@ settings, so it's no part of a link or of "Kept". While it's off, every balloon 
 - In high contrast mode, the color swatches and the strips can't be seen.
 - If the browser's graphics restart, the pictures go blank.
 - "Turn it back" is cut off on narrow phones, such as those that are 320 or 360 pixels wide.
+- A bead can be hidden inside another in the portrait. Of 12,000 creatures, 6 had a body bead almost
+  on top of a bubble of the neck.
 - A slider that's dragged away and back leaves an empty step of Undo, and clears Redo.
 
 ## The rules
