@@ -50,6 +50,8 @@ pub fn plan_for(designed: [Bubble], stock: Stock, remedy: Remedy) -> Plan {
   hers = doubled_by_her(designed)
   with_hers = with_twins(designed, hers)
   proposal = propose(with_hers, stock, remedy)
+
+  // The proposal was made with her twins there, but the claims are about the bubbles without them.
   proof allowed_without_hers(proposal.doubled, designed, with_hers, stock)
 
   bubbles = with_twins(designed, hers + proposal.doubled)
